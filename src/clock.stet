@@ -1,0 +1,43 @@
+// Times on the household's wall clock. There are no time zones here, since the meter's file and the
+// timetable both use local time.
+import time
+
+pub const minutes_per_day = 1440
+
+// Minutes since the start of 1970.
+pub type Minute = Int
+
+pub fn midnight(date: time.Date) -> Minute { date.day_number() * minutes_per_day }
+
+pub fn date(minute: Minute) -> time.Date {
+  time.Date.from_day_number(minute.floor_div(minutes_per_day))
+}
+
+pub fn minute_of_day(minute: Minute) -> Int { minute.floor_mod(minutes_per_day) }
+
+// Reads "5:30", "05:30" or "05:30:00" as minutes since midnight. Seconds are dropped.
+pub fn parse_time_of_day(text: Str) -> Int? {
+  padded = if text.find(':') == 1 { "0{text}" } else { "{text}" }
+  parsed = try time.TimeOfDay.parse(padded)
+  parsed.hour * 60 + parsed.minute
+}
+
+// Reads "2026-07-01 05:30" or "2026-07-01T05:30".
+pub fn parse(text: Str) -> Minute? {
+  (day, time_of_day) = if text.has('T') { text.cut('T') } else { text.cut(' ') }
+  midnight(try time.Date.parse(day)) + (try parse_time_of_day(try time_of_day))
+}
+
+pub fn format_time_of_day(minute: Minute) -> Text {
+  within_day = minute_of_day(minute)
+  "{(within_day / 60).zero_pad(2)}:{(within_day % 60).zero_pad(2)}"
+}
+
+pub fn format(minute: Minute) -> Text { "{date(minute)} {format_time_of_day(minute)}" }
+
+expect parse("1970-01-02 0:05") == 1445
+expect parse("1970-01-02T00:05:59") == 1445
+expect parse("2026-02-30 05:00") is none
+expect parse("2026-02-03 24:00") is none
+expect parse("2026-02-03") is none
+expect format(-1) == "1969-12-31 23:59"
