@@ -31,5 +31,7 @@ pub fn Table.cell(self, column: Str) -> Str {
   (@reader.get(column) else panic("the header was checked for this column")).trim()
 }
 
+pub fn Table.line(self) -> Int { @reader.line }
+
 // A mistake in the current row.
-pub fn Table.mistake(self, message: Str) -> Mistake { Mistake { line: @reader.line, message } }
+pub fn Table.mistake(self, message: Str) -> Mistake { Mistake { line: @line(), message } }

@@ -14,8 +14,11 @@ pub table Unit | symbol: Str | per_gallon: Volume {
 // The water that passed in the minute that begins at `minute`.
 pub data Reading { minute: Minute, amount: Volume }
 
-// The readings are in order of time. A minute that the file leaves out has none.
-pub data Meter { unit: Unit, readings: List<Reading> } where readings.size > 0
+pub data Meter {
+  unit: Unit,
+  readings: List<Reading>,  // in order of time, with none for a minute that the file leaves out
+  unplaced: Int = 0,  // what a running total gained across gaps, which belongs to no known minute
+} where readings.size > 0
 
 pub fn Meter.first_minute(self) -> Minute { @readings[0].minute }
 
@@ -23,33 +26,94 @@ pub fn Meter.last_minute(self) -> Minute { @readings[@readings.size - 1].minute 
 
 pub fn Meter.total(self) -> Int { @readings.sum(reading => reading.amount) }
 
+// The column that holds the water: each minute's amount, or the number on the meter's dial.
+data Column { name: Text, unit: Unit, is_running_total: Bool }
+
+data Row { line: Int, minute: Minute, value: Volume }
+
 pub fn parse(text: Str) -> Meter {
-  var rows = Table.new(text)
-  units = Unit.all.filter(unit => rows.has_column(unit.name))
-  if units.size != 1 or not rows.has_column("time") {
-    fail rows.mistake("expected the columns time and gallons, or time and liters")
+  var file = Table.new(text)
+  column = water_column(file)
+  rows = read_rows(edit file, column.name)
+  (amounts, unplaced) = if column.is_running_total { differences(rows) } else { (rows, 0) }
+  if amounts.is_empty() { fail Mistake { line: 1, message: "no minute has a reading" } }
+  Meter { unit: column.unit, readings: by_minute(amounts), unplaced }
+}
+
+fn water_column(file: Table) -> Column {
+  var columns = List<Column>()
+  for unit in Unit.all {
+    columns.push(Column { name: unit.name, unit, is_running_total: false })
+    columns.push(Column { name: "total_{unit.name}", unit, is_running_total: true })
   }
 
-  unit = units[0]
-  var readings = List<Reading>()
-  while rows.next() {
-    minute = clock.parse(rows.cell("time"))
-      else fail rows.mistake("expected a time such as 2026-07-01 05:30")
-    if rows.cell(unit.name).is_empty() { continue }
-    amount = parse_volume(rows.cell(unit.name))
-      else fail rows.mistake("expected an amount from 0 to a billion")
-    if readings.last() is some(last) and minute <= last.minute {
-      fail rows.mistake("{clock.format(minute)} isn't later than the reading before it")
+  columns.retain(column => file.has_column(column.name))
+  if columns.size != 1 or not file.has_column("time") {
+    fail file.mistake(
+      "expected the columns time and one of gallons, liters, total_gallons or total_liters"
+    )
+  }
+
+  columns[0]
+}
+
+fn read_rows(edit file: Table, column: Str) -> List<Row> {
+  var rows = List<Row>(), repeated_hour: Minute? = none
+  while file.next() {
+    minute = clock.parse(file.cell("time"))
+      else fail file.mistake("expected a time such as 2026-07-01 05:30")
+    if file.cell(column).is_empty() { continue }
+    value = parse_volume(file.cell(column))
+      else fail file.mistake("expected an amount from 0 to a billion")
+    if rows.last() is some(last) and minute <= last.minute {
+      if not clocks_went_back(last.minute, minute) or repeated_hour == minute {
+        fail file.mistake("{clock.format(minute)} isn't later than the reading before it")
+      }
+
+      repeated_hour = minute
     }
 
-    readings.push(Reading { minute, amount })
+    rows.push(Row { line: file.line(), minute, value })
   }
 
-  if readings.is_empty() {
-    fail Mistake { line: 1, message: "no readings follow the header" }
+  rows
+}
+
+// Summer time ends with an hour of the night that's lived twice.
+fn clocks_went_back(before: Minute, after: Minute) -> Bool {
+  before - after == 59 and clock.minute_of_day(after) is 1380 | 0 | 60 | 120 | 180
+}
+
+// Turns running totals into each minute's amount. Also returns what was gained across gaps.
+fn differences(totals: [Row]) -> (List<Row>, Int) {
+  var amounts = List<Row>(), unplaced = 0
+  for i in 1..totals.size {
+    (before, after) = (totals[i - 1], totals[i])
+    gain = Volume.of(after.value - before.value)
+      else fail Mistake { line: after.line, message: "the running total goes down" }
+    if after.minute > before.minute + 1 {
+      unplaced += gain
+    } else {
+      amounts.push(Row { ..before, value: gain })
+    }
   }
 
-  Meter { unit, readings }
+  (amounts, unplaced)
+}
+
+// A minute of the repeated hour gets the water of both of its rows.
+fn by_minute(rows: [Row]) -> List<Reading> {
+  var readings = List<Reading>()
+  for row in rows.sorted_by(row => row.minute) {
+    if edit readings.last() is some(last) and last.minute == row.minute {
+      last.amount = Volume.of(last.amount + row.value)
+        else fail Mistake { line: row.line, message: "this minute adds up to over a billion" }
+    } else {
+      readings.push(Reading { minute: row.minute, amount: row.value })
+    }
+  }
+
+  readings
 }
 
 fn parse_volume(text: Str) -> Volume? {

@@ -30,6 +30,29 @@ test "refuses readings that repeat or are out of order" {
 test "refuses a file without the columns or the readings" {
   header = each("", "time,flow\n", "gallons\n", "time,gallons,liters\n")
   expect mistake_in(header).starts_with("line 1: expected the columns")
-  expect mistake_in("time,gallons\n") == "line 1: no readings follow the header"
+  expect mistake_in("time,gallons\n") == "line 1: no minute has a reading"
   expect mistake_in("time,gallons\nnoon,1\n") == "line 2: expected a time such as 2026-07-01 05:30"
+}
+
+test "a running total gives each minute's amount, and what a gap hides is kept apart" {
+  text = """
+    time,total_gallons
+    1970-01-01 00:00,500
+    1970-01-01 00:01,502.5
+    1970-01-01 00:09,510
+    1970-01-01 00:10,511
+    """
+  expect parse(text) == Meter {
+    unit: :gallons,
+    readings: [Reading { minute: 0, amount: 2500 }, Reading { minute: 9, amount: 1000 }],
+    unplaced: 7500,
+  }
+
+  expect mistake_in(text + "\n1970-01-01 00:11,3") == "line 6: the running total goes down"
+}
+
+test "the hour that repeats when clocks go back loses no water, and can't come a third time" {
+  hour = "2026-11-01 01:00,1\n2026-11-01 01:59,2\n"
+  expect amounts("time,gallons\n{hour}{hour}2026-11-01 02:00,5") == [2000, 4000, 5000]
+  expect mistake_in("time,gallons\n{hour}{hour}{hour}").starts_with("line 6: ")
 }
