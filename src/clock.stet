@@ -7,6 +7,9 @@ pub const minutes_per_day = 1440
 // Minutes since the start of 1970.
 pub type Minute = Int
 
+// Seconds since the start of 1970.
+pub type Second = Int
+
 pub fn midnight(date: time.Date) -> Minute { date.day_number() * minutes_per_day }
 
 pub fn date(minute: Minute) -> time.Date {

@@ -1,0 +1,37 @@
+import ./fixtures { meter_of }
+
+fn steps_in(stretches: [(Int, F64)]) -> List<Step> {
+  meter = meter_of(stretches)
+  find(meter.readings, Tolerance.of(meter))
+}
+
+fn pulses_in(stretches: [(Int, F64)]) -> List<Pulse> {
+  pair(steps_in(stretches), Tolerance.of(meter_of(stretches)))
+}
+
+test "a step is timed within its minute" {
+  expect steps_in([(5, 0.0), (1, 3.0), (10, 12.0), (1, 6.0), (5, 0.0)])
+    == [Step { at: 345, before: 0, after: 12_000 }, Step { at: 990, before: 12_000, after: 0 }]
+}
+
+test "wobble, a coarse meter's ticks and a flush make no step" {
+  expect steps_in([(3, 12.0), (3, 12.3), (3, 11.9)]).is_empty()
+  expect steps_in([(1, 8.0), (1, 9.0), (2, 8.0), (1, 9.0), (2, 8.0), (1, 9.0)]).is_empty()
+  expect steps_in([(5, 0.0), (1, 1.6), (5, 0.0)]).is_empty()
+}
+
+test "starts are paired with stops by their size, even when two draws cross" {
+  expect pulses_in([(5, 0.0), (5, 2.1), (5, 11.1), (5, 9.0), (5, 0.0)])
+    == [Pulse { start: 300, stop: 900, draw: 2100 }, Pulse { start: 600, stop: 1200, draw: 9000 }]
+}
+
+test "a start whose stop was hidden isn't paired with a later stop" {
+  expect pulses_in([(5, 0.0), (5, 2.1), (5, 11.1), (60, 0.0), (5, 11.1), (5, 9.0)]).is_empty()
+}
+
+test "steps come in order, and pulses stop after they start" (flows: List<u8>) {
+  stretches = [(1, 0.0)] + flows.map(flow => (1 + Int(flow) % 3, F64(flow / 8) * 0.7))
+  found = steps_in(stretches)
+  for i in 1..found.size { expect found[i - 1].at < found[i].at }
+  expect pulses_in(stretches).all(pulse => pulse.start < pulse.stop and pulse.draw > 0)
+}
