@@ -19,10 +19,10 @@ expect_text() {
 }
 
 printf 'time,gallons\n2026-07-01 05:00,1.5\n' > readings.csv
-expect_exit 0 "$PROGRAM" readings.csv
+expect_exit 0 "$PROGRAM" chart readings.csv
 expect_text out '1.5 gal'
 
-expect_exit 2 "$PROGRAM" missing
+expect_exit 2 "$PROGRAM" chart missing
 expect_text err 'no such file or folder'
 
 expect_exit 0 "$PROGRAM" --help
