@@ -1,0 +1,55 @@
+// The meter's flow with its steps, and how much a valve drew between two of them.
+import ./clock { Second }
+import ./meter { Meter, Reading, Unit }
+import ./steps { Step, Tolerance }
+
+pub data Flow { unit: Unit, readings: [Reading], steps: List<Step>, tolerance: Tolerance }
+
+pub fn Flow.of(meter: Meter) -> Flow {
+  tolerance = Tolerance.of(meter)
+  found = steps.find(meter.readings, tolerance)
+  Flow { unit: meter.unit, readings: meter.readings, steps: found, tolerance }
+}
+
+// How far around a run to look for the flow that was there without it.
+const surroundings = 2 * 3600
+
+// The readings whose whole minute is in `start..stop`.
+pub fn Flow.during(self, start: Second, stop: Second) -> [Reading] {
+  later = @readings[@readings.partition_point(reading => reading.minute * 60 < start)..]
+  later[..later.partition_point(reading => reading.minute * 60 + 60 <= stop)]
+}
+
+pub fn Flow.steps_between(self, from: Second, to: Second) -> [Step] {
+  steps.between(@steps, from, to)
+}
+
+pub fn Flow.steps_around(self, start: Second, stop: Second) -> [Step] {
+  @steps_between(start - surroundings, stop + surroundings)
+}
+
+// The lowest steady flow around this time. That's nothing, unless there's a leak.
+pub fn Flow.background(self, start: Second, stop: Second) -> Int {
+  @steps_around(start, stop).map(step => min(step.before, step.after)).min() else 0
+}
+
+// `share` is the part of the minutes that had just this flow, with nothing on top of it.
+pub data Level { flow: Int, share: F64 }
+
+// The flow that's held all through these minutes, or none if it stops or sags. Other use only adds
+// to a valve's flow, so that's found near the bottom of the amounts and not in their middle.
+pub fn Flow.held_level(self, amounts: [Int]) -> Level? {
+  typical = try amounts.sorted().get(amounts.size / 4)
+  slack = @tolerance.at(typical)
+  sagging = amounts.count(amount => amount < typical - slack or amount * 2 < typical)
+
+  // A timer may pause for a minute or two between valves.
+  if sagging > 2 { return none }
+
+  steady = amounts.filter(amount => (amount - typical).abs() <= slack)
+  Level { flow: steady.sum() / steady.size, share: F64(steady.size) / F64(amounts.size) }
+}
+
+pub fn Flow.level_during(self, start: Second, stop: Second) -> Level? {
+  @held_level(@during(start, stop).map(reading => Int(reading.amount)))
+}

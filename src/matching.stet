@@ -1,0 +1,150 @@
+// Finds a planned round in the flow, by choosing a start and a stop for each of its slots.
+//
+// When one valve hands over to the next, a single step is the stop of one and the start of the
+// other, and it looks just like a shower that begins. So the steps aren't judged one at a time.
+// Each way of reading the round gets a score, and a slot may go without a run.
+import ./clock { Second }
+import ./flow { Flow }
+import ./steps { Step }
+import ./timetable { Round, Slot }
+
+// How far a rough timetable may be from the timer, apart from the error of its clock.
+pub const roughness = 20 * 60
+
+// A start that comes this soon after a stop is the timer moving on to its next valve.
+pub const longest_handover = 5 * 60
+
+// What a slot's run should look like. The draw is none until the zone has been learned.
+pub data Expected { seconds: Int, draw: Int? = none }
+
+pub fn as_planned(slot: Slot) -> Expected { Expected { seconds: slot.minutes * 60 } }
+
+pub data Match { slot: Slot, start: Second, stop: Second, draw: Int }
+
+pub fn Match.lateness(self) -> Int { @start - @slot.start * 60 }
+
+// One way of reading a round.
+pub data Alignment { matches: List<Match>, points: F64, has_clean_stop: Bool }
+  where matches.size > 0
+
+pub fn Alignment.lateness(self) -> Int { @matches[0].lateness() }
+
+pub fn Alignment.stop(self) -> Second { @matches[@matches.size - 1].stop }
+
+// The flow should fall by the last zone's draw when the round ends.
+pub fn Alignment.score(self) -> F64 {
+  if @has_clean_stop { @points } else { @points - 0.6 }
+}
+
+// A start or a stop. Two valves with the same draw hand over without a step.
+data Edge { at: Second, step: Step? }
+
+// A place where a slot's run could start, with the points that have been earned up to there.
+data Opening { edge: Edge, earlier: List<Match>, points: F64, is_handover: Bool }
+
+// The best reading for each time at which the round could end, given how late it may begin.
+pub fn align(
+  flow: Flow,
+  round: Round,
+  expected: [Expected],
+  least_late: Int,
+  most_late: Int,
+) -> List<Alignment> {
+  require expected.size == round.slots.size
+
+  background = flow.background(round.start() * 60 + least_late, round.end() * 60 + most_late)
+  var best_by_stop = Map<Second, Alignment>()
+  for index, slot in round.slots {
+    var openings = flow.steps_between(slot.start * 60 + least_late, slot.start * 60 + most_late)
+      .map(step => Opening { edge: edge_at(step), earlier: [], points: 0.0, is_handover: false })
+    for _, earlier in best_by_stop { openings.append(openings_after(flow, earlier, slot)) }
+
+    for opening in best_at_each_time(openings) {
+      for stop in possible_stops(flow, opening.edge.at, expected[index]) {
+        fit = judge(flow, background, opening, stop, expected[index]) else continue
+        points = opening.points + fit.points
+        if best_by_stop.get(stop.at) is some(rival) and rival.points >= points { continue }
+        found = Match { slot, start: opening.edge.at, stop: stop.at, draw: fit.draw }
+        best_by_stop[stop.at] = Alignment {
+          matches: opening.earlier + [found],
+          points,
+          has_clean_stop: fit.has_clean_stop,
+        }
+      }
+    }
+  }
+
+  best_by_stop.values().filter(alignment => alignment.score() > 0.0)
+}
+
+fn edge_at(step: Step) -> Edge { Edge { at: step.at, step } }
+
+// The next run follows at once, or after about the pause that the timetable has.
+fn openings_after(flow: Flow, earlier: Alignment, slot: Slot) -> List<Opening> {
+  previous = earlier.matches[earlier.matches.size - 1]
+  due = previous.stop + (slot.start - previous.slot.end()) * 60
+  var edges = flow.steps_between(previous.stop, due + roughness).map(step => edge_at(step))
+  if not edges.any(edge => edge.at == previous.stop) {
+    edges.push(Edge { at: previous.stop, step: none })
+  }
+
+  edges.map(edge => {
+    off_by = min(edge.at - previous.stop, (edge.at - due).abs())
+    is_handover = edge.at == previous.stop
+    points = if is_handover { earlier.points } else { earlier.score() }
+    Opening {
+      edge,
+      earlier: earlier.matches,
+      points: points - F64(off_by) / F64(roughness),
+      is_handover,
+    }
+  })
+}
+
+fn best_at_each_time(openings: [Opening]) -> List<Opening> {
+  var best = openings.sorted_by(opening => (opening.edge.at, -opening.points))
+  best.dedup_by(opening => opening.edge.at)
+  best
+}
+
+// A run may take half or twice as long as expected, as it does after a seasonal adjustment.
+fn possible_stops(flow: Flow, start: Second, expected: Expected) -> List<Edge> {
+  due = start + expected.seconds
+  var stops = flow.steps_between(start + expected.seconds * 2 / 5, start + expected.seconds * 5 / 2)
+    .map(step => edge_at(step))
+  if not stops.any(stop => (stop.at - due).abs() <= 90) { stops.push(Edge { at: due, step: none }) }
+  stops
+}
+
+data Fit { draw: Int, points: F64, has_clean_stop: Bool }
+
+// A steady run of the expected length between two sharp steps earns 2 points.
+fn judge(flow: Flow, background: Int, opening: Opening, stop: Edge, expected: Expected) -> Fit? {
+  start = opening.edge
+  level = try flow.level_during(start.at, stop.at)
+  draw = level.flow - background
+  if draw < flow.tolerance.at(level.flow) { return none }
+
+  slack = 2 * flow.tolerance.at(level.flow)
+  has_clean_start = start.step is some(step) and (step.size() - draw).abs() <= slack
+  has_clean_stop = stop.step is some(step) and (step.size() + draw).abs() <= slack
+
+  var points = level.share - 1.5 * log_ratio(stop.at - start.at, expected.seconds)
+  points += edge_points(flow, start.step?.after, level.flow)
+  points += edge_points(flow, stop.step?.before, level.flow)
+  if not has_clean_start and not opening.is_handover { points -= 0.6 }
+
+  // This has a limit, so that a zone with a broken head is still found.
+  if expected.draw is some(usual) { points += 0.5 - min(3.0 * log_ratio(draw, usual), 1.2) }
+  if points <= 0.0 { return none }
+
+  Fit { draw, points, has_clean_stop }
+}
+
+// `inside` is the flow on the run's side of the step, or none if there's no step.
+fn edge_points(flow: Flow, inside: Int?, level: Int) -> F64 {
+  beside_step = inside else return -0.3
+  if flow.tolerance.agree(beside_step, level) { 0.5 } else { 0.3 }
+}
+
+fn log_ratio(a: Int, b: Int) -> F64 { (F64(a) / F64(b)).ln().abs() }
