@@ -5,6 +5,7 @@
 // Each way of reading the round gets a score, and a slot may go without a run.
 import ./clock { Second }
 import ./flow { Flow }
+import ./meter { Unit }
 import ./steps { Step }
 import ./timetable { Round, Slot }
 
@@ -23,6 +24,13 @@ pub data Match { slot: Slot, start: Second, stop: Second, draw: Int }
 
 pub fn Match.lateness(self) -> Int { @start - @slot.start * 60 }
 
+pub fn Match.seconds(self) -> Int { @stop - @start }
+
+// Showers, baths and washing machines draw steadily too, but not for so long or so much.
+pub fn Match.could_be_indoors(self, unit: Unit) -> Bool {
+  @seconds() < 20 * 60 and @draw * @seconds() / 60 < 50 * unit.per_gallon
+}
+
 // One way of reading a round.
 pub data Alignment { matches: List<Match>, points: F64, has_clean_stop: Bool }
   where matches.size > 0
@@ -34,6 +42,10 @@ pub fn Alignment.stop(self) -> Second { @matches[@matches.size - 1].stop }
 // The flow should fall by the last zone's draw when the round ends.
 pub fn Alignment.score(self) -> F64 {
   if @has_clean_stop { @points } else { @points - 0.6 }
+}
+
+pub fn Alignment.could_be_indoors(self, unit: Unit) -> Bool {
+  @matches.size == 1 and @matches[0].could_be_indoors(unit)
 }
 
 // A start or a stop. Two valves with the same draw hand over without a step.

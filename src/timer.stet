@@ -1,0 +1,72 @@
+// Works out how far off the timer's clock is. It may be off by hours, drift, or be set again.
+import ./flow { Flow }
+import ./matching { Alignment, roughness }
+import ./timetable { Round }
+
+// Enough for a clock that has a.m. and p.m. swapped, and is also a little wrong.
+const most_error = 13 * 3600
+
+// The errors that are tried are this far apart. Matching takes up the rest.
+const spacing = 5 * 60
+const error_count = 2 * most_error / spacing + 1
+
+// In the points of an Alignment. One chance likeness to a run can't pay for a reset.
+const cost_of_drift = 0.3
+const cost_of_reset = 3.0
+
+fn error_at(index: Int) -> Int { index * spacing - most_error }
+
+// How many seconds late the timer is for each round, roughly. This is the series of errors that
+// explains the most runs with the fewest changes, which the Viterbi algorithm finds.
+pub fn clock_errors(flow: Flow, rounds: [Round]) -> List<Int> {
+  // Where nothing else decides, the clock is taken to be right.
+  var totals = List.filled_by(error_count, index => -F64(error_at(index).abs()) / F64(most_error))
+  var came_from = List<List<Int>>()
+  for round in rounds {
+    expected = round.slots.map(slot => matching.as_planned(slot))
+    alignments = matching.align(flow, round, expected, -most_error, most_error)
+    leader = best_of(totals)
+    moves = List.filled_by(error_count, index => best_move(totals, leader, index))
+    totals = List.filled_by(error_count, index => {
+      moves[index].total + evidence(flow, alignments, error_at(index))
+    })
+
+    came_from.push(moves.map(move => move.from))
+  }
+
+  var errors = List<Int>(), index = best_of(totals)
+  for origins in reverse came_from {
+    errors.push(error_at(index))
+    index = origins[index]
+  }
+
+  errors.reversed()
+}
+
+fn best_of(totals: [F64]) -> Int {
+  totals.find_max_by(total => total) else panic("there's a total for each error")
+}
+
+data Move { from: Int, total: F64 }
+
+fn best_move(totals: [F64], leader: Int, to: Int) -> Move {
+  var best = Move { from: to, total: totals[to] }
+  for (from, cost) in [(to - 1, cost_of_drift), (to + 1, cost_of_drift), (leader, cost_of_reset)] {
+    if totals.get(from) is some(total) and total - cost > best.total {
+      best = Move { from, total: total - cost }
+    }
+  }
+
+  best
+}
+
+fn evidence(flow: Flow, alignments: [Alignment], error: Int) -> F64 {
+  var best = 0.0
+  for alignment in alignments {
+    nearness = 1.0 - F64((alignment.lateness() - error).abs()) / F64(2 * roughness)
+    weight = if alignment.could_be_indoors(flow.unit) { 0.4 } else { 1.0 }
+    best = max(best, alignment.score() * nearness * weight)
+  }
+
+  best
+}
