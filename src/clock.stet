@@ -12,9 +12,10 @@ pub type Second = Int
 
 pub fn midnight(date: time.Date) -> Minute { date.day_number() * minutes_per_day }
 
-pub fn date(minute: Minute) -> time.Date {
-  time.Date.from_day_number(minute.floor_div(minutes_per_day))
-}
+// Days since the start of 1970.
+pub fn day(minute: Minute) -> Int { minute.floor_div(minutes_per_day) }
+
+pub fn date(minute: Minute) -> time.Date { time.Date.from_day_number(day(minute)) }
 
 pub fn minute_of_day(minute: Minute) -> Int { minute.floor_mod(minutes_per_day) }
 
@@ -27,8 +28,8 @@ pub fn parse_time_of_day(text: Str) -> Int? {
 
 // Reads "2026-07-01 05:30" or "2026-07-01T05:30".
 pub fn parse(text: Str) -> Minute? {
-  (day, time_of_day) = if text.has('T') { text.cut('T') } else { text.cut(' ') }
-  midnight(try time.Date.parse(day)) + (try parse_time_of_day(try time_of_day))
+  (date_text, time_of_day) = if text.has('T') { text.cut('T') } else { text.cut(' ') }
+  midnight(try time.Date.parse(date_text)) + (try parse_time_of_day(try time_of_day))
 }
 
 pub fn format_time_of_day(minute: Minute) -> Text {

@@ -36,17 +36,21 @@ pub fn Flow.background(self, start: Second, stop: Second) -> Int {
 // `share` is the part of the minutes that had just this flow, with nothing on top of it.
 pub data Level { flow: Int, share: F64 }
 
-// The flow that's held all through these minutes, or none if it stops or sags. Other use only adds
-// to a valve's flow, so that's found near the bottom of the amounts and not in their middle.
+// The lowest flow that's held in these minutes. Other use only adds to a valve's flow, so that's
+// found near the bottom of the amounts and not in their middle.
 pub fn Flow.held_level(self, amounts: [Int]) -> Level? {
-  typical = try amounts.sorted().get(amounts.size / 4)
-  slack = @tolerance.at(typical)
-  sagging = amounts.count(amount => amount < typical - slack or amount * 2 < typical)
+  rising = amounts.sorted()
+  var typical = try rising.get(rising.size / 4)
+  loop {
+    least = max(typical - @tolerance.at(typical), min(typical / 2, typical))
+    sagging = rising.partition_point(amount => amount < least)
 
-  // A timer may pause for a minute or two between valves.
-  if sagging > 2 { return none }
+    // A timer may pause for a few minutes between valves, and a meter may stumble.
+    if sagging <= 3 + rising.size / 20 { break }
+    typical = rising[sagging / 2]
+  }
 
-  steady = amounts.filter(amount => (amount - typical).abs() <= slack)
+  steady = amounts.filter(amount => (amount - typical).abs() <= @tolerance.at(typical))
   Level { flow: steady.sum() / steady.size, share: F64(steady.size) / F64(amounts.size) }
 }
 

@@ -15,8 +15,12 @@ pub const roughness = 20 * 60
 // A start that comes this soon after a stop is the timer moving on to its next valve.
 pub const longest_handover = 5 * 60
 
-// What a slot's run should look like. The draw is none until the zone has been learned.
-pub data Expected { seconds: Int, draw: Int? = none }
+// What a slot's run should look like.
+pub data Expected {
+  seconds: Int,
+  is_exact: Bool = false,  // the timer has been seen to keep to this length
+  draw: Int? = none,       // none until the zone has been learned
+}
 
 pub fn as_planned(slot: Slot) -> Expected { Expected { seconds: slot.minutes * 60 } }
 
@@ -26,27 +30,23 @@ pub fn Match.lateness(self) -> Int { @start - @slot.start * 60 }
 
 pub fn Match.seconds(self) -> Int { @stop - @start }
 
-// Showers, baths and washing machines draw steadily too, but not for so long or so much.
-pub fn Match.could_be_indoors(self, unit: Unit) -> Bool {
-  @seconds() < 20 * 60 and @draw * @seconds() / 60 < 50 * unit.per_gallon
+// Showers, baths and washing machines draw steadily too, even one after another, but not for so
+// long or so much.
+pub fn could_be_indoors(sequence: [Match], unit: Unit) -> Bool {
+  gallons = sequence.map(found => found.draw * found.seconds() / 60 / unit.per_gallon)
+  sequence.all(found => found.seconds() < 25 * 60)
+    and gallons.all(each_use => each_use < 60)
+    and gallons.sum() < 100
 }
 
-// One way of reading a round.
-pub data Alignment { matches: List<Match>, points: F64, has_clean_stop: Bool }
-  where matches.size > 0
+// One way of reading a round. `loose_end` is what it loses unless another run takes over.
+pub data Alignment { matches: List<Match>, points: F64, loose_end: F64 } where matches.size > 0
 
 pub fn Alignment.lateness(self) -> Int { @matches[0].lateness() }
 
 pub fn Alignment.stop(self) -> Second { @matches[@matches.size - 1].stop }
 
-// The flow should fall by the last zone's draw when the round ends.
-pub fn Alignment.score(self) -> F64 {
-  if @has_clean_stop { @points } else { @points - 0.6 }
-}
-
-pub fn Alignment.could_be_indoors(self, unit: Unit) -> Bool {
-  @matches.size == 1 and @matches[0].could_be_indoors(unit)
-}
+pub fn Alignment.score(self) -> F64 { @points - @loose_end }
 
 // A start or a stop. Two valves with the same draw hand over without a step.
 data Edge { at: Second, step: Step? }
@@ -80,7 +80,7 @@ pub fn align(
         best_by_stop[stop.at] = Alignment {
           matches: opening.earlier + [found],
           points,
-          has_clean_stop: fit.has_clean_stop,
+          loose_end: fit.loose_end,
         }
       }
     }
@@ -128,7 +128,7 @@ fn possible_stops(flow: Flow, start: Second, expected: Expected) -> List<Edge> {
   stops
 }
 
-data Fit { draw: Int, points: F64, has_clean_stop: Bool }
+data Fit { draw: Int, points: F64, loose_end: F64 }
 
 // A steady run of the expected length between two sharp steps earns 2 points.
 fn judge(flow: Flow, background: Int, opening: Opening, stop: Edge, expected: Expected) -> Fit? {
@@ -137,26 +137,32 @@ fn judge(flow: Flow, background: Int, opening: Opening, stop: Edge, expected: Ex
   draw = level.flow - background
   if draw < flow.tolerance.at(level.flow) { return none }
 
-  slack = 2 * flow.tolerance.at(level.flow)
-  has_clean_start = start.step is some(step) and (step.size() - draw).abs() <= slack
-  has_clean_stop = stop.step is some(step) and (step.size() + draw).abs() <= slack
-
-  var points = level.share - 1.5 * log_ratio(stop.at - start.at, expected.seconds)
+  seconds = stop.at - start.at
+  var points = level.share - 1.5 * log_ratio(seconds, expected.seconds)
   points += edge_points(flow, start.step?.after, level.flow)
   points += edge_points(flow, stop.step?.before, level.flow)
-  if not has_clean_start and not opening.is_handover { points -= 0.6 }
+  if not opening.is_handover { points -= shortfall(start.step?.size() else 0, draw) }
+  is_on_time = expected.is_exact and (seconds - expected.seconds).abs() <= 75
+  if is_on_time { points += 1.0 }
 
   // This has a limit, so that a zone with a broken head is still found.
-  if expected.draw is some(usual) { points += 0.5 - min(3.0 * log_ratio(draw, usual), 1.2) }
+  if expected.draw is some(usual) { points += 0.5 - min(3.0 * log_ratio(draw, usual), 1.0) }
   if points <= 0.0 { return none }
 
-  Fit { draw, points, has_clean_stop }
+  // A stop that comes on time is likelier to be hidden by other use than to be wrong.
+  loose_end = shortfall(-(stop.step?.size() else 0), draw) * if is_on_time { 0.3 } else { 1.0 }
+  Fit { draw, points, loose_end }
+}
+
+// Where no other valve takes over, the flow has to change by the whole draw.
+fn shortfall(change: Int, draw: Int) -> F64 {
+  (1.5 * F64(draw - change) / F64(draw)).clamp(0.0, 2.0)
 }
 
 // `inside` is the flow on the run's side of the step, or none if there's no step.
 fn edge_points(flow: Flow, inside: Int?, level: Int) -> F64 {
   beside_step = inside else return -0.3
-  if flow.tolerance.agree(beside_step, level) { 0.5 } else { 0.3 }
+  if flow.tolerance.agree(beside_step, level) { 0.5 } else { 0.1 }
 }
 
 fn log_ratio(a: Int, b: Int) -> F64 { (F64(a) / F64(b)).ln().abs() }

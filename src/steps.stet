@@ -1,5 +1,5 @@
 // Steps in the flow: the moments when it moves from one steady level to another.
-import ./clock { Second }
+import ./clock { Minute, Second }
 import ./meter { Meter, Reading }
 
 // How far a flow can wobble while nothing opens or closes.
@@ -72,6 +72,11 @@ pub fn between(steps: [Step], from: Second, to: Second) -> [Step] {
 
 // Something that started, drew a steady flow and stopped.
 pub data Pulse { start: Second, stop: Second, draw: Int }
+
+pub fn Pulse.amount_in(self, minute: Minute) -> Int {
+  seconds = min(@stop, minute * 60 + 60) - max(@start, minute * 60)
+  @draw * max(seconds, 0) / 60
+}
 
 // Pairs each stop with the latest start of about its size. The pulses are in order of their stops.
 pub fn pair(steps: [Step], tolerance: Tolerance) -> List<Pulse> {

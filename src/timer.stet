@@ -64,7 +64,7 @@ fn evidence(flow: Flow, alignments: [Alignment], error: Int) -> F64 {
   var best = 0.0
   for alignment in alignments {
     nearness = 1.0 - F64((alignment.lateness() - error).abs()) / F64(2 * roughness)
-    weight = if alignment.could_be_indoors(flow.unit) { 0.4 } else { 1.0 }
+    weight = if matching.could_be_indoors(alignment.matches, flow.unit) { 0.4 } else { 1.0 }
     best = max(best, alignment.score() * nearness * weight)
   }
 

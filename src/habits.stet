@@ -1,0 +1,117 @@
+// What the timer really does. The timetable says where to look, but something will often be found
+// there by chance, so only matches that repeat are believed.
+import ./clock { Second }
+import ./flow { Flow }
+import ./matching { Expected, Match, longest_handover, roughness }
+import ./numbers { median }
+import ./timetable { Slot, Zone }
+
+// The matches that are believed, in order of time, for each zone and each line of the timetable.
+pub type Habits { by_zone: Map<Zone, List<Match>>, by_entry: Map<Size, List<Match>> }
+
+// A match that could be indoor use has to repeat like clockwork before it's believed.
+data Sighting { found: Match, could_be_indoors: Bool }
+
+// `planned` are all the slots for which there are readings.
+pub fn learn(flow: Flow, planned: [Slot], rounds: [List<Match>]) -> Habits {
+  seen = rounds.flat_map(round => sightings(flow, round))
+  var examples = List<Match>()
+  for entry, repeats in seen.group_by(sighting => sighting.found.slot.entry) {
+    chances = planned.count(slot => slot.entry == entry)
+    var believed = List<Match>()
+    for index, sighting in repeats {
+      neighbors = repeats[max(index - 2, 0)..index] + repeats[index + 1..].first_items(2)
+      if is_believed(sighting, neighbors.map(neighbor => neighbor.found), chances) {
+        believed.push(sighting.found)
+      }
+    }
+
+    // Over months, a few showers will agree by chance.
+    if believed.size >= 6 or believed.size * 3 >= repeats.size { examples.append(believed) }
+  }
+
+  examples.sort_by(example => example.start)
+  Habits {
+    by_zone: examples.group_by(example => example.slot.zone),
+    by_entry: examples.group_by(example => example.slot.entry),
+  }
+}
+
+// Matches that hand over to each other are judged together.
+fn sightings(flow: Flow, round: [Match]) -> List<Sighting> {
+  var seen = List<Sighting>(), from = 0
+  for to in 1..=round.size {
+    if to < round.size and round[to].start - round[to - 1].stop <= longest_handover { continue }
+    could_be_indoors = matching.could_be_indoors(round[from..to], flow.unit)
+    for found in round[from..to] { seen.push(Sighting { found, could_be_indoors }) }
+    from = to
+  }
+
+  seen
+}
+
+// Less is asked if the readings are so short that the run had few chances to repeat.
+fn is_believed(sighting: Sighting, neighbors: [Match], chances: Int) -> Bool {
+  found = sighting.found
+  alike = neighbors.filter(other => is_alike(found.draw, other.draw))
+  if sighting.could_be_indoors {
+    witnesses = alike.count(other => keeps_time(found, other)) + Int(keeps_timetable(found))
+    witnesses >= (chances - 1).clamp(1, 2)
+  } else {
+    chances <= 2 or alike.any(other => (found.lateness() - other.lateness()).abs() <= 2 * roughness)
+  }
+}
+
+fn is_alike(draw: Int, usual: Int) -> Bool { (draw - usual).abs() * 100 <= 15 * usual }
+
+// Allows for a clock that drifts by half a minute a day.
+fn keeps_time(a: Match, b: Match) -> Bool {
+  drift = min((a.start - b.start).abs() / 86_400 * 30, 5 * 60)
+  (a.lateness() - b.lateness()).abs() <= 90 + drift and (a.seconds() - b.seconds()).abs() <= 60
+}
+
+fn keeps_timetable(found: Match) -> Bool {
+  found.lateness().abs() <= 120 and (found.seconds() - found.slot.minutes * 60).abs() <= 60
+}
+
+// Habits change, as when a head breaks or the timer is adjusted, so only five examples are used.
+fn nearest(examples: Map<Size, List<Match>>, key: Size, at: Second) -> List<Match> {
+  all = examples.get(key) else return []
+  next = all.partition_point(example => example.start < at)
+  copy all[..min(max(next + 3, 5), all.size)].last_items(5)
+}
+
+// What the zone drew around this time, or none if it was never learned.
+pub fn Habits.draw(self, zone: Zone, at: Second) -> Int? {
+  median(nearest(@by_zone, zone, at).map(example => example.draw))
+}
+
+pub fn Habits.expected(self, slot: Slot) -> Expected {
+  lengths = nearest(@by_entry, slot.entry, slot.start * 60).map(example => example.seconds())
+  seconds = median(lengths) else slot.minutes * 60
+  Expected {
+    seconds,
+    is_exact: lengths.count(length => (length - seconds).abs() <= 60) >= 2,
+    draw: @draw(slot.zone, slot.start * 60),
+  }
+}
+
+// Those of a round's matches that are really their zones' runs.
+pub fn Habits.accepted(self, flow: Flow, round: [Match]) -> List<Match> {
+  sightings(flow, round).filter(sighting => @fits(sighting)).map(sighting => sighting.found)
+}
+
+fn Habits.fits(self, sighting: Sighting) -> Bool {
+  found = sighting.found
+  usual = @draw(found.slot.zone, found.start) else return false
+  examples = nearest(@by_entry, found.slot.entry, found.start)
+  is_on_time = examples.any(example => keeps_time(found, example))
+  if sighting.could_be_indoors {
+    is_example = examples.has(found)
+    return is_example or (is_on_time and (is_alike(found.draw, usual) or found.draw > usual))
+  }
+
+  // With the timer's own timing it may draw anything, since that's how a burst pipe looks.
+  // Otherwise it needs the zone's draw, or as much more as a broken head lets out.
+  is_on_time or is_alike(found.draw, usual) or usual < found.draw <= usual * 3 / 2
+}

@@ -1,0 +1,60 @@
+import ./fixtures { meter_of }
+import ./meter { Meter }
+import ./sample { Fault, Household }
+
+fn runs_in(meter: Meter, lines: Str) -> List<Run> {
+  find(Flow.of(meter), timetable.parse("zone,days,start,minutes\n{lines}"))
+}
+
+fn runs_of(household: Household) -> List<Run> {
+  (meter, _) = household.simulate()
+  find(Flow.of(meter), timetable.parse(sample.timetable_csv))
+}
+
+// A day that's dry but for these stretches, which begin at 05:00.
+fn day(stretches: [(Int, F64)]) -> List<(Int, F64)> {
+  [(300, 0.0)] + stretches + [(1140 - stretches.sum(stretch => stretch.0), 0.0)]
+}
+
+const lawn = day([(20, 9.1)])
+
+test "learns each zone's draw to within 6%, whatever the timer's clock says" {
+  household = Household { days: 14, timer_late: each(0, 37, -170, 12 * 60 + 5) }
+  found = runs_of(household)
+  for zone, gallons in household.draws {
+    draws = found.filter(run => run.zone == zone).map(run => F64(run.draw) / 1000.0)
+    expect draws.size == 6
+    expect draws.all(draw => (draw / gallons - 1.0).abs() < 0.06)
+  }
+}
+
+test "with the timer off, showers aren't taken for zones" {
+  household = Household { seed: each(1..6), days: 14, skipped_days: List.filled_by(14, day => day) }
+  expect runs_of(household).is_empty()
+}
+
+test "one day is enough" {
+  expect runs_in(meter_of(lawn), "Lawn,daily,04:10,25")
+    == [Run { zone: 0, start: 18_000, stop: 19_200, draw: 9100, lateness: 3000 }]
+}
+
+test "a hose at the usual time on a rainy day isn't the zone" {
+  meter = meter_of(lawn + lawn + day([(4, 0.0), (24, 5.0)]) + lawn)
+  expect runs_in(meter, "Lawn,daily,05:00,20").map(run => run.start / 86_400) == [0, 1, 3]
+}
+
+test "a burst pipe is still the zone" {
+  meter = meter_of(lawn + lawn + lawn + day([(20, 31.0)]))
+  expect runs_in(meter, "Lawn,daily,05:00,20").map(run => run.draw) == [9100, 9100, 9100, 31_000]
+}
+
+test "a shower that outlasts a run isn't part of its draw" {
+  short = day([(4, 0.0), (7, 9.1)])
+  meter = meter_of(short + short + day([(4, 2.2), (7, 11.3), (4, 2.2)]))
+  expect runs_in(meter, "Lawn,daily,05:04,7").map(run => run.draw) == [9100, 9100, 9100]
+}
+
+test "a timer that goes by the weather needn't repeat its times" {
+  meter = meter_of(day([(14, 9.1)]) + day([(9, 0.0), (27, 9.0)]) + day([(3, 0.0), (19, 9.2)]))
+  expect runs_in(meter, "Lawn,daily,05:00,20").map(run => run.draw) == [9100, 9000, 9200]
+}
