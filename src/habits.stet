@@ -42,7 +42,8 @@ fn sightings(flow: Flow, round: [Match]) -> List<Sighting> {
   var seen = List<Sighting>(), from = 0
   for to in 1..=round.size {
     if to < round.size and round[to].start - round[to - 1].stop <= longest_handover { continue }
-    could_be_indoors = matching.could_be_indoors(round[from..to], flow.unit)
+    could_be_indoors =
+      matching.could_be_indoors(round[from..to].map(found => found.pulse()), flow.unit)
     for found in round[from..to] { seen.push(Sighting { found, could_be_indoors }) }
     from = to
   }
@@ -85,6 +86,13 @@ fn nearest(examples: Map<Size, List<Match>>, key: Size, at: Second) -> List<Matc
 pub fn Habits.draw(self, zone: Zone, at: Second) -> Int? {
   median(nearest(@by_zone, zone, at).map(example => example.draw))
 }
+
+// How long the zone ran for around this time.
+pub fn Habits.seconds(self, zone: Zone, at: Second) -> Int? {
+  median(nearest(@by_zone, zone, at).map(example => example.seconds()))
+}
+
+pub fn Habits.zones(self) -> List<Zone> { @by_zone.keys() }
 
 pub fn Habits.expected(self, slot: Slot) -> Expected {
   lengths = nearest(@by_entry, slot.entry, slot.start * 60).map(example => example.seconds())

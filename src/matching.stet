@@ -6,7 +6,7 @@
 import ./clock { Second }
 import ./flow { Flow }
 import ./meter { Unit }
-import ./steps { Step }
+import ./steps { Pulse, Step }
 import ./timetable { Round, Slot }
 
 // How far a rough timetable may be from the timer, apart from the error of its clock.
@@ -30,11 +30,13 @@ pub fn Match.lateness(self) -> Int { @start - @slot.start * 60 }
 
 pub fn Match.seconds(self) -> Int { @stop - @start }
 
+pub fn Match.pulse(self) -> Pulse { Pulse { start: @start, stop: @stop, draw: @draw } }
+
 // Showers, baths and washing machines draw steadily too, even one after another, but not for so
 // long or so much.
-pub fn could_be_indoors(sequence: [Match], unit: Unit) -> Bool {
-  gallons = sequence.map(found => found.draw * found.seconds() / 60 / unit.per_gallon)
-  sequence.all(found => found.seconds() < 25 * 60)
+pub fn could_be_indoors(sequence: [Pulse], unit: Unit) -> Bool {
+  gallons = sequence.map(pulse => pulse.draw * pulse.seconds() / 60 / unit.per_gallon)
+  sequence.all(pulse => pulse.seconds() < 25 * 60)
     and gallons.all(each_use => each_use < 60)
     and gallons.sum() < 100
 }

@@ -1,15 +1,16 @@
 // Recognizes each zone's runs in the flow.
 import time
 import ./clock { Second }
+import ./extra_runs
 import ./flow { Flow }
 import ./habits { Habits }
 import ./matching { Expected, Match, roughness }
-import ./steps { Tolerance }
+import ./steps { Pulse, Tolerance }
 import ./timer
 import ./timetable { Round, Slot, Timetable, Zone }
 
-// `lateness` is in seconds, against the timetable.
-pub data Run { zone: Zone, start: Second, stop: Second, draw: Size, lateness: Int }
+// `lateness` is in seconds, against the timetable. It's none for a run that isn't on it.
+pub data Run { zone: Zone, start: Second, stop: Second, draw: Size, lateness: Int? }
 
 // The runs are in order of time, and don't overlap.
 pub fn find(flow: Flow, timetable: Timetable) -> List<Run> {
@@ -25,7 +26,24 @@ pub fn find(flow: Flow, timetable: Timetable) -> List<Run> {
     learned = habits.learn(flow, planned, found)
   }
 
-  found.flat_map(matches => measure(flow, learned, learned.accepted(flow, matches)))
+  timed = found.flat_map(matches => measure(flow, learned, learned.accepted(flow, matches)))
+  with_extra_runs(flow, learned, timed)
+}
+
+fn with_extra_runs(flow: Flow, learned: Habits, timed: [Run]) -> List<Run> {
+  var all = List<Run>()
+  for index in 0..=timed.size {
+    from = timed.get(index - 1)?.stop else Int.min_value()
+    to = timed.get(index)?.start else Int.max_value()
+    for extra in extra_runs.find(flow, learned, from, to) {
+      Pulse { start, stop, draw } = extra.pulse
+      all.push(Run { zone: extra.zone, start, stop, draw, lateness: none })
+    }
+
+    if timed.get(index) is some(run) { all.push(run) }
+  }
+
+  all
 }
 
 // Each date that has readings and the dates beside it, since a wrong clock can cross midnight.
@@ -125,4 +143,4 @@ fn least_surprising(first: Int, others: [Int], usual: Int, tolerance: Tolerance)
     else first
 }
 
-pub fn Run.pulse(self) -> steps.Pulse { steps.Pulse { start: @start, stop: @stop, draw: @draw } }
+pub fn Run.pulse(self) -> Pulse { Pulse { start: @start, stop: @stop, draw: @draw } }

@@ -58,3 +58,20 @@ test "a timer that goes by the weather needn't repeat its times" {
   meter = meter_of(day([(14, 9.1)]) + day([(9, 0.0), (27, 9.0)]) + day([(3, 0.0), (19, 9.2)]))
   expect runs_in(meter, "Lawn,daily,05:00,20").map(run => run.draw) == [9100, 9000, 9200]
 }
+
+const two_zones = "Lawn,daily,05:00,20\nBeds,daily,05:20,15"
+
+test "a round that's started by hand is known by its draws" {
+  round = [(20, 9.1), (15, 12.0)]
+  meter = meter_of(day(round) + day(round + [(400, 0.0)] + round) + day(round))
+  extra = runs_in(meter, two_zones).filter(run => run.lateness is none)
+  expect extra.map(run => (run.zone, run.start / 60 - 1440, run.stop / 60 - 1440))
+    == [(0, 735, 755), (1, 755, 770)]
+}
+
+test "off the timetable, a draw that fits no zone, or two of them, is no run" {
+  (beds, stranger) = each((12.0, 7.0), (9.1, 9.1))
+  round = [(20, 9.1), (15, beds)]
+  meter = meter_of(day(round) + day(round + [(400, 0.0), (20, stranger)]) + day(round))
+  expect runs_in(meter, two_zones).map(run => run.lateness) == List.filled(6, some(0))
+}

@@ -60,7 +60,7 @@ pub data Fault { zone: Size, day: Int, extra: F64 }
 pub fn troubled() -> Household {
   Household {
     skipped_days: [7],
-    broken_head: Fault { zone: 1, day: 13, extra: 3.1 },
+    broken_head: Fault { zone: 1, day: 13, extra: 4.5 },
     leak: (15, 0.22),
   }
 }

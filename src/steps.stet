@@ -73,6 +73,8 @@ pub fn between(steps: [Step], from: Second, to: Second) -> [Step] {
 // Something that started, drew a steady flow and stopped.
 pub data Pulse { start: Second, stop: Second, draw: Int }
 
+pub fn Pulse.seconds(self) -> Int { @stop - @start }
+
 pub fn Pulse.amount_in(self, minute: Minute) -> Int {
   seconds = min(@stop, minute * 60 + 60) - max(@start, minute * 60)
   @draw * max(seconds, 0) / 60

@@ -64,7 +64,9 @@ fn evidence(flow: Flow, alignments: [Alignment], error: Int) -> F64 {
   var best = 0.0
   for alignment in alignments {
     nearness = 1.0 - F64((alignment.lateness() - error).abs()) / F64(2 * roughness)
-    weight = if matching.could_be_indoors(alignment.matches, flow.unit) { 0.4 } else { 1.0 }
+    if nearness <= 0.0 { continue }
+    pulses = alignment.matches.map(found => found.pulse())
+    weight = if matching.could_be_indoors(pulses, flow.unit) { 0.4 } else { 1.0 }
     best = max(best, alignment.score() * nearness * weight)
   }
 

@@ -1,0 +1,56 @@
+// Runs that the timetable doesn't have, as when a zone is started by hand. With no time to go by,
+// one has to have a learned zone's draw quite exactly, and no other zone's.
+import ./clock { Second }
+import ./flow { Flow }
+import ./habits { Habits }
+import ./matching
+import ./steps { Pulse, Step }
+import ./timetable { Zone }
+
+pub data ExtraRun { zone: Zone, pulse: Pulse }
+
+// The runs in `from..=to`, in order of time.
+pub fn find(flow: Flow, learned: Habits, from: Second, to: Second) -> List<ExtraRun> {
+  var found = List<ExtraRun>()
+  for start in flow.steps_between(from, to) {
+    busy_until = found.last()?.pulse.stop
+    if busy_until is some(stop) and start.at < stop { continue }
+
+    is_handover = busy_until == start.at
+    fitting = learned.zones().filter_map(zone => {
+      ExtraRun { zone, pulse: try run_from(flow, learned, zone, start, to, is_handover) }
+    })
+
+    if fitting is [only] { found.push(only) }
+  }
+
+  found
+}
+
+fn run_from(
+  flow: Flow,
+  learned: Habits,
+  zone: Zone,
+  start: Step,
+  latest_stop: Second,
+  is_handover: Bool,
+) -> Pulse? {
+  usual = try learned.draw(zone, start.at)
+  usual_seconds = try learned.seconds(zone, start.at)
+  if not is_handover and not flow.tolerance.agree(start.size(), usual) { return none }
+
+  background = flow.background(start.at, start.at)
+
+  // It stops where the flow falls, or where it rises just when the next valve is due.
+  stops =
+    flow.steps_between(start.at + usual_seconds / 2, min(start.at + usual_seconds * 2, latest_stop))
+  stop = try stops
+    .filter(step => flow.tolerance.agree(step.before, usual + background))
+    .first_where(step => step.size() < 0 or (step.at - start.at - usual_seconds).abs() <= 60)
+  level = try flow.level_during(start.at, stop.at)
+  pulse = Pulse { start: start.at, stop: stop.at, draw: level.flow - background }
+  if (pulse.draw - usual).abs() * 100 > 6 * usual { return none }
+  if not is_handover and matching.could_be_indoors([pulse], flow.unit) { return none }
+
+  pulse
+}
