@@ -1,0 +1,88 @@
+// A zone's draw from run to run, and whether it should be flagged.
+import ./numbers { median }
+
+pub type Direction = high | low
+
+// The runs in `from..to` were all unusual in the same direction.
+pub data Flag { direction: Direction, from: Size, to: Size }
+
+// A draw is unusual if it's at least `margin` away from `normal`.
+pub type Trend {
+  pub readonly draws: List<Size>,
+  pub readonly normal: Size,
+  pub readonly margin: Size,
+  pub readonly flag: Flag?,
+}
+  // A zone is flagged only when its draw is unusual on more than one run.
+  claim if @flag is some(flag) {
+    flag.from + 2 <= flag.to <= @draws.size
+      and every run in flag.from..flag.to { is_off(@draws[run], @normal, @margin, flag.direction) }
+  }
+  // And it's always flagged when two runs in a row are both too high, or both too low.
+  claim every direction: Direction {
+    every run in 1..@draws.size {
+      if is_off(@draws[run - 1], @normal, @margin, direction)
+          and is_off(@draws[run], @normal, @margin, direction) {
+        @flag is not none
+      }
+    }
+  }
+  // A change of less than 15% is never unusual.
+  claim @margin > 0 and @margin * 100 >= @normal * 15
+
+spec fn is_off(draw: Int, normal: Int, margin: Int, direction: Direction) -> Bool {
+  match direction {
+    :high => draw - normal >= margin
+    :low => normal - draw >= margin
+  }
+}
+
+// `wobble` is the least change that the meter can show for certain.
+pub fn Trend.new(take draws: List<Size>, wobble: Size) -> Trend {
+  require draws.size > 0
+  claim result.draws == old draws
+
+  normal = normal_draw(draws)
+  margin = max((normal * 15).ceil_div(100), max(wobble, 1))
+  flag = latest_flag(draws.map(draw => direction_of(draw, normal, margin)))
+  Trend { draws, normal, margin, flag }
+}
+
+pub fn Trend.unusual(self, run: Size) -> Direction? { direction_of(@draws[run], @normal, @margin) }
+
+fn direction_of(draw: Size, normal: Size, margin: Size) -> Direction? {
+  if draw >= normal + margin { :high } else if draw <= normal - margin { :low } else { none }
+}
+
+// The first level that the zone holds for two runs. The median of all its runs would call a broken
+// head normal, once it had been broken for half of them.
+fn normal_draw(draws: [Size]) -> Size {
+  is_steady = List.filled_by(draws.size - 1, run => is_close(draws[run + 1], draws[run]))
+  at_that_level = if is_steady.find(true) is some(run) {
+    draws.filter(draw => is_close(draw, draws[run]))
+  } else {
+    copy draws
+  }
+
+  median(at_that_level.map(draw => Int(draw))) else panic("there's a draw at its own level")
+}
+
+fn is_close(draw: Size, level: Size) -> Bool { (draw - level).abs() <= level / 12 }
+
+// The last stretch of two or more runs that are unusual in the same direction.
+fn latest_flag(runs: [Direction?]) -> Flag? {
+  var flag: Flag? = none
+  for run in 1..runs.size {
+    direction = runs[run] else continue
+    if runs[run - 1] != direction { continue }
+    from = if flag is some(open) and open.to == run and open.direction == direction {
+      open.from
+    } else {
+      run - 1
+    }
+
+    flag = Flag { direction, from, to: run + 1 }
+  }
+
+  flag
+}
