@@ -11,3 +11,9 @@ pub fn meter_of(stretches: [(Int, F64)]) -> Meter {
 
   Meter { unit: :gallons, readings }
 }
+
+pub fn repeated(times: Int, stretches: [(Int, F64)]) -> List<(Int, F64)> {
+  var all = List<(Int, F64)>()
+  for _ in 0..times { all.extend(stretches) }
+  all
+}
