@@ -3,7 +3,7 @@ import ./clock { Minute, Second }
 import ./meter { Meter, Reading }
 
 // How far a flow can wobble while nothing opens or closes.
-pub type Tolerance { least: Int }
+pub type Tolerance { pub readonly least: Int }
 
 // A meter that counts whole gallons shows a steady 8.5 as 8, 9, 8, 9, so its wobble is a whole
 // tick.

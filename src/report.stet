@@ -1,0 +1,113 @@
+// Everything that's worked out from the readings and the timetable, ready to be shown.
+import ./clock { Minute }
+import ./flow { Flow }
+import ./leaks { Night }
+import ./meter { Meter, Reading, Unit }
+import ./runs { Run }
+import ./split { Split }
+import ./timetable { Timetable, Zone }
+import ./trend { Trend }
+
+// Its layers are the leak, each zone in the timetable's order, and other use.
+pub data SplitMinute { minute: Minute, split: Split }
+
+pub const leak_layer = 0
+
+pub fn zone_layer(zone: Zone) -> Size { zone + 1 }
+
+// `trend` has a draw for each of the runs, and is none if the zone was never recognized.
+pub data ZoneReport { name: Text, runs: List<Run>, trend: Trend? }
+
+pub data Report {
+  unit: Unit,
+  minutes: List<SplitMinute>,
+  zones: List<ZoneReport>,
+  runs: List<Run>,
+  nights: List<Night>,
+  unplaced: Int,
+}
+
+pub fn Report.new(meter: Meter, timetable: Timetable) -> Report {
+  // Every reading is in the report, with layers that add up to it and aren't negative.
+  claim result.minutes.size == meter.readings.size
+  claim every at in 0..meter.readings.size {
+    accounts_for(result.minutes[at], meter.readings[at], timetable.zones.size + 2)
+  }
+
+  flow = Flow.of(meter)
+  found = runs.find(flow, timetable)
+  nights = leaks.nights(meter.readings, meter.readings.map(reading => {
+    not runs_during(found, reading.minute).is_empty()
+  }))
+
+  leaked = leaks.amounts(meter.readings, nights)
+
+  var minutes = List<SplitMinute>()
+  for at, reading in meter.readings {
+    wanted =
+      estimates(flow, reading, leaked[at], runs_during(found, reading.minute), timetable.zones.size)
+    minutes.push(SplitMinute { minute: reading.minute, split: Split(reading.amount, wanted) })
+  }
+
+  zones = List.filled_by(timetable.zones.size, zone => {
+    zone_report(flow, timetable.zones[zone], found.filter(run => run.zone == zone))
+  })
+
+  Report { unit: meter.unit, minutes, zones, runs: found, nights, unplaced: meter.unplaced }
+}
+
+spec fn accounts_for(shown: SplitMinute, reading: Reading, layer_count: Int) -> Bool {
+  shown.minute == reading.minute
+    and shown.split.layers.size == layer_count
+    and shown.split.layers.sum() == reading.amount
+    and every layer in shown.split.layers { layer >= 0 }
+}
+
+fn runs_during(all: [Run], minute: Minute) -> [Run] {
+  later = all[all.partition_point(run => run.stop <= minute * 60)..]
+  later[..later.partition_point(run => run.start < minute * 60 + 60)]
+}
+
+// What the leak and each zone seem to have drawn in one minute.
+fn estimates(
+  flow: Flow,
+  reading: Reading,
+  leak: Size,
+  running: [Run],
+  zone_count: Size,
+) -> List<Size> {
+  claim result.size == zone_count + 1
+
+  var wanted: List<Size> = List.filled(zone_count + 1, 0)
+  wanted[leak_layer] = leak
+  for run in running {
+    drawn = run.pulse().amount_in(reading.minute)
+    rest = reading.amount - leak
+
+    // A valve's wobble is its own, or it would leave a fringe of other use on every run.
+    is_wobble = drawn == run.draw and rest > drawn and flow.tolerance.agree(rest, drawn)
+    wanted[zone_layer(run.zone)] += if is_wobble { rest } else { drawn }
+  }
+
+  wanted
+}
+
+fn zone_report(flow: Flow, name: Str, take own: List<Run>) -> ZoneReport {
+  if own.is_empty() { return ZoneReport { name, runs: own, trend: none } }
+  ZoneReport { name, trend: Trend(own.map(run => run.draw), flow.tolerance.least), runs: own }
+}
+
+pub fn Report.layer_count(self) -> Size { @zones.size + 2 }
+
+pub fn Report.layer_name(self, layer: Size) -> Str {
+  if layer == leak_layer { return "Leak" }
+  if @zones.get(layer - 1) is some(zone) { zone.name } else { "Household and other use" }
+}
+
+pub fn total(minutes: [SplitMinute]) -> Int {
+  minutes.sum(each_minute => each_minute.split.metered)
+}
+
+pub fn layer_total(minutes: [SplitMinute], layer: Size) -> Int {
+  minutes.sum(each_minute => each_minute.split.layers[layer])
+}
