@@ -39,6 +39,11 @@ pub fn format_time_of_day(minute: Minute) -> Text {
 
 pub fn format(minute: Minute) -> Text { "{date(minute)} {format_time_of_day(minute)}" }
 
+// Such as "Jul 6".
+pub fn short_date(minute: Minute) -> Text {
+  "{time.month_names[date(minute).month - 1][..3]} {date(minute).day}"
+}
+
 expect parse("1970-01-02 0:05") == 1445
 expect parse("1970-01-02T00:05:59") == 1445
 expect parse("2026-02-30 05:00") is none

@@ -11,6 +11,25 @@ pub table Unit | symbol: Str | per_gallon: Volume {
   liters       | "L"         | 3785
 }
 
+// Such as "1,250 gal" or "3.5 gal".
+pub fn Unit.volume(self, amount: Int) -> Text {
+  number = if amount < 10_000 {
+    short_number(amount)
+  } else {
+    ((amount + 500) / 1000).with_commas()
+  }
+
+  "{number} {@symbol}"
+}
+
+pub fn Unit.flow(self, amount: Int) -> Text { "{short_number(amount)} {@symbol}/min" }
+
+// Thousandths, to one place, or to as many as a trickle needs.
+pub fn short_number(amount: Int) -> Text {
+  step = if amount >= 1000 { 100 } else if amount >= 100 { 10 } else { 1 }
+  "{F64((amount + step / 2) / step * step) / 1000.0}"
+}
+
 // The water that passed in the minute that begins at `minute`.
 pub data Reading { minute: Minute, amount: Volume }
 

@@ -97,6 +97,10 @@ fn zone_report(flow: Flow, name: Str, take own: List<Run>) -> ZoneReport {
   ZoneReport { name, trend: Trend(own.map(run => run.draw), flow.tolerance.least), runs: own }
 }
 
+pub fn Report.first_minute(self) -> Minute { @minutes[0].minute }
+
+pub fn Report.last_minute(self) -> Minute { @minutes[@minutes.size - 1].minute }
+
 pub fn Report.layer_count(self) -> Size { @zones.size + 2 }
 
 pub fn Report.layer_name(self, layer: Size) -> Str {

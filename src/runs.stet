@@ -13,8 +13,8 @@ import ./timetable { Round, Slot, Timetable, Zone }
 pub data Run { zone: Zone, start: Second, stop: Second, draw: Size, lateness: Int? }
 
 // The runs are in order of time, and don't overlap.
-pub fn find(flow: Flow, timetable: Timetable) -> List<Run> {
-  rounds = timetable.rounds(dates_near(flow))
+pub fn find(flow: Flow, plan: Timetable) -> List<Run> {
+  rounds = plan.rounds(dates_near(flow))
   errors = timer.clock_errors(flow, rounds)
   planned = metered_slots(flow, rounds, errors)
 
@@ -144,3 +144,17 @@ fn least_surprising(first: Int, others: [Int], usual: Int, tolerance: Tolerance)
 }
 
 pub fn Run.pulse(self) -> Pulse { Pulse { start: @start, stop: @stop, draw: @draw } }
+
+// The runs, in groups that followed each other closely.
+pub fn in_rounds(all: [Run]) -> List<List<Run>> {
+  var groups = List<List<Run>>()
+  for index, run in all {
+    if index == 0 or run.start - all[index - 1].stop > timetable.longest_pause_in_round * 60 {
+      groups.push([])
+    }
+
+    groups[groups.size - 1].push(run)
+  }
+
+  groups
+}

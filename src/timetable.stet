@@ -20,7 +20,7 @@ pub data Slot { entry: Size, zone: Zone, start: Minute, minutes: Int }
 // than planned, the rest start late.
 pub data Round { slots: List<Slot> } where slots.size > 0
 
-const longest_pause_in_round = 30
+pub const longest_pause_in_round = 30
 
 const weekday_names: List<Text> = [
   "monday", "tuesday", "wednesday", "thursday", "friday", "saturday", "sunday",

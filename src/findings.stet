@@ -1,0 +1,137 @@
+// What the homeowner should know, in words.
+import ./clock
+
+import ./numbers { median }
+import ./report { Report, ZoneReport }
+import ./runs
+
+pub data Finding { is_warning: Bool = false, title: Text, detail: Text }
+
+// The warnings come first.
+pub fn of(shown: Report) -> List<Finding> {
+  flags = shown.zones.filter_map(zone => flagged_zone(shown, zone))
+  others = [leak(shown), missing_zones(shown), timer_clock(shown), gaps(shown)]
+  var all = flags + others.filter_map(finding => finding)
+  if not all.any(finding => finding.is_warning) { all.insert(0, all_clear(shown)) }
+  all
+}
+
+fn flagged_zone(shown: Report, zone: ZoneReport) -> Finding? {
+  trend = try zone.trend
+  flag = try trend.flag
+  odd_runs = zone.runs[flag.from..flag.to]
+  draw = median(odd_runs.map(run => Int(run.draw))) else panic("a flag has runs")
+  percent = (100 * (draw - trend.normal).abs() + trend.normal / 2) / trend.normal
+  first_day = clock.short_date(odd_runs[0].start.floor_div(60))
+  last_day = clock.short_date(odd_runs[odd_runs.size - 1].start.floor_div(60))
+  when = if flag.to == zone.runs.size {
+    "since {first_day}"
+  } else {
+    "from {first_day} to {last_day}"
+  }
+
+  facts = "It drew {shown.unit.flow(draw)} on {odd_runs.size} runs {when}, "
+    + "against its normal {shown.unit.flow(trend.normal)}."
+  extra = odd_runs.sum(run => (run.draw - trend.normal) * (run.stop - run.start) / 60)
+  match flag.direction {
+    :high => Finding {
+      is_warning: true,
+      title: "{zone.name} jumped {percent}%: look for a broken head",
+      detail: "{facts} That's {shown.unit.volume(extra)} extra.",
+    }
+    :low => Finding {
+      is_warning: true,
+      title: "{zone.name} dropped {percent}%",
+      detail: "{facts} Unless it was repaired, look for a blocked head.",
+    }
+  }
+}
+
+fn leak(shown: Report) -> Finding? {
+  wet = shown.nights.filter(night => night.leak > 0)
+  last = try wet.last()
+  first_day = clock.short_date(wet[0].midnight)
+  when = if wet.size == 1 {
+    "on {first_day}"
+  } else {
+    "from {first_day} to {clock.short_date(last.midnight)}"
+  }
+
+  lost = report.layer_total(shown.minutes, report.leak_layer)
+  outlook = if shown.nights.last()?.leak == 0 {
+    "It has stopped since."
+  } else {
+    "At this rate it's {shown.unit.volume(last.leak * clock.minutes_per_day)} a day."
+  }
+
+  Finding {
+    is_warning: true,
+    title: "Flow never stopped on {wet.size.with_noun("night", "nights")}: look for a leak",
+    detail: "It ran all night {when}, most lately at {shown.unit.flow(last.leak)}, "
+      + "and lost {shown.unit.volume(lost)}. {outlook}",
+  }
+}
+
+fn all_clear(shown: Report) -> Finding {
+  overnight = if shown.nights.is_empty() {
+    "No night had enough readings to check for a leak."
+  } else {
+    "The flow stopped on every night that could be checked."
+  }
+
+  Finding {
+    title: "Nothing is flagged",
+    detail: "No zone drew unusually on two runs in a row. {overnight}",
+  }
+}
+
+fn missing_zones(shown: Report) -> Finding? {
+  names = shown.zones.filter(zone => zone.runs.is_empty()).map(zone => zone.name)
+  if names.is_empty() { return none }
+  Finding {
+    title: "{names.size.with_noun("zone wasn't", "zones weren't")} found",
+    detail: "No steady draw fits {names.join(", ")}. Any such water is shown as other use.",
+  }
+}
+
+// Only the first run of a round says what the clock reads. The rest wait for the ones before them.
+fn timer_clock(shown: Report) -> Finding? {
+  minutes_late =
+    runs.in_rounds(shown.runs).filter_map(round => ((try round[0].lateness) + 30).floor_div(60))
+  at_first = try median(minutes_late.first_items(3))
+  lately = try median(minutes_late.last_items(3))
+  has_changed = (lately - at_first).abs() > 15
+  if lately.abs() < 5 and not has_changed { return none }
+  Finding {
+    title: "The timer runs {timing(lately)}",
+    detail: if has_changed {
+      "At first it ran {timing(at_first)}. The chart allows for both."
+    } else {
+      "Its clock or the timetable is off. The chart allows for that."
+    },
+  }
+}
+
+fn timing(minutes_late: Int) -> Text {
+  size = minutes_late.abs()
+  if size < 5 { return "on time" }
+  length = if size < 60 { "{size} min" } else { "{size / 60} h {size % 60} min" }
+  "about {length} {if minutes_late > 0 { "late" } else { "early" }}"
+}
+
+fn gaps(shown: Report) -> Finding? {
+  missing = shown.last_minute() - shown.first_minute() + 1 - shown.minutes.size
+  if missing == 0 and shown.unplaced == 0 { return none }
+  Finding {
+    title: if missing == 0 {
+      "The readings have a gap"
+    } else {
+      "No reading for {missing.with_commas()} min"
+    },
+    detail: if shown.unplaced > 0 {
+      "The meter gained {shown.unit.volume(shown.unplaced)} in gaps, which isn't in the chart."
+    } else {
+      "Those minutes are shaded, and aren't in the totals."
+    },
+  }
+}

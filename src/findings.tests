@@ -1,0 +1,47 @@
+import ./fixtures { meter_of, repeated }
+import ./meter { Meter }
+import ./timetable
+
+fn said(meter: Meter, lines: Str = "Lawn,daily,05:00,20") -> List<Text> {
+  shown = Report(meter, timetable.parse("zone,days,start,minutes\n{lines}"))
+  of(shown).map(finding => "{finding.title}. {finding.detail}")
+}
+
+fn days(count: Int, draw: F64, leak: F64 = 0.0) -> List<(Int, F64)> {
+  repeated(count, [(300, leak), (20, draw + leak), (1120, leak)])
+}
+
+test "a jump says how much, since when, and what it cost" {
+  expect said(meter_of(days(3, 10.1) + days(2, 13.1))) == [
+    "Lawn jumped 30%: look for a broken head. It drew 13.1 gal/min on 2 runs since Jan 4, "
+      + "against its normal 10.1 gal/min. That's 120 gal extra.",
+  ]
+}
+
+test "a drop that's over gives its dates" {
+  expect said(meter_of(days(3, 10.1) + days(2, 7.1) + days(1, 10.1)))[0]
+    .starts_with("Lawn dropped 30%. It drew 7.1 gal/min on 2 runs from Jan 4 to Jan 5,")
+}
+
+test "a leak says whether it's still running, and doesn't get a zone flagged" {
+  expect said(meter_of(days(2, 4.1) + days(2, 4.1, leak: 1.0))) == [
+    "Flow never stopped on 2 nights: look for a leak. It ran all night from Jan 3 to Jan 4, most "
+      + "lately at 1 gal/min, and lost 2,880 gal. At this rate it's 1,440 gal a day.",
+  ]
+  expect said(meter_of(days(1, 10.1, leak: 0.1) + days(2, 10.1)))[0].ends_with("stopped since.")
+}
+
+test "a wrong clock and a zone that never ran are mentioned" {
+  found = said(meter_of(days(3, 10.1)), "Lawn,daily,06:15,20\nBeds,daily,20:00,45")
+  expect found.size == 3 and found[0].starts_with("Nothing is flagged.")
+  expect found[1].starts_with("1 zone wasn't found. No steady draw fits Beds.")
+  expect found[2].starts_with("The timer runs about 1 h 15 min early.")
+}
+
+test "no night is called dry if it wasn't seen" {
+  var meter = meter_of(days(1, 10.1))
+  meter.readings.remove_range(10, 290)
+  found = said(meter)
+  expect found[0].ends_with("No night had enough readings to check for a leak.")
+  expect found[1].starts_with("No reading for 280 min.")
+}
