@@ -44,6 +44,10 @@ pub fn short_date(minute: Minute) -> Text {
   "{time.month_names[date(minute).month - 1][..3]} {date(minute).day}"
 }
 
+pub fn weekday(minute: Minute) -> Str {
+  ["Mon", "Tue", "Wed", "Thu", "Fri", "Sat", "Sun"][date(minute).weekday() - 1]
+}
+
 expect parse("1970-01-02 0:05") == 1445
 expect parse("1970-01-02T00:05:59") == 1445
 expect parse("2026-02-30 05:00") is none

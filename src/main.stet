@@ -1,17 +1,31 @@
-// yardwater chart READINGS
+// yardwater chart READINGS TIMETABLE [-o FILE]
 // yardwater sample FOLDER
 import cli
 import io
 import system
+import ./chart/page
+import ./findings
 import ./meter
+import ./report { Report }
 import ./sample
+import ./timetable
 
 // Shows where the yard water went.
 type Command =
-  | chart(readings: cli.File)  // print the total
-  | sample(folder: cli.File)   // write a made-up readings.csv and timetable.csv to try
+  | chart(Chart)              // draw the chart as SVG
+  | sample(folder: cli.File)  // write a made-up readings.csv and timetable.csv to try
+
+data Chart {
+  readings: cli.File,   // a CSV file with the columns time and gallons, or time and liters
+  timetable: cli.File,  // a CSV file with the columns zone, days, start and minutes
+  out: cli.File?,       // save the chart here, instead of printing it
+}
 
 Command is cli.Cli
+
+Chart is cli.Cli {
+  readings as "READINGS", timetable as "TIMETABLE", out as "-o --out FILE"
+}
 
 // Each case holds the message for the user.
 type Failure = bad_input(Text) | write_failed(Text)
@@ -20,12 +34,35 @@ fn read_text(file: cli.File) -> Text {
   io.read_text(file.path()) catch e { fail Failure.bad_input("{e}") }
 }
 
-fn chart(readings_file: cli.File) {
-  readings_text = read_text(readings_file)
+fn read_report(options: Chart) -> Report {
+  timetable_text = read_text(options.timetable)
+  plan = timetable.parse(timetable_text) catch e { fail Failure.bad_input("the timetable, {e}") }
+  readings_text = read_text(options.readings)
   readings = meter.parse(readings_text) catch e { fail Failure.bad_input("the readings, {e}") }
-  io.write_stdout("{F64(readings.total()) / 1000.0} {readings.unit.symbol}\n") catch e {
+  Report(readings, plan)
+}
+
+fn refuse_to_replace(out: cli.File, input: cli.File) {
+  is_same = io.is_same_file(out.path(), input.path()) catch e { fail Failure.bad_input("{e}") }
+  if is_same {
+    fail Failure.bad_input("the chart would replace one of its inputs")
+  }
+}
+
+fn chart(options: Chart) {
+  if options.out is some(out) {
+    refuse_to_replace(out, options.readings)
+    refuse_to_replace(out, options.timetable)
+  }
+
+  shown = read_report(options)
+  picture = page.render(shown)
+  io.save_or_print(options.out?.path(), add => add(picture)) catch e {
     fail Failure.write_failed("{e}")
   }
+
+  // These go to standard error, since the chart may be on standard output.
+  for finding in findings.of(shown) { io.print_error("{finding.title}. {finding.detail}") }
 }
 
 // A folder of real readings would have these names too, so nothing is ever replaced.
@@ -42,7 +79,7 @@ fn write_sample(folder: Path) {
 
 fn run(command: Command) {
   match command {
-    :chart(readings) => chart(readings)
+    :chart(options) => chart(options)
     :sample(folder) => write_sample(folder.path())
   }
 }

@@ -4,33 +4,50 @@ import server/scenarios { CommandResult, read_file, run_command }
 fn with_tool(scene: fn()) {
   files = [
     ("readings.csv", "time,gallons\n2026-07-01 05:00,1.5\n2026-07-01 05:01,2\n"),
+    ("plan.csv", "zone,days,start,minutes\nLawn,daily,05:00,20\n"),
     ("bad.csv", "time,gallons\n2026-07-01 05:00,-1\n"),
   ]
-  scenarios.run(main, autostart: false, files: files.map(x => (x.0, x.1.bytes)), scene)
+  scenarios.run(main, autostart: false, files: files.map(file => (file.0, file.1.bytes)), scene)
 }
 
 fn refusal(message: Str) -> CommandResult {
   CommandResult { exit_code: 2, stderr: "yardwater: {message}\n" }
 }
 
-test "prints the total" with scenarios {
+test "prints the chart, or saves the same one" with scenarios {
   with_tool(() => {
-    expect run_command("chart readings.csv") == CommandResult { stdout: "3.5 gal\n" }
+    printed = run_command("chart readings.csv plan.csv")
+    expect printed.exit_code == 0 and printed.stderr.starts_with("Nothing is flagged.")
+    expect printed.stdout.starts_with("<svg ") and printed.stdout.contains(">3.5 gal<")
+    expect run_command("chart readings.csv plan.csv -o a.svg")
+      == CommandResult { stderr: printed.stderr }
+    expect read_file("a.svg") == printed.stdout
   })
 }
 
-test "says what's wrong with an input" with scenarios {
+test "says what's wrong with an input, and saves nothing" with scenarios {
   with_tool(() => {
-    expect run_command("chart x") == refusal(`"x": no such file or folder`)
-    expect run_command("chart bad.csv")
+    expect run_command("chart x plan.csv") == refusal(`"x": no such file or folder`)
+    expect run_command("chart bad.csv plan.csv -o a.svg")
       == refusal("the readings, line 2: expected an amount from 0 to a billion")
+    expect run_command("chart plan.csv readings.csv")
+      == refusal("the timetable, line 1: expected the columns zone, days, start and minutes")
+    expect read_file("a.svg") is none
+  })
+}
+
+test "the chart never replaces an input" with scenarios {
+  with_tool(() => {
+    expect run_command("chart readings.csv plan.csv -o {each("./readings.csv", "plan.csv")}")
+      == refusal("the chart would replace one of its inputs")
   })
 }
 
 test "the sample can be read, and replaces no file" with scenarios {
   with_tool(() => {
     expect run_command("sample demo") == CommandResult {}
-    expect run_command("chart demo/readings.csv").exit_code == 0
+    result = run_command("chart demo/readings.csv demo/timetable.csv -o a.svg")
+    expect result.exit_code == 0 and result.stderr.starts_with("Back lawn jumped")
 
     before = read_file("readings.csv")
     expect run_command("sample .").exit_code == 3

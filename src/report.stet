@@ -101,6 +101,12 @@ pub fn Report.first_minute(self) -> Minute { @minutes[0].minute }
 
 pub fn Report.last_minute(self) -> Minute { @minutes[@minutes.size - 1].minute }
 
+// The minutes in `from..to` that have readings.
+pub fn Report.between(self, from: Minute, to: Minute) -> [SplitMinute] {
+  later = @minutes[@minutes.partition_point(shown => shown.minute < from)..]
+  later[..later.partition_point(shown => shown.minute < to)]
+}
+
 pub fn Report.layer_count(self) -> Size { @zones.size + 2 }
 
 pub fn Report.layer_name(self, layer: Size) -> Str {
@@ -114,4 +120,8 @@ pub fn total(minutes: [SplitMinute]) -> Int {
 
 pub fn layer_total(minutes: [SplitMinute], layer: Size) -> Int {
   minutes.sum(each_minute => each_minute.split.layers[layer])
+}
+
+pub fn peak(minutes: [SplitMinute]) -> Int {
+  minutes.map(each_minute => Int(each_minute.split.metered)).max() else 0
 }

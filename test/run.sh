@@ -18,11 +18,16 @@ expect_text() {
   grep -qF -- "$2" "$1" || { echo "expected '$2' in $1, but got: $(cat "$1")"; exit 1; }
 }
 
-printf 'time,gallons\n2026-07-01 05:00,1.5\n' > readings.csv
-expect_exit 0 "$PROGRAM" chart readings.csv
-expect_text out '1.5 gal'
+expect_exit 0 "$PROGRAM" sample demo
+expect_exit 0 "$PROGRAM" chart demo/readings.csv demo/timetable.csv
+expect_text out '</svg>'
+expect_text err 'Back lawn jumped'
+expect_text err 'Flow never stopped on 5 nights'
+expect_text err 'The timer runs about'
 
-expect_exit 2 "$PROGRAM" chart missing
+expect_exit 3 "$PROGRAM" chart demo/readings.csv demo/timetable.csv -o nowhere/chart.svg
+
+expect_exit 2 "$PROGRAM" chart missing demo/timetable.csv
 expect_text err 'no such file or folder'
 
 expect_exit 0 "$PROGRAM" --help

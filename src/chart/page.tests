@@ -1,0 +1,70 @@
+import ../fixtures { meter_of }
+import ../meter { Meter }
+import ../sample { Household }
+import ../timetable
+
+// For each minute of a plot, the bottom and top of each shape that covers it. This reads the SVG's
+// paths as a viewer would: a level edge is a top if it runs to the right, and otherwise a bottom.
+fn columns_in(plot: Str) -> List<List<(Int, Int)>> {
+  var columns = List.filled(1440, List<(Int, Int)>())
+  for path in plot.split_text(` d="`).list()[1..] {
+    var tops = Map<Int, Int>(), x = 0, y = 0
+    spaced =
+      path.cut('"').0.replace("M", " M").replace("V", " V").replace("H", " H").replace("Z", "")
+    for word in spaced.words() {
+      value = word.trim_chars(ascii_set("MVH")).to_int() else panic("that's a number")
+      if word[0] == 'H' {
+        for minute in x..value { tops[minute] = y }
+        for minute in value..x { columns[minute].push((y, tops[minute])) }
+      }
+
+      if word[0] is 'M' | 'H' { x = value } else { y = value }
+    }
+  }
+
+  columns
+}
+
+// The meter starts at a midnight, and has readings on each day.
+fn expect_drawn_exactly(meter: Meter) {
+  picture = render(Report(meter, timetable.parse(sample.timetable_csv)))
+  strips = picture.cut_text("day by day").1 else panic("the chart has that heading")
+  columns = strips.split_text(`class="layers"`)
+    .list()[1..]
+    .flat_map(plot => columns_in(plot.cut_text("</g>").0))
+
+  var metered = List.filled(columns.size, 0)
+  for reading in meter.readings {
+    metered[reading.minute - meter.first_minute()] = reading.amount
+  }
+
+  for minute, column in columns {
+    var height = 0
+    for (bottom, top) in column {
+      expect bottom == height and top > bottom
+      height = top
+    }
+
+    expect height == metered[minute]
+  }
+}
+
+test "the shapes in the file stack up to the reading, in every minute" {
+  (meter, _) = sample.troubled().simulate()
+  expect_drawn_exactly(meter)
+}
+
+test "so they do for any flow, with gaps in it" (flows: List<(u8, u32)>, missing: List<u8>) {
+  stretches = flows.map(((minutes, flow)) => (Int(minutes) % 30, F64(flow) / 1000.0))
+  var meter = meter_of([(1, 0.0)] + stretches.first_items(40))
+  meter.readings.retain(
+    reading => reading.minute == 0 or not missing.any(gap => gap == reading.minute)
+  )
+  expect_drawn_exactly(meter)
+}
+
+test "a zone's name can't add markup" {
+  meter = meter_of([(300, 0.0), (20, 9.1), (100, 0.0)])
+  picture = render(Report(meter, timetable.parse("zone,days,start,minutes\n<b>&,daily,5:00,20")))
+  expect picture.contains("&lt;b&gt;&amp;") and not picture.contains("<b>")
+}
