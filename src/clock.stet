@@ -44,6 +44,8 @@ pub fn short_date(minute: Minute) -> Text {
   "{time.month_names[date(minute).month - 1][..3]} {date(minute).day}"
 }
 
+pub fn long_date(minute: Minute) -> Text { "{short_date(minute)}, {date(minute).year}" }
+
 pub fn weekday(minute: Minute) -> Str {
   ["Mon", "Tue", "Wed", "Thu", "Fri", "Sat", "Sun"][date(minute).weekday() - 1]
 }

@@ -68,3 +68,24 @@ test "a zone's name can't add markup" {
   picture = render(Report(meter, timetable.parse("zone,days,start,minutes\n<b>&,daily,5:00,20")))
   expect picture.contains("&lt;b&gt;&amp;") and not picture.contains("<b>")
 }
+
+fn lawn_chart(stretches: [(Int, F64)]) -> Text {
+  render(
+    Report(meter_of(stretches), timetable.parse("zone,days,start,minutes\nLawn,daily,5:00,20"))
+  )
+}
+
+test "the page gives the totals and the findings" {
+  picture = lawn_chart([(300, 0.1), (20, 9.1), (10, 0.1), (10, 2.1), (60, 0.1)])
+  expect picture.contains("The meter measured 240 gal, and the sprinklers took 75% of it.")
+  for words in ["Lawn", "180 gal", "Leak", "40 gal", "Household and other use", "20 gal"] {
+    expect picture.contains(">{words}<")
+  }
+
+  expect picture.contains("Flow never stopped on 1 night")
+}
+
+test "a meter that never moved still gets a chart" {
+  picture = lawn_chart([(each(1, 2000), 0.0)])
+  expect picture.contains("measured 0 gal") and not picture.contains("NaN")
+}

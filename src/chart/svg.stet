@@ -67,3 +67,27 @@ pub fn page(title: Str, sections: [Section]) -> Text {
     """
   picture.xml() + "\n"
 }
+
+// SVG doesn't fit text to a width, so these two go by the number of characters.
+pub fn shortened(words: Str, most: Int) -> Text {
+  if words.char_count() <= most { return words }
+  var kept = ""
+  for letter in words.char_list().first_items(max(most - 1, 0)) { kept.push_char(letter) }
+  "{kept.trim_end()}…"
+}
+
+pub fn wrapped(words: Str, most: Int) -> List<Text> {
+  var lines = List<Text>()
+  for word in words.words() {
+    if edit lines.last() is some(last) and last.char_count() + 1 + word.char_count() <= most {
+      last.add(" {word}")
+    } else {
+      lines.push(shortened(word, most))
+    }
+  }
+
+  lines
+}
+
+expect shortened("Césped del frente", 8) == "Césped…"
+expect wrapped("look for a broken head", 10) == ["look for a", "broken", "head"]
