@@ -6,8 +6,8 @@ import ./svg { Rect }
 
 // Red is kept for the leak, and gray for other use.
 const zone_colors: List<Text> = [
-  "#2f9e6b", "#2b7bba", "#e9a820", "#8a63b8", "#3fbfc9",
-  "#9bbd3a", "#e583b4", "#8c6239", "#28477a", "#1c5f46",
+  "#2f9e6b", "#2b7bba", "#d9930d", "#8a63b8", "#1fa5b3",
+  "#7f9f1f", "#d566a2", "#8c6239", "#28477a", "#1c5f46",
 ]
 
 const other_color = "#a9adb3"

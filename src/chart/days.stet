@@ -10,7 +10,7 @@ const strip_width = 864.0
 const row_height = 46.0
 const bar_left = strip_left + strip_width + 24.0
 const bar_width = 84.0
-const leak_tint = "#fbe3df"
+const leak_tint = "#fcedea"
 
 pub fn section(shown: Report) -> Section {
   days = shown.minutes.chunks_by(each_minute => clock.day(each_minute.minute))

@@ -1,5 +1,6 @@
 // The whole chart, as an SVG file.
 import ../report { Report }
+import ./close_ups
 import ./days
 import ./overview
 import ./svg
@@ -7,5 +8,8 @@ import ./svg
 const title = "Where the Yard Water Went"
 
 pub fn render(shown: Report) -> Text {
-  svg.page(title, [overview.heading(shown, title), overview.section(shown), days.section(shown)])
+  var sections: List<svg.Section> = [overview.heading(shown, title), overview.section(shown)]
+  if close_ups.section(shown) is some(section) { sections.push(section) }
+  sections.push(days.section(shown))
+  svg.page(title, sections)
 }

@@ -89,3 +89,16 @@ test "a meter that never moved still gets a chart" {
   picture = lawn_chart([(each(1, 2000), 0.0)])
   expect picture.contains("measured 0 gal") and not picture.contains("NaN")
 }
+
+fn lawn_days(draws: [F64]) -> List<(Int, F64)> {
+  var stretches = List<(Int, F64)>()
+  for draw in draws { stretches.extend([(300, 0.0), (20, draw), (1120, 0.0)]) }
+  stretches
+}
+
+test "the close-up is of the last run, and marks the normal draw only if that run is flagged" {
+  healthy = lawn_chart(lawn_days([9.1, 9.1, 9.1, 13.0]))
+  close_up = (healthy.cut_text("up close").1 else "").cut_text("day by day").0
+  expect close_up.contains(">Sun Jan 4<") and not close_up.contains("normal draw")
+  expect lawn_chart(lawn_days([9.1, 9.1, 13.0, 13.0])).contains(">normal draw<")
+}

@@ -18,14 +18,7 @@ pub fn Rect.bottom(self) -> F64 { @y + @height }
 pub data Section { height: F64, shapes: List<Html> }
 
 // The classes that style.html gives to text.
-pub table Style | class: Literal {
-  title         | "title"
-  heading       | "heading"
-  strong        | "strong"
-  body          | "body"
-  note          | "note"
-  alarm         | "alarm"
-}
+pub type Style = title | heading | strong | body | label | note | alarm | inverse
 
 pub type Anchor = start | middle | end
 
@@ -35,7 +28,7 @@ pub fn number(value: F64) -> Text { "{(value * 100.0).round() / 100.0}" }
 
 pub fn text(x: F64, y: F64, kind: Style, words: Str, anchor: Anchor = :start) -> Html {
   """
-    <text x="{number(x)}" y="{number(y)}" class="{kind.class}" text-anchor="{anchor.name}">{words}</text>
+    <text x="{number(x)}" y="{number(y)}" class="{kind.name}" text-anchor="{anchor.name}">{words}</text>
     """
 }
 
