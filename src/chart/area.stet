@@ -10,7 +10,7 @@ const zone_colors: List<Text> = [
   "#7f9f1f", "#d566a2", "#8c6239", "#28477a", "#1c5f46",
 ]
 
-const other_color = "#a9adb3"
+pub const other_color = "#a9adb3"
 const gap_color = "#ece8dd"
 
 pub fn layer_color(shown: Report, layer: Size) -> Text {

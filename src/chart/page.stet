@@ -4,12 +4,14 @@ import ./close_ups
 import ./days
 import ./overview
 import ./svg
+import ./trends
 
 const title = "Where the Yard Water Went"
 
 pub fn render(shown: Report) -> Text {
   var sections: List<svg.Section> = [overview.heading(shown, title), overview.section(shown)]
   if close_ups.section(shown) is some(section) { sections.push(section) }
+  sections.push(trends.section(shown))
   sections.push(days.section(shown))
   svg.page(title, sections)
 }

@@ -102,3 +102,18 @@ test "the close-up is of the last run, and marks the normal draw only if that ru
   expect close_up.contains(">Sun Jan 4<") and not close_up.contains("normal draw")
   expect lawn_chart(lawn_days([9.1, 9.1, 13.0, 13.0])).contains(">normal draw<")
 }
+
+test "a zone's card has a dot for each run, and a flag only after two odd ones" {
+  one_odd = lawn_chart(lawn_days([9.1, 9.1, 9.1, 13.0]))
+  expect one_odd.count("<circle") == 4 and one_odd.contains("Normally 9.1 gal/min, 4 runs")
+  expect not one_odd.lower_ascii().contains("broken head")
+  expect lawn_chart(lawn_days([9.1, 9.1, 13.0, 13.0])).contains("Broken head?")
+  expect lawn_chart(lawn_days([9.1, 9.1, 6.0, 6.0])).contains("Low draw")
+}
+
+test "the overnight card counts the nights when the flow never stopped" {
+  dry = lawn_chart(lawn_days([9.1, 9.1]))
+  expect dry.contains("Stopped on every night") and not dry.contains("Leak?")
+  leaking = lawn_chart(lawn_days([9.1, 9.1]) + [(400, 0.3)])
+  expect leaking.contains("Never stopped on 1 of 3 nights") and leaking.contains("Leak?")
+}

@@ -8,4 +8,5 @@ text { font-family: "Helvetica Neue", Arial, sans-serif; fill: #26292c; font-siz
 .label, .inverse { font-size: 12px }
 .inverse { fill: #fff; font-weight: bold }
 .normal { stroke: #fff; stroke-width: 1.5; stroke-dasharray: 5 4 }
+.trend { fill: none; stroke-width: 1.5 }
 </style>

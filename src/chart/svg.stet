@@ -14,6 +14,10 @@ pub fn Rect.right(self) -> F64 { @x + @width }
 
 pub fn Rect.bottom(self) -> F64 { @y + @height }
 
+pub fn Rect.inset(self, gap: F64) -> Rect {
+  Rect { x: @x + gap, y: @y + gap, width: @width - 2.0 * gap, height: @height - 2.0 * gap }
+}
+
 // A part of the page. It's drawn from a y of 0, and moved down to its place.
 pub data Section { height: F64, shapes: List<Html> }
 

@@ -1,0 +1,177 @@
+// A card for each zone's draw from run to run, and one for the flow overnight.
+import markup
+import ../clock { Minute }
+import ../meter
+import ../report { Report, ZoneReport }
+import ../timetable { Zone }
+import ../trend { Direction, Trend }
+import ./area
+import ./svg { Rect, Section, alarm_color, content_width, margin }
+
+const columns = 3
+const gutter = 16.0
+const card_width = (content_width - 2.0 * gutter) / 3.0
+const card_height = 168.0
+
+pub fn section(shown: Report) -> Section {
+  key = "Each dot is a run, in {shown.unit.symbol}/min, and the band is the zone's normal range. "
+    + "It takes two runs in a row outside it to flag a zone."
+  var shapes: List<Html> = [
+    svg.text(margin, 14.0, :heading, "Each zone's draw, run by run"),
+    svg.text(margin, 34.0, :note, key),
+  ]
+  for zone in 0..shown.zones.size { shapes.append(zone_card(shown, zone, place(zone))) }
+  last = place(shown.zones.size)
+  Section { height: last.bottom(), shapes: shapes + overnight_card(shown, last) }
+}
+
+fn place(index: Int) -> Rect {
+  Rect {
+    x: margin + F64(index % columns) * (card_width + gutter),
+    y: 46.0 + F64(index / columns) * (card_height + gutter),
+    width: card_width,
+    height: card_height,
+  }
+}
+
+// The part of a card that shows the days in `from..to`, and flows from `low` to `high`.
+data Graph { frame: Rect, from: Minute, to: Minute, low: Int, high: Int }
+  where from < to and low < high
+
+fn Graph.new(shown: Report, card: Rect, low: Int, high: Int) -> Graph {
+  frame = Rect {
+    x: card.x + 48.0,
+    y: card.y + 58.0,
+    width: card.width - 64.0,
+    height: card.height - 88.0,
+  }
+
+  from = clock.day(shown.first_minute()) * clock.minutes_per_day
+  to = (clock.day(shown.last_minute()) + 1) * clock.minutes_per_day
+  Graph { frame, from, to, low, high }
+}
+
+fn Graph.x(self, minute: Minute) -> F64 {
+  @frame.x + @frame.width * F64(minute - @from) / F64(@to - @from)
+}
+
+fn Graph.y(self, flow: Int) -> F64 {
+  @frame.bottom() - @frame.height * F64(flow - @low) / F64(@high - @low)
+}
+
+fn Graph.level(self, flow: Int) -> List<Html> {
+  [
+    svg.line(@frame.x, @y(flow), @frame.right(), @y(flow)),
+    svg.text(@frame.x - 8.0, @y(flow) + 4.0, :note, meter.short_number(flow), :end),
+  ]
+}
+
+fn Graph.dates(self) -> List<Html> {
+  y = @frame.bottom() + 20.0
+  [
+    svg.text(@frame.x, y, :note, clock.short_date(@from)),
+    svg.text(@frame.right(), y, :note, clock.short_date(@to - 1), :end),
+  ]
+}
+
+fn card_top(card: Rect, color: Str, name: Str, about: Str, flag: Text?) -> List<Html> {
+  border = if flag is none { svg.rule_color } else { alarm_color }
+  var shapes: List<Html> = [
+    svg.rect(card, border),
+    svg.rect(card.inset(1.0), "#ffffff"),
+    svg.rect(Rect { x: card.x + 14.0, y: card.y + 14.0, width: 12.0, height: 12.0 }, color),
+    svg.text(
+      card.x + 33.0,
+      card.y + 25.0,
+      :strong,
+      svg.shortened(name, if flag is none { 38 } else { 20 }),
+    ),
+    svg.text(card.x + 14.0, card.y + 43.0, :note, about),
+  ]
+  if flag is some(words) {
+    shapes.push(svg.text(card.right() - 14.0, card.y + 25.0, :alarm, words, :end))
+  }
+
+  shapes
+}
+
+fn zone_card(shown: Report, zone: Zone, card: Rect) -> List<Html> {
+  own = shown.zones[zone]
+  color = area.layer_color(shown, report.zone_layer(zone))
+  trend = own.trend else return card_top(card, color, own.name, "Not found in the flow", none)
+
+  about = "Normally {shown.unit.flow(trend.normal)}, {own.runs.size.with_noun("run", "runs")}"
+  flag = trend.flag.map(raised => badge(raised.direction))
+  (least, most) = (trend.draws.min() else trend.normal, trend.draws.max() else trend.normal)
+  low = max(min(least, trend.normal - 2 * trend.margin), 0)
+  graph = Graph(shown, card, low, max(most, trend.normal + 2 * trend.margin))
+  card_top(card, color, own.name, about, flag)
+    + graph.dates()
+    + normal_band(graph, trend)
+    + dots(shown, graph, own, trend, color)
+}
+
+table badge(direction: Direction) -> Text {
+  :high => "▲ Broken head?"
+  :low  => "▼ Low draw"
+}
+
+fn normal_band(graph: Graph, trend: Trend) -> List<Html> {
+  top = graph.y(trend.normal + trend.margin)
+  bottom = graph.y(max(trend.normal - trend.margin, 0))
+  var shapes: List<Html> = [
+    svg.rect(Rect { ..graph.frame, y: top, height: bottom - top }, "#f2f0e8"),
+  ]
+  shapes.append(graph.level(trend.normal))
+  if graph.y(trend.normal) - graph.y(graph.high) > 14.0 { shapes.append(graph.level(graph.high)) }
+  shapes
+}
+
+// A run of the flag is red. Any other that's unusual is hollow.
+fn dots(shown: Report, graph: Graph, own: ZoneReport, trend: Trend, color: Str) -> List<Html> {
+  radius = if own.runs.size > 40 { 2.0 } else { 4.0 }
+  var points = List<Text>(), circles = List<Html>()
+  for index, run in own.runs {
+    minute = run.start.floor_div(60)
+    (x, y) = (svg.number(graph.x(minute)), svg.number(graph.y(run.draw)))
+    is_flagged = trend.flag is some(flag) and flag.from <= index < flag.to
+    stroke = if is_flagged { alarm_color } else { color }
+    fill = if is_flagged or trend.unusual(index) is none { stroke } else { "#ffffff" }
+    tip = "{clock.format(minute)}: {shown.unit.flow(run.draw)}"
+    points.push("{x},{y}")
+    circles.push("""
+      <circle cx="{x}" cy="{y}" r="{svg.number(radius)}" fill="{fill}" stroke="{stroke}"><title>{tip}</title></circle>
+      """)
+  }
+
+  line: Html = "<polyline class=\"trend\" stroke=\"{color}\" points=\"{points.join(" ")}\"/>"
+  circles.insert(0, line)
+  circles
+}
+
+fn overnight_card(shown: Report, card: Rect) -> List<Html> {
+  name = "Overnight flow"
+  worst = shown.nights.map(night => Int(night.leak)).max()
+    else return card_top(card, alarm_color, name, "No night had enough readings", none)
+
+  wet = shown.nights.count(night => night.leak > 0)
+  about = if wet == 0 {
+    "Stopped on every night that was checked"
+  } else {
+    "Never stopped on {wet} of {shown.nights.size.with_noun("night", "nights")}"
+  }
+
+  flag: Text? = if wet > 0 { "▲ Leak?" } else { none }
+  graph = Graph(shown, card, 0, if worst > 0 { worst } else { shown.unit.per_gallon })
+  var shapes = card_top(card, alarm_color, name, about, flag) + graph.dates()
+  shapes.append(graph.level(0) + graph.level(graph.high))
+  for night in shown.nights {
+    x = graph.x(night.midnight)
+    width = (graph.x(night.midnight + clock.minutes_per_day) - x) * 0.8
+    height = max(graph.y(0) - graph.y(night.leak), 2.0)
+    color = if night.leak > 0 { alarm_color } else { area.other_color }
+    shapes.push(svg.rect(Rect { x, y: graph.y(0) - height, width, height }, color))
+  }
+
+  shapes
+}
