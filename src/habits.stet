@@ -87,6 +87,12 @@ pub fn Habits.draw(self, zone: Zone, at: Second) -> Int? {
   median(nearest(@by_zone, zone, at).map(example => example.draw))
 }
 
+// What the zone drew on its lighter runs, over all the readings.
+pub fn Habits.light_draw(self, zone: Zone) -> Int? {
+  draws = (try @by_zone.get(zone)).map(example => example.draw).sorted()
+  draws[draws.size / 4]
+}
+
 // How long the zone ran for around this time.
 pub fn Habits.seconds(self, zone: Zone, at: Second) -> Int? {
   median(nearest(@by_zone, zone, at).map(example => example.seconds()))

@@ -1,11 +1,12 @@
 // Recognizes each zone's runs in the flow.
 import time
 import ./clock { Second }
+import ./draws
 import ./extra_runs
 import ./flow { Flow }
 import ./habits { Habits }
 import ./matching { Expected, Match, roughness }
-import ./steps { Pulse, Tolerance }
+import ./steps { Pulse }
 import ./timer
 import ./timetable { Round, Slot, Timetable, Zone }
 
@@ -26,7 +27,16 @@ pub fn find(flow: Flow, plan: Timetable) -> List<Run> {
     learned = habits.learn(flow, planned, found)
   }
 
-  timed = found.flat_map(matches => measure(flow, learned, learned.accepted(flow, matches)))
+  timed = found.flat_map(matches => {
+    draws.measure(flow, learned, learned.accepted(flow, matches)).map(each_run => Run {
+      zone: each_run.slot.zone,
+      start: each_run.start,
+      stop: each_run.stop,
+      draw: each_run.draw,
+      lateness: each_run.lateness(),
+    })
+  })
+
   with_extra_runs(flow, learned, timed)
 }
 
@@ -96,51 +106,6 @@ fn match_rounds(
   }
 
   found
-}
-
-// A shower that overlaps a short run mustn't look like a broken head. So the steps that aren't the
-// timer's are paired with each other and taken off the flow. That can take off too much or too
-// little when one of them hides in a step of the timer's, so the flow at each end of the run is
-// read too. A broken head shows in all of these measures, and the least surprising one is kept.
-fn measure(flow: Flow, learned: Habits, matches: [Match]) -> List<Run> {
-  (some(first), some(last)) = (matches.first(), matches.last()) else return []
-  other_steps = flow.steps_around(first.start, last.stop).filter(step => {
-    not matches.any(found => step.at == found.start or step.at == found.stop)
-  })
-
-  other_uses = steps.pair(other_steps, flow.tolerance)
-  background = flow.background(first.start, last.stop)
-
-  matches.map(found => {
-    alone = flow.during(found.start, found.stop).map(reading => {
-      reading.amount - other_uses.sum(pulse => pulse.amount_in(reading.minute))
-    })
-
-    levels = [
-      flow.held_level(alone)?.flow,
-      flow.steps_between(found.start, found.start).first()?.after,
-      flow.steps_between(found.stop, found.stop).first()?.before,
-    ]
-    draws = levels.filter_map(level => level.map(amount => amount - background))
-    usual = learned.draw(found.slot.zone, found.start) else panic("an accepted zone has a habit")
-    Run {
-      zone: found.slot.zone,
-      start: found.start,
-      stop: found.stop,
-      draw: least_surprising(found.draw, draws, usual, flow.tolerance),
-      lateness: found.lateness(),
-    }
-  })
-}
-
-// A measure that only differs by the meter's wobble is no reason to give up the first one.
-fn least_surprising(first: Int, others: [Int], usual: Int, tolerance: Tolerance) -> Int {
-  others
-      .filter(
-        draw => draw > 0 and (draw - usual).abs() < (first - usual).abs() - tolerance.at(usual)
-      )
-      .min_by(draw => (draw - usual).abs())
-    else first
 }
 
 pub fn Run.pulse(self) -> Pulse { Pulse { start: @start, stop: @stop, draw: @draw } }

@@ -75,3 +75,11 @@ test "off the timetable, a draw that fits no zone, or two of them, is no run" {
   meter = meter_of(day(round) + day(round + [(400, 0.0), (20, stranger)]) + day(round))
   expect runs_in(meter, two_zones).map(run => run.lateness) == List.filled(6, some(0))
 }
+
+test "showers that leave only a minute of a run alone, day after day, aren't part of its draw" {
+  clear = day([(20, 9.1), (12, 5.5)])
+  covered = day([(20, 9.1), (1, 5.5), (11, 7.7)])
+  meter = meter_of(clear + clear + clear + covered + covered + covered)
+  beds = runs_in(meter, "Lawn,daily,05:00,20\nBeds,daily,05:20,12").filter(run => run.zone == 1)
+  expect beds.map(run => run.draw) == List.filled(6, 5500)
+}

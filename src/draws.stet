@@ -1,0 +1,68 @@
+// Measures what a zone drew on a run, apart from whatever else was on. A shower that overlaps a
+// short run mustn't look like a broken head.
+import ./flow { Flow }
+import ./habits { Habits }
+import ./matching { Match }
+import ./numbers { median }
+import ./steps { Pulse }
+
+// Returns a round's accepted matches, each with its draw measured again.
+pub fn measure(flow: Flow, learned: Habits, matches: [Match]) -> List<Match> {
+  (some(first), some(last)) = (matches.first(), matches.last()) else return []
+  other_steps = flow.steps_around(first.start, last.stop).filter(step => {
+    not matches.any(found => step.at == found.start or step.at == found.stop)
+  })
+
+  other_uses = steps.pair(other_steps, flow.tolerance)
+  background = flow.background(first.start, last.stop)
+
+  matches.map(found => {
+    light = learned.light_draw(found.slot.zone) else panic("an accepted zone has a habit")
+    usual = learned.draw(found.slot.zone, found.start) else panic("an accepted zone has a habit")
+    draw = glimpsed_alone(flow, found, background, light)
+      else least_surprising(flow, found, background, other_uses, usual)
+    Match { ..found, draw }
+  })
+}
+
+// A broken head leaks for the whole run. So if a heavy run shows the zone's light draw for even a
+// minute, the rest was other use. A minute beside a pause doesn't count, since it's only a part.
+fn glimpsed_alone(flow: Flow, found: Match, background: Int, light: Int) -> Int? {
+  if found.draw * 10 < light * 11 { return none }
+  amounts = flow.during(found.start, found.stop).map(reading => reading.amount - background)
+  var glimpses = List<Int>()
+  for at, amount in amounts {
+    is_beside_pause = amounts[max(at - 1, 0)..].first_items(3)
+      .any(near => near * 2 < found.draw and near * 10 < light * 9)
+    if (amount - light).abs() * 20 <= light and not is_beside_pause { glimpses.push(amount) }
+  }
+
+  median(glimpses)
+}
+
+// Taking the other uses off the flow can take too much or too little, when one of their steps hides
+// in one of the timer's. So the flow at each end of the run is read too. A broken head shows in all
+// of these measures, and the one that's nearest to the usual draw is kept.
+fn least_surprising(
+  flow: Flow,
+  found: Match,
+  background: Int,
+  other_uses: [Pulse],
+  usual: Int,
+) -> Int {
+  alone = flow.during(found.start, found.stop).map(reading => {
+    reading.amount - other_uses.sum(pulse => pulse.amount_in(reading.minute))
+  })
+
+  levels = [
+    flow.held_level(alone)?.flow,
+    flow.steps_between(found.start, found.start).first()?.after,
+    flow.steps_between(found.stop, found.stop).first()?.before,
+  ]
+  draws = levels.filter_map(level => level.map(amount => amount - background))
+
+  // A measure that only differs by the meter's wobble is no reason to give up the first one.
+  to_beat = (found.draw - usual).abs() - flow.tolerance.at(usual)
+  better = draws.filter(draw => draw > 0 and (draw - usual).abs() < to_beat)
+  better.min_by(draw => (draw - usual).abs()) else found.draw
+}
