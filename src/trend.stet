@@ -55,16 +55,22 @@ fn direction_of(draw: Size, normal: Size, margin: Size) -> Direction? {
 }
 
 // The first level that the zone holds for two runs. The median of all its runs would call a broken
-// head normal, once it had been broken for half of them.
+// head normal, once it had been broken for half of them. Other use can only make a run look
+// heavier, so a level that's above most of the runs has to hold for three.
 fn normal_draw(draws: [Size]) -> Size {
-  is_steady = List.filled_by(draws.size - 1, run => is_close(draws[run + 1], draws[run]))
-  at_that_level = if is_steady.find(true) is some(run) {
-    draws.filter(draw => is_close(draw, draws[run]))
-  } else {
-    copy draws
+  for run, level in draws {
+    is_heavy = draws.count(draw => draw < level and not is_close(draw, level)) * 2 > draws.size
+    needed = if is_heavy { 3 } else { 2 }
+    if draws[run..].first_items(needed).count(draw => is_close(draw, level)) == needed {
+      return middle(draws.filter(draw => is_close(draw, level)))
+    }
   }
 
-  median(at_that_level.map(draw => Int(draw))) else panic("there's a draw at its own level")
+  middle(draws)
+}
+
+fn middle(draws: [Size]) -> Size {
+  median(draws.map(draw => Int(draw))) else panic("there's a draw")
 }
 
 fn is_close(draw: Size, level: Size) -> Bool { (draw - level).abs() <= level / 12 }

@@ -20,6 +20,11 @@ test "a head that's broken for most of the runs doesn't become normal" {
   expect trend.normal == 100 and trend.flag == Flag { direction: :high, from: 2, to: 7 }
 }
 
+test "two heavy runs at the start don't become normal" {
+  expect Trend([140, 141, 100, 101, 99, 100], 0).normal == 100
+  expect Trend([140, 141, 139, 100, 101, 99, 100], 0).normal == 140
+}
+
 expect Trend([100, 100, 130, 130], 50).flag is none
 
 test "a steady zone isn't flagged for one run, whatever it drew and whenever" (
