@@ -20,6 +20,7 @@ pub fn measure(flow: Flow, learned: Habits, matches: [Match]) -> List<Match> {
     light = learned.light_draw(found.slot.zone) else panic("an accepted zone has a habit")
     usual = learned.draw(found.slot.zone, found.start) else panic("an accepted zone has a habit")
     draw = glimpsed_alone(flow, found, background, light)
+      else glimpsed_beside(flow, found, matches, background, light)
       else least_surprising(flow, found, background, other_uses, usual)
     Match { ..found, draw }
   })
@@ -28,17 +29,31 @@ pub fn measure(flow: Flow, learned: Habits, matches: [Match]) -> List<Match> {
 // A broken head leaks for the whole run. So if a heavy run shows the zone's light draw for even a
 // minute, the rest was other use. A minute beside a pause doesn't count, since it's only a part.
 fn glimpsed_alone(flow: Flow, found: Match, background: Int, light: Int) -> Int? {
-  if found.draw * 10 < light * 11 { return none }
+  if not is_heavy(found.draw, light) { return none }
   amounts = flow.during(found.start, found.stop).map(reading => reading.amount - background)
   var glimpses = List<Int>()
   for at, amount in amounts {
     is_beside_pause = amounts[max(at - 1, 0)..].first_items(3)
       .any(near => near * 2 < found.draw and near * 10 < light * 9)
-    if (amount - light).abs() * 20 <= light and not is_beside_pause { glimpses.push(amount) }
+    if is_light(amount, light) and not is_beside_pause { glimpses.push(amount) }
   }
 
   median(glimpses)
 }
+
+// If a shower starts or stops just inside a run, that step can be taken for the run's edge. Then
+// the light draw shows just outside it, and is no other zone's.
+fn glimpsed_beside(flow: Flow, found: Match, round: [Match], background: Int, light: Int) -> Int? {
+  if not is_heavy(found.draw, light) { return none }
+  outside = [flow.step_at(found.start)?.before, flow.step_at(found.stop)?.after]
+  outside.filter_map(level => level.map(amount => amount - background)).first_where(draw => {
+    is_light(draw, light) and not round.any(other => flow.tolerance.agree(other.draw, draw))
+  })
+}
+
+fn is_heavy(draw: Int, light: Int) -> Bool { draw * 10 >= light * 11 }
+
+fn is_light(draw: Int, light: Int) -> Bool { (draw - light).abs() * 20 <= light }
 
 // Taking the other uses off the flow can take too much or too little, when one of their steps hides
 // in one of the timer's. So the flow at each end of the run is read too. A broken head shows in all
@@ -56,8 +71,8 @@ fn least_surprising(
 
   levels = [
     flow.held_level(alone)?.flow,
-    flow.steps_between(found.start, found.start).first()?.after,
-    flow.steps_between(found.stop, found.stop).first()?.before,
+    flow.step_at(found.start)?.after,
+    flow.step_at(found.stop)?.before,
   ]
   draws = levels.filter_map(level => level.map(amount => amount - background))
 

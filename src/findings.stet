@@ -33,7 +33,13 @@ fn flagged_zone(shown: Report, zone: ZoneReport) -> Finding? {
   facts = "It drew {shown.unit.flow(draw)} on {odd_runs.size} runs {when}, "
     + "against its normal {shown.unit.flow(trend.normal)}."
   extra = odd_runs.sum(run => (run.draw - trend.normal) * (run.stop - run.start) / 60)
+  has_recovered = flag.to + 2 <= zone.runs.size and trend.unusual(zone.runs.size - 1) is none
   match flag.direction {
+    :high if has_recovered => Finding {
+      is_warning: true,
+      title: "{zone.name} jumped {percent}% for a while",
+      detail: "{facts} It's back to normal: a head was mended, or other use hid in those runs.",
+    }
     :high => Finding {
       is_warning: true,
       title: "{zone.name} jumped {percent}%: look for a broken head",

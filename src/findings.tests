@@ -18,6 +18,11 @@ test "a jump says how much, since when, and what it cost" {
   ]
 }
 
+test "a jump that's over doesn't send anyone looking for a broken head" {
+  found = said(meter_of(days(3, 10.1) + days(2, 13.1) + days(2, 10.1)))[0]
+  expect found.starts_with("Lawn jumped 30% for a while.") and found.contains("back to normal")
+}
+
 test "a drop that's over gives its dates" {
   expect said(meter_of(days(3, 10.1) + days(2, 7.1) + days(1, 10.1)))[0]
     .starts_with("Lawn dropped 30%. It drew 7.1 gal/min on 2 runs from Jan 4 to Jan 5,")

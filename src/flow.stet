@@ -24,6 +24,8 @@ pub fn Flow.steps_between(self, from: Second, to: Second) -> [Step] {
   steps.between(@steps, from, to)
 }
 
+pub fn Flow.step_at(self, at: Second) -> Step? { @steps_between(at, at).first() }
+
 pub fn Flow.steps_around(self, start: Second, stop: Second) -> [Step] {
   @steps_between(start - surroundings, stop + surroundings)
 }

@@ -83,3 +83,19 @@ test "showers that leave only a minute of a run alone, day after day, aren't par
   beds = runs_in(meter, "Lawn,daily,05:00,20\nBeds,daily,05:20,12").filter(run => run.zone == 1)
   expect beds.map(run => run.draw) == List.filled(6, 5500)
 }
+
+test "a shower that ends just before its run does isn't part of the draw" {
+  clear = day([(20, 9.1), (12, 5.5), (30, 2.0)])
+  covered = day([(20, 9.1), (10, 7.7), (2, 5.5), (30, 2.0)])
+  meter = meter_of(clear + clear + clear + covered + covered + covered)
+  lines = "Lawn,daily,05:00,20\nBeds,daily,05:20,10\nDrip,daily,05:30,30"
+  expect runs_in(meter, lines).filter(run => run.zone == 1).map(run => run.draw)
+    == List.filled(6, 5500)
+}
+
+test "a broken head shows even beside a zone with its old draw" {
+  (healthy, broken) = (day([(20, 9.1), (15, 9.1)]), day([(20, 9.1), (15, 12.0)]))
+  meter = meter_of(healthy + healthy + healthy + broken + broken)
+  expect runs_in(meter, two_zones).filter(run => run.zone == 1).map(run => run.draw)
+    == [9100, 9100, 9100, 12_000, 12_000]
+}
