@@ -54,6 +54,7 @@ fn sightings(flow: Flow, round: [Match]) -> List<Sighting> {
 // Less is asked if the readings are so short that the run had few chances to repeat.
 fn is_believed(sighting: Sighting, neighbors: [Match], chances: Int) -> Bool {
   found = sighting.found
+  if found.steadiness < 1.0 / 3.0 { return false }
   alike = neighbors.filter(other => is_alike(found.draw, other.draw))
   if sighting.could_be_indoors {
     witnesses = alike.count(other => keeps_time(found, other)) + Int(keeps_timetable(found))

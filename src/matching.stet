@@ -24,7 +24,8 @@ pub data Expected {
 
 pub fn as_planned(slot: Slot) -> Expected { Expected { seconds: slot.minutes * 60 } }
 
-pub data Match { slot: Slot, start: Second, stop: Second, draw: Int }
+// `steadiness` is the share of its minutes that had just this draw.
+pub data Match { slot: Slot, start: Second, stop: Second, draw: Int, steadiness: F64 }
 
 pub fn Match.lateness(self) -> Int { @start - @slot.start * 60 }
 
@@ -78,7 +79,14 @@ pub fn align(
         fit = judge(flow, background, opening, stop, expected[index]) else continue
         points = opening.points + fit.points
         if best_by_stop.get(stop.at) is some(rival) and rival.points >= points { continue }
-        found = Match { slot, start: opening.edge.at, stop: stop.at, draw: fit.draw }
+        found = Match {
+          slot,
+          start: opening.edge.at,
+          stop: stop.at,
+          draw: fit.draw,
+          steadiness: fit.steadiness,
+        }
+
         best_by_stop[stop.at] = Alignment {
           matches: opening.earlier + [found],
           points,
@@ -130,7 +138,7 @@ fn possible_stops(flow: Flow, start: Second, expected: Expected) -> List<Edge> {
   stops
 }
 
-data Fit { draw: Int, points: F64, loose_end: F64 }
+data Fit { draw: Int, steadiness: F64, points: F64, loose_end: F64 }
 
 // A steady run of the expected length between two sharp steps earns 2 points.
 fn judge(flow: Flow, background: Int, opening: Opening, stop: Edge, expected: Expected) -> Fit? {
@@ -153,7 +161,7 @@ fn judge(flow: Flow, background: Int, opening: Opening, stop: Edge, expected: Ex
 
   // A stop that comes on time is likelier to be hidden by other use than to be wrong.
   loose_end = shortfall(-(stop.step?.size() else 0), draw) * if is_on_time { 0.3 } else { 1.0 }
-  Fit { draw, points, loose_end }
+  Fit { draw, steadiness: level.share, points, loose_end }
 }
 
 // Where no other valve takes over, the flow has to change by the whole draw.

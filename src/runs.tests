@@ -1,3 +1,4 @@
+import random
 import ./fixtures { meter_of }
 import ./meter { Meter }
 import ./sample { Fault, Household }
@@ -98,4 +99,10 @@ test "a broken head shows even beside a zone with its old draw" {
   meter = meter_of(healthy + healthy + healthy + broken + broken)
   expect runs_in(meter, two_zones).filter(run => run.zone == 1).map(run => run.draw)
     == [9100, 9100, 9100, 12_000, 12_000]
+}
+
+test "flow that's never steady is no zone" {
+  var rng = random.new(each(1..=3))
+  meter = meter_of(List.filled_by(14 * 1440, _ => (1, 20.0 * rng.float())))
+  expect runs_in(meter, two_zones).is_empty()
 }
