@@ -33,9 +33,8 @@ fn flagged_zone(shown: Report, zone: ZoneReport) -> Finding? {
   facts = "It drew {shown.unit.flow(draw)} on {odd_runs.size} runs {when}, "
     + "against its normal {shown.unit.flow(trend.normal)}."
   extra = odd_runs.sum(run => (run.draw - trend.normal) * (run.stop - run.start) / 60)
-  has_recovered = flag.to + 2 <= zone.runs.size and trend.unusual(zone.runs.size - 1) is none
   match flag.direction {
-    :high if has_recovered => Finding {
+    :high if trend.has_recovered() => Finding {
       is_warning: true,
       title: "{zone.name} jumped {percent}% for a while",
       detail: "{facts} It's back to normal: a head was mended, or other use hid in those runs.",
@@ -58,9 +57,9 @@ fn leak(shown: Report) -> Finding? {
   last = try wet.last()
   first_day = clock.short_date(wet[0].midnight)
   when = if wet.size == 1 {
-    "on {first_day}"
+    "on {first_day},"
   } else {
-    "from {first_day} to {clock.short_date(last.midnight)}"
+    "first on {first_day} and last on {clock.long_date(last.midnight)},"
   }
 
   lost = report.layer_total(shown.minutes, report.leak_layer)
@@ -73,8 +72,8 @@ fn leak(shown: Report) -> Finding? {
   Finding {
     is_warning: true,
     title: "Flow never stopped on {wet.size.with_noun("night", "nights")}: look for a leak",
-    detail: "It ran all night {when}, most lately at {shown.unit.flow(last.leak)}, "
-      + "and lost {shown.unit.volume(lost)}. {outlook}",
+    detail: "It ran all night {when} at {shown.unit.flow(last.leak)}. "
+      + "In all it lost {shown.unit.volume(lost)}. {outlook}",
   }
 }
 
@@ -104,8 +103,8 @@ fn missing_zones(shown: Report) -> Finding? {
 fn timer_clock(shown: Report) -> Finding? {
   minutes_late =
     runs.in_rounds(shown.runs).filter_map(round => ((try round[0].lateness) + 30).floor_div(60))
-  at_first = try median(minutes_late.first_items(3))
-  lately = try median(minutes_late.last_items(3))
+  at_first = try median(minutes_late.first_items(4))
+  lately = try median(minutes_late.last_items(4))
   has_changed = (lately - at_first).abs() > 15
   if lately.abs() < 5 and not has_changed { return none }
   Finding {
@@ -137,7 +136,7 @@ fn gaps(shown: Report) -> Finding? {
     detail: if shown.unplaced > 0 {
       "The meter gained {shown.unit.volume(shown.unplaced)} in gaps, which isn't in the chart."
     } else {
-      "Those minutes are shaded, and aren't in the totals."
+      "The water of those minutes isn't in the chart or the totals."
     },
   }
 }

@@ -30,8 +30,9 @@ test "a drop that's over gives its dates" {
 
 test "a leak says whether it's still running, and doesn't get a zone flagged" {
   expect said(meter_of(days(2, 4.1) + days(2, 4.1, leak: 1.0))) == [
-    "Flow never stopped on 2 nights: look for a leak. It ran all night from Jan 3 to Jan 4, most "
-      + "lately at 1 gal/min, and lost 2,880 gal. At this rate it's 1,440 gal a day.",
+    "Flow never stopped on 2 nights: look for a leak. It ran all night first on Jan 3 and "
+      + "last on Jan 4, 1970, at 1 gal/min. In all it lost 2,880 gal. "
+      + "At this rate it's 1,440 gal a day.",
   ]
   expect said(meter_of(days(1, 10.1, leak: 0.1) + days(2, 10.1)))[0].ends_with("stopped since.")
 }

@@ -50,6 +50,11 @@ pub fn Trend.new(take draws: List<Size>, wobble: Size) -> Trend {
 
 pub fn Trend.unusual(self, run: Size) -> Direction? { direction_of(@draws[run], @normal, @margin) }
 
+// Whether the flag is two or more runs in the past, and the latest run was normal.
+pub fn Trend.has_recovered(self) -> Bool {
+  @flag is some(flag) and flag.to + 2 <= @draws.size and @unusual(@draws.size - 1) is none
+}
+
 fn direction_of(draw: Size, normal: Size, margin: Size) -> Direction? {
   if draw >= normal + margin { :high } else if draw <= normal - margin { :low } else { none }
 }

@@ -8,6 +8,7 @@ import ./svg { Rect }
 const zone_colors: List<Text> = [
   "#2f9e6b", "#2b7bba", "#d9930d", "#8a63b8", "#1fa5b3",
   "#7f9f1f", "#d566a2", "#8c6239", "#28477a", "#1c5f46",
+  "#c96a1e", "#6f8fe0", "#7a2d6b", "#5f6b22", "#b08f63", "#136b7a",
 ]
 
 pub const other_color = "#a9adb3"

@@ -108,6 +108,7 @@ test "a zone's card has a dot for each run, and a flag only after two odd ones" 
   expect one_odd.count("<circle") == 4 and one_odd.contains("Normally 9.1 gal/min, 4 runs")
   expect not one_odd.lower_ascii().contains("broken head")
   expect lawn_chart(lawn_days([9.1, 9.1, 13.0, 13.0])).contains("Broken head?")
+  expect lawn_chart(lawn_days([9.1, 9.1, 13.0, 13.0, 9.1, 9.1])).contains("Past jump")
   expect lawn_chart(lawn_days([9.1, 9.1, 6.0, 6.0])).contains("Low draw")
 }
 

@@ -70,7 +70,7 @@ fn Graph.dates(self) -> List<Html> {
   y = @frame.bottom() + 20.0
   [
     svg.text(@frame.x, y, :note, clock.short_date(@from)),
-    svg.text(@frame.right(), y, :note, clock.short_date(@to - 1), :end),
+    svg.text(@frame.right(), y, :note, clock.long_date(@to - 1), :end),
   ]
 }
 
@@ -101,7 +101,7 @@ fn zone_card(shown: Report, zone: Zone, card: Rect) -> List<Html> {
   trend = own.trend else return card_top(card, color, own.name, "Not found in the flow", none)
 
   about = "Normally {shown.unit.flow(trend.normal)}, {own.runs.size.with_noun("run", "runs")}"
-  flag = trend.flag.map(raised => badge(raised.direction))
+  flag = trend.flag.map(raised => badge(raised.direction, trend.has_recovered()))
   (least, most) = (trend.draws.min() else trend.normal, trend.draws.max() else trend.normal)
   low = max(min(least, trend.normal - 2 * trend.margin), 0)
   graph = Graph(shown, card, low, max(most, trend.normal + 2 * trend.margin))
@@ -111,9 +111,11 @@ fn zone_card(shown: Report, zone: Zone, card: Rect) -> List<Html> {
     + dots(shown, graph, own, trend, color)
 }
 
-table badge(direction: Direction) -> Text {
-  :high => "▲ Broken head?"
-  :low  => "▼ Low draw"
+table badge(direction: Direction, has_recovered: Bool) -> Text {
+  :high | false => "▲ Broken head?"
+  :high | true  => "▲ Past jump"
+  :low  | false => "▼ Low draw"
+  :low  | true  => "▼ Past drop"
 }
 
 fn normal_band(graph: Graph, trend: Trend) -> List<Html> {
