@@ -1,0 +1,38 @@
+#!/bin/sh
+# Charts a year of readings from twelve zones, with a timer that's 50 minutes late, a head that
+# breaks in October and a leak that starts in December.
+set -eu
+
+awk 'BEGIN {
+  print "zone,days,start,minutes"
+  for (zone = 0; zone < 12; zone++) print "Zone " zone ",daily,02:00,15"
+}' > timetable.csv
+
+awk 'BEGIN {
+  split("31 28 31 30 31 30 31 31 30 31 30 31", days_in, " ")
+  print "time,gallons"
+  for (month = 1; month <= 12; month++) for (day = 1; day <= days_in[month]; day++) {
+    shower = 400 + (day * 7 + month * 13) % 60
+    for (minute = 0; minute < 1440; minute++) {
+      flow = month == 12 ? 0.15 : 0
+      zone = int((minute - 170) / 14)
+      if (minute >= 170 && zone < 12) {
+        draw = 4 + zone * 5 % 12 + (zone == 3 && month >= 10 ? 3 : 0)
+        flow += draw * (0.98 + minute * day % 5 / 100)
+      }
+      if (minute >= shower && minute < shower + 9) flow += 2.1
+      if (minute > 360 && (minute * 31 + day * 17) % 53 == 0) flow += 1.6
+      printf "2026-%02d-%02d %02d:%02d,%.2f\n", month, day, minute / 60, minute % 60, flow
+    }
+  }
+}' > readings.csv
+
+"$PROGRAM" chart readings.csv timetable.csv -o chart.svg 2> findings
+
+cat > expected <<'END'
+Zone 3 jumped 43%: look for a broken head
+Flow never stopped on 31 nights: look for a leak
+The timer runs about 50 min late
+END
+cut -d . -f 1 findings | diff expected -
+test "$(grep -o '<circle' chart.svg | wc -l)" -eq $((12 * 365))
