@@ -3,6 +3,8 @@
 ## Open questions about the spec
 - The spec names both "household use" and "other use". One meter can't tell a shower from a hose,
   so they are one layer, "Household and other use".
+- "Unusual on more than one run" is read as two runs in a row, in the same direction. Odd runs that
+  are far apart are usually other use, so they get a hollow dot and no flag.
 - The spec gives no file formats. README.md has the ones that were chosen.
 
 ## Rules that must always hold
@@ -12,3 +14,24 @@
 4. One odd run never gets a zone flagged. It takes more than one.
 5. My zones are recognized even when the timer's clock is off.
 6. I'm told about flow that never stops overnight, and not about a leak on a night when it stopped.
+
+## Other rules
+- Amounts are rounded to a thousandth of their unit, and may be from 0 to a billion.
+- Times have no zone or offset, and their seconds are dropped. Rows must be in order, with no
+  minute twice, apart from the night hour that repeats when clocks go back, whose rows are added up.
+- A missing or blank minute is shaded and left out of the totals. A day with no readings has no
+  strip. What a running total gains across a gap is reported, and isn't drawn.
+- Zone names that differ only in ASCII case are one zone. Colors repeat after 16 zones.
+- Only one zone runs at a time. A run that's under way at the first reading is other use.
+- A zone is learned only from steady runs that repeat. One that's as small as a shower has to repeat
+  like clockwork. A zone that's never learned is reported, and its water is other use.
+- A run that's off the timetable counts if it's within 6% of just one zone's draw, is from half to
+  twice as long as usual, and is too large for indoor use or follows straight on from such a run.
+- A zone's normal draw is the first level that it holds for two runs, or for three if most runs are
+  lighter. On a coarse meter, an unusual draw also has to be a whole tick away from normal.
+- A zone shows only its latest flag. After two more runs, if the last is normal, it's called past.
+- A night is judged only if it has four hours of readings, one of them without sprinklers. Its leak
+  is the flow of its quietest hour, and is followed into the day for as long as the flow keeps up.
+- On a coarse meter, the minutes between a slow leak's ticks aren't a stop, unless there are over 15.
+- The timer's error is mentioned from five minutes up, as it was on the last few waterings.
+- The chart never replaces one of its inputs, and `sample` never replaces any file.
