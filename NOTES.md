@@ -1,11 +1,7 @@
 # Notes
 
 ## Open questions about the spec
-- The spec names both "household use" and "other use". One meter can't tell a shower from a hose,
-  so they are one layer, "Household and other use".
-- "Unusual on more than one run" is read as two runs in a row, in the same direction. Odd runs that
-  are far apart are usually other use, so they get a hollow dot and no flag.
-- The spec gives no file formats. README.md has the ones that were chosen.
+None.
 
 ## Rules that must always hold
 1. In every minute, the colored layers add up to what my meter measured.
@@ -16,6 +12,8 @@
 6. I'm told about flow that never stops overnight, and not about a leak on a night when it stopped.
 
 ## Other rules
+- Household use and other use are one layer, "Household and other use".
+- "More than one run" means two in a row, in the same direction. Any other odd run gets a hollow dot.
 - Amounts are rounded to a thousandth of their unit, and may be from 0 to a billion.
 - Times have no zone or offset, and their seconds are dropped. Rows must be in order, with no
   minute twice, apart from the night hour that repeats when clocks go back, whose rows are added up.
