@@ -1,5 +1,7 @@
 // These tests run the real main on a simulated machine.
-import server/scenarios { CommandResult, read_file, run_command }
+import server/scenarios { CommandResult, read_file, run_command, write_file }
+import ./clock
+import ./fixtures { repeated }
 
 fn with_tool(scene: fn()) {
   files = [
@@ -52,5 +54,104 @@ test "the sample can be read, and replaces no file" with scenarios {
     before = read_file("readings.csv")
     expect run_command("sample .").exit_code == 3
     expect read_file("readings.csv") == before
+  })
+}
+
+// Readings that begin at this time on each day from July 6, and hold each flow for so many minutes.
+fn readings_from(start: Str, days: [List<(Int, F64)>]) -> Text {
+  first = clock.parse("2026-07-06 {start}") else panic("that's a time")
+  var text = "time,gallons\n"
+  for day, stretches in days {
+    var minute = first + day * clock.minutes_per_day
+    for (minutes, gallons) in stretches {
+      for _ in 0..minutes {
+        text.add("{clock.format(minute)},{gallons}\n")
+        minute += 1
+      }
+    }
+  }
+
+  text
+}
+
+fn once_each(amounts: [F64]) -> List<(Int, F64)> { amounts.map(gallons => (1, gallons)) }
+
+// The text of each element that ends with this tag.
+fn texts_in(picture: Str, tag: Str) -> List<Text> {
+  picture.split_text(tag).list().reversed()[1..].reversed().map(before => {
+    "{before.cut_last('>').1 else panic("the element was opened")}"
+  })
+}
+
+data Charted { findings: List<Text>, picture: Text }
+
+// Runs the command, and checks that the saved chart gives the same findings as standard error.
+fn charted(readings: Str, lines: Str) -> Charted {
+  write_file("readings.csv", readings)
+  write_file("plan.csv", "zone,days,start,minutes\n{lines}\n")
+  result = run_command("chart readings.csv plan.csv -o water.svg")
+  expect result.exit_code == 0 and result.stdout == ""
+
+  picture = read_file("water.svg") else panic("the chart was saved")
+  texts = texts_in(picture, "</text>").map(text => text.replace("&#39;", "'"))
+  heading = texts.find("What to know") else panic("the chart has that heading")
+  count = texts[heading + 1..].find_where(
+    text => text.ends_with("up close") or text.ends_with("run by run")
+  ) else panic("another section follows")
+  in_chart = texts[heading + 1..].first_items(count).join(" ")
+  findings = result.stderr.lines().map(line => "{line}")
+  expect in_chart.replace(". ", " ") == findings.join(" ").replace(". ", " ")
+  Charted { findings, picture }
+}
+
+fn charted_night(stretches: List<(Int, F64)>) -> Charted {
+  charted(readings_from("00:00", [stretches]), "Front,Sat,20:00,20")
+}
+
+test "a cooler that refills every ten minutes is other use on a fine meter" with scenarios {
+  night = repeated(12, [(4, 0.0), (1, 0.83), (9, 0.0), (1, 0.79), (9, 0.0), (1, 0.81), (5, 0.0)])
+  morning = [(4, 0.0), (1, 0.83), (6, 0.0)]
+    + once_each([0.03, 1.17, 0.26, 0.79])
+    + [(9, 0.0), (1, 0.81), (5, 0.0), (1, 0.01), (1, 0.42), (2, 0.0), (1, 0.83), (9, 0.0)]
+    + once_each([0.79, 2.09, 0.05])
+    + [(7, 0.0), (1, 0.81), (5, 0.0)]
+  with_tool(() => {
+    found = charted_night(night + morning)
+    expect found.findings[0].contains("The flow stopped on every night")
+    expect texts_in(found.picture, "</text>").join("|").contains("other use|38 gal|100%")
+  })
+}
+
+test "a slow leak is found on a meter that counts whole gallons" with scenarios {
+  night = repeated(36, [(4, 0.0), (1, 1.0), (5, 0.0)])
+  morning: List<(Int, F64)> = [
+    (4, 0.0),
+    (1, 1.0),
+    (7, 0.0),
+    (1, 1.0),
+    (1, 0.0),
+    (1, 1.0),
+    (9, 0.0),
+    (1, 1.0),
+  ]
+    + [(6, 0.0), (1, 1.0), (2, 0.0), (1, 1.0), (9, 0.0), (1, 1.0), (1, 2.0), (8, 0.0), (1, 1.0)]
+    + [(5, 0.0)]
+  with_tool(() => {
+    expect charted_night(night + morning).findings[0].starts_with("Flow never stopped on 1 night")
+  })
+}
+
+test "a drip is found on a fine meter" with scenarios {
+  drip = [(1, 0.01), (3, 0.0)]
+  morning = repeated(2, drip)
+    + once_each([0.01, 0.0, 0.0, 0.03, 1.18, 0.26, 0.0, 0.0])
+    + repeated(3, drip)
+    + once_each([0.01, 0.0, 0.01, 0.42])
+    + repeated(3, drip)
+    + once_each([0.01, 2.09, 0.05, 0.0])
+    + repeated(3, drip)
+  with_tool(() => {
+    found = charted_night(repeated(90, drip) + morning)
+    expect found.findings[0].starts_with("Flow never stopped on 1 night")
   })
 }
