@@ -44,3 +44,63 @@ test "a leak is followed from when it starts until it's mended" {
     leaked([(900, 0.0), (1000, 0.3), (10, 2.3), (90, 0.3), (200, 0.0), (10, 2.0), (1200, 0.0)])
   expect found == List.filled(900, 0) + List.filled(1100, 300) + List.filled(1410, 0)
 }
+
+// What a meter counts in, from a thousandth of a gallon to a whole one.
+table Tick   | gallons: F64 {
+  thousandth | 0.001
+  hundredth  | 0.01
+  tenth      | 0.1
+  whole      | 1.0
+}
+
+type BurstTicks = Int where 4 <= it <= 500
+type DryMinutes = Int where 1 <= it <= 20
+type MinuteOfTwoDays = Int where 0 <= it < 2880
+
+test "bursts are never a leak, if the meter shows at any time that it counts less" (
+  tick: Tick,
+  burst: BurstTicks,
+  dry: DryMinutes,
+  single_tick_at: MinuteOfTwoDays,
+) {
+  cycle = [(1, F64(burst) * tick.gallons), (dry, 0.0)]
+  var readings = meter_of(repeated(1440, cycle)).readings
+  readings.truncate(2880)
+  readings[single_tick_at].amount = readings[0].amount / burst
+  found = nights(readings, List.filled(2880, false))
+  expect found.map(night => night.leak) == [0, 0]
+  expect amounts(readings, found).sum() == 0
+}
+
+test "nor are they the rest of a leak that has stopped" (burst: BurstTicks, dry: DryMinutes) {
+  day = repeated(20, [(dry, 0.0), (1, 0.2 + F64(burst) / 100.0)]) + [(1, 0.01)]
+  expect leaked([(360, 0.1)] + day).sum() == 36_000
+}
+
+test "a leak that sags for a minute is still followed" {
+  expect leaked([(400, 0.3), (1, 0.1), (99, 0.3), (30, 0.0), (1, 0.01)]).sum() == 149_800
+}
+
+// From ten ticks a minute to one in 15 minutes.
+type SecondsPerTick = Int where 6 <= it <= 900
+
+// A steady flow, as a meter shows it that has counted for `head_start` seconds already.
+fn steady(tick: Tick, wait: SecondsPerTick, head_start: Int) -> List<(Int, F64)> {
+  List.filled_by(420, minute => {
+    seconds = head_start + minute * 60
+    (1, F64((seconds + 60) / wait - seconds / wait) * tick.gallons)
+  })
+}
+
+test "a steady flow is always a leak, whatever the meter counts in" (
+  tick: Tick,
+  wait: SecondsPerTick,
+  head_start: u16,
+) {
+  readings = meter_of(steady(tick, wait, head_start)).readings
+  expect nights(readings, readings.map(_ => false))[0].leak > 0
+}
+
+test "a drip of a hundredth of a gallon every eight or nine minutes is found" {
+  expect nightly(repeated(25, [(1, 0.01), (7, 0.0), (1, 0.01), (8, 0.0)])) == [2]
+}
