@@ -9,7 +9,8 @@ None.
 3. Water that fits no zone is shown as other use, and isn't blamed on my sprinklers.
 4. One odd run never gets a zone flagged. It takes more than one.
 5. My zones are recognized even when the timer's clock is off.
-6. I'm told about flow that never stops overnight, and not about a leak on a night when it stopped.
+6. I'm told about flow that never stops overnight, and not about a leak on a night when my meter
+   shows that it stopped.
 
 ## Other rules
 - Household use and other use are one layer, "Household and other use".
@@ -30,6 +31,8 @@ None.
 - A zone shows only its latest flag. After two more runs, if the last is normal, it's called past.
 - A night is judged only if it has four hours of readings, one of them without sprinklers. Its leak
   is the flow of its quietest hour, and is followed into the day for as long as the flow keeps up.
-- On a coarse meter, the minutes between a slow leak's ticks aren't a stop, unless there are over 15.
+- A meter's tick is the smallest amount above zero in any minute of the readings, by day or night.
+  A night's dry spell is a stop if it's over 15 minutes, or over one and a half times the wait
+  between ticks at the flow of its quietest hour. By day, a leak ends after three such waits.
 - The timer's error is mentioned from five minutes up, as it was on the last few waterings.
 - The chart never replaces one of its inputs, and `sample` never replaces any file.

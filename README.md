@@ -34,6 +34,8 @@ from the others, and a run half or twice as long. Days are weekdays, `daily`, `o
 
 **Flags.** A zone is flagged when two runs in a row are at least 15% above its normal draw, or two
 are that far below it. A night is flagged when the flow never stops from midnight to 06:00.
+Minutes that read 0 are a stop, unless they're just the wait between the meter's ticks. A tick is
+taken to be the smallest amount above zero in any minute of the readings.
 
 ## What's proved
 
@@ -54,4 +56,6 @@ are that far below it. A night is flagged when the flow never stops from midnigh
 
 - Two zones that run back to back with the same draw are parted by the timetable's minutes.
 - A shower that covers a whole short run looks like a jump. Twice in a row, that raises a flag.
+- Something that refills in bursts, such as a cooler or a leaking toilet, is other use on a fine
+  meter, and can look like a leak on a coarse one.
 - A head that was broken before the first reading looks normal.

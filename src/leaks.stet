@@ -10,23 +10,28 @@ const least_readings = 4 * 60
 const longest_dry_spell = 15
 
 // The readings of the night are those in `from..to`. `leak` is a flow, and is 0 if the flow
-// stopped. `tick` is the least that the meter showed.
-pub data Night { midnight: Minute, from: Size, to: Size, leak: Size, tick: Size }
+// stopped. `least` is its smallest amount above zero.
+pub data Night { midnight: Minute, from: Size, to: Size, leak: Size, least: Size }
+
+// A meter counts no coarser than the least that it shows for any minute, by day or night.
+fn least_amount(readings: [Reading]) -> Size {
+  readings.map(reading => reading.amount).filter(amount => amount > 0).min() else 0
+}
 
 // `is_watering` says for each reading whether a zone was running.
 pub fn nights(readings: [Reading], is_watering: [Bool]) -> List<Night> {
   require is_watering.size == readings.size
 
+  tick = least_amount(readings)
   var found = List<Night>(), from = 0
   for day in readings.chunks_by(reading => clock.day(reading.minute)) {
     size = day.count(reading => clock.minute_of_day(reading.minute) < night_minutes)
     amounts = day[..size].map(reading => Int(reading.amount))
     if size >= least_readings
-        and quietest_hour(amounts, is_watering[from..from + size]) is some(flow) {
-      tick = amounts.filter(amount => amount > 0).min() else 0
-      leak = if has_stop(amounts, flow, tick) { 0 } else { flow }
+        and quietest_hour(amounts, is_watering[from..from + size]) is some(hourly) {
+      leak = if has_stop(amounts, hourly, tick) { 0 } else { hourly.ceil_div(60) }
       midnight = clock.day(day[0].minute) * clock.minutes_per_day
-      found.push(Night { midnight, from, to: from + size, leak, tick })
+      found.push(Night { midnight, from, to: from + size, leak, least: least_amount(day[..size]) })
     }
 
     from += day.size
@@ -35,22 +40,22 @@ pub fn nights(readings: [Reading], is_watering: [Bool]) -> List<Night> {
   found
 }
 
-// The mean flow of the quietest hour without sprinklers, or none if they left no hour free.
+// The water of the quietest hour without sprinklers, or none if they left no hour free.
 fn quietest_hour(amounts: [Int], is_watering: [Bool]) -> Int? {
   var idle = List<Int>()
   for index, amount in amounts {
     if not is_watering[index] { idle.push(amount) }
   }
 
-  idle.chunks(60).filter(hour => hour.size == 60).map(hour => hour.sum().ceil_div(60)).min()
+  idle.chunks(60).filter(hour => hour.size == 60).map(hour => hour.sum()).min()
 }
 
-// Whether the meter stood still for longer than this flow would take to move it.
-fn has_stop(amounts: [Int], flow: Int, tick: Int) -> Bool {
+// Whether the meter stood still for well over the time that this much an hour takes to move it.
+fn has_stop(amounts: [Int], hourly: Int, tick: Int) -> Bool {
   var dry_minutes = 0
   for amount in amounts {
     dry_minutes = if amount == 0 { dry_minutes + 1 } else { 0 }
-    if dry_minutes > longest_dry_spell or dry_minutes * flow * 2 > tick * 3 { return true }
+    if dry_minutes > longest_dry_spell or dry_minutes * hourly > tick * 90 { return true }
   }
 
   false
@@ -59,14 +64,14 @@ fn has_stop(amounts: [Int], flow: Int, tick: Int) -> Bool {
 // The leak's part of each reading. A night's leak is followed into the day on both sides, for as
 // long as the flow keeps up and no other night says otherwise.
 pub fn amounts(readings: [Reading], all_nights: [Night]) -> List<Size> {
+  tick = least_amount(readings)
   var flows: List<Size> = List.filled(readings.size, 0)
   for index, night in all_nights {
     if night.leak == 0 { continue }
     before = readings[all_nights.get(index - 1)?.to else 0..night.from]
     after = readings[night.to..all_nights.get(index + 1)?.from else readings.size]
-    for at in night.from - reach(before.reversed(), night)..night.to + reach(after, night) {
-      flows[at] = max(flows[at], night.leak)
-    }
+    from = night.from - reach(before.reversed(), night, tick)
+    for at in from..night.to + reach(after, night, tick) { flows[at] = max(flows[at], night.leak) }
   }
 
   // What leaks between a coarse meter's ticks is owed until the next one.
@@ -80,12 +85,13 @@ pub fn amounts(readings: [Reading], all_nights: [Night]) -> List<Size> {
   flows
 }
 
-// How many of these readings pass before the flow stays under half of the night's leak.
-fn reach(readings: [Reading], night: Night) -> Int {
+// How many of these readings pass before the flow stays under half of the night's leak. It may sag
+// for a while, but a dry minute is excused only as the wait for a tick.
+fn reach(readings: [Reading], night: Night, tick: Int) -> Int {
   var reached = 0, shortfall = 0
   for index, reading in readings {
     shortfall = max(shortfall + night.leak - 2 * reading.amount, 0)
-    if shortfall > 3 * night.tick { break }
+    if shortfall > 3 * if reading.amount == 0 { tick } else { night.least } { break }
     if shortfall == 0 { reached = index + 1 }
   }
 
