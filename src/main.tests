@@ -155,3 +155,86 @@ test "a drip is found on a fine meter" with scenarios {
     expect found.findings[0].starts_with("Flow never stopped on 1 night")
   })
 }
+
+// Six mornings of three zones, of which the last `heavy_days` have a broken head.
+fn charted_yard(
+  minutes: [Int; 3],
+  sound: List<(Int, F64)>,
+  broken: List<(Int, F64)>,
+  heavy_days: Int = 3,
+) -> Charted {
+  days = List.filled_by(6, day => {
+    [(10, 0.0)] + (if day < 6 - heavy_days { sound } else { broken }) + [(10, 0.0)]
+  })
+
+  [front, back, side] = minutes
+  charted(
+    readings_from("04:50", days),
+    "Front,daily,05:00,{front}\nBack,daily,05:{front},{back}\nSide,daily,05:{front + back},{side}",
+  )
+}
+
+// The draw that each dot gives, zone by zone.
+fn Charted.dots(self) -> List<F64> {
+  texts_in(@picture, " gal/min</title></circle>").map(tip => {
+    tip.cut_last(' ').1?.to_float() else panic("a dot's tip ends with its draw")
+  })
+}
+
+// Apart from the minutes between one morning and the next, which have no readings.
+fn Charted.titles(self) -> List<Text> {
+  @findings.map(line => "{line.cut('.').0}").filter(title => not title.starts_with("No reading"))
+}
+
+fn thrice_each(draws: [F64]) -> List<F64> { draws.flat_map(draw => List.filled(3, draw)) }
+
+fn with_minute_pauses(back: F64) -> List<(Int, F64)> {
+  once_each([4.0])
+    + [(19, 12.0), (1, 8.0), (1, back / 3.0), (19, back), (1, back * 2.0 / 3.0)]
+    + [(1, 4.67), (9, 14.0), (1, 9.33)]
+}
+
+test "a pause of a minute doesn't hide a broken head" with scenarios {
+  with_tool(() => {
+    found = charted_yard([20, 20, 10], with_minute_pauses(6.0), with_minute_pauses(9.0))
+    expect found.titles() == ["Back jumped 50%: look for a broken head"]
+    expect found.dots() == thrice_each([12.0, 12.0, 6.0, 9.0, 14.0, 14.0])
+  })
+}
+
+test "nor does a pause of 30 seconds" with scenarios {
+  front = once_each([10.0]) + [(14, 12.0)]
+  side = once_each([5.83]) + [(9, 7.0), (1, 1.17)]
+  with_tool(() => {
+    found = charted_yard(
+      [15, 15, 10],
+      front + [(1, 4.0), (14, 6.0), (1, 4.0)] + side,
+      front + [(1, 5.0), (14, 9.0), (1, 6.0)] + side,
+    )
+    expect found.titles() == ["Back jumped 50%: look for a broken head"]
+    expect found.dots() == thrice_each([12.0, 12.0, 6.0, 9.0, 7.0, 7.0])
+  })
+}
+
+test "a pause of two minutes doesn't move the blame to another zone" with scenarios {
+  front = once_each([4.0]) + [(11, 8.0), (1, 4.0), (1, 0.0)]
+  back = once_each([4.0]) + [(7, 8.0), (1, 4.0), (1, 0.0)]
+  with_tool(() => {
+    found = charted_yard(
+      [12, 8, 8],
+      front + back + [(1, 5.0), (7, 10.0), (1, 5.0)],
+      front + back + [(1, 7.5), (7, 15.0), (1, 7.5)],
+    )
+    expect found.titles() == ["Side jumped 50%: look for a broken head"]
+    expect found.dots() == thrice_each([8.0, 8.0, 8.0, 8.0, 10.0, 15.0])
+  })
+}
+
+test "with a pause, one heavy run gets its dot and no flag" with scenarios {
+  with_tool(() => {
+    found =
+      charted_yard([20, 20, 10], with_minute_pauses(6.0), with_minute_pauses(9.0), heavy_days: 1)
+    expect found.titles() == ["Nothing is flagged"]
+    expect found.dots()[6..12] == [6.0, 6.0, 6.0, 6.0, 6.0, 9.0]
+  })
+}
