@@ -11,6 +11,7 @@ None.
 5. My zones are recognized even when the timer's clock is off.
 6. I'm told about flow that never stops overnight, and not about a leak on a night when my meter
    shows that it stopped.
+7. A pause between my valves doesn't hide a broken head, or move the blame to another zone.
 
 ## Other rules
 - Household use and other use are one layer, "Household and other use".
@@ -22,6 +23,8 @@ None.
   strip. What a running total gains across a gap is reported, and isn't drawn.
 - Zone names that differ only in ASCII case are one zone. Colors repeat after 16 zones.
 - Only one zone runs at a time. A run that's under way at the first reading is other use.
+- The timer has one pause, which is learned from handovers between runs that aren't heavy. A dip
+  that's longer than that is put down to other use. A pause is no part of either run.
 - A zone is learned only from steady runs that repeat. One that's as small as a shower has to repeat
   like clockwork. A zone that's never learned is reported, and its water is other use.
 - A run that's off the timetable counts if it's within 6% of just one zone's draw, is from half to

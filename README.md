@@ -27,6 +27,7 @@ on the dial. Minutes may be missing.
 **The timetable** has a row for each time that a zone starts. A start may be some 20 minutes out
 from the others, and a run half or twice as long. Days are weekdays, `daily`, `odd` or `even`. For
 "every third day", write `daily`. Zones with the same start take turns, in the order listed.
+If the timer pauses between valves, for up to two minutes, leave that out: it's learned.
 
     zone,days,start,minutes
     Front lawn,Mon Wed Fri,05:30,20
@@ -51,11 +52,18 @@ taken to be the smallest amount above zero in any minute of the readings.
 - All the estimates: the timer's clock, which water is a zone's, each run's draw, the normal draw
   and the leaks. On made-up households with clock errors, rain days, adjusted run times and dead
   valves, at least 96% of the water goes to its true source. No real meter's data has been tried.
+- Pauses between valves. In made-up yards with any pause up to two minutes, from any second of the
+  minute, and no other use, every run of four minutes or more is found, with its draw to within 6%
+  (or 0.2 gal/min, if all the readings are whole gallons), and only a broken head is flagged.
+- The nights. A steady flow is a leak whatever the meter counts in, if it ticks at least every 15
+  minutes. Bursts of four ticks or more with dry minutes between them never are.
 
 ## What one meter can't tell
 
-- Two zones that run back to back with the same draw are parted by the timetable's minutes.
+- Two zones with the same draw and no pause between them are parted by the timetable's minutes.
 - A shower that covers a whole short run looks like a jump. Twice in a row, that raises a flag.
 - Something that refills in bursts, such as a cooler or a leaking toilet, is other use on a fine
   meter, and can look like a leak on a coarse one.
+- A zone that runs for two minutes or less can be mistaken for a pause, or lost between two. On a
+  meter that counts whole gallons, a short pause can still hide a jump of a gallon or two a minute.
 - A head that was broken before the first reading looks normal.

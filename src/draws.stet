@@ -4,13 +4,13 @@ import ./flow { Flow }
 import ./habits { Habits }
 import ./matching { Match }
 import ./numbers { median }
-import ./steps { Pulse }
+import ./steps { Pulse, Step }
 
 // Returns a round's accepted matches, each with its draw measured again.
 pub fn measure(flow: Flow, learned: Habits, matches: [Match]) -> List<Match> {
   (some(first), some(last)) = (matches.first(), matches.last()) else return []
   other_steps = flow.steps_around(first.start, last.stop).filter(step => {
-    not matches.any(found => step.at == found.start or step.at == found.stop)
+    not matches.any(found => step.end() == found.start or step.at == found.stop)
   })
 
   other_uses = steps.pair(other_steps, flow.tolerance)
@@ -21,6 +21,7 @@ pub fn measure(flow: Flow, learned: Habits, matches: [Match]) -> List<Match> {
     usual = learned.draw(found.slot.zone, found.start) else panic("an accepted zone has a habit")
     draw = glimpsed_alone(flow, found, background, light)
       else glimpsed_beside(flow, found, matches, background, light)
+      else under_lasting_use(flow, found, matches, background, light)
       else least_surprising(flow, found, background, other_uses, usual)
     Match { ..found, draw }
   })
@@ -30,7 +31,7 @@ pub fn measure(flow: Flow, learned: Habits, matches: [Match]) -> List<Match> {
 // minute, the rest was other use. A minute beside a pause doesn't count, since it's only a part.
 fn glimpsed_alone(flow: Flow, found: Match, background: Int, light: Int) -> Int? {
   if not is_heavy(found.draw, light) { return none }
-  amounts = flow.during(found.start, found.stop).map(reading => reading.amount - background)
+  amounts = flow.amounts_during(found.start, found.stop).map(amount => amount - background)
   var glimpses = List<Int>()
   for at, amount in amounts {
     is_beside_pause = amounts[max(at - 1, 0)..].first_items(3)
@@ -45,13 +46,44 @@ fn glimpsed_alone(flow: Flow, found: Match, background: Int, light: Int) -> Int?
 // the light draw shows just outside it, and is no other zone's.
 fn glimpsed_beside(flow: Flow, found: Match, round: [Match], background: Int, light: Int) -> Int? {
   if not is_heavy(found.draw, light) { return none }
-  outside = [flow.step_at(found.start)?.before, flow.step_at(found.stop)?.after]
+  outside = [flow.step_ending_at(found.start)?.before, flow.step_at(found.stop)?.after]
   outside.filter_map(level => level.map(amount => amount - background)).first_where(draw => {
     is_light(draw, light) and not round.any(other => flow.tolerance.agree(other.draw, draw))
   })
 }
 
-fn is_heavy(draw: Int, light: Int) -> Bool { draw * 10 >= light * 11 }
+// A pause can hide one end of a shower, and the minute that would have been a glimpse. If the
+// shower outlasts the run, it shows at the other end, on top of the next zone or by itself.
+fn under_lasting_use(
+  flow: Flow,
+  found: Match,
+  round: [Match],
+  background: Int,
+  light: Int,
+) -> Int? {
+  if flow.timer_pause == 0 or not is_heavy(found.draw, light) { return none }
+  var ends = List<(Step, Match?)>()
+  if flow.step_ending_at(found.start) is some(step) {
+    outward = Step { ..step, before: step.after, after: step.before }
+    ends.push((outward, round.first_where(other => other.stop == step.at)))
+  }
+
+  if flow.step_at(found.stop) is some(step) {
+    ends.push((step, round.first_where(other => other.start == step.end())))
+  }
+
+  for (outward, neighbor) in ends {
+    // What's beyond a pause is a valve, even if it isn't a known zone's.
+    if neighbor is none and outward.pause > 0 { continue }
+    other_use = outward.after - background - (neighbor?.draw else 0)
+    draw = outward.before - background - other_use
+    if other_use > flow.tolerance.at(outward.after) and is_light(draw, light) { return draw }
+  }
+
+  none
+}
+
+pub fn is_heavy(draw: Int, light: Int) -> Bool { draw * 10 >= light * 11 }
 
 fn is_light(draw: Int, light: Int) -> Bool { (draw - light).abs() * 20 <= light }
 
@@ -71,7 +103,7 @@ fn least_surprising(
 
   levels = [
     flow.held_level(alone)?.flow,
-    flow.step_at(found.start)?.after,
+    flow.step_ending_at(found.start)?.after,
     flow.step_at(found.stop)?.before,
   ]
   draws = levels.filter_map(level => level.map(amount => amount - background))

@@ -16,7 +16,7 @@ pub fn find(flow: Flow, learned: Habits, from: Second, to: Second) -> List<Extra
     busy_until = found.last()?.pulse.stop
     if busy_until is some(stop) and start.at < stop { continue }
 
-    is_handover = busy_until == start.at
+    is_handover = busy_until is some(stop) and start.at - stop <= flow.timer_pause
     fitting = learned.zones().filter_map(zone => {
       ExtraRun { zone, pulse: try run_from(flow, learned, zone, start, to, is_handover) }
     })
@@ -42,13 +42,13 @@ fn run_from(
   background = flow.background(start.at, start.at)
 
   // It stops where the flow falls, or where it rises just when the next valve is due.
-  stops =
-    flow.steps_between(start.at + usual_seconds / 2, min(start.at + usual_seconds * 2, latest_stop))
+  opens = start.end()
+  stops = flow.steps_between(opens + usual_seconds / 2, min(opens + usual_seconds * 2, latest_stop))
   stop = try stops
     .filter(step => flow.tolerance.agree(step.before, usual + background))
-    .first_where(step => step.size() < 0 or (step.at - start.at - usual_seconds).abs() <= 60)
-  level = try flow.level_during(start.at, stop.at)
-  pulse = Pulse { start: start.at, stop: stop.at, draw: level.flow - background }
+    .first_where(step => step.size() < 0 or (step.at - opens - usual_seconds).abs() <= 60)
+  level = try flow.level_during(opens, stop.at)
+  pulse = Pulse { start: opens, stop: stop.at, draw: level.flow - background }
   if (pulse.draw - usual).abs() * 100 > 6 * usual { return none }
   if not is_handover and matching.could_be_indoors([pulse], flow.unit) { return none }
 

@@ -1,14 +1,25 @@
 // The meter's flow with its steps, and how much a valve drew between two of them.
 import ./clock { Second }
 import ./meter { Meter, Reading, Unit }
+import ./numbers { median }
 import ./steps { Step, Tolerance }
 
-pub data Flow { unit: Unit, readings: [Reading], steps: List<Step>, tolerance: Tolerance }
+pub data Flow {
+  unit: Unit,
+  readings: [Reading],
+  steps: List<Step>,
+  tolerance: Tolerance,
+  timer_pause: Int = 0,  // the steps allow for a pause of this many seconds between valves
+}
 
 pub fn Flow.of(meter: Meter) -> Flow {
   tolerance = Tolerance.of(meter)
   found = steps.find(meter.readings, tolerance)
   Flow { unit: meter.unit, readings: meter.readings, steps: found, tolerance }
+}
+
+pub fn Flow.with_pause(self, timer_pause: Int) -> Flow {
+  Flow { ..self, steps: steps.find(@readings, @tolerance, timer_pause), timer_pause }
 }
 
 // How far around a run to look for the flow that was there without it.
@@ -25,6 +36,11 @@ pub fn Flow.steps_between(self, from: Second, to: Second) -> [Step] {
 }
 
 pub fn Flow.step_at(self, at: Second) -> Step? { @steps_between(at, at).first() }
+
+pub fn Flow.step_ending_at(self, end: Second) -> Step? {
+  step = try @steps.get(@steps.partition_point(earlier => earlier.end() < end))
+  if step.end() == end { step } else { none }
+}
 
 pub fn Flow.steps_around(self, start: Second, stop: Second) -> [Step] {
   @steps_between(start - surroundings, stop + surroundings)
@@ -57,5 +73,21 @@ pub fn Flow.held_level(self, amounts: [Int]) -> Level? {
 }
 
 pub fn Flow.level_during(self, start: Second, stop: Second) -> Level? {
-  @held_level(@during(start, stop).map(reading => Int(reading.amount)))
+  @held_level(@amounts_during(start, stop))
+}
+
+// The amounts of a run's whole minutes. A few seconds of a pause or of the next valve pass for
+// wobble, so if the timer pauses, a minute at either end that's slightly off is left out.
+pub fn Flow.amounts_during(self, start: Second, stop: Second) -> List<Int> {
+  var amounts = @during(start, stop).map(reading => Int(reading.amount))
+  if @timer_pause == 0 or amounts.size < 3 { return amounts }
+  middle = median(amounts) else panic("there are amounts")
+  if @is_slightly_off(amounts[amounts.size - 1], middle) { _ = amounts.pop() }
+  if @is_slightly_off(amounts[0], middle) { _ = amounts.remove(0) }
+  amounts
+}
+
+// That's too little to be the difference between a broken head and a sound one.
+fn Flow.is_slightly_off(self, amount: Int, level: Int) -> Bool {
+  0 < (amount - level).abs() <= max(@tolerance.at(level), level / 12)
 }

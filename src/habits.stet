@@ -9,8 +9,10 @@ import ./timetable { Slot, Zone }
 // The matches that are believed, in order of time, for each zone and each line of the timetable.
 pub type Habits { by_zone: Map<Zone, List<Match>>, by_entry: Map<Size, List<Match>> }
 
-// A match that could be indoor use has to repeat like clockwork before it's believed.
-data Sighting { found: Match, could_be_indoors: Bool }
+// A match that could be indoor use has to repeat like clockwork before it's believed. The
+// timer's pauses may have delayed it by `waited` seconds. One that makes no dip may also have put
+// its length out by `blur` seconds.
+data Sighting { found: Match, could_be_indoors: Bool, waited: Int, blur: Int }
 
 // `planned` are all the slots for which there are readings.
 pub fn learn(flow: Flow, planned: [Slot], rounds: [List<Match>]) -> Habits {
@@ -44,7 +46,13 @@ fn sightings(flow: Flow, round: [Match]) -> List<Sighting> {
     if to < round.size and round[to].start - round[to - 1].stop <= longest_handover { continue }
     could_be_indoors =
       matching.could_be_indoors(round[from..to].map(found => found.pulse()), flow.unit)
-    for found in round[from..to] { seen.push(Sighting { found, could_be_indoors }) }
+
+    // A pause of a few seconds can't be learned, so a little is allowed for with any timer.
+    blur = if to - from == 1 { 0 } else if flow.timer_pause > 0 { 60 } else { 10 }
+    for turn, found in round[from..to] {
+      seen.push(Sighting { found, could_be_indoors, waited: turn * flow.timer_pause, blur })
+    }
+
     from = to
   }
 
@@ -57,7 +65,8 @@ fn is_believed(sighting: Sighting, neighbors: [Match], chances: Int) -> Bool {
   if found.steadiness < 1.0 / 3.0 { return false }
   alike = neighbors.filter(other => is_alike(found.draw, other.draw))
   if sighting.could_be_indoors {
-    witnesses = alike.count(other => keeps_time(found, other)) + Int(keeps_timetable(found))
+    witnesses =
+      alike.count(other => keeps_time(found, other)) + Int(keeps_timetable(found, sighting.waited))
     witnesses >= (chances - 1).clamp(1, 2)
   } else {
     chances <= 2 or alike.any(other => (found.lateness() - other.lateness()).abs() <= 2 * roughness)
@@ -67,13 +76,15 @@ fn is_believed(sighting: Sighting, neighbors: [Match], chances: Int) -> Bool {
 fn is_alike(draw: Int, usual: Int) -> Bool { (draw - usual).abs() * 100 <= 15 * usual }
 
 // Allows for a clock that drifts by half a minute a day.
-fn keeps_time(a: Match, b: Match) -> Bool {
+fn keeps_time(a: Match, b: Match, blur: Int = 0) -> Bool {
   drift = min((a.start - b.start).abs() / 86_400 * 30, 5 * 60)
-  (a.lateness() - b.lateness()).abs() <= 90 + drift and (a.seconds() - b.seconds()).abs() <= 60
+  (a.lateness() - b.lateness()).abs() <= 90 + drift
+    and (a.seconds() - b.seconds()).abs() <= 60 + blur
 }
 
-fn keeps_timetable(found: Match) -> Bool {
-  found.lateness().abs() <= 120 and (found.seconds() - found.slot.minutes * 60).abs() <= 60
+fn keeps_timetable(found: Match, waited: Int) -> Bool {
+  -120 <= found.lateness() <= 120 + waited
+    and (found.seconds() - found.slot.minutes * 60).abs() <= 60
 }
 
 // Habits change, as when a head breaks or the timer is adjusted, so only five examples are used.
@@ -120,7 +131,7 @@ fn Habits.fits(self, sighting: Sighting) -> Bool {
   found = sighting.found
   usual = @draw(found.slot.zone, found.start) else return false
   examples = nearest(@by_entry, found.slot.entry, found.start)
-  is_on_time = examples.any(example => keeps_time(found, example))
+  is_on_time = examples.any(example => keeps_time(found, example, sighting.blur))
   if sighting.could_be_indoors {
     is_example = examples.has(found)
     return is_example or (is_on_time and (is_alike(found.draw, usual) or found.draw > usual))

@@ -71,7 +71,7 @@ pub fn align(
   var best_by_stop = Map<Second, Alignment>()
   for index, slot in round.slots {
     var openings = flow.steps_between(slot.start * 60 + least_late, slot.start * 60 + most_late)
-      .map(step => Opening { edge: edge_at(step), earlier: [], points: 0.0, is_handover: false })
+      .map(step => Opening { edge: start_at(step), earlier: [], points: 0.0, is_handover: false })
     for _, earlier in best_by_stop { openings.append(openings_after(flow, earlier, slot)) }
 
     for opening in best_at_each_time(openings) {
@@ -99,20 +99,21 @@ pub fn align(
   best_by_stop.values().filter(alignment => alignment.score() > 0.0)
 }
 
-fn edge_at(step: Step) -> Edge { Edge { at: step.at, step } }
+fn start_at(step: Step) -> Edge { Edge { at: step.end(), step } }
 
-// The next run follows at once, or after about the pause that the timetable has.
+fn stop_at(step: Step) -> Edge { Edge { at: step.at, step } }
+
+// The next run follows as soon as the timer lets it, or after about the pause in the timetable.
 fn openings_after(flow: Flow, earlier: Alignment, slot: Slot) -> List<Opening> {
   previous = earlier.matches[earlier.matches.size - 1]
   due = previous.stop + (slot.start - previous.slot.end()) * 60
-  var edges = flow.steps_between(previous.stop, due + roughness).map(step => edge_at(step))
-  if not edges.any(edge => edge.at == previous.stop) {
-    edges.push(Edge { at: previous.stop, step: none })
-  }
+  handover = flow.step_at(previous.stop)?.end() else previous.stop
+  var edges = flow.steps_between(previous.stop, due + roughness).map(step => start_at(step))
+  if not edges.any(edge => edge.at == handover) { edges.push(Edge { at: handover, step: none }) }
 
   edges.map(edge => {
-    off_by = min(edge.at - previous.stop, (edge.at - due).abs())
-    is_handover = edge.at == previous.stop
+    off_by = min(edge.at - handover, (edge.at - due).abs())
+    is_handover = edge.at == handover
     points = if is_handover { earlier.points } else { earlier.score() }
     Opening {
       edge,
@@ -133,7 +134,7 @@ fn best_at_each_time(openings: [Opening]) -> List<Opening> {
 fn possible_stops(flow: Flow, start: Second, expected: Expected) -> List<Edge> {
   due = start + expected.seconds
   var stops = flow.steps_between(start + expected.seconds * 2 / 5, start + expected.seconds * 5 / 2)
-    .map(step => edge_at(step))
+    .map(step => stop_at(step))
   if not stops.any(stop => (stop.at - due).abs() <= 90) { stops.push(Edge { at: due, step: none }) }
   stops
 }
@@ -148,7 +149,11 @@ fn judge(flow: Flow, background: Int, opening: Opening, stop: Edge, expected: Ex
   if draw < flow.tolerance.at(level.flow) { return none }
 
   seconds = stop.at - start.at
-  var points = level.share - 1.5 * log_ratio(seconds, expected.seconds)
+
+  // A start with no step is reckoned from an earlier one, which a pause may have seemed to move.
+  leeway = if start.step is none { 30 } else { 0 }
+  nearest = expected.seconds.clamp(seconds - leeway, seconds + leeway)
+  var points = level.share - 1.5 * log_ratio(nearest, expected.seconds)
   points += edge_points(flow, start.step?.after, level.flow)
   points += edge_points(flow, stop.step?.before, level.flow)
   if not opening.is_handover { points -= shortfall(start.step?.size() else 0, draw) }

@@ -46,6 +46,17 @@ test "the broken zone is flagged, and only that one" {
   expect flagged_zones(Household { seed }).is_empty()
 }
 
+test "so it is with a pause between valves, a clock that drifts and any meter" {
+  household = Household {
+    ..sample.troubled(),
+    pause: each(20, 60, 120),
+    tick: each(10, 1000),
+    timer_drift: 13,
+  }
+
+  expect flagged_zones(household) == ["Back lawn"]
+}
+
 test "a head that broke before the last run isn't flagged yet" {
   expect flagged_zones(Household { broken_head: Fault { zone: 0, day: 18, extra: 5.0 } }).is_empty()
 }

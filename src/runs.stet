@@ -6,6 +6,7 @@ import ./extra_runs
 import ./flow { Flow }
 import ./habits { Habits }
 import ./matching { Expected, Match, roughness }
+import ./pauses
 import ./steps { Pulse }
 import ./timer
 import ./timetable { Round, Slot, Timetable, Zone }
@@ -14,10 +15,15 @@ import ./timetable { Round, Slot, Timetable, Zone }
 pub data Run { zone: Zone, start: Second, stop: Second, draw: Size, lateness: Int? }
 
 // The runs are in order of time, and don't overlap.
-pub fn find(flow: Flow, plan: Timetable) -> List<Run> {
-  rounds = plan.rounds(dates_near(flow))
-  errors = timer.clock_errors(flow, rounds)
-  planned = metered_slots(flow, rounds, errors)
+pub fn find(metered: Flow, plan: Timetable) -> List<Run> {
+  rounds = plan.rounds(dates_near(metered))
+
+  // Until the timer's own pause is known, any short dip in the flow may be one.
+  lenient = metered.with_pause(steps.longest_pause)
+  errors = timer.clock_errors(lenient, rounds)
+  planned = metered_slots(lenient, rounds, errors)
+  guessed = match_rounds(lenient, rounds, errors, slot => matching.as_planned(slot))
+  flow = metered.with_pause(pauses.longest(lenient, planned, guessed))
 
   // The first look goes by the timetable, and each later one by what the one before it taught.
   var found = match_rounds(flow, rounds, errors, slot => matching.as_planned(slot))

@@ -1,5 +1,5 @@
 import random
-import ./fixtures { meter_of }
+import ./fixtures { meter_of, repeated }
 import ./meter { Meter }
 import ./sample { Fault, Household }
 
@@ -70,6 +70,13 @@ test "a round that's started by hand is known by its draws" {
     == [(0, 735, 755), (1, 755, 770)]
 }
 
+test "so it is if the timer pauses, even for a zone that's as small as a shower" {
+  round = [(20, 9.1), (each(1, 2), 0.0), (15, 2.5)]
+  meter = meter_of(day(round) + day(round + [(400, 0.0)] + round) + day(round))
+  extra = runs_in(meter, two_zones).filter(run => run.lateness is none)
+  expect extra.map(run => (run.zone, run.stop - run.start)) == [(0, 1200), (1, 900)]
+}
+
 test "off the timetable, a draw that fits no zone, or two of them, is no run" {
   (beds, stranger) = each((12.0, 7.0), (9.1, 9.1))
   round = [(20, 9.1), (15, beds)]
@@ -92,6 +99,12 @@ test "a shower that ends just before its run does isn't part of the draw" {
   lines = "Lawn,daily,05:00,20\nBeds,daily,05:20,10\nDrip,daily,05:30,30"
   expect runs_in(meter, lines).filter(run => run.zone == 1).map(run => run.draw)
     == List.filled(6, 5500)
+}
+
+test "a zone that runs for two minutes between larger ones isn't a pause" {
+  meter = meter_of(repeated(3, day([(10, 15.0), (2, 8.1), (10, 13.0)])))
+  found = runs_in(meter, "A,daily,05:00,10\nB,daily,05:10,2\nC,daily,05:12,10")
+  expect found.map(run => run.draw)[..3] == [15_000, 8100, 13_000]
 }
 
 test "a broken head shows even beside a zone with its old draw" {

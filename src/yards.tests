@@ -50,8 +50,7 @@ fn Yard.mornings(self) -> List<List<Use>> {
 fn Yard.report(self, mornings: [List<Use>]) -> Report {
   var readings = List<Reading>()
   for day, uses in mornings {
-    end = uses.map(one => one.start + one.seconds).max() else 0
-    for minute in -20..end / 60 + 20 {
+    for minute in -20..@valves.sum(valve => valve.minutes + 2) + 40 {
       water = uses.sum(one => {
         seconds = min(one.start + one.seconds, minute * 60 + 60) - max(one.start, minute * 60)
         one.flow * max(seconds, 0)
@@ -70,15 +69,18 @@ fn flagged(shown: Report) -> List<Text> {
   shown.zones.filter(zone => zone.trend?.flag is not none).map(zone => zone.name)
 }
 
-// Each zone has a run on each morning, with its draw to within the 5% that a flow may wobble. Only
-// a head that was broken for two runs is flagged, and the timer isn't mentioned.
+// Each zone has a run on each morning, with its draw to within 6%, since neighbors that close pass
+// for one flow. Only a head that was broken for two runs is flagged, and the timer isn't mentioned.
 fn Yard.expect_understood(self, mornings: [List<Use>]) {
   shown = @report(mornings)
+
+  // Readings of 3 3 3 2 3 are also just how a meter that counts whole gallons shows a steady 2.8.
+  rounding = if shown.minutes.all(minute => minute.split.metered % 1000 == 0) { 200 } else { 0 }
   for zone, found in shown.zones {
     expect found.runs.size == mornings.size
     for day, run in found.runs {
       held = mornings[day][zone].flow
-      expect (run.draw - held).abs() * 20 <= held
+      expect (run.draw - held).abs() <= max(6 * held / 100, rounding)
     }
   }
 
@@ -108,6 +110,103 @@ test "so it is for every pause in one yard, whichever head breaks" {
 
     yard.expect_understood(yard.mornings())
   }
+}
+
+test "a pause that makes no dip until the head breaks doesn't hide it" {
+  yard = each(
+    Yard { valves: valves([(6, 5), (6, 10)]), pause: 30, second: 0 },
+    Yard { valves: valves([(15, 5), (20, 7), (6, 11)]), pause: 16, second: 0, extra: 33 },
+    Yard { valves: valves([(12, 8), (8, 6)]), pause: 15, second: 45, broken: 1, extra: 100 },
+    Yard { valves: valves([(4, 7), (4, 14), (4, 7)]), pause: 29, second: 0, extra: 25 },
+    Yard { valves: valves([(4, 3), (4, 5)]), pause: 29, second: 57, extra: 37 },
+    Yard {
+      valves: valves([(4, 3), (4, 11), (4, 6), (4, 4)]),
+      pause: 19,
+      second: 1,
+      broken: 3,
+      extra: 25,
+    },
+  )
+  yard.expect_understood(yard.mornings())
+}
+
+test "nor does a pause that was set only lately" {
+  yard = Yard { valves: valves([(12, 8), (8, 8), (8, 10)]), pause: 120, second: 30, broken: 2 }
+  before = Yard { ..yard, pause: 0, heavy_days: 0 }.mornings()
+  yard.expect_understood(before + before + before + yard.mornings())
+}
+
+test "one heavy run is found, though a pause of a few seconds blurs its length" {
+  drawn = each(
+    Yard { valves: valves([(4, 6), (4, 5), (4, 5)]), pause: 4, second: 5, broken: 1, extra: 26 },
+    Yard { valves: valves([(4, 4), (4, 4)]), pause: 6, second: 57, broken: 1, extra: 25 },
+    Yard { valves: valves([(4, 3), (4, 14), (7, 15)]), pause: 2, second: 0, broken: 2, extra: 51 },
+  )
+  yard = Yard { ..drawn, heavy_days: 1 }
+  yard.expect_understood(yard.mornings())
+}
+
+test "two part minutes that pass for wobble aren't a short run's draw" {
+  yard = Yard { valves: valves([(4, 14), (4, 15)]), pause: 10, second: 57, heavy_days: 0 }
+  yard.expect_understood(yard.mornings())
+}
+
+test "a pause is found though every reading happens to be a round number" {
+  yard = each(
+    Yard { valves: valves([(4, 3), (4, 3), (4, 3)]), pause: 20, second: 0, heavy_days: 0 },
+    Yard { valves: valves([(4, 3), (4, 6)]), pause: 60, second: 40, heavy_days: 0 },
+    Yard { valves: valves([(4, 9), (4, 3)]), pause: 60, second: 10, broken: 1, extra: 100 },
+    Yard {
+      valves: valves([(4, 4), (4, 4), (4, 6), (4, 4)]),
+      pause: 15,
+      second: 0,
+      broken: 1,
+      extra: 100,
+      heavy_days: 1,
+    },
+  )
+  yard.expect_understood(yard.mornings())
+}
+
+test "a pause that's too short to see doesn't upset the parting of zones with the same draw" {
+  yard = Yard { valves: valves([(20, 14), (19, 15), (4, 15), (29, 9)]), pause: 1, second: 3 }
+  yard.expect_understood(yard.mornings())
+}
+
+test "a pause doesn't hide a broken head when a leak runs through it" {
+  yard = Yard {
+    valves: valves([(8, 5), (8, 4), (8, 4)]),
+    pause: each(20, 75, 120),
+    second: 35,
+    broken: 1,
+  }
+
+  leak = Use { start: -3600, seconds: 4 * 3600, flow: 1000 }
+  yard.expect_understood(yard.mornings().map(uses => uses + [leak]))
+}
+
+test "small zones are learned in two days, though the pauses make them late" {
+  yard = Yard {
+    valves: valves([(5, 4), (6, 3), (5, 5), (4, 3)]),
+    pause: 110,
+    second: 9,
+    heavy_days: 0,
+  }
+
+  yard.expect_understood(yard.mornings()[..2])
+}
+
+test "a shower that starts in a pause and outlasts the run isn't a broken head" {
+  yard = Yard {
+    valves: valves([(10, 9), (6, 5), (15, 12)]),
+    pause: each(30, 90),
+    second: 20,
+    heavy_days: 0,
+  }
+
+  showered = yard.mornings()
+    .map(uses => uses + [Use { start: uses[1].start - 10, seconds: 660, flow: 2200 }])
+  yard.expect_understood(yard.mornings() + showered)
 }
 
 // How many of 60 sound yards get a flag, with two showers during each morning's watering.
