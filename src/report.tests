@@ -1,4 +1,5 @@
 import ./fixtures { meter_of, repeated }
+import ./homes { Home }
 import ./sample { Fault, Household }
 
 fn report_of(meter: Meter) -> Report { Report(meter, timetable.parse(sample.timetable_csv)) }
@@ -38,6 +39,12 @@ table Trouble          | household: Household {
 
 test "at least 96% of the water goes to its true source" {
   expect misplaced(Household { ..each(Trouble.all).household, seed: each(1..=2) }) < 0.04
+}
+
+test "so it does over homes that owe nothing to the sample" {
+  set_time_limit(120s)
+  shares = List.filled_by(24, seed => Home { ..homes.drawn(seed), days: 21 }.outcome().misplaced())
+  expect shares.sum() / 24.0 < 0.04
 }
 
 test "the broken zone is flagged, and only that one" {

@@ -1,0 +1,214 @@
+// Made-up homes, each with its own zones, timetable, meter and habits. They share nothing with the
+// program's sample, which the estimates were tuned on.
+import random { Rng }
+import ./clock { Second }
+import ./meter { Meter, Reading, Unit }
+import ./report { Report }
+import ./timetable
+
+// Flows are in thousandths of a gallon a minute.
+pub data Valve { minutes: Int, flow: Int }
+
+// From this day on, the zone draws this much of what it did.
+pub data Change { zone: Size, day: Int, percent: Int }
+
+// Times of day are in seconds. The valves run in turn from `start`.
+pub data Home {
+  seed: Int,
+  valves: List<Valve>,
+  start: Second,
+  days: Int = 42,
+  days_apart: Int = 1,
+  rain_percent: Int = 0,     // the timer skips this many of its days
+  weather_percent: Int = 0,  // each day it makes the runs up to this much longer or shorter
+  pause: Int = 0,
+  timer_late: Int = 0,         // minutes
+  guess_percent: Int = 100,    // the timetable gives this much of each run's true minutes
+  showers: List<Second> = [],  // each is taken daily, within a quarter of an hour of its time
+  change: Change? = none,
+  leak: Int = 0,  // it flows from noon on the middle day
+  unit: Unit = :gallons,
+  tick: Int = 10,  // the least that the meter counts, in thousandths of its unit
+}
+
+// A steady flow, and the layer of the chart that it belongs in.
+pub data Use { layer: Size, start: Second, stop: Second, flow: Int }
+
+// What the report says of a home, beside what really happened there.
+pub data Outcome { shown: Report, uses: List<Use> }
+
+// A home with sound zones and no leak, whose people shower in the morning or the evening.
+pub fn drawn(seed: Int) -> Home {
+  var rng = random.stream(seed, 0)
+  valves = List.filled_by(rng.between(2, 6), _ => Valve {
+    minutes: rng.between(6, 30),
+    flow: 100 * rng.between(40, 160),
+  })
+
+  is_metric = rng.chance(0.25)
+  Home {
+    seed,
+    valves,
+    start: 3600 * [2, 4, 5, 6, 7, 19, 21][rng.below(7)] + rng.below(3600),
+    days_apart: rng.between(1, 3),
+    rain_percent: [0, 15][rng.below(2)],
+    pause: if rng.chance(0.5) { 0 } else { rng.between(1, 120) },
+    timer_late: if rng.chance(0.5) { 0 } else { rng.between(-720, 720) },
+    guess_percent: if rng.chance(0.5) { 100 } else { rng.between(75, 130) },
+    showers: List.filled_by(rng.between(1, 4), _ => {
+      3600 * [6, 7, 7, 21][rng.below(4)] + rng.below(3600)
+    }),
+    unit: if is_metric { :liters } else { :gallons },
+    tick: if is_metric { [100, 1000][rng.below(2)] } else { [10, 100][rng.below(2)] },
+  }
+}
+
+// The same home, with its watering moved to end just when everyone showers.
+pub fn Home.ending_at_shower_time(self) -> Home {
+  seven = 7 * 3600 + @start % 60
+  Home { ..self, start: seven - @round_seconds(), showers: @showers.map(_ => seven) }
+}
+
+// The same home, with its watering moved to begin just when everyone showers.
+pub fn Home.starting_at_shower_time(self) -> Home {
+  seven = 7 * 3600 + @start % 60
+  Home { ..self, start: seven, showers: @showers.map(_ => seven) }
+}
+
+fn Home.round_seconds(self) -> Int { @valves.sum(valve => valve.minutes * 60 + @pause) - @pause }
+
+pub fn Home.outcome(self) -> Outcome {
+  var rng = random.stream(@seed, 1), uses = List<Use>()
+  for day in 0..@days {
+    if day % @days_apart == 0 and rng.below(100) >= @rain_percent {
+      uses.append(@watering(day, edit rng))
+    }
+
+    uses.append(@indoor_uses(day, edit rng))
+  }
+
+  start = @days / 2 * 86_400 + 12 * 3600
+  uses.push(Use { layer: report.leak_layer, start, stop: @days * 86_400, flow: @leak })
+  Outcome { shown: Report(@metered(uses, edit rng), timetable.parse(@timetable_csv())), uses }
+}
+
+// The mains' pressure varies from day to day, and every zone's draw with it.
+fn Home.watering(self, day: Int, edit rng: Rng) -> List<Use> {
+  pressure = rng.between(980, 1020)
+  length_percent = 100 + rng.between(-@weather_percent, @weather_percent)
+  var uses = List<Use>(), start = day * 86_400 + @start
+  for zone, valve in @valves {
+    percent = if @change is some(change) and change.zone == zone and day >= change.day {
+      change.percent
+    } else {
+      100
+    }
+
+    stop = start + valve.minutes * 60 * length_percent / 100
+    flow = valve.flow * percent * pressure / 100_000
+    uses.push(Use { layer: report.zone_layer(zone), start, stop, flow })
+    start = stop + @pause
+  }
+
+  uses
+}
+
+fn Home.indoor_uses(self, day: Int, edit rng: Rng) -> List<Use> {
+  var uses = List<(Second, Int, Int)>()  // each one's start, seconds and flow
+  for usual in @showers {
+    uses.push((usual + rng.between(-900, 900), rng.between(240, 840), rng.between(1600, 2600)))
+    for _ in 0..4 { uses.push((waking_second(edit rng), 50, 1900)) }  // flushes
+
+    // taps
+    for _ in 0..8 {
+      uses.push((waking_second(edit rng), rng.between(5, 120), 1200))
+    }
+  }
+
+  dishes = 20 * 3600 + rng.below(7200)
+  for fill in 0..4 { uses.push((dishes + fill * 1100, 70, 1000)) }
+
+  // a bath
+  if rng.chance(0.15) {
+    uses.push((waking_second(edit rng), rng.between(300, 540), 4500))
+  }
+
+  uses.map(((start, seconds, flow)) => Use {
+    layer: @valves.size + 1,
+    start: day * 86_400 + start,
+    stop: day * 86_400 + start + seconds,
+    flow,
+  })
+}
+
+fn waking_second(edit rng: Rng) -> Second { rng.between(6 * 3600, 23 * 3600) }
+
+fn Home.timetable_csv(self) -> Text {
+  start = clock.format_time_of_day(@start / 60 - @timer_late)
+  var text = "zone,days,start,minutes\n"
+  for zone, valve in @valves {
+    text.add("Zone {zone},daily,{start},{(valve.minutes * @guess_percent + 50) / 100}\n")
+  }
+
+  text
+}
+
+// The meter is up to 1% off in each minute, and shows the ticks that its dial has passed.
+fn Home.metered(self, uses: [Use], edit rng: Rng) -> Meter {
+  var readings = List<Reading>(), dial = 0
+  for minute, water in poured(uses, @days * 1440, @unit) {
+    before = dial
+    dial += water * rng.between(990, 1010) / 1000
+    readings.push(Reading { minute, amount: (dial / @tick - before / @tick) * @tick })
+  }
+
+  Meter { unit: @unit, readings }
+}
+
+// The water of these uses in each of the first minutes, in thousandths of the unit.
+fn poured(uses: [Use], minutes: Int, unit: Unit) -> List<Int> {
+  var water = List.filled(minutes, 0)
+  for one in uses {
+    for minute in one.start / 60..min(one.stop.ceil_div(60), minutes) {
+      seconds = min(one.stop, minute * 60 + 60) - max(one.start, minute * 60)
+      water[minute] += one.flow * seconds * unit.per_gallon / 60_000
+    }
+  }
+
+  water
+}
+
+// The share of all the water that went to another layer than its true source's. The meter's own
+// error isn't counted, since that leaves a layer over or short with no other to match it.
+pub fn Outcome.misplaced(self) -> F64 {
+  truth = List.filled_by(@shown.layer_count(), layer => {
+    poured(@uses.filter(one => one.layer == layer), @shown.minutes.size, @shown.unit)
+  })
+
+  var moved = 0
+  for at, minute in @shown.minutes {
+    var over = 0, short = 0
+    for layer, amount in minute.split.layers {
+      over += max(amount - truth[layer][at], 0)
+      short += max(truth[layer][at] - amount, 0)
+    }
+
+    moved += min(over, short)
+  }
+
+  F64(moved) / F64(report.total(@shown.minutes))
+}
+
+// How many of the report's runs are mostly at a time when no valve was open.
+pub fn Outcome.false_runs(self) -> Int {
+  watering = @uses.filter(one => report.leak_layer < one.layer <= @shown.zones.size)
+  @shown.runs.count(run => {
+    open = watering.sum(one => max(min(one.stop, run.stop) - max(one.start, run.start), 0))
+    open * 2 < run.stop - run.start
+  })
+}
+
+// Each flag, such as "Zone 2 low".
+pub fn Outcome.flags(self) -> List<Text> {
+  @shown.zones.filter_map(zone => "{zone.name} {(try zone.trend?.flag).direction.name}")
+}
