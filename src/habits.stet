@@ -18,7 +18,11 @@ data Sighting { found: Match, could_be_indoors: Bool, waited: Int, blur: Int }
 pub fn learn(flow: Flow, planned: [Slot], rounds: [List<Match>]) -> Habits {
   seen = rounds.flat_map(round => sightings(flow, round))
   var examples = List<Match>()
-  for entry, repeats in seen.group_by(sighting => sighting.found.slot.entry) {
+
+  // On the days that the timer skips, showers get matched. They're kept apart, or they would come
+  // between one true run and the next.
+  kinds = seen.group_by(sighting => (sighting.found.slot.entry, sighting.could_be_indoors))
+  for (entry, _), repeats in kinds {
     chances = planned.count(slot => slot.entry == entry)
     var believed = List<Match>()
     for index, sighting in repeats {

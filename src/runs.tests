@@ -62,6 +62,17 @@ test "a timer that goes by the weather needn't repeat its times" {
 
 const two_zones = "Lawn,daily,05:00,20\nBeds,daily,05:20,15"
 
+test "showers on the days between waterings don't hide a zone that runs every third day" {
+  round = day([(20, 9.1), (15, 12.0)])
+  showers = [(12, 9), (25, 13), (18, 7), (30, 11)].map(((wait, minutes)) => {
+    day([(wait, 0.0), (minutes, 2.1)])
+  })
+
+  meter = meter_of(round + showers[0] + showers[1] + round + showers[2] + showers[3] + round)
+  expect runs_in(meter, two_zones).map(run => run.draw)
+    == [9100, 12_000, 9100, 12_000, 9100, 12_000]
+}
+
 test "a round that's started by hand is known by its draws" {
   round = [(20, 9.1), (15, 12.0)]
   meter = meter_of(day(round) + day(round + [(400, 0.0)] + round) + day(round))
