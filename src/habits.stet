@@ -1,27 +1,34 @@
 // What the timer really does. The timetable says where to look, but something will often be found
 // there by chance, so only matches that repeat are believed.
 import ./clock { Second }
+import ./company { Company }
 import ./flow { Flow }
-import ./matching { Expected, Match, longest_handover, roughness }
+import ./matching { Expected, Match, roughness }
 import ./numbers { median }
 import ./timetable { Slot, Zone }
 
 // The matches that are believed, in order of time, for each zone and each line of the timetable.
-pub type Habits { by_zone: Map<Zone, List<Match>>, by_entry: Map<Size, List<Match>> }
+pub type Habits {
+  by_zone: Map<Zone, List<Match>>,
+  by_entry: Map<Size, List<Match>>,
+  beside: Company,
+}
 
 // A match that could be indoor use has to repeat like clockwork before it's believed. The
 // timer's pauses may have delayed it by `waited` seconds. One that makes no dip may also have put
-// its length out by `blur` seconds.
-data Sighting { found: Match, could_be_indoors: Bool, waited: Int, blur: Int }
+// its length out by `blur` seconds. `is_in_watering` says that its sequence as a whole is too
+// large for indoor use.
+data Sighting { found: Match, could_be_indoors: Bool, is_in_watering: Bool, waited: Int, blur: Int }
 
 // `planned` are all the slots for which there are readings.
 pub fn learn(flow: Flow, planned: [Slot], rounds: [List<Match>]) -> Habits {
-  seen = rounds.flat_map(round => sightings(flow, round))
+  beside = Company.of(flow, rounds)
+  seen = rounds.flat_map(round => sightings(flow, beside, round))
   var examples = List<Match>()
 
   // On the days that the timer skips, showers get matched. They're kept apart, or they would come
   // between one true run and the next.
-  kinds = seen.group_by(sighting => (sighting.found.slot.entry, sighting.could_be_indoors))
+  kinds = seen.group_by(sighting => (sighting.found.slot.entry, sighting.is_in_watering))
   for (entry, _), repeats in kinds {
     chances = planned.count(slot => slot.entry == entry)
     var believed = List<Match>()
@@ -40,24 +47,23 @@ pub fn learn(flow: Flow, planned: [Slot], rounds: [List<Match>]) -> Habits {
   Habits {
     by_zone: examples.group_by(example => example.slot.zone),
     by_entry: examples.group_by(example => example.slot.entry),
+    beside,
   }
 }
 
-// Matches that hand over to each other are judged together.
-fn sightings(flow: Flow, round: [Match]) -> List<Sighting> {
-  var seen = List<Sighting>(), from = 0
-  for to in 1..=round.size {
-    if to < round.size and round[to].start - round[to - 1].stop <= longest_handover { continue }
-    could_be_indoors =
-      matching.could_be_indoors(round[from..to].map(found => found.pulse()), flow.unit)
+// Matches that hand over to each other are judged together, apart from a shower at either end.
+fn sightings(flow: Flow, beside: Company, round: [Match]) -> List<Sighting> {
+  var seen = List<Sighting>()
+  for sequence in company.sequences(round) {
+    is_in_watering = not company.could_be_indoors(sequence, flow.unit)
 
     // A pause of a few seconds can't be learned, so a little is allowed for with any timer.
-    blur = if to - from == 1 { 0 } else if flow.timer_pause > 0 { 60 } else { 10 }
-    for turn, found in round[from..to] {
-      seen.push(Sighting { found, could_be_indoors, waited: turn * flow.timer_pause, blur })
+    blur = if sequence.size == 1 { 0 } else if flow.timer_pause > 0 { 60 } else { 10 }
+    for turn, found in sequence {
+      could_be_indoors = not is_in_watering or beside.may_be_shower(sequence, turn, flow.unit)
+      waited = turn * flow.timer_pause
+      seen.push(Sighting { found, could_be_indoors, is_in_watering, waited, blur })
     }
-
-    from = to
   }
 
   seen
@@ -116,19 +122,30 @@ pub fn Habits.seconds(self, zone: Zone, at: Second) -> Int? {
 
 pub fn Habits.zones(self) -> List<Zone> { @by_zone.keys() }
 
+// The zone's draw, with the length that the timetable gives.
+pub fn Habits.expected_draw(self, slot: Slot) -> Expected {
+  Expected {
+    ..matching.as_planned(slot),
+    draw: @draw(slot.zone, slot.start * 60),
+    light_draw: @light_draw(slot.zone),
+  }
+}
+
 pub fn Habits.expected(self, slot: Slot) -> Expected {
   lengths = nearest(@by_entry, slot.entry, slot.start * 60).map(example => example.seconds())
   seconds = median(lengths) else slot.minutes * 60
   Expected {
+    ..@expected_draw(slot),
     seconds,
     is_exact: lengths.count(length => (length - seconds).abs() <= 60) >= 2,
-    draw: @draw(slot.zone, slot.start * 60),
   }
 }
 
 // Those of a round's matches that are really their zones' runs.
 pub fn Habits.accepted(self, flow: Flow, round: [Match]) -> List<Match> {
-  sightings(flow, round).filter(sighting => @fits(sighting)).map(sighting => sighting.found)
+  sightings(flow, @beside, round)
+    .filter(sighting => @fits(sighting))
+    .map(sighting => sighting.found)
 }
 
 fn Habits.fits(self, sighting: Sighting) -> Bool {

@@ -15,11 +15,15 @@ pub const roughness = 20 * 60
 // A start that comes this soon after a stop is the timer moving on to its next valve.
 pub const longest_handover = 5 * 60
 
+// A pause of up to this many seconds may make no step between valves with the same draw.
+const longest_unseen_pause = 15
+
 // What a slot's run should look like.
 pub data Expected {
   seconds: Int,
-  is_exact: Bool = false,  // the timer has been seen to keep to this length
-  draw: Int? = none,       // none until the zone has been learned
+  is_exact: Bool = false,   // the timer has been seen to keep to this length
+  draw: Int? = none,        // none until the zone has been learned
+  light_draw: Int? = none,  // what it draws on its lighter runs, which no shower has added to
 }
 
 pub fn as_planned(slot: Slot) -> Expected { Expected { seconds: slot.minutes * 60 } }
@@ -74,10 +78,14 @@ pub fn align(
       .map(step => Opening { edge: start_at(step), earlier: [], points: 0.0, is_handover: false })
     for _, earlier in best_by_stop { openings.append(openings_after(flow, earlier, slot)) }
 
+    has_twin = index > 0 and are_twins(flow, expected[index - 1], expected[index])
     for opening in best_at_each_time(openings) {
+      // Between twins there's no step to find, so this gives back what the two edges lose for
+      // having none. Otherwise the step of any shower nearby would win.
+      refund = if has_twin and opening.follows_unseen(round.slots[index - 1]) { 1.6 } else { 0.0 }
       for stop in possible_stops(flow, opening.edge.at, expected[index]) {
         fit = judge(flow, background, opening, stop, expected[index]) else continue
-        points = opening.points + fit.points
+        points = opening.points + refund + fit.points
         if best_by_stop.get(stop.at) is some(rival) and rival.points >= points { continue }
         found = Match {
           slot,
@@ -97,6 +105,16 @@ pub fn align(
   }
 
   best_by_stop.values().filter(alignment => alignment.score() > 0.0)
+}
+
+// Whether one of these valves would hand over to the other without a step.
+fn are_twins(flow: Flow, first: Expected, next: Expected) -> Bool {
+  (some(before), some(after)) = (first.light_draw, next.light_draw) else return false
+  flow.timer_pause <= longest_unseen_pause and flow.tolerance.agree(before, after)
+}
+
+fn Opening.follows_unseen(self, slot: Slot) -> Bool {
+  @edge.step is none and @earlier.last()?.slot == slot
 }
 
 fn start_at(step: Step) -> Edge { Edge { at: step.end(), step } }

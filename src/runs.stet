@@ -26,10 +26,15 @@ pub fn find(metered: Flow, plan: Timetable) -> List<Run> {
   flow = metered.with_pause(pauses.longest(lenient, planned, guessed))
 
   // The first look goes by the timetable, and each later one by what the one before it taught.
+  // Until the draws are known, a shower can pass for a handover, so the first lengths aren't used.
   var found = match_rounds(flow, rounds, errors, slot => matching.as_planned(slot))
   var learned = habits.learn(flow, planned, found)
+  found = match_rounds(flow, rounds, errors, slot => learned.expected_draw(slot))
+  learned = habits.learn(flow, planned, found)
   for _ in 0..2 {
-    found = match_rounds(flow, rounds, errors, slot => learned.expected(slot))
+    again = match_rounds(flow, rounds, errors, slot => learned.expected(slot))
+    if again == found { break }
+    found = again
     learned = habits.learn(flow, planned, found)
   }
 

@@ -1,0 +1,62 @@
+// Which matches are vouched for by the ones beside them. Valves hand over to each other, so a match
+// that touches a zone's run is usually the next zone's. But so does a shower at the same hour.
+import ./flow { Flow }
+import ./matching { Match, longest_handover }
+import ./meter { Unit }
+
+// Two showers at once, in gallons a minute.
+const largest_shower = 5
+
+// The lines of the timetable whose valves are as small as a shower.
+pub type Company { small_entries: Set<Size> }
+
+// The stretches of a round's matches that hand over to each other.
+pub fn sequences(round: [Match]) -> List<[Match]> {
+  var all = List<[Match]>(), from = 0
+  for to in 1..=round.size {
+    if to < round.size and round[to].start - round[to - 1].stop <= longest_handover { continue }
+    all.push(round[from..to])
+    from = to
+  }
+
+  all
+}
+
+pub fn could_be_indoors(sequence: [Match], unit: Unit) -> Bool {
+  matching.could_be_indoors(sequence.map(found => found.pulse()), unit)
+}
+
+// A small valve comes with at least three in four of its neighbor's runs. Showers aren't so
+// regular.
+pub fn Company.of(flow: Flow, rounds: [List<Match>]) -> Company {
+  var runs = Map<Size, Int>(), small_beside = Map<(Size, Size), Int>()
+  for round in rounds {
+    for sequence in sequences(round) {
+      if could_be_indoors(sequence, flow.unit) { continue }
+      for turn, found in sequence {
+        runs.increment(found.slot.entry)
+        neighbor = sequence.get(if turn == 0 { 1 } else { turn - 1 }) else continue
+
+        // The extra gallon is for a valve that's just a shower's size, and is over it on some days.
+        if found.draw <= (largest_shower + 1) * flow.unit.per_gallon {
+          small_beside.increment((found.slot.entry, neighbor.slot.entry))
+        }
+      }
+    }
+  }
+
+  small_entries = small_beside.filter_map(((entry, neighbor), count) => {
+    if count * 4 >= runs[neighbor] * 3 { entry } else { none }
+  })
+
+  Company { small_entries: Set.of(small_entries) }
+}
+
+// Whether the match may be a shower that came just before the valves or just after them.
+pub fn Company.may_be_shower(self, sequence: [Match], turn: Size, unit: Unit) -> Bool {
+  found = sequence[turn]
+  (turn == 0 or turn == sequence.size - 1)
+    and found.draw <= largest_shower * unit.per_gallon
+    and could_be_indoors([found], unit)
+    and not @small_entries.has(found.slot.entry)
+}

@@ -1,0 +1,40 @@
+// Showers beside a round, in the made-up homes.
+import ./homes { Change, Home, Valve }
+
+fn valves(all: [(Int, Int)]) -> List<Valve> {
+  all.map(((minutes, flow)) => Valve { minutes, flow })
+}
+
+// Two people shower at about the time that these valves finish.
+fn home_with(seed: Int, all: [(Int, Int)]) -> Home {
+  Home { seed, valves: valves(all), start: seed * 7, showers: [0, 0] }.ending_at_shower_time()
+}
+
+test "a shower beside a round isn't the run of a zone that draws like its neighbor" {
+  seed = each(0..20)
+  home = each(
+    home_with(seed, [(20, 13_100), (20, 14_900), (8, 14_700)]),
+    home_with(seed, [(8, 14_700), (20, 14_900), (20, 13_100)]).starting_at_shower_time(),
+  )
+  found = home.outcome()
+  expect found.false_runs() == 0 and not found.flags().any(flag => flag.ends_with("low"))
+}
+
+test "a valve as small as a shower is still found at the end of a round, whatever the weather" {
+  home = Home {
+    seed: each(0..3),
+    valves: valves([(20, 13_100), (10, each(2200, 5000))]),
+    start: 4 * 3600,
+    days: 14,
+    weather_percent: 30,
+    showers: [7 * 3600],
+  }
+
+  expect home.outcome().shown.zones.map(zone => zone.runs.size) == [14, 14]
+}
+
+test "a zone that really drops to a shower's flow is still flagged" {
+  home = home_with(each(0..3), [(20, 13_100), (20, 9000), (8, 14_700)])
+  found = Home { ..home, change: Change { zone: 2, day: 21, percent: 15 } }.outcome()
+  expect found.flags() == ["Zone 2 low"]
+}
