@@ -3,12 +3,14 @@
 import ./flow { Flow }
 import ./matching { Match, longest_handover }
 import ./meter { Unit }
+import ./numbers { median }
 
 // Two showers at once, in gallons a minute.
 const largest_shower = 5
 
-// The lines of the timetable whose valves are as small as a shower.
-pub type Company { small_entries: Set<Size> }
+// The lines of the timetable whose valves are as small as a shower, and what each line usually
+// draws when it runs beside another.
+pub type Company { small_entries: Set<Size>, draws: Map<Size, Int> }
 
 // The stretches of a round's matches that hand over to each other.
 pub fn sequences(round: [Match]) -> List<[Match]> {
@@ -30,12 +32,14 @@ pub fn could_be_indoors(sequence: [Match], unit: Unit) -> Bool {
 // regular.
 pub fn Company.of(flow: Flow, rounds: [List<Match>]) -> Company {
   var runs = Map<Size, Int>(), small_beside = Map<(Size, Size), Int>()
+  var draws = Map<Size, List<Int>>()
   for round in rounds {
     for sequence in sequences(round) {
       if could_be_indoors(sequence, flow.unit) { continue }
       for turn, found in sequence {
         runs.increment(found.slot.entry)
         neighbor = sequence.get(if turn == 0 { 1 } else { turn - 1 }) else continue
+        draws.get_or_insert(found.slot.entry, []).push(found.draw)
 
         // The extra gallon is for a valve that's just a shower's size, and is over it on some days.
         if found.draw <= (largest_shower + 1) * flow.unit.per_gallon {
@@ -49,7 +53,8 @@ pub fn Company.of(flow: Flow, rounds: [List<Match>]) -> Company {
     if count * 4 >= runs[neighbor] * 3 { entry } else { none }
   })
 
-  Company { small_entries: Set.of(small_entries) }
+  usual = draws.map((entry, all) => (entry, median(all) else panic("a line is added with a draw")))
+  Company { small_entries: Set.of(small_entries), draws: Map.of_pairs(usual) }
 }
 
 // Whether the match may be a shower that came just before the valves or just after them.
@@ -59,4 +64,10 @@ pub fn Company.may_be_shower(self, sequence: [Match], turn: Size, unit: Unit) ->
     and found.draw <= largest_shower * unit.per_gallon
     and could_be_indoors([found], unit)
     and not @small_entries.has(found.slot.entry)
+}
+
+// Whether this is a match with neither its neighbors nor half of its draw. On a day that the timer
+// skips, a string of showers can have the time and the length of one of its runs.
+pub fn Company.disowns(self, sequence: [Match]) -> Bool {
+  sequence is [found] and @draws.get(found.slot.entry) is some(usual) and found.draw * 2 < usual
 }

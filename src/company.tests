@@ -1,5 +1,7 @@
-// Showers beside a round, in the made-up homes.
+import ./fixtures { meter_of }
 import ./homes { Change, Home, Valve }
+import ./report { Report }
+import ./timetable
 
 fn valves(all: [(Int, Int)]) -> List<Valve> {
   all.map(((minutes, flow)) => Valve { minutes, flow })
@@ -18,6 +20,14 @@ test "a shower beside a round isn't the run of a zone that draws like its neighb
   )
   found = home.outcome()
   expect found.false_runs() == 0 and not found.flags().any(flag => flag.ends_with("low"))
+}
+
+test "nor are showers on a day that the timer skips, though they add up to a run's length" {
+  round: List<(Int, F64)> = [(300, 0.0), (20, 9.1), (26, 12.0), (1094, 0.0)]
+  showers: List<(Int, F64)> = [(320, 0.0), (26, 2.1), (1094, 0.0)]
+  meter = meter_of(round + round + round + showers + showers + round)
+  plan = timetable.parse("zone,days,start,minutes\nLawn,daily,05:00,20\nBeds,daily,05:20,26")
+  expect Report(meter, plan).zones[1].runs.map(run => run.draw) == List.filled(4, 12_000)
 }
 
 test "a valve as small as a shower is still found at the end of a round, whatever the weather" {

@@ -55,6 +55,7 @@ pub fn learn(flow: Flow, planned: [Slot], rounds: [List<Match>]) -> Habits {
 fn sightings(flow: Flow, beside: Company, round: [Match]) -> List<Sighting> {
   var seen = List<Sighting>()
   for sequence in company.sequences(round) {
+    if beside.disowns(sequence) { continue }
     is_in_watering = not company.could_be_indoors(sequence, flow.unit)
 
     // A pause of a few seconds can't be learned, so a little is allowed for with any timer.
