@@ -75,6 +75,16 @@ pub fn Home.starting_at_shower_time(self) -> Home {
   Home { ..self, start: seven, showers: @showers.map(_ => seven) }
 }
 
+// Whether two valves in a row are within 6% of each other.
+pub fn Home.has_twins(self) -> Bool {
+  for turn in 1..@valves.size {
+    (before, after) = (@valves[turn - 1].flow, @valves[turn].flow)
+    if (before - after).abs() * 100 <= 6 * max(before, after) { return true }
+  }
+
+  false
+}
+
 fn Home.round_seconds(self) -> Int { @valves.sum(valve => valve.minutes * 60 + @pause) - @pause }
 
 pub fn Home.outcome(self) -> Outcome {

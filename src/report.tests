@@ -1,5 +1,5 @@
 import ./fixtures { meter_of, repeated }
-import ./homes { Home }
+import ./homes { Change, Home }
 import ./sample { Fault, Household }
 
 fn report_of(meter: Meter) -> Report { Report(meter, timetable.parse(sample.timetable_csv)) }
@@ -41,10 +41,63 @@ test "at least 96% of the water goes to its true source" {
   expect misplaced(Household { ..each(Trouble.all).household, seed: each(1..=2) }) < 0.04
 }
 
-test "so it does over homes that owe nothing to the sample" {
+test "so it does on average, in homes that owe nothing to the sample" {
   set_time_limit(120s)
   shares = List.filled_by(24, seed => Home { ..homes.drawn(seed), days: 21 }.outcome().misplaced())
   expect shares.sum() / 24.0 < 0.04
+}
+
+// Neighbors with the same draw are parted by the timetable's minutes, so those have to be right.
+fn knowable(seed: Int) -> Home {
+  home = homes.drawn(seed)
+  if home.has_twins() { Home { ..home, guess_percent: 100 } } else { home }
+}
+
+test "and in each of those homes, with a leak, a broken head or neither" {
+  home = knowable(each(0..40))
+  broken = Change { zone: home.seed % home.valves.size, day: 25, percent: 150 }
+  found = each(home, Home { ..home, leak: 100 + 10 * home.seed }, Home { ..home, change: broken })
+  expect found.outcome().misplaced() < 0.04
+}
+
+fn is_change_flagged(home: Home, percent: Int) -> Bool {
+  zone = home.seed % home.valves.size
+  found = Home { ..home, change: Change { zone, day: 25, percent } }.outcome()
+  found.flags().has("Zone {zone} {if percent > 100 { "high" } else { "low" }}")
+}
+
+test "a zone of theirs that draws a third more is flagged" {
+  expect is_change_flagged(knowable(each(0..40)), 133)
+}
+
+test "so is one that draws a third less, unless showers make up the difference" {
+  home = knowable(each(0..40))
+
+  // In these two, showers come during the zone's runs and bring the flow back to about normal.
+  expect is_change_flagged(home, 67) or home.seed is 2 | 13
+  expect is_change_flagged(Home { ..home, start: 2 * 3600 + 17 }, 67)
+}
+
+test "those that water at night get no flag, and no run is anything but a valve's" {
+  found = Home { ..knowable(each(0..40)), start: 2 * 3600 + 17 }.outcome()
+  expect found.flags().is_empty() and found.false_runs() == 0
+}
+
+// With everyone showering within a quarter of an hour of one end of the round, some readings can't
+// be told from a fault. The limits are today's counts, so that no change adds to them unnoticed.
+test "watering at shower time raises no false drop in 100 homes, and a false jump in 17" {
+  set_time_limit(120s)
+  var drops = 0, jumps = 0, false_runs = 0
+  for seed in 0..50 {
+    for home in [knowable(seed).ending_at_shower_time(), knowable(seed).starting_at_shower_time()] {
+      found = home.outcome()
+      if found.flags().any(flag => flag.ends_with("low")) { drops += 1 }
+      if found.flags().any(flag => flag.ends_with("high")) { jumps += 1 }
+      false_runs += found.false_runs()
+    }
+  }
+
+  expect drops == 0 and jumps <= 17 and false_runs <= 11
 }
 
 test "the broken zone is flagged, and only that one" {
