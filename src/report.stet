@@ -15,23 +15,39 @@ pub const leak_layer = 0
 
 pub fn zone_layer(zone: Zone) -> Size { zone + 1 }
 
-// `trend` has a draw for each of the runs, and is none if the zone was never recognized.
-pub data ZoneReport { name: Text, runs: List<Run>, trend: Trend? }
-
-pub data Report {
-  unit: Unit,
-  minutes: List<SplitMinute>,
-  zones: List<ZoneReport>,
-  runs: List<Run>,
-  nights: List<Night>,
-  unplaced: Int,
+pub type ZoneReport {
+  pub readonly name: Text,
+  pub readonly runs: List<Run>,
+  pub readonly trend: Trend?,
 }
+  // The trend holds the draw of each run, in order. A zone that was never recognized has none.
+  claim match @trend {
+    some(held) => @runs.size > 0 and held.draws == @runs.map(run => run.draw)
+    none => @runs.size == 0
+  }
+
+pub type Report {
+  pub readonly unit: Unit,
+  pub readonly minutes: List<SplitMinute>,
+  pub readonly zones: List<ZoneReport>,
+  pub readonly runs: List<Run>,
+  pub readonly nights: List<Night>,
+  pub readonly unplaced: Int,
+}
+  // Each zone has all of its own runs, and no other zone's.
+  claim every zone, own in @zones { own.runs == @runs.filter(run => run.zone == zone) }
 
 pub fn Report.new(meter: Meter, timetable: Timetable) -> Report {
   // Every reading is in the report, with layers that add up to it and aren't negative.
   claim result.minutes.size == meter.readings.size
   claim every at in 0..meter.readings.size {
     accounts_for(result.minutes[at], meter.readings[at], timetable.zones.size + 2)
+  }
+
+  // The zones are the timetable's. A change of 15% and a gallon a minute is always unusual.
+  claim result.zones.size == timetable.zones.size
+  claim every zone, own in result.zones {
+    own.name == timetable.zones[zone] and is_sensitive(own, meter.unit.per_gallon)
   }
 
   flow = Flow.of(meter)
@@ -61,6 +77,10 @@ spec fn accounts_for(shown: SplitMinute, reading: Reading, layer_count: Int) -> 
     and shown.split.layers.size == layer_count
     and shown.split.layers.sum() == reading.amount
     and every layer in shown.split.layers { layer >= 0 }
+}
+
+spec fn is_sensitive(zone: ZoneReport, wobble: Int) -> Bool {
+  if zone.trend is some(held) { held.margin <= max((held.normal * 15).ceil_div(100), wobble) }
 }
 
 fn runs_during(all: [Run], minute: Minute) -> [Run] {
@@ -93,6 +113,9 @@ fn estimates(
 }
 
 fn zone_report(flow: Flow, name: Str, take own: List<Run>) -> ZoneReport {
+  claim result.name == name and result.runs == old own
+  claim is_sensitive(result, max(flow.tolerance.least, 1))
+
   if own.is_empty() { return ZoneReport { name, runs: own, trend: none } }
   ZoneReport { name, trend: Trend(own.map(run => run.draw), flow.tolerance.least), runs: own }
 }

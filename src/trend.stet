@@ -29,6 +29,8 @@ pub type Trend {
   }
   // A change of less than 15% is never unusual.
   claim @margin > 0 and @margin * 100 >= @normal * 15
+  // What's normal is a draw that the zone really had.
+  claim @draws.has(@normal)
 
 spec fn is_off(draw: Int, normal: Int, margin: Int, direction: Direction) -> Bool {
   match direction {
@@ -41,6 +43,7 @@ spec fn is_off(draw: Int, normal: Int, margin: Int, direction: Direction) -> Boo
 pub fn Trend.new(take draws: List<Size>, wobble: Size) -> Trend {
   require draws.size > 0
   claim result.draws == old draws
+  claim result.margin <= max((result.normal * 15).ceil_div(100), max(wobble, 1))
 
   normal = normal_draw(draws)
   margin = max((normal * 15).ceil_div(100), max(wobble, 1))
