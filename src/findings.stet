@@ -9,6 +9,29 @@ pub data Finding { is_warning: Bool = false, title: Text, detail: Text }
 
 // The warnings come first.
 pub fn of(shown: Report) -> List<Finding> {
+  // Every warning is about a zone whose trend is flagged, or about a night with a leak.
+  claim every finding in result {
+    if finding.is_warning {
+      (any zone in shown.zones { warns_of(finding, zone) })
+        or (warns_of_leak(finding) and shown.has_leak())
+    }
+  }
+
+  // And each of those gets its warning, with no word that all is well.
+  claim every zone in shown.zones {
+    if zone.is_flagged() {
+      any finding in result { warns_of(finding, zone) }
+    }
+  }
+
+  claim if shown.has_leak() {
+    any finding in result { warns_of_leak(finding) }
+  }
+
+  claim before all_clear(_) {
+    not shown.has_leak() and every zone in shown.zones { not zone.is_flagged() }
+  }
+
   flags = shown.zones.filter_map(zone => flagged_zone(shown, zone))
   others = [leak(shown), missing_zones(shown), timer_clock(shown), gaps(shown)]
   var all = flags + others.filter_map(finding => finding)
@@ -16,7 +39,22 @@ pub fn of(shown: Report) -> List<Finding> {
   all
 }
 
+// The title names the zone, and says which way its trend is flagged.
+spec fn warns_of(finding: Finding, zone: ZoneReport) -> Bool {
+  finding.is_warning and zone.trend?.flag is some(flag) and match flag.direction {
+    :high => finding.title.starts_with(zone.name + " jumped ")
+    :low => finding.title.starts_with(zone.name + " dropped ")
+  }
+}
+
+spec fn warns_of_leak(finding: Finding) -> Bool {
+  finding.is_warning and finding.title.starts_with("Flow never stopped on ")
+}
+
 fn flagged_zone(shown: Report, zone: ZoneReport) -> Finding? {
+  claim (result is not none) == zone.is_flagged()
+  claim if result is some(finding) { warns_of(finding, zone) }
+
   trend = try zone.trend
   flag = try trend.flag
   odd_runs = zone.runs[flag.from..flag.to]
@@ -53,6 +91,9 @@ fn flagged_zone(shown: Report, zone: ZoneReport) -> Finding? {
 }
 
 fn leak(shown: Report) -> Finding? {
+  claim (result is not none) == shown.has_leak()
+  claim if result is some(finding) { warns_of_leak(finding) }
+
   wet = shown.nights.filter(night => night.leak > 0)
   last = try wet.last()
   first_day = clock.short_date(wet[0].midnight)
@@ -91,6 +132,8 @@ fn all_clear(shown: Report) -> Finding {
 }
 
 fn missing_zones(shown: Report) -> Finding? {
+  claim result?.is_warning != true
+
   names = shown.zones.filter(zone => zone.runs.is_empty()).map(zone => zone.name)
   if names.is_empty() { return none }
   Finding {
@@ -101,6 +144,8 @@ fn missing_zones(shown: Report) -> Finding? {
 
 // Only the first run of a round says what the clock reads. The rest wait for the ones before them.
 fn timer_clock(shown: Report) -> Finding? {
+  claim result?.is_warning != true
+
   minutes_late =
     runs.in_rounds(shown.runs).filter_map(round => ((try round[0].lateness) + 30).floor_div(60))
   at_first = try median(minutes_late.first_items(4))
@@ -125,6 +170,8 @@ fn timing(minutes_late: Int) -> Text {
 }
 
 fn gaps(shown: Report) -> Finding? {
+  claim result?.is_warning != true
+
   missing = shown.last_minute() - shown.first_minute() + 1 - shown.minutes.size
   if missing == 0 and shown.unplaced == 0 { return none }
   Finding {

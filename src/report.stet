@@ -120,6 +120,12 @@ fn zone_report(flow: Flow, name: Str, take own: List<Run>) -> ZoneReport {
   ZoneReport { name, trend: Trend(own.map(run => run.draw), flow.tolerance.least), runs: own }
 }
 
+pub spec fn ZoneReport.is_flagged(self) -> Bool { @trend?.flag is not none }
+
+pub spec fn Report.has_leak(self) -> Bool {
+  any night in @nights { night.leak > 0 }
+}
+
 pub fn Report.first_minute(self) -> Minute { @minutes[0].minute }
 
 pub fn Report.last_minute(self) -> Minute { @minutes[@minutes.size - 1].minute }

@@ -118,3 +118,56 @@ test "the overnight card counts the nights when the flow never stopped" {
   leaking = lawn_chart(lawn_days([9.1, 9.1]) + [(400, 0.3)])
   expect leaking.contains("Never stopped on 1 of 3 nights") and leaking.contains("Leak?")
 }
+
+table Draw | percent: F64 {
+  low      | 70.0
+  normal   | 100.0
+  high     | 140.0
+}
+
+type Days = List<(Draw, Draw)> where it.size <= 6
+
+// The runs of the last stretch of two or more that are odd in the same way.
+fn flagged_runs(draws: [Draw]) -> List<Int> {
+  var flagged = List<Int>(), from = 0
+  for same in draws.chunks_by(draw => draw) {
+    if same.size >= 2 and same[0] != :normal {
+      flagged = List.filled_by(same.size, at => from + at)
+    }
+
+    from += same.size
+  }
+
+  flagged
+}
+
+test "each zone's card and finding show its own runs and its own flag" (later: Days) {
+  days = List.filled(4, (Draw.normal, Draw.normal)) + later
+  var stretches = List<(Int, F64)>()
+  for (lawn, beds) in days {
+    stretches.extend([(300, 0.0), (30, lawn.percent * 0.11), (870, 0.0)])
+    stretches.extend([(30, beds.percent * 0.06), (210, 0.0)])
+  }
+
+  plan = timetable.parse("zone,days,start,minutes\nLawn,daily,5:00,30\nBeds,daily,20:00,30")
+  picture = render(Report(meter_of(stretches), plan))
+  (above, some(cards)) = picture.cut_text("run by run") else panic("the chart has that heading")
+  (name, next, gallons, draws) = each(
+    ("Lawn", "Beds", 11.0, days.map(day => day.0)),
+    ("Beds", "Overnight flow", 6.0, days.map(day => day.1)),
+  )
+  card = (cards.cut_text(">{name}<").1 else panic("each zone has a card")).cut_text(">{next}<").0
+  flagged = flagged_runs(draws)
+  direction = flagged.first().map(run => draws[run])
+  expect card.contains("▲") == (direction == :high) and card.contains("▼") == (direction == :low)
+  expect above.contains(">{name} jumped ") == (direction == :high)
+  expect above.contains(">{name} dropped ") == (direction == :low)
+
+  dots = card.split_text("<circle").list()[1..].map(dot => "{dot.cut_text("</circle>").0}")
+  expect dots.size == draws.size
+  for run, dot in dots {
+    expect dot.contains(": {gallons * draws[run].percent / 100.0} gal/min")
+    expect dot.contains(svg.alarm_color) == flagged.has(run)
+    expect dot.contains(`fill="#ffffff"`) == (draws[run] != :normal and not flagged.has(run))
+  }
+}

@@ -96,6 +96,12 @@ fn card_top(card: Rect, color: Str, name: Str, about: Str, flag: Text?) -> List<
 }
 
 fn zone_card(shown: Report, zone: Zone, card: Rect) -> List<Html> {
+  // The card has the zone's name, and a badge and a red border just when its trend is flagged.
+  claim card_top.calls.size == 1
+  claim before card_top(_, _, name, _, flag) {
+    name == shown.zones[zone].name and (flag is not none) == shown.zones[zone].is_flagged()
+  }
+
   own = shown.zones[zone]
   color = area.layer_color(shown, report.zone_layer(zone))
   trend = own.trend else return card_top(card, color, own.name, "Not found in the flow", none)
@@ -152,6 +158,9 @@ fn dots(shown: Report, graph: Graph, own: ZoneReport, trend: Trend, color: Str) 
 }
 
 fn overnight_card(shown: Report, card: Rect) -> List<Html> {
+  claim card_top.calls.size == 1
+  claim before card_top(_, _, _, _, flag) { (flag is not none) == shown.has_leak() }
+
   name = "Overnight flow"
   worst = shown.nights.map(night => Int(night.leak)).max()
     else return card_top(card, alarm_color, name, "No night had enough readings", none)
