@@ -13,6 +13,9 @@ pub data Flow {
 }
 
 pub fn Flow.of(meter: Meter) -> Flow {
+  claim result.unit == meter.unit and result.readings == meter.readings
+  claim 0 < result.tolerance.least <= meter.unit.per_gallon
+
   tolerance = Tolerance.of(meter)
   found = steps.find(meter.readings, tolerance)
   Flow { unit: meter.unit, readings: meter.readings, steps: found, tolerance }

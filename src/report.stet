@@ -3,7 +3,7 @@ import ./clock { Minute }
 import ./flow { Flow }
 import ./leaks { Night }
 import ./meter { Meter, Reading, Unit }
-import ./runs { Run }
+import ./runs { Run, Runs }
 import ./split { Split }
 import ./timetable { Timetable, Zone }
 import ./trend { Trend }
@@ -36,6 +36,39 @@ pub type Report {
 }
   // Each zone has all of its own runs, and no other zone's.
   claim every zone, own in @zones { own.runs == @runs.filter(run => run.zone == zone) }
+  claim every shown in @minutes {
+    is_fair_to_zones(shown, @runs, @zones.size, @unit.per_gallon)
+  }
+
+// A zone gets no more of a minute than its own runs could have drawn in it, and none of the minute
+// is other use until each run has its draw.
+spec fn is_fair_to_zones(shown: SplitMinute, all: [Run], zone_count: Int, gallon: Int) -> Bool {
+  layers = shown.split.layers
+  open = all.filter(run => run.seconds_in(shown.minute) > 0)
+  layers.size == zone_count + 2 and every zone in 0..zone_count {
+    layers[zone + 1] <= most_drawn(open, zone, shown.minute, gallon)
+      and if layers[zone_count + 1] > 0 { layers[zone + 1] >= drawn(open, zone, shown.minute) }
+  }
+}
+
+spec fn drawn(open: [Run], zone: Int, minute: Int) -> Int {
+  open.sum(run => if run.zone == zone { run.draw * run.seconds_in(minute) / 60 } else { 0 })
+}
+
+// In a whole minute, a valve may wobble by a gallon or by a nineteenth of its draw.
+spec fn most_drawn(open: [Run], zone: Int, minute: Int, gallon: Int) -> Int {
+  drawn(open, zone, minute) + open.sum(run => {
+    if run.zone == zone and run.seconds_in(minute) == 60 { max(gallon, run.draw / 19) } else { 0 }
+  })
+}
+
+// The harm that this rules out: sprinklers blamed for water at a time when they weren't running.
+pub proof fn no_water_without_a_run(whole: Report, at: Size, zone: Zone) {
+  require at < whole.minutes.size, zone < whole.zones.size
+  claim if whole.minutes[at].split.layers[zone + 1] > 0 {
+    any run in whole.zones[zone].runs { run.seconds_in(whole.minutes[at].minute) > 0 }
+  }
+}
 
 pub fn Report.new(meter: Meter, timetable: Timetable) -> Report {
   // Every reading is in the report, with layers that add up to it and aren't negative.
@@ -53,18 +86,11 @@ pub fn Report.new(meter: Meter, timetable: Timetable) -> Report {
   flow = Flow.of(meter)
   found = runs.find(flow, timetable)
   nights = leaks.nights(meter.readings, meter.readings.map(reading => {
-    not runs_during(found, reading.minute).is_empty()
+    not runs.during(found, reading.minute).is_empty()
   }))
 
   leaked = leaks.amounts(meter.readings, nights)
-
-  var minutes = List<SplitMinute>()
-  for at, reading in meter.readings {
-    wanted =
-      estimates(flow, reading, leaked[at], runs_during(found, reading.minute), timetable.zones.size)
-    minutes.push(SplitMinute { minute: reading.minute, split: Split(reading.amount, wanted) })
-  }
-
+  minutes = split_minutes(flow, leaked, found, timetable.zones.size)
   zones = List.filled_by(timetable.zones.size, zone => {
     zone_report(flow, timetable.zones[zone], found.filter(run => run.zone == zone))
   })
@@ -83,9 +109,35 @@ spec fn is_sensitive(zone: ZoneReport, wobble: Int) -> Bool {
   if zone.trend is some(held) { held.margin <= max((held.normal * 15).ceil_div(100), wobble) }
 }
 
-fn runs_during(all: [Run], minute: Minute) -> [Run] {
-  later = all[all.partition_point(run => run.stop <= minute * 60)..]
-  later[..later.partition_point(run => run.start < minute * 60 + 60)]
+fn split_minutes(flow: Flow, leaked: [Size], all: Runs, zone_count: Size) -> List<SplitMinute> {
+  proved require flow.tolerance.least <= flow.unit.per_gallon
+  claim result.size == flow.readings.size
+  claim every at, shown in result { accounts_for(shown, flow.readings[at], zone_count + 2) }
+  claim every shown in result {
+    is_fair_to_zones(shown, all, zone_count, flow.unit.per_gallon)
+  }
+
+  var minutes = List<SplitMinute>()
+  for at, reading in flow.readings {
+    minutes.push(split_minute(flow, reading, leaked[at], all, zone_count))
+  }
+
+  minutes
+}
+
+fn split_minute(
+  flow: Flow,
+  reading: Reading,
+  leak: Size,
+  all: Runs,
+  zone_count: Size,
+) -> SplitMinute {
+  proved require flow.tolerance.least <= flow.unit.per_gallon
+  claim accounts_for(result, reading, zone_count + 2)
+  claim is_fair_to_zones(result, all, zone_count, flow.unit.per_gallon)
+
+  wanted = estimates(flow, reading, leak, runs.during(all, reading.minute), zone_count)
+  SplitMinute { minute: reading.minute, split: Split(reading.amount, wanted) }
 }
 
 // What the leak and each zone seem to have drawn in one minute.
@@ -96,17 +148,30 @@ fn estimates(
   running: [Run],
   zone_count: Size,
 ) -> List<Size> {
-  claim result.size == zone_count + 1
+  proved require flow.tolerance.least <= flow.unit.per_gallon
+  claim result.size == zone_count + 1 and result[leak_layer] == leak
+  claim every zone in 0..zone_count {
+    drawn(running, zone, reading.minute)
+      <= result[zone + 1]
+      <= most_drawn(running, zone, reading.minute, flow.unit.per_gallon)
+  }
 
   var wanted: List<Size> = List.filled(zone_count + 1, 0)
   wanted[leak_layer] = leak
-  for run in running {
-    drawn = run.pulse().amount_in(reading.minute)
+  for done, run in running {
+    invariant wanted.size == zone_count + 1 and wanted[leak_layer] == leak
+    invariant every zone in 0..zone_count {
+      drawn(running[..done], zone, reading.minute)
+        <= wanted[zone + 1]
+        <= most_drawn(running[..done], zone, reading.minute, flow.unit.per_gallon)
+    }
+
+    share = run.pulse().amount_in(reading.minute)
     rest = reading.amount - leak
 
     // A valve's wobble is its own, or it would leave a fringe of other use on every run.
-    is_wobble = drawn == run.draw and rest > drawn and flow.tolerance.agree(rest, drawn)
-    wanted[zone_layer(run.zone)] += if is_wobble { rest } else { drawn }
+    is_wobble = 0 < share == run.draw and rest > share and flow.tolerance.agree(rest, share)
+    wanted[zone_layer(run.zone)] += if is_wobble { rest } else { share }
   }
 
   wanted

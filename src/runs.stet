@@ -1,6 +1,6 @@
 // Recognizes each zone's runs in the flow.
 import time
-import ./clock { Second }
+import ./clock { Minute, Second }
 import ./draws
 import ./extra_runs
 import ./flow { Flow }
@@ -14,8 +14,14 @@ import ./timetable { Round, Slot, Timetable, Zone }
 // `lateness` is in seconds, against the timetable. It's none for a run that isn't on it.
 pub data Run { zone: Zone, start: Second, stop: Second, draw: Size, lateness: Int? }
 
-// The runs are in order of time, and don't overlap.
-pub fn find(metered: Flow, plan: Timetable) -> List<Run> {
+// Runs in order of time, which don't overlap. They're looked up by binary search, so one that was
+// out of place would lose its water.
+pub type Runs = List<Run>
+  where every i, run in it {
+    run.start < run.stop and (i == 0 or it[i - 1].stop <= run.start)
+  }
+
+pub fn find(metered: Flow, plan: Timetable) -> Runs {
   rounds = plan.rounds(dates_near(metered))
 
   // Until the timer's own pause is known, any short dip in the flow may be one.
@@ -120,6 +126,47 @@ fn match_rounds(
 }
 
 pub fn Run.pulse(self) -> Pulse { Pulse { start: @start, stop: @stop, draw: @draw } }
+
+// How many seconds of this minute the valve was open for.
+pub spec fn Run.seconds_in(self, minute: Int) -> Int {
+  max(min(@stop, minute * 60 + 60) - max(@start, minute * 60), 0)
+}
+
+// The runs that have a part of this minute.
+pub fn during(all: Runs, minute: Minute) -> [Run] {
+  claim result == all.filter(run => run.seconds_in(minute) > 0)
+
+  proof in_order(all)
+  (begin, end) = (minute * 60, minute * 60 + 60)
+  from = all.partition_point(run => run.stop <= begin)
+  later = all[from..]
+  count = later.partition_point(run => run.start < end)
+  prove every i in 0..from { all[i].stop <= all[from - 1].stop <= begin }
+  prove every i in from..all.size { all[i].stop >= all[from].stop > begin }
+  prove if count > 0 { all[from + count - 1].start < end }
+  prove if count < later.size { later[count].start >= end }
+  prove every i in from..from + count { all[i].start <= all[from + count - 1].start }
+  prove every i in from + count..all.size { all[i].start >= all[from + count].start }
+  proof only_these(all, from, from + count, minute)
+  later[..count]
+}
+
+proof fn only_these(all: [Run], from: Int, to: Int, minute: Int) {
+  require 0 <= from <= to <= all.size
+  require every i, run in all { (run.seconds_in(minute) > 0) == (from <= i < to) }
+  claim all.filter(run => run.seconds_in(minute) > 0) == all[from..to]
+
+  prove all == all[..from] + all[from..to] + all[to..]
+  prove all[..from].filter(run => run.seconds_in(minute) > 0).size == 0
+  prove all[to..].filter(run => run.seconds_in(minute) > 0).size == 0
+  prove all[from..to].filter(run => run.seconds_in(minute) > 0) == all[from..to]
+}
+
+proof fn in_order(all: Runs) {
+  claim every later in 0..all.size {
+    every earlier in 0..later { all[earlier].stop <= all[later].start }
+  }
+}
 
 // The runs, in groups that followed each other closely.
 pub fn in_rounds(all: [Run]) -> List<List<Run>> {
