@@ -1,6 +1,10 @@
 // Flow that never stops overnight, and how much of each minute's water it accounts for.
 import ./clock { Minute }
 import ./meter { Reading }
+import ./overnight {
+  can_be_judged, follows_rule, has_verdict, idle_amounts, is_dry, is_judged_rightly, is_night,
+  is_quietest, midnight_before, shows_stop, tick_of,
+}
 
 // A night runs from midnight to 06:00, and is judged if it has four hours of readings.
 const night_minutes = 6 * 60
@@ -9,52 +13,139 @@ const least_readings = 4 * 60
 // A coarse meter shows a slow leak as a tick every few minutes. After this many, it has stopped.
 const longest_dry_spell = 15
 
-// The readings of the night are those in `from..to`. `leak` is a flow, and is 0 if the flow
-// stopped. `least` is its smallest amount above zero.
-pub data Night { midnight: Minute, from: Size, to: Size, leak: Size, least: Size }
+// The readings of the night are those in `from..to`. `hourly` is the water of its quietest hour.
+// `leak` is a flow, and is 0 if the flow stopped. `least` is its smallest amount above zero.
+pub data Night { midnight: Minute, from: Size, to: Size, hourly: Size, leak: Size, least: Size }
 
 // A meter counts no coarser than the least that it shows for any minute, by day or night.
 fn least_amount(readings: [Reading]) -> Size {
+  claim result == tick_of(readings)
+
   readings.map(reading => reading.amount).filter(amount => amount > 0).min() else 0
 }
 
 // `is_watering` says for each reading whether a zone was running.
 pub fn nights(readings: [Reading], is_watering: [Bool]) -> List<Night> {
   require is_watering.size == readings.size
+  proved require meter.is_in_order(readings)
+  claim follows_rule(result, readings, is_watering)
 
   tick = least_amount(readings)
   var found = List<Night>(), from = 0
-  for day in readings.chunks_by(reading => clock.day(reading.minute)) {
-    size = day.count(reading => clock.minute_of_day(reading.minute) < night_minutes)
-    amounts = day[..size].map(reading => Int(reading.amount))
-    if size >= least_readings
-        and quietest_hour(amounts, is_watering[from..from + size]) is some(hourly) {
-      leak = if has_stop(amounts, hourly, tick) { 0 } else { hourly.ceil_div(60) }
-      midnight = clock.day(day[0].minute) * clock.minutes_per_day
-      found.push(Night { midnight, from, to: from + size, leak, least: least_amount(day[..size]) })
+  while from < readings.size {
+    invariant 0 <= from <= readings.size
+    invariant from == 0
+      or from == readings.size
+      or readings[from - 1].minute < midnight_before(readings[from])
+    invariant every night in found { is_judged_rightly(night, readings, is_watering) }
+    invariant every night in found { night.to <= from }
+    invariant every later in 0..found.size {
+      every earlier in 0..later { found[earlier].to <= found[later].from }
     }
 
-    from += day.size
+    invariant every first in 0..from {
+      every to in first..=readings.size {
+        if can_be_judged(readings, is_watering, first, to) {
+          any night in found { night.from == first and night.to == to }
+        }
+      }
+    }
+
+    midnight = clock.day(readings[from].minute) * clock.minutes_per_day
+    to = count_before(readings, midnight + night_minutes)
+    next = count_before(readings, midnight + clock.minutes_per_day)
+    proof in_order(readings)
+    prove from <= to <= next and from < next
+    prove is_night(readings, midnight, from, to)
+    prove every first in from..next { midnight_before(readings[first]) == midnight }
+    prove every first in from..next {
+      every last in first..=readings.size {
+        if can_be_judged(readings, is_watering, first, last) { first == from and last == to }
+      }
+    }
+
+    if judge(readings[from..to], is_watering[from..to], midnight, from, tick) is some(night) {
+      prove is_judged_rightly(night, readings, is_watering)
+      found.push(night)
+    }
+
+    from = next
   }
 
   found
 }
 
-// The water of the quietest hour without sprinklers, or none if they left no hour free.
-fn quietest_hour(amounts: [Int], is_watering: [Bool]) -> Int? {
-  var idle = List<Int>()
-  for index, amount in amounts {
-    if not is_watering[index] { idle.push(amount) }
+fn count_before(readings: [Reading], minute: Minute) -> Size {
+  proved require meter.is_in_order(readings)
+  claim result <= readings.size
+  claim every at, reading in readings { (at < result) == (reading.minute < minute) }
+
+  proof in_order(readings)
+  readings.partition_point(reading => reading.minute < minute)
+}
+
+proof fn in_order(readings: [Reading]) {
+  require every at in 1..readings.size { readings[at - 1].minute < readings[at].minute }
+  claim every later in 0..readings.size {
+    every earlier in 0..later { readings[earlier].minute < readings[later].minute }
+  }
+}
+
+// `own` are the night's readings, and the first of them is at `from`.
+fn judge(own: [Reading], is_watering: [Bool], midnight: Minute, from: Size, tick: Size) -> Night? {
+  require is_watering.size == own.size
+  claim (result is not none) == (own.size >= 240 and is_watering.count(is_on => not is_on) >= 60)
+  claim if result is some(night) {
+    night.midnight == midnight
+      and night.from == from
+      and night.to == from + own.size
+      and has_verdict(night, own, is_watering, tick)
   }
 
-  idle.chunks(60).filter(hour => hour.size == 60).map(hour => hour.sum()).min()
+  if own.size < least_readings { return none }
+  hourly = try quietest_hour(own, is_watering)
+  leak = if has_stop(own, hourly, tick) { 0 } else { hourly.ceil_div(60) }
+  Night { midnight, from, to: from + own.size, hourly, leak, least: least_amount(own) }
+}
+
+// The water of the quietest hour without sprinklers, or none if they left no hour free.
+fn quietest_hour(own: [Reading], is_watering: [Bool]) -> Size? {
+  require is_watering.size == own.size
+  claim (result is not none) == (is_watering.count(is_on => not is_on) >= 60)
+  claim if result is some(hourly) { is_quietest(hourly, idle_amounts(own, is_watering)) }
+
+  var idle = List<Int>()
+  for at, reading in own {
+    invariant idle == idle_amounts(own[..at], is_watering[..at])
+    invariant idle.size == is_watering[..at].count(is_on => not is_on)
+
+    if not is_watering[at] { idle.push(reading.amount) }
+  }
+
+  hours = List.filled_by(idle.size / 60, hour => idle[hour * 60..hour * 60 + 60].sum())
+  try hours.min()
 }
 
 // Whether the meter stood still for well over the time that this much an hour takes to move it.
-fn has_stop(amounts: [Int], hourly: Int, tick: Int) -> Bool {
+fn has_stop(own: [Reading], hourly: Size, tick: Size) -> Bool {
+  claim result == shows_stop(own, hourly, tick)
+
   var dry_minutes = 0
-  for amount in amounts {
-    dry_minutes = if amount == 0 { dry_minutes + 1 } else { 0 }
+  for at, reading in own {
+    invariant 0 <= dry_minutes <= at and is_dry(own, at - dry_minutes, at)
+    invariant dry_minutes == at or own[at - dry_minutes - 1].amount > 0
+    invariant every to in 1..=at {
+      every from in 0..to {
+        if is_dry(own, from, to) { to - from <= 15 and (to - from) * hourly <= tick * 90 }
+      }
+    }
+
+    dry_minutes = if reading.amount == 0 { dry_minutes + 1 } else { 0 }
+    prove is_dry(own, at + 1 - dry_minutes, at + 1)
+    prove every from in 0..=at {
+      if is_dry(own, from, at + 1) { at + 1 - from <= dry_minutes }
+    }
+
     if dry_minutes > longest_dry_spell or dry_minutes * hourly > tick * 90 { return true }
   }
 

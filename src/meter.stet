@@ -37,7 +37,11 @@ pub data Meter {
   unit: Unit,
   readings: List<Reading>,  // in order of time, with none for a minute that the file leaves out
   unplaced: Int = 0,  // what a running total gained across gaps, which belongs to no known minute
-} where readings.size > 0
+} where readings.size > 0 and is_in_order(readings)
+
+pub fn is_in_order(readings: [Reading]) -> Bool {
+  every at in 1..readings.size { readings[at - 1].minute < readings[at].minute }
+}
 
 pub fn Meter.first_minute(self) -> Minute { @readings[0].minute }
 

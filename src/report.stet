@@ -3,6 +3,7 @@ import ./clock { Minute }
 import ./flow { Flow }
 import ./leaks { Night }
 import ./meter { Meter, Reading, Unit }
+import ./overnight
 import ./runs { Run, Runs }
 import ./split { Split }
 import ./timetable { Timetable, Zone }
@@ -83,12 +84,16 @@ pub fn Report.new(meter: Meter, timetable: Timetable) -> Report {
     own.name == timetable.zones[zone] and is_sensitive(own, meter.unit.per_gallon)
   }
 
+  // The nights follow the overnight rule, and the sprinklers that it allows for are these runs.
+  claim overnight.follows_rule(
+    result.nights,
+    meter.readings,
+    meter.readings.map(reading => is_watered(result.runs, reading.minute)),
+  )
+
   flow = Flow.of(meter)
   found = runs.find(flow, timetable)
-  nights = leaks.nights(meter.readings, meter.readings.map(reading => {
-    not runs.during(found, reading.minute).is_empty()
-  }))
-
+  nights = leaks.nights(meter.readings, watered(meter.readings, found))
   leaked = leaks.amounts(meter.readings, nights)
   minutes = split_minutes(flow, leaked, found, timetable.zones.size)
   zones = List.filled_by(timetable.zones.size, zone => {
@@ -107,6 +112,19 @@ spec fn accounts_for(shown: SplitMinute, reading: Reading, layer_count: Int) -> 
 
 spec fn is_sensitive(zone: ZoneReport, wobble: Int) -> Bool {
   if zone.trend is some(held) { held.margin <= max((held.normal * 15).ceil_div(100), wobble) }
+}
+
+spec fn is_watered(all: [Run], minute: Int) -> Bool {
+  any run in all { run.seconds_in(minute) > 0 }
+}
+
+// Whether a zone ran in each reading's minute.
+fn watered(readings: [Reading], all: Runs) -> List<Bool> {
+  claim result == readings.map(reading => is_watered(all, reading.minute))
+
+  var marks = List<Bool>()
+  for reading in readings { marks.push(not runs.during(all, reading.minute).is_empty()) }
+  marks
 }
 
 fn split_minutes(flow: Flow, leaked: [Size], all: Runs, zone_count: Size) -> List<SplitMinute> {

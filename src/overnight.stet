@@ -1,0 +1,133 @@
+// The overnight rule, which leaks.stet is proved to follow. It shares no code and no constant with
+// that, so that one slip can't change both.
+import ./leaks { Night }
+import ./meter { Reading }
+
+// Each night that can be judged is there with its verdict, in order, and no other is.
+pub spec fn follows_rule(all: [Night], readings: [Reading], is_watering: [Bool]) -> Bool {
+  is_watering.size == readings.size
+    and (every night in all { is_judged_rightly(night, readings, is_watering) })
+    and (every later in 0..all.size {
+      every earlier in 0..later { all[earlier].to <= all[later].from }
+    })
+    and every from in 0..readings.size {
+      every to in from..=readings.size {
+        if can_be_judged(readings, is_watering, from, to) {
+          any night in all { night.from == from and night.to == to }
+        }
+      }
+    }
+}
+
+// `from..to` are all the readings from a midnight to 06:00. There are four hours of them, and one
+// hour without sprinklers.
+pub spec fn can_be_judged(readings: [Reading], is_watering: [Bool], from: Int, to: Int) -> Bool {
+  0 <= from
+    and from + 240 <= to <= readings.size == is_watering.size
+    and is_night(readings, midnight_before(readings[from]), from, to)
+    and is_watering[from..to].count(is_on => not is_on) >= 60
+}
+
+pub spec fn midnight_before(reading: Reading) -> Int { reading.minute.floor_div(1440) * 1440 }
+
+pub spec fn is_night(readings: [Reading], midnight: Int, from: Int, to: Int) -> Bool {
+  every at, reading in readings {
+    (from <= at < to) == (midnight <= reading.minute < midnight + 360)
+  }
+}
+
+pub spec fn is_judged_rightly(night: Night, readings: [Reading], is_watering: [Bool]) -> Bool {
+  can_be_judged(readings, is_watering, night.from, night.to)
+    and night.midnight == midnight_before(readings[night.from])
+    and has_verdict(
+      night,
+      readings[night.from..night.to],
+      is_watering[night.from..night.to],
+      tick_of(readings),
+    )
+}
+
+// The leak is the flow of the quietest hour, unless the meter shows a stop.
+pub spec fn has_verdict(night: Night, own: [Reading], is_watering: [Bool], tick: Int) -> Bool {
+  is_quietest(night.hourly, idle_amounts(own, is_watering))
+    and night.leak
+      == if shows_stop(own, night.hourly, tick) { 0 } else { night.hourly.ceil_div(60) }
+}
+
+pub spec fn tick_of(readings: [Reading]) -> Int {
+  readings.map(reading => reading.amount).filter(amount => amount > 0).min() else 0
+}
+
+pub spec fn idle_amounts(own: [Reading], is_watering: [Bool]) -> [Int] {
+  decreases own.size
+
+  if own.size == 0 or own.size != is_watering.size { return [] }
+  last = own.size - 1
+  idle_amounts(own[..last], is_watering[..last])
+    + if is_watering[last] { [] } else { [Int(own[last].amount)] }
+}
+
+pub spec fn is_quietest(hourly: Int, idle: [Int]) -> Bool {
+  (every hour in 0..idle.size / 60 { hourly <= idle[hour * 60..hour * 60 + 60].sum() })
+    and any hour in 0..idle.size / 60 { hourly == idle[hour * 60..hour * 60 + 60].sum() }
+}
+
+// A dry spell is a stop if it's over 15 minutes, or over one and a half waits for a tick.
+pub spec fn shows_stop(own: [Reading], hourly: Int, tick: Int) -> Bool {
+  any to in 1..=own.size {
+    any from in 0..to {
+      is_dry(own, from, to) and (to - from > 15 or (to - from) * hourly > tick * 90)
+    }
+  }
+}
+
+pub spec fn is_dry(own: [Reading], from: Int, to: Int) -> Bool {
+  0 <= from <= to <= own.size and every at in from..to { own[at].amount == 0 }
+}
+
+// The first harm: the meter moved in every minute of a night, and nobody was told.
+pub proof fn never_dry_is_a_leak(
+  all: [Night],
+  readings: [Reading],
+  is_watering: [Bool],
+  from: Int,
+  to: Int,
+) {
+  require follows_rule(all, readings, is_watering), can_be_judged(readings, is_watering, from, to)
+  require every at in from..to { readings[at].amount > 0 }
+  claim any night in all { night.from == from and night.leak > 0 }
+
+  own = readings[from..to]
+  idle = idle_amounts(own, is_watering[from..to])
+  idle_is_wet(own, is_watering[from..to])
+  prove every hour in 0..idle.size / 60 { idle[hour * 60..hour * 60 + 60].sum() > 0 }
+  prove every last in 1..=own.size {
+    every first in 0..last { not is_dry(own, first, last) }
+  }
+}
+
+proof fn idle_is_wet(own: [Reading], is_watering: [Bool]) {
+  require every reading in own { reading.amount > 0 }
+  claim every amount in idle_amounts(own, is_watering) { amount > 0 }
+}
+
+// The second: someone is sent after a leak on a night when the meter stood still, for over a
+// quarter of an hour, or while that leak would have passed half again as much as it's known to
+// count.
+pub proof fn a_stop_is_no_leak(
+  night: Night,
+  readings: [Reading],
+  is_watering: [Bool],
+  from: Int,
+  to: Int,
+  counted: Reading,
+) {
+  require is_judged_rightly(night, readings, is_watering), night.leak > 0
+  require from < to, is_dry(readings[night.from..night.to], from, to)
+  require readings.has(counted), counted.amount > 0
+  claim to - from <= 15 and 2 * (to - from) * (night.leak - 1) < 3 * counted.amount
+
+  prove tick_of(readings) <= counted.amount
+  prove (to - from) * night.hourly <= tick_of(readings) * 90
+  prove (to - from) * (night.leak - 1) * 60 < (to - from) * night.hourly
+}
