@@ -133,15 +133,23 @@ fn has_stop(own: [Reading], hourly: Size, tick: Size) -> Bool {
   var dry_minutes = 0
   for at, reading in own {
     invariant 0 <= dry_minutes <= at and is_dry(own, at - dry_minutes, at)
-    invariant dry_minutes == at or own[at - dry_minutes - 1].amount > 0
+    invariant every from in 0..at {
+      if is_dry(own, from, at) { at - from <= dry_minutes }
+    }
+
     invariant every to in 1..=at {
       every from in 0..to {
         if is_dry(own, from, to) { to - from <= 15 and (to - from) * hourly <= tick * 90 }
       }
     }
 
+    if at > 0 and reading.minute - 1 != own[at - 1].minute { dry_minutes = 0 }
     dry_minutes = if reading.amount == 0 { dry_minutes + 1 } else { 0 }
     prove is_dry(own, at + 1 - dry_minutes, at + 1)
+    prove every from in 0..at {
+      if is_dry(own, from, at + 1) { is_dry(own, from, at) }
+    }
+
     prove every from in 0..=at {
       if is_dry(own, from, at + 1) { at + 1 - from <= dry_minutes }
     }

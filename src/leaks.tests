@@ -104,3 +104,15 @@ test "a steady flow is always a leak, whatever the meter counts in" (
 test "a drip of a hundredth of a gallon every eight or nine minutes is found" {
   expect nightly(repeated(25, [(1, 0.01), (7, 0.0), (1, 0.01), (8, 0.0)])) == [2]
 }
+
+test "a missing minute doesn't hide a steady flow, though its tick is lost with it" {
+  var readings = meter_of(repeated(36, [(9, 0.0), (1, 1.0)])).readings
+  _ = readings.remove(each(9, 99, 104, 349))
+  expect nights(readings, readings.map(_ => false))[0].leak > 0
+}
+
+test "nor does it hide a stop that the other minutes show" {
+  var readings = meter_of([(200, 0.5), (4, 0.0), (156, 0.5)]).readings
+  _ = readings.remove(each(199..=204))
+  expect nights(readings, readings.map(_ => false))[0].leak == 0
+}

@@ -81,8 +81,11 @@ pub spec fn shows_stop(own: [Reading], hourly: Int, tick: Int) -> Bool {
   }
 }
 
+// A minute with no reading may have had a tick, so it's no part of a dry spell.
 pub spec fn is_dry(own: [Reading], from: Int, to: Int) -> Bool {
-  0 <= from <= to <= own.size and every at in from..to { own[at].amount == 0 }
+  0 <= from <= to <= own.size
+    and (every at in from..to { own[at].amount == 0 })
+    and every at in from + 1..to { own[at].minute == own[at - 1].minute + 1 }
 }
 
 // The first harm: the meter moved in every minute of a night, and nobody was told.
