@@ -2,8 +2,9 @@
 import ./clock { Minute }
 import ./meter { Reading }
 import ./overnight {
-  can_be_judged, follows_rule, has_verdict, idle_amounts, is_dry, is_judged_rightly, is_night,
-  is_quietest, midnight_before, shows_stop, tick_of,
+  are_in_order, is_fair_to_nights, worst_leak, can_be_judged, follows_rule, has_verdict,
+  idle_amounts, is_dry, is_judged_rightly, is_night, is_quietest, midnight_before, shows_stop,
+  tick_of,
 }
 
 // A night runs from midnight to 06:00, and is judged if it has four hours of readings.
@@ -160,33 +161,92 @@ fn has_stop(own: [Reading], hourly: Size, tick: Size) -> Bool {
   false
 }
 
-// The leak's part of each reading. A night's leak is followed into the day on both sides, for as
-// long as the flow keeps up and no other night says otherwise.
+// The leak's part of each reading.
 pub fn amounts(readings: [Reading], all_nights: [Night]) -> List<Size> {
+  proved require are_in_order(all_nights, readings.size)
+  claim result.size == readings.size
+  claim every at, amount in result { 0 <= amount <= readings[at].amount }
+  claim is_fair_to_nights(result, readings, all_nights)
+
+  flows = leak_flows(readings, all_nights)
+  spec worst = worst_leak(all_nights)
+
+  // What leaks between a coarse meter's ticks is owed until the next one.
+  var paid = List<Size>(), owed: Size = 0
+  for at, reading in readings {
+    invariant paid.size == at
+    invariant every i, amount in paid {
+      min(flows[i], readings[i].amount) <= amount <= min(16 * flows[i], readings[i].amount)
+    }
+
+    invariant every from in 0..=at {
+      paid[from..].sum() + min(owed, 15 * worst) <= (at - from + 15) * worst
+    }
+
+    invariant every to in 0..=at {
+      every from in 0..=to { paid[from..to].sum() <= (to - from + 15) * worst }
+    }
+
+    owed = min(owed, flows[at] * longest_dry_spell) + flows[at]
+    amount = min(owed, reading.amount)
+    paid.push(amount)
+    owed -= amount
+  }
+
+  paid
+}
+
+// The leak's flow at each reading. A night's leak is followed into the day on both sides, for as
+// long as the flow keeps up and no other night says otherwise.
+fn leak_flows(readings: [Reading], all_nights: [Night]) -> List<Size> {
+  proved require are_in_order(all_nights, readings.size)
+  claim result.size == readings.size
+  claim every flow in result { flow <= worst_leak(all_nights) }
+  claim every night in all_nights {
+    every at in night.from..night.to { result[at] == night.leak }
+  }
+
   tick = least_amount(readings)
   var flows: List<Size> = List.filled(readings.size, 0)
   for index, night in all_nights {
+    invariant flows.size == readings.size
+    invariant every flow in flows { flow <= worst_leak(all_nights) }
+    invariant every other, known in all_nights {
+      every at in known.from..known.to {
+        flows[at] == if other < index { known.leak } else { 0 }
+      }
+    }
+
     if night.leak == 0 { continue }
     before = readings[all_nights.get(index - 1)?.to else 0..night.from]
     after = readings[night.to..all_nights.get(index + 1)?.from else readings.size]
-    from = night.from - reach(before.reversed(), night, tick)
-    for at in from..night.to + reach(after, night, tick) { flows[at] = max(flows[at], night.leak) }
-  }
+    (from, to) =
+      (night.from - reach(before.reversed(), night, tick), night.to + reach(after, night, tick))
+    prove night.leak <= worst_leak(all_nights)
+    prove every other, known in all_nights {
+      other == index or known.to <= from or to <= known.from
+    }
 
-  // What leaks between a coarse meter's ticks is owed until the next one.
-  var owed = 0
-  for at, reading in readings {
-    owed = min(owed, flows[at] * longest_dry_spell) + flows[at]
-    flows[at] = min(owed, reading.amount)
-    owed -= flows[at]
+    raise(edit flows, from, to, night.leak)
   }
 
   flows
 }
 
+fn raise(edit flows: List<Size>, from: Int, to: Int, least: Size) {
+  claim flows.size == (old flows).size
+  claim every at, flow in flows {
+    flow == if from <= at < to { max((old flows)[at], least) } else { (old flows)[at] }
+  }
+
+  for at in from..to { flows[at] = max(flows[at], least) }
+}
+
 // How many of these readings pass before the flow stays under half of the night's leak. It may sag
 // for a while, but a dry minute is excused only as the wait for a tick.
 fn reach(readings: [Reading], night: Night, tick: Int) -> Int {
+  claim 0 <= result <= readings.size
+
   var reached = 0, shortfall = 0
   for index, reading in readings {
     shortfall = max(shortfall + night.leak - 2 * reading.amount, 0)

@@ -7,9 +7,7 @@ import ./meter { Reading }
 pub spec fn follows_rule(all: [Night], readings: [Reading], is_watering: [Bool]) -> Bool {
   is_watering.size == readings.size
     and (every night in all { is_judged_rightly(night, readings, is_watering) })
-    and (every later in 0..all.size {
-      every earlier in 0..later { all[earlier].to <= all[later].from }
-    })
+    and are_in_order(all, readings.size)
     and every from in 0..readings.size {
       every to in from..=readings.size {
         if can_be_judged(readings, is_watering, from, to) {
@@ -17,6 +15,12 @@ pub spec fn follows_rule(all: [Night], readings: [Reading], is_watering: [Bool])
         }
       }
     }
+}
+
+pub spec fn are_in_order(all: [Night], reading_count: Int) -> Bool {
+  (every night in all { night.from <= night.to <= reading_count }) and every later in 0..all.size {
+    every earlier in 0..later { all[earlier].to <= all[later].from }
+  }
 }
 
 // `from..to` are all the readings from a midnight to 06:00. There are four hours of them, and one
@@ -87,6 +91,28 @@ pub spec fn is_dry(own: [Reading], from: Int, to: Int) -> Bool {
     and (every at in from..to { own[at].amount == 0 })
     and every at in from + 1..to { own[at].minute == own[at - 1].minute + 1 }
 }
+
+// `leaked` is the water that's drawn as a leak in each reading. A night whose flow stopped has
+// none, and any other has its leak in each minute, as far as the meter shows that much. No stretch
+// has more than the worst night's leak lets out in it and in one wait for a tick.
+pub spec fn is_fair_to_nights(leaked: [Int], readings: [Reading], all: [Night]) -> Bool {
+  leaked.size == readings.size
+    and are_in_order(all, readings.size)
+    and (every night in all {
+      every at in night.from..night.to {
+        if night.leak == 0 {
+          leaked[at] == 0
+        } else {
+          leaked[at] >= min(night.leak, readings[at].amount)
+        }
+      }
+    })
+    and every to in 0..=leaked.size {
+      every from in 0..=to { leaked[from..to].sum() <= (to - from + 15) * worst_leak(all) }
+    }
+}
+
+pub spec fn worst_leak(all: [Night]) -> Int { all.map(night => night.leak).max() else 0 }
 
 // The first harm: the meter moved in every minute of a night, and nobody was told.
 pub proof fn never_dry_is_a_leak(

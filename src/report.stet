@@ -91,6 +91,12 @@ pub fn Report.new(meter: Meter, timetable: Timetable) -> Report {
     meter.readings.map(reading => is_watered(result.runs, reading.minute)),
   )
 
+  // The leak's layer goes by those nights, so it's empty unless some night's flow never stopped.
+  claim overnight.is_fair_to_nights(leak_amounts(result.minutes), meter.readings, result.nights)
+  claim every shown in result.minutes {
+    if shown.split.layers[leak_layer] > 0 { result.has_leak() }
+  }
+
   flow = Flow.of(meter)
   found = runs.find(flow, timetable)
   nights = leaks.nights(meter.readings, watered(meter.readings, found))
@@ -114,6 +120,10 @@ spec fn is_sensitive(zone: ZoneReport, wobble: Int) -> Bool {
   if zone.trend is some(held) { held.margin <= max((held.normal * 15).ceil_div(100), wobble) }
 }
 
+spec fn leak_amounts(minutes: [SplitMinute]) -> [Int] {
+  minutes.map(shown => shown.split.layers.get(leak_layer) else 0)
+}
+
 spec fn is_watered(all: [Run], minute: Int) -> Bool {
   any run in all { run.seconds_in(minute) > 0 }
 }
@@ -128,6 +138,7 @@ fn watered(readings: [Reading], all: Runs) -> List<Bool> {
 }
 
 fn split_minutes(flow: Flow, leaked: [Size], all: Runs, zone_count: Size) -> List<SplitMinute> {
+  require leaked.size == flow.readings.size
   proved require flow.tolerance.least <= flow.unit.per_gallon
   claim result.size == flow.readings.size
   claim every at, shown in result { accounts_for(shown, flow.readings[at], zone_count + 2) }
@@ -152,6 +163,7 @@ fn split_minute(
 ) -> SplitMinute {
   proved require flow.tolerance.least <= flow.unit.per_gallon
   claim accounts_for(result, reading, zone_count + 2)
+  claim result.split.layers[leak_layer] == min(leak, reading.amount)
   claim is_fair_to_zones(result, all, zone_count, flow.unit.per_gallon)
 
   wanted = estimates(flow, reading, leak, runs.during(all, reading.minute), zone_count)

@@ -14,6 +14,9 @@ pub fn Split.new(metered: Volume, estimates: [Size]) -> Split {
   // No source is blamed for more than its estimate, so what fits none stays other use.
   claim every i in 0..estimates.size { result.layers[i] <= estimates[i] }
 
+  // The first is served before all the others.
+  claim if estimates.size > 0 { result.layers[0] == min(estimates[0], metered) }
+
   // And other use gets nothing until every source has its whole estimate.
   claim if result.layers[estimates.size] > 0 {
     every i in 0..estimates.size { result.layers[i] == estimates[i] }
