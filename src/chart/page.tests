@@ -171,3 +171,43 @@ test "each zone's card and finding show its own runs and its own flag" (later: D
     expect dot.contains(`fill="#ffffff"`) == (draws[run] != :normal and not flagged.has(run))
   }
 }
+
+test "each source's water is drawn under its own name, in the color of its key" {
+  (meter, _) = sample.troubled().simulate()
+  shown = Report(meter, timetable.parse(sample.timetable_csv))
+  (above, some(strips)) = render(shown).cut_text("day by day") else panic("it has that heading")
+  var colors = Set<Text>()
+  for layer, name in [
+    "Leak",
+    "Front lawn",
+    "Back lawn",
+    "Side strip",
+    "Vegetable beds",
+    "Rose drip",
+    "Household and other use",
+  ] {
+    key = above.cut_text(">{name}</text>").0.split_text(`<rect `).last() else panic("it has a key")
+    color = (key.cut_text(`fill="`).1 else panic("a key has a color")).cut('"').0
+    colors.add(color)
+
+    var drawn = List<Int>()
+    for plot in strips.split_text(`class="layers"`).list()[1..] {
+      paths = plot.cut_text("</g>").0.split_text("<path").filter(path => path.contains(">{name}<"))
+      expect paths.all(path => path.contains("fill=\"{color}\""))
+      drawn.append(
+        columns_in(paths.join("")).map(column => column.sum(((bottom, top)) => top - bottom))
+      )
+    }
+
+    expect drawn == shown.minutes.map(minute => minute.split.layers[layer])
+  }
+
+  expect colors.size == 7
+}
+
+test "just the nights whose flow never stopped are pink" {
+  wet_nights = [each(false, true), each(false, true), each(false, true)]
+  picture = lawn_chart(wet_nights.map(is_wet => (1440, if is_wet { 0.3 } else { 0.0 })))
+  days = (picture.cut_text("day by day").1 else "").split_text(" Jan ").list()[1..]
+  expect days.map(day => day.contains("#fcedea")) == wet_nights[..]
+}
