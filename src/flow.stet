@@ -13,7 +13,7 @@ pub data Flow {
 }
 
 pub fn Flow.of(meter: Meter) -> Flow {
-  claim result.unit == meter.unit and result.readings == meter.readings
+  claim result.unit == meter.unit and identical(result.readings, meter.readings)
   claim 0 < result.tolerance.least <= meter.unit.per_gallon
 
   tolerance = Tolerance.of(meter)

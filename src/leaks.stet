@@ -81,7 +81,6 @@ fn count_before(readings: [Reading], minute: Minute) -> Size {
   claim result <= readings.size
   claim every at, reading in readings { (at < result) == (reading.minute < minute) }
 
-  proof in_order(readings)
   readings.partition_point(reading => reading.minute < minute)
 }
 
@@ -133,27 +132,13 @@ fn has_stop(own: [Reading], hourly: Size, tick: Size) -> Bool {
 
   var dry_minutes = 0
   for at, reading in own {
-    invariant 0 <= dry_minutes <= at and is_dry(own, at - dry_minutes, at)
     invariant every from in 0..at {
       if is_dry(own, from, at) { at - from <= dry_minutes }
-    }
-
-    invariant every to in 1..=at {
-      every from in 0..to {
-        if is_dry(own, from, to) { to - from <= 15 and (to - from) * hourly <= tick * 90 }
-      }
     }
 
     if at > 0 and reading.minute - 1 != own[at - 1].minute { dry_minutes = 0 }
     dry_minutes = if reading.amount == 0 { dry_minutes + 1 } else { 0 }
     prove is_dry(own, at + 1 - dry_minutes, at + 1)
-    prove every from in 0..at {
-      if is_dry(own, from, at + 1) { is_dry(own, from, at) }
-    }
-
-    prove every from in 0..=at {
-      if is_dry(own, from, at + 1) { at + 1 - from <= dry_minutes }
-    }
 
     if dry_minutes > longest_dry_spell or dry_minutes * hourly > tick * 90 { return true }
   }
@@ -209,8 +194,6 @@ fn leak_flows(readings: [Reading], all_nights: [Night]) -> List<Size> {
   tick = least_amount(readings)
   var flows: List<Size> = List.filled(readings.size, 0)
   for index, night in all_nights {
-    invariant flows.size == readings.size
-    invariant every flow in flows { flow <= worst_leak(all_nights) }
     invariant every other, known in all_nights {
       every at in known.from..known.to {
         flows[at] == if other < index { known.leak } else { 0 }
@@ -222,10 +205,6 @@ fn leak_flows(readings: [Reading], all_nights: [Night]) -> List<Size> {
     after = readings[night.to..all_nights.get(index + 1)?.from else readings.size]
     (from, to) =
       (night.from - reach(before.reversed(), night, tick), night.to + reach(after, night, tick))
-    prove night.leak <= worst_leak(all_nights)
-    prove every other, known in all_nights {
-      other == index or known.to <= from or to <= known.from
-    }
 
     raise(edit flows, from, to, night.leak)
   }

@@ -127,9 +127,7 @@ pub proof fn never_dry_is_a_leak(
   claim any night in all { night.from == from and night.leak > 0 }
 
   own = readings[from..to]
-  idle = idle_amounts(own, is_watering[from..to])
   idle_is_wet(own, is_watering[from..to])
-  prove every hour in 0..idle.size / 60 { idle[hour * 60..hour * 60 + 60].sum() > 0 }
   prove every last in 1..=own.size {
     every first in 0..last { not is_dry(own, first, last) }
   }
@@ -156,7 +154,5 @@ pub proof fn a_stop_is_no_leak(
   require readings.has(counted), counted.amount > 0
   claim to - from <= 15 and 2 * (to - from) * (night.leak - 1) < 3 * counted.amount
 
-  prove tick_of(readings) <= counted.amount
-  prove (to - from) * night.hourly <= tick_of(readings) * 90
   prove (to - from) * (night.leak - 1) * 60 < (to - from) * night.hourly
 }

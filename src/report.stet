@@ -100,8 +100,7 @@ pub fn Report.new(meter: Meter, timetable: Timetable) -> Report {
   flow = Flow.of(meter)
   found = runs.find(flow, timetable)
   nights = leaks.nights(meter.readings, watered(meter.readings, found))
-  leaked = leaks.amounts(meter.readings, nights)
-  minutes = split_minutes(flow, leaked, found, timetable.zones.size)
+  minutes = split_minutes(flow, nights, found, timetable.zones.size)
   zones = List.filled_by(timetable.zones.size, zone => {
     zone_report(flow, timetable.zones[zone], found.filter(run => run.zone == zone))
   })
@@ -137,20 +136,31 @@ fn watered(readings: [Reading], all: Runs) -> List<Bool> {
   marks
 }
 
-fn split_minutes(flow: Flow, leaked: [Size], all: Runs, zone_count: Size) -> List<SplitMinute> {
-  require leaked.size == flow.readings.size
+fn split_minutes(flow: Flow, nights: [Night], all: Runs, zone_count: Size) -> List<SplitMinute> {
   proved require flow.tolerance.least <= flow.unit.per_gallon
+  proved require overnight.are_in_order(nights, flow.readings.size)
   claim result.size == flow.readings.size
   claim every at, shown in result { accounts_for(shown, flow.readings[at], zone_count + 2) }
   claim every shown in result {
     is_fair_to_zones(shown, all, zone_count, flow.unit.per_gallon)
   }
 
+  claim overnight.is_fair_to_nights(leak_amounts(result), flow.readings, nights)
+  claim every shown in result {
+    if shown.split.layers[leak_layer] > 0 {
+      any night in nights { night.leak > 0 }
+    }
+  }
+
+  leaked = leaks.amounts(flow.readings, nights)
   var minutes = List<SplitMinute>()
   for at, reading in flow.readings {
     minutes.push(split_minute(flow, reading, leaked[at], all, zone_count))
   }
 
+  prove every at, shown in minutes { shown.split.layers[leak_layer] == leaked[at] }
+  prove identical(leak_amounts(minutes), leaked)
+  prove every at in 0..leaked.size { leaked[at] == leaked[at..at + 1].sum() }
   minutes
 }
 
@@ -189,7 +199,6 @@ fn estimates(
   var wanted: List<Size> = List.filled(zone_count + 1, 0)
   wanted[leak_layer] = leak
   for done, run in running {
-    invariant wanted.size == zone_count + 1 and wanted[leak_layer] == leak
     invariant every zone in 0..zone_count {
       drawn(running[..done], zone, reading.minute)
         <= wanted[zone + 1]

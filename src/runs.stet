@@ -141,12 +141,6 @@ pub fn during(all: Runs, minute: Minute) -> [Run] {
   from = all.partition_point(run => run.stop <= begin)
   later = all[from..]
   count = later.partition_point(run => run.start < end)
-  prove every i in 0..from { all[i].stop <= all[from - 1].stop <= begin }
-  prove every i in from..all.size { all[i].stop >= all[from].stop > begin }
-  prove if count > 0 { all[from + count - 1].start < end }
-  prove if count < later.size { later[count].start >= end }
-  prove every i in from..from + count { all[i].start <= all[from + count - 1].start }
-  prove every i in from + count..all.size { all[i].start >= all[from + count].start }
   proof only_these(all, from, from + count, minute)
   later[..count]
 }
@@ -157,8 +151,6 @@ proof fn only_these(all: [Run], from: Int, to: Int, minute: Int) {
   claim all.filter(run => run.seconds_in(minute) > 0) == all[from..to]
 
   prove all == all[..from] + all[from..to] + all[to..]
-  prove all[..from].filter(run => run.seconds_in(minute) > 0).size == 0
-  prove all[to..].filter(run => run.seconds_in(minute) > 0).size == 0
   prove all[from..to].filter(run => run.seconds_in(minute) > 0) == all[from..to]
 }
 
