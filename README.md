@@ -40,18 +40,50 @@ taken to be the smallest amount above zero in any minute of the readings.
 
 ## What's proved
 
-- Each reading is divided into layers that add up to exactly that reading, and none is negative.
-- No zone or leak gets more of a minute than was estimated for it. The rest is other use.
-- A zone is flagged only if two or more of its measured draws in a row are unusual, and it always
-  is if two in a row are too high, or too low. A change of under 15% from normal is never unusual.
+The proofs start from the readings and from the runs that were found in them. They end at the
+numbers and words that the chart is drawn from. Finding the runs and their draws is only tested.
+
+- **Layers.** Each reading is divided into layers that add up to exactly that reading, and none is
+  negative.
+- **Zones.** A zone gets water only in the minutes of its own runs, and no more than their draw for
+  the seconds that they ran. In a whole minute it may also get a valve's wobble, of up to a gallon
+  or a nineteenth of the draw, whichever is more. No water is other use until each run has its draw.
+- **Trends.** A zone's trend holds the draws of all its own runs and no others, and its normal draw
+  is one of them. It's flagged only if two or more in a row are unusual, and it always is if two in
+  a row are too high, or too low. A change of under 15% from normal is never unusual, and one of
+  both 15% and a gallon a minute always is. Which draw is the normal one is only tested.
+- **Nights.** A night is judged just if it has four hours of readings, one of them outside the runs.
+  If the meter moved in all of its readings, it has a leak. It has none if the meter stood still
+  for over 15 minutes, or for over one and a half times the wait for a tick at the flow of the
+  quietest hour. Otherwise its leak is that flow. src/overnight.stet states the rule.
+- **Leaks.** No water is drawn as a leak unless some night has one, and none is in a night that was
+  judged to have stopped. A leaking night has its leak in each minute that shows that much. No
+  stretch has more than the worst night's leak lets out in that time and 15 minutes more. How far a
+  leak is followed into the day is only tested.
+- **Warnings.** The findings warn of a zone, by its name and in the right direction, just when its
+  trend is flagged, and of a leak just when a night has one. They then never say that nothing is
+  flagged. A card is given a badge in just the same cases. The figures in them are only tested.
+
+Two things that the proofs rely on are checked on every run, which would stop if one were false:
+that the readings are in order, and that the runs are in order and don't overlap.
 
 ## What's only tested
 
-- Reading the files, and drawing. A test reads the shapes of the daily strips back from the SVG,
-  and checks that they stack up to the reading in every minute.
-- All the estimates: the timer's clock, which water is a zone's, each run's draw, the normal draw
-  and the leaks. On made-up households with clock errors, rain days, adjusted run times and dead
-  valves, at least 96% of the water goes to its true source. No real meter's data has been tried.
+- Reading the files, and drawing. Tests read the SVG back. The shapes of the daily strips stack up
+  to the reading in every minute, each under its own name and color, and each card has its own
+  zone's dots and badge.
+- All the estimates: the timer's clock, which water is a zone's, each run's draw and the normal
+  draw. No real meter's data has been tried. At least 96% of the water goes to its true source:
+  - in the sample's household, with clock errors, rain days, adjusted run times and dead valves
+  - in each of 40 made-up homes that share nothing with the sample, with a leak, a broken head or
+    neither. They have 2 to 6 zones of 6 to 30 minutes and 4 to 16 gal/min, and meters that count a
+    liter or less. Their timetables are rough, except where neighbors have the same draw.
+
+  Expect less where zones are as small and short as showers, where the timer changes its run times
+  every day, or where everyone showers during the watering.
+- Showers. Where three zones end or start at shower time and two have the same draw, no shower is
+  taken for a run in 40 made-up homes. Of 100 varied homes that water at that hour, none gets a
+  false drop and 17 get a false jump. Larger trials gave a false drop in 1 or 2 homes in 100.
 - Pauses between valves. In made-up yards with any pause up to two minutes, from any second of the
   minute, and no other use, every run of four minutes or more is found, with its draw to within 6%
   (or 0.2 gal/min, if all the readings are whole gallons), and only a broken head is flagged.
@@ -61,7 +93,10 @@ taken to be the smallest amount above zero in any minute of the readings.
 ## What one meter can't tell
 
 - Two zones with the same draw and no pause between them are parted by the timetable's minutes.
+  If those are wrong, one can get the other's water, or a flag.
 - A shower that covers a whole short run looks like a jump. Twice in a row, that raises a flag.
+  Showers on most of a zone's runs can also hide a drop, or make its true draw look like one.
+- Showers with just a zone's draw and timing can be taken for its run.
 - Something that refills in bursts, such as a cooler or a leaking toilet, is other use on a fine
   meter, and can look like a leak on a coarse one.
 - A zone that runs for two minutes or less can be mistaken for a pause, or lost between two. On a
