@@ -27,9 +27,9 @@ None.
   that's longer than that is put down to other use. A pause is no part of either run.
 - A zone is learned only from steady runs that repeat. One that's as small as a shower has to repeat
   like clockwork. A zone that's never learned is reported, and its water is other use.
-- A flow of up to 5 gal/min that could be indoor use, at either end of a watering, has to repeat like
-  clockwork too, unless it comes with three in four of the neighboring zone's runs. So a zone that
-  drops that low may need a third such run before it's flagged.
+- A flow of up to 5 gal/min that could be indoor use, at either end of a watering, has to repeat
+  like clockwork too, unless it comes with three in four of the neighboring zone's runs. So a zone
+  that drops that low may need a third such run before it's flagged.
 - A zone that usually runs beside another isn't given a lone run with under half of its usual draw.
 - A run that's off the timetable counts if it's within 6% of just one zone's draw, is from half to
   twice as long as usual, and is too large for indoor use or follows straight on from such a run.
