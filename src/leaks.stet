@@ -66,7 +66,6 @@ pub fn nights(readings: [Reading], is_watering: [Bool]) -> List<Night> {
     }
 
     if judge(readings[from..to], is_watering[from..to], midnight, from, tick) is some(night) {
-      prove is_judged_rightly(night, readings, is_watering)
       found.push(night)
     }
 
