@@ -130,3 +130,22 @@ test "flow that's never steady is no zone" {
   meter = meter_of(List.filled_by(14 * 1440, _ => (1, 20.0 * rng.float())))
   expect runs_in(meter, two_zones).is_empty()
 }
+
+const two_programs = "Lawn,daily,05:00,15\nBeds,daily,05:15,15\nHedge,daily,05:30,15\n"
+  + "Front,daily,20:00,15\nBack,daily,20:15,15\nSide,daily,20:30,15\nPots,daily,20:45,15"
+
+const morning: List<(Int, F64)> = [(15, 9.1), (15, 12.0), (15, 6.2)]
+
+const morning_and_evening =
+  day(morning + [(855, 0.0), (15, 14.0), (15, 7.5), (15, 10.3), (15, 5.4)])
+
+test "the first morning's water isn't given to the evening before the readings began" {
+  found = runs_in(meter_of(repeated(3, morning_and_evening)), two_programs)
+  expect found.map(run => run.zone)[..7] == [0, 1, 2, 3, 4, 5, 6]
+}
+
+test "a program that's turned off doesn't take the water of the one that's left" {
+  meter = meter_of(repeated(4, morning_and_evening) + repeated(4, day(morning)))
+  found = runs_in(meter, two_programs)
+  expect List.filled_by(7, zone => found.count(run => run.zone == zone)) == [8, 8, 8, 4, 4, 4, 4]
+}
