@@ -12,6 +12,9 @@ pub data Valve { minutes: Int, flow: Int }
 // From this day on, the zone draws this much of what it did.
 pub data Change { zone: Size, day: Int, percent: Int }
 
+// Valves that run in turn at another time of day, before day `until`. Their zones come last.
+pub data Program { valves: List<Valve>, start: Second, days_apart: Int, until: Int }
+
 // Times of day are in seconds. The valves run in turn from `start`.
 pub data Home {
   seed: Int,
@@ -25,6 +28,7 @@ pub data Home {
   timer_late: Int = 0,         // minutes
   guess_percent: Int = 100,    // the timetable gives this much of each run's true minutes
   showers: List<Second> = [],  // each is taken daily, within a quarter of an hour of its time
+  second_program: Program? = none,
   change: Change? = none,
   leak: Int = 0,  // it flows from noon on the middle day
   unit: Unit = :gallons,
@@ -94,6 +98,10 @@ pub fn Home.outcome(self) -> Outcome {
       uses.append(@watering(day, edit rng))
     }
 
+    if @second_program is some(second) and day % second.days_apart == 0 and day < second.until {
+      uses.append(second.watering(day, first_zone: @valves.size, pause: @pause))
+    }
+
     uses.append(@indoor_uses(day, edit rng))
   }
 
@@ -123,6 +131,17 @@ fn Home.watering(self, day: Int, edit rng: Rng) -> List<Use> {
   uses
 }
 
+fn Program.watering(self, day: Int, first_zone: Size, pause: Int) -> List<Use> {
+  var uses = List<Use>(), start = day * 86_400 + @start
+  for turn, valve in @valves {
+    stop = start + valve.minutes * 60
+    uses.push(Use { layer: report.zone_layer(first_zone + turn), start, stop, flow: valve.flow })
+    start = stop + pause
+  }
+
+  uses
+}
+
 fn Home.indoor_uses(self, day: Int, edit rng: Rng) -> List<Use> {
   var uses = List<(Second, Int, Int)>()  // each one's start, seconds and flow
   for usual in @showers {
@@ -144,7 +163,7 @@ fn Home.indoor_uses(self, day: Int, edit rng: Rng) -> List<Use> {
   }
 
   uses.map(((start, seconds, flow)) => Use {
-    layer: @valves.size + 1,
+    layer: @valves.size + (@second_program?.valves.size else 0) + 1,
     start: day * 86_400 + start,
     stop: day * 86_400 + start + seconds,
     flow,
@@ -154,10 +173,15 @@ fn Home.indoor_uses(self, day: Int, edit rng: Rng) -> List<Use> {
 fn waking_second(edit rng: Rng) -> Second { rng.between(6 * 3600, 23 * 3600) }
 
 fn Home.timetable_csv(self) -> Text {
-  start = clock.format_time_of_day(@start / 60 - @timer_late)
+  var lines = @valves.map(valve => (@start, valve.minutes))
+  if @second_program is some(second) {
+    lines.append(second.valves.map(valve => (second.start, valve.minutes)))
+  }
+
   var text = "zone,days,start,minutes\n"
-  for zone, valve in @valves {
-    text.add("Zone {zone},daily,{start},{(valve.minutes * @guess_percent + 50) / 100}\n")
+  for zone, (true_start, minutes) in lines {
+    start = clock.format_time_of_day(true_start / 60 - @timer_late)
+    text.add("Zone {zone},daily,{start},{(minutes * @guess_percent + 50) / 100}\n")
   }
 
   text
@@ -216,6 +240,17 @@ pub fn Outcome.false_runs(self) -> Int {
     open = watering.sum(one => max(min(one.stop, run.stop) - max(one.start, run.start), 0))
     open * 2 < run.stop - run.start
   })
+}
+
+// Whether each zone has one run for each time that its valve opened and no other, with a start and
+// a stop that are within two minutes of the valve's.
+pub fn Outcome.has_true_runs(self) -> Bool {
+  every zone, own in @shown.zones {
+    opened = @uses.filter(one => one.layer == report.zone_layer(zone))
+    own.runs.size == opened.size and every turn, run in own.runs {
+      (run.start - opened[turn].start).abs() <= 120 and (run.stop - opened[turn].stop).abs() <= 120
+    }
+  }
 }
 
 // Each flag, such as "Zone 2 low".

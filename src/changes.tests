@@ -1,0 +1,41 @@
+// Yards that don't water the same way every day. Each zone has to keep its own runs, and only a
+// zone whose draw changed may be flagged.
+import random
+import ./homes { Home, Program, Valve }
+
+// Up to five valves, of which no two have about the same draw. In every other yard they all run for
+// the same time, so that only their draws tell them apart.
+fn distinct_valves(seed: Int) -> List<Valve> {
+  var rng = random.stream(seed, 2), flows = [4200, 5600, 7300, 9500, 12_400, 16_000]
+  rng.shuffle(edit flows)
+  flows.first_items(rng.between(2, 5))
+    .map(flow => Valve { minutes: if seed % 2 == 0 { 15 } else { rng.between(8, 30) }, flow })
+}
+
+// It waters every night for two weeks, when nobody is using water indoors.
+fn home_of(seed: Int) -> Home {
+  Home {
+    ..homes.drawn(seed),
+    valves: distinct_valves(seed),
+    start: 3600 + seed * 37,
+    days: 14,
+    days_apart: 1,
+    rain_percent: 0,
+  }
+}
+
+fn expect_understood(home: Home) {
+  found = home.outcome()
+  expect found.flags().is_empty()
+  expect found.has_true_runs()
+}
+
+fn with_second_program(seed: Int, days_apart: Int, until: Int) -> Home {
+  start = (9 + seed % 9) * 3600 + 23
+  second = Program { valves: distinct_valves(seed + 100), start, days_apart, until }
+  Home { ..home_of(seed), showers: [], second_program: second }
+}
+
+test "of two programs, neither gets the other's water, even on days when one is skipped" {
+  expect_understood(with_second_program(each(0..40), days_apart: each(1, 3), until: 14))
+}
