@@ -22,11 +22,19 @@ pub fn clock_errors(flow: Flow, rounds: [Round]) -> List<Int> {
   // Where nothing else decides, the clock is taken to be right.
   var totals = List.filled_by(error_count, index => -F64(error_at(index).abs()) / F64(most_error))
   var came_from = List<List<Int>>()
-  for round in rounds {
+  for turn, round in rounds {
     expected = round.slots.map(slot => matching.as_planned(slot))
     alignments = matching.align(flow, round, expected, -most_error, most_error)
-    leader = best_of(totals)
-    moves = List.filled_by(error_count, index => best_move(totals, leader, index))
+
+    // However the clock is set, a round can't begin before the last one is over. If it could, a
+    // round that the timer skipped would take the water of the one beside it.
+    idle = round.start() - (rounds.get(turn - 1)?.end() else round.start())
+    leaders = best_so_far(totals)
+    moves = List.filled_by(error_count, index => {
+      latest_before = min(index + idle * 60 / spacing, error_count - 1)
+      best_move(totals, leaders[latest_before], index)
+    })
+
     totals = List.filled_by(error_count, index => {
       moves[index].total + evidence(flow, alignments, error_at(index))
     })
@@ -34,7 +42,7 @@ pub fn clock_errors(flow: Flow, rounds: [Round]) -> List<Int> {
     came_from.push(moves.map(move => move.from))
   }
 
-  var errors = List<Int>(), index = best_of(totals)
+  var errors = List<Int>(), index = best_so_far(totals)[error_count - 1]
   for origins in reverse came_from {
     errors.push(error_at(index))
     index = origins[index]
@@ -43,8 +51,15 @@ pub fn clock_errors(flow: Flow, rounds: [Round]) -> List<Int> {
   errors.reversed()
 }
 
-fn best_of(totals: [F64]) -> Int {
-  totals.find_max_by(total => total) else panic("there's a total for each error")
+// For each position, where the highest total is up to there.
+fn best_so_far(totals: [F64]) -> List<Int> {
+  var leaders = List<Int>(), leader = 0
+  for index, total in totals {
+    if total > totals[leader] { leader = index }
+    leaders.push(leader)
+  }
+
+  leaders
 }
 
 data Move { from: Int, total: F64 }
