@@ -149,3 +149,19 @@ test "a program that's turned off doesn't take the water of the one that's left"
   found = runs_in(meter, two_programs)
   expect List.filled_by(7, zone => found.count(run => run.zone == zone)) == [8, 8, 8, 4, 4, 4, 4]
 }
+
+const three_zones = "Lawn,daily,05:00,15\nBeds,daily,05:15,15\nHedge,daily,05:30,15"
+
+test "a zone that's turned off isn't given the next zone's water" {
+  meter = meter_of(repeated(5, day(morning)) + repeated(5, day([(15, 9.1), (15, 6.2)])))
+  found = runs_in(meter, three_zones)
+  expect List.filled_by(3, zone => found.count(run => run.zone == zone)) == [10, 5, 10]
+}
+
+test "a head that breaks to its neighbor's draw is found, though the timetable is rough" {
+  (healthy, broken) = (day([(28, 11.4), (9, 7.9)]), day([(37, 11.4)]))
+  meter = meter_of(repeated(6, healthy) + repeated(4, broken))
+  found = runs_in(meter, "Lawn,daily,05:00,33\nBeds,daily,05:00,16")
+  expect found.filter(run => run.zone == 1).map(run => run.draw)
+    == List.filled(6, 7900) + List.filled(4, 11_400)
+}
