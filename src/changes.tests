@@ -1,7 +1,7 @@
 // Yards that don't water the same way every day. Each zone has to keep its own runs, and only a
 // zone whose draw changed may be flagged.
 import random
-import ./homes { Home, Program, Valve }
+import ./homes { Change, Home, Program, Shutoff, Valve }
 
 // Up to five valves, of which no two have about the same draw. In every other yard they all run for
 // the same time, so that only their draws tell them apart.
@@ -38,4 +38,30 @@ fn with_second_program(seed: Int, days_apart: Int, until: Int) -> Home {
 
 test "of two programs, neither gets the other's water, even on days when one is skipped" {
   expect_understood(with_second_program(each(0..40), days_apart: each(1, 3), until: 14))
+}
+
+test "nor when one is turned off for good" {
+  expect_understood(with_second_program(each(0..70), days_apart: 1, until: 6))
+}
+
+test "a zone that's turned off, or whose valve dies, gets no other zone's water" {
+  home = home_of(each(0..40))
+  shutoff = Shutoff {
+    zone: home.seed % home.valves.size,
+    day: each(4, 11),
+    is_dead: each(false, true),
+  }
+
+  expect_understood(Home { ..home, shutoff })
+}
+
+test "a zone that comes to draw like its neighbor keeps its runs, and is flagged" {
+  home = home_of(each(0..40))
+  zone = home.seed % home.valves.size
+  neighbor = home.valves[if zone == 0 { 1 } else { zone - 1 }]
+  percent = 100 * neighbor.flow / home.valves[zone].flow
+  change = Change { zone, day: 8, percent }
+  found = Home { ..home, change, guess_percent: each(70, 100, 160) }.outcome()
+  expect found.flags() == ["Zone {zone} {if percent > 100 { "high" } else { "low" }}"]
+  expect found.has_true_runs()
 }

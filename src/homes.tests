@@ -12,6 +12,9 @@ pub data Valve { minutes: Int, flow: Int }
 // From this day on, the zone draws this much of what it did.
 pub data Change { zone: Size, day: Int, percent: Int }
 
+// From this day on, the zone has no water. If its valve is dead, the timer still gives it its time.
+pub data Shutoff { zone: Size, day: Int, is_dead: Bool }
+
 // Valves that run in turn at another time of day, before day `until`. Their zones come last.
 pub data Program { valves: List<Valve>, start: Second, days_apart: Int, until: Int }
 
@@ -30,6 +33,7 @@ pub data Home {
   showers: List<Second> = [],  // each is taken daily, within a quarter of an hour of its time
   second_program: Program? = none,
   change: Change? = none,
+  shutoff: Shutoff? = none,
   leak: Int = 0,  // it flows from noon on the middle day
   unit: Unit = :gallons,
   tick: Int = 10,  // the least that the meter counts, in thousandths of its unit
@@ -123,6 +127,11 @@ fn Home.watering(self, day: Int, edit rng: Rng) -> List<Use> {
     }
 
     stop = start + valve.minutes * 60 * length_percent / 100
+    if @shutoff is some(shutoff) and shutoff.zone == zone and day >= shutoff.day {
+      if shutoff.is_dead { start = stop + @pause }
+      continue
+    }
+
     flow = valve.flow * percent * pressure / 100_000
     uses.push(Use { layer: report.zone_layer(zone), start, stop, flow })
     start = stop + @pause
