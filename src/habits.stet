@@ -105,15 +105,20 @@ fn nearest(examples: Map<Size, List<Match>>, key: Size, at: Second) -> List<Matc
   copy all[..min(max(next + 3, 5), all.size)].last_items(5)
 }
 
+fn earliest(examples: Map<Size, List<Match>>, key: Size) -> List<Match> {
+  nearest(examples, key, Int.min_value())
+}
+
 // What the zone drew around this time, or none if it was never learned.
 pub fn Habits.draw(self, zone: Zone, at: Second) -> Int? {
   median(nearest(@by_zone, zone, at).map(example => example.draw))
 }
 
 // What the zone drew on its lighter runs, over all the readings.
-pub fn Habits.light_draw(self, zone: Zone) -> Int? {
-  draws = (try @by_zone.get(zone)).map(example => example.draw).sorted()
-  draws[draws.size / 4]
+pub fn Habits.light_draw(self, zone: Zone) -> Int? { lighter_draw(try @by_zone.get(zone)) }
+
+fn lighter_draw(examples: [Match]) -> Int? {
+  examples.map(example => example.draw).sorted().get(examples.size / 4)
 }
 
 // How long the zone ran for around this time.
@@ -123,22 +128,27 @@ pub fn Habits.seconds(self, zone: Zone, at: Second) -> Int? {
 
 pub fn Habits.zones(self) -> List<Zone> { @by_zone.keys() }
 
-// The zone's draw, with the length that the timetable gives.
-pub fn Habits.expected_draw(self, slot: Slot) -> Expected {
-  Expected {
-    ..matching.as_planned(slot),
-    draw: @draw(slot.zone, slot.start * 60),
-    light_draw: @light_draw(slot.zone),
-  }
+// What the slot's first runs were like. Any later one may have been misread after a change in the
+// yard, and would then vouch for itself.
+pub fn Habits.expected_at_first(self, slot: Slot) -> Expected {
+  draw = lighter_draw(earliest(@by_zone, slot.zone))
+  lengths = earliest(@by_entry, slot.entry).map(example => example.seconds())
+
+  // A shower can pass for a handover, so the lengths are used only if they all agree.
+  planned = slot.minutes * 60
+  middle = median(lengths) else planned
+  seconds = if lengths.all(length => (length - middle).abs() <= 60) { middle } else { planned }
+  Expected { seconds, draw, light_draw: draw }
 }
 
 pub fn Habits.expected(self, slot: Slot) -> Expected {
   lengths = nearest(@by_entry, slot.entry, slot.start * 60).map(example => example.seconds())
   seconds = median(lengths) else slot.minutes * 60
   Expected {
-    ..@expected_draw(slot),
     seconds,
     is_exact: lengths.count(length => (length - seconds).abs() <= 60) >= 2,
+    draw: @draw(slot.zone, slot.start * 60),
+    light_draw: @light_draw(slot.zone),
   }
 }
 

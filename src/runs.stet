@@ -26,16 +26,22 @@ pub fn find(metered: Flow, plan: Timetable) -> Runs {
 
   // Until the timer's own pause is known, any short dip in the flow may be one.
   lenient = metered.with_pause(steps.longest_pause)
-  errors = timer.clock_errors(lenient, rounds)
+  var errors = timer.clock_errors(lenient, rounds, slot => matching.as_planned(slot))
   planned = metered_slots(lenient, rounds, errors)
   guessed = match_rounds(lenient, rounds, errors, slot => matching.as_planned(slot))
   flow = metered.with_pause(pauses.longest(lenient, planned, guessed))
 
-  // The first look goes by the timetable, and each later one by what the one before it taught.
-  // Until the draws are known, a shower can pass for a handover, so the first lengths aren't used.
+  // The first look goes by the timetable, and the second by each zone's first runs. Each later one
+  // goes by what the one before it taught of the runs around that time.
   var found = match_rounds(flow, rounds, errors, slot => matching.as_planned(slot))
   var learned = habits.learn(flow, planned, found)
-  found = match_rounds(flow, rounds, errors, slot => learned.expected_draw(slot))
+
+  // By the timetable alone, a change in the yard can pass for a change of the clock.
+  if errors.any(error => (error - errors[0]).abs() > roughness) {
+    errors = timer.clock_errors(flow, rounds, slot => learned.expected_at_first(slot))
+  }
+
+  found = match_rounds(flow, rounds, errors, slot => learned.expected_at_first(slot))
   learned = habits.learn(flow, planned, found)
   for _ in 0..2 {
     again = match_rounds(flow, rounds, errors, slot => learned.expected(slot))

@@ -1,7 +1,7 @@
 // Works out how far off the timer's clock is. It may be off by hours, drift, or be set again.
 import ./flow { Flow }
-import ./matching { Alignment, roughness }
-import ./timetable { Round }
+import ./matching { Alignment, Expected, roughness }
+import ./timetable { Round, Slot }
 
 // Enough for a clock that has a.m. and p.m. swapped, and is also a little wrong.
 const most_error = 13 * 3600
@@ -18,13 +18,12 @@ fn error_at(index: Int) -> Int { index * spacing - most_error }
 
 // How many seconds late the timer is for each round, roughly. This is the series of errors that
 // explains the most runs with the fewest changes, which the Viterbi algorithm finds.
-pub fn clock_errors(flow: Flow, rounds: [Round]) -> List<Int> {
+pub fn clock_errors(flow: Flow, rounds: [Round], expect_of: fn(Slot) -> Expected) -> List<Int> {
   // Where nothing else decides, the clock is taken to be right.
   var totals = List.filled_by(error_count, index => -F64(error_at(index).abs()) / F64(most_error))
   var came_from = List<List<Int>>()
   for turn, round in rounds {
-    expected = round.slots.map(slot => matching.as_planned(slot))
-    alignments = matching.align(flow, round, expected, -most_error, most_error)
+    alignments = matching.align(flow, round, round.slots.map(expect_of), -most_error, most_error)
 
     // However the clock is set, a round can't begin before the last one is over. If it could, a
     // round that the timer skipped would take the water of the one beside it.
