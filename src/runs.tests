@@ -165,3 +165,17 @@ test "a head that breaks to its neighbor's draw is found, though the timetable i
   expect found.filter(run => run.zone == 1).map(run => run.draw)
     == List.filled(6, 7900) + List.filled(4, 11_400)
 }
+
+test "cutting the run times doesn't move any water to the next zone" {
+  (full, cut) = (day([(26, 9.6), (19, 6.5), (10, 8.7)]), day([(14, 9.6), (10, 6.5), (6, 8.7)]))
+  meter = meter_of(repeated(4, full) + repeated(6, cut))
+  found = runs_in(meter, "Lawn,daily,12:00,26\nBeds,daily,12:00,19\nHedge,daily,12:00,10")
+  expect found.map(run => Int(run.draw)) == List.filled(10, 0).flat_map(_ => [9600, 6500, 8700])
+}
+
+test "a run that goes on into a gap in the readings isn't shared among the next zones" {
+  var meter = meter_of(repeated(7, day([(27, 6.1), (15, 7.9), (11, 6.1)])))
+  meter.readings.remove_range(6 * 1440 + 322, 6 * 1440 + 400)
+  found = runs_in(meter, "Lawn,daily,05:00,27\nBeds,daily,05:00,15\nHedge,daily,05:00,11")
+  expect found[18..].map(run => run.zone) == [0]
+}
