@@ -1,7 +1,7 @@
 // Yards that don't water the same way every day. Each zone has to keep its own runs, and only a
 // zone whose draw changed may be flagged.
 import random
-import ./homes { Change, Home, Program, Shutoff, Valve }
+import ./homes { Adjustment, Change, Home, Program, Shutoff, Valve }
 
 // Up to five valves, of which no two have about the same draw. In every other yard they all run for
 // the same time, so that only their draws tell them apart.
@@ -64,4 +64,13 @@ test "a zone that comes to draw like its neighbor keeps its runs, and is flagged
   found = Home { ..home, change, guess_percent: each(70, 100, 160) }.outcome()
   expect found.flags() == ["Zone {zone} {if percent > 100 { "high" } else { "low" }}"]
   expect found.has_true_runs()
+}
+
+test "run times that are cut or raised partway through move no water to another zone" {
+  adjustment = Adjustment { day: each(4, 12), percent: each(60, 75, 150) }
+  expect_understood(Home { ..home_of(each(0..40)), adjustment })
+}
+
+test "nor do run times that change with the weather every day" {
+  expect_understood(Home { ..home_of(each(0..40)), weather_percent: 30 })
 }

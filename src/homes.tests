@@ -15,6 +15,9 @@ pub data Change { zone: Size, day: Int, percent: Int }
 // From this day on, the zone has no water. If its valve is dead, the timer still gives it its time.
 pub data Shutoff { zone: Size, day: Int, is_dead: Bool }
 
+// From this day on, each run takes this much of the time that it did.
+pub data Adjustment { day: Int, percent: Int }
+
 // Valves that run in turn at another time of day, before day `until`. Their zones come last.
 pub data Program { valves: List<Valve>, start: Second, days_apart: Int, until: Int }
 
@@ -34,6 +37,7 @@ pub data Home {
   second_program: Program? = none,
   change: Change? = none,
   shutoff: Shutoff? = none,
+  adjustment: Adjustment? = none,
   leak: Int = 0,  // it flows from noon on the middle day
   unit: Unit = :gallons,
   tick: Int = 10,  // the least that the meter counts, in thousandths of its unit
@@ -117,7 +121,8 @@ pub fn Home.outcome(self) -> Outcome {
 // The mains' pressure varies from day to day, and every zone's draw with it.
 fn Home.watering(self, day: Int, edit rng: Rng) -> List<Use> {
   pressure = rng.between(980, 1020)
-  length_percent = 100 + rng.between(-@weather_percent, @weather_percent)
+  set_percent = if @adjustment is some(set) and day >= set.day { set.percent } else { 100 }
+  length_percent = set_percent + rng.between(-@weather_percent, @weather_percent)
   var uses = List<Use>(), start = day * 86_400 + @start
   for zone, valve in @valves {
     percent = if @change is some(change) and change.zone == zone and day >= change.day {
