@@ -78,13 +78,20 @@ pub fn align(
       .map(step => Opening { edge: start_at(step), earlier: [], points: 0.0, is_handover: false })
     for _, earlier in best_by_stop { openings.append(openings_after(flow, earlier, slot)) }
 
-    has_twin = index > 0 and are_twins(flow, expected[index - 1], expected[index])
+    is_after_twin = index > 0 and are_twins(flow, expected[index - 1], expected[index])
+    is_before_twin =
+      expected.get(index + 1) is some(next) and are_twins(flow, expected[index], next)
     for opening in best_at_each_time(openings) {
       // Between twins there's no step to find, so this gives back what the two edges lose for
       // having none. Otherwise the step of any shower nearby would win.
-      refund = if has_twin and opening.follows_unseen(round.slots[index - 1]) { 1.6 } else { 0.0 }
+      refund = if is_after_twin and opening.follows_unseen(round.slots[index - 1]) {
+        1.6
+      } else {
+        0.0
+      }
+
       for stop in possible_stops(flow, opening.edge.at, expected[index]) {
-        fit = judge(flow, background, opening, stop, expected[index]) else continue
+        fit = judge(flow, background, opening, stop, expected[index], is_before_twin) else continue
         points = opening.points + refund + fit.points
         if best_by_stop.get(stop.at) is some(rival) and rival.points >= points { continue }
         found = Match {
@@ -160,7 +167,14 @@ fn possible_stops(flow: Flow, start: Second, expected: Expected) -> List<Edge> {
 data Fit { draw: Int, steadiness: F64, points: F64, loose_end: F64 }
 
 // A steady run of the expected length between two sharp steps earns 2 points.
-fn judge(flow: Flow, background: Int, opening: Opening, stop: Edge, expected: Expected) -> Fit? {
+fn judge(
+  flow: Flow,
+  background: Int,
+  opening: Opening,
+  stop: Edge,
+  expected: Expected,
+  is_before_twin: Bool,
+) -> Fit? {
   start = opening.edge
   level = try flow.level_during(start.at, stop.at)
   draw = level.flow - background
@@ -175,12 +189,18 @@ fn judge(flow: Flow, background: Int, opening: Opening, stop: Edge, expected: Ex
   points += edge_points(flow, start.step?.after, level.flow)
   points += edge_points(flow, stop.step?.before, level.flow)
   if not opening.is_handover { points -= shortfall(start.step?.size() else 0, draw) }
+
+  // A stop with no step was put where it's due, so its timing is no evidence, and would pay for
+  // cutting up one steady flow. Only twins are known to hand over without a step.
   is_on_time = expected.is_exact and (seconds - expected.seconds).abs() <= 75
-  if is_on_time { points += 1.0 }
+  if is_on_time and (stop.step is not none or is_before_twin) { points += 1.0 }
 
   // This has a limit, so that a zone with a broken head is still found.
   if expected.draw is some(usual) { points += 0.5 - min(3.0 * log_ratio(draw, usual), 1.0) }
-  if points <= 0.0 { return none }
+
+  // A zone that has come to draw like both of its neighbors earns nothing, but lets them fit.
+  least_points = if expected.draw is none { 0.0 } else { -0.5 }
+  if points <= least_points { return none }
 
   // A stop that comes on time is likelier to be hidden by other use than to be wrong.
   loose_end = shortfall(-(stop.step?.size() else 0), draw) * if is_on_time { 0.3 } else { 1.0 }

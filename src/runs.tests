@@ -170,7 +170,7 @@ test "cutting the run times doesn't move any water to the next zone" {
   (full, cut) = (day([(26, 9.6), (19, 6.5), (10, 8.7)]), day([(14, 9.6), (10, 6.5), (6, 8.7)]))
   meter = meter_of(repeated(4, full) + repeated(6, cut))
   found = runs_in(meter, "Lawn,daily,12:00,26\nBeds,daily,12:00,19\nHedge,daily,12:00,10")
-  expect found.map(run => Int(run.draw)) == List.filled(10, 0).flat_map(_ => [9600, 6500, 8700])
+  expect found.map(run => Int(run.draw)) == List.filled_by(30, turn => [9600, 6500, 8700][turn % 3])
 }
 
 test "a run that goes on into a gap in the readings isn't shared among the next zones" {

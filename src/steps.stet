@@ -159,7 +159,7 @@ fn Search.valve_levels(self) -> List<Plateau> {
       and levels.last() is some(before)
       and all.get(i + 1) is some(after)
       and after.from - before.to == 2
-      and @pause(before, after) is not none
+      and @hands_over(before, after)
     if not is_pause { levels.push(level) }
   }
 
