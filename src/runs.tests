@@ -179,3 +179,8 @@ test "a run that goes on into a gap in the readings isn't shared among the next 
   found = runs_in(meter, "Lawn,daily,05:00,27\nBeds,daily,05:00,15\nHedge,daily,05:00,11")
   expect found[18..].map(run => run.zone) == [0]
 }
+
+test "a steady 8.5 is found on a meter that shows it as 8, 9, 8, 9" {
+  meter = meter_of(repeated(3, day(repeated(10, [(1, 8.0), (1, 9.0)]))))
+  expect runs_in(meter, "Lawn,daily,05:00,20").map(run => run.draw) == [8500, 8500, 8500]
+}
