@@ -20,6 +20,11 @@ pub fn Tolerance.agree(self, a: Int, b: Int) -> Bool { (a - b).abs() <= @at(max(
 
 fn Tolerance.is_step(self, a: Int, b: Int) -> Bool { (a - b).abs() >= @at(max(a, b)) }
 
+// A coarse meter's wobble of one tick stays inside a level, but a tick ends a dry spell.
+fn Tolerance.ends_level(self, level: Int, amount: Int) -> Bool {
+  if min(level, amount) == 0 { @is_step(level, amount) } else { not @agree(level, amount) }
+}
+
 // A timer may wait this many seconds between closing one valve and opening the next.
 pub const longest_pause = 2 * 60
 
@@ -50,11 +55,11 @@ data Plateau { from: Size, to: Size, level: Int }
 fn Plateau.size(self) -> Int { @to - @from }
 
 // A level has to last for two readings, so a flush or a part of a minute makes no step.
-fn plateaus(readings: [Reading], differs: fn(Int, Int) -> Bool) -> List<Plateau> {
+fn plateaus(readings: [Reading], tolerance: Tolerance) -> List<Plateau> {
   var found = List<Plateau>(), from = 0
   while from < readings.size {
     var to = from + 1, sum = Int(readings[from].amount)
-    while to < readings.size and not differs(sum / (to - from), readings[to].amount) {
+    while to < readings.size and not tolerance.ends_level(sum / (to - from), readings[to].amount) {
       sum += readings[to].amount
       to += 1
     }
@@ -70,11 +75,7 @@ fn plateaus(readings: [Reading], differs: fn(Int, Int) -> Bool) -> List<Plateau>
 // they have the same draw.
 pub fn find(readings: [Reading], tolerance: Tolerance, timer_pause: Int = 0) -> List<Step> {
   search = Search { readings, tolerance, timer_pause }
-  levels = if timer_pause == 0 {
-    plateaus(readings, (level, amount) => tolerance.is_step(level, amount))
-  } else {
-    search.valve_levels()
-  }
+  levels = if timer_pause == 0 { plateaus(readings, tolerance) } else { search.valve_levels() }
 
   var steps = List<Step>()
   for i in 1..levels.size {
@@ -142,14 +143,7 @@ fn Search.lowest_near(self, index: Size) -> Int {
 
 // The levels of a flow that has pauses in it.
 fn Search.valve_levels(self) -> List<Plateau> {
-  // A coarse meter's dips of one tick mustn't be taken for pauses, so they stay inside a level.
-  steady = plateaus(@readings, (level, amount) => {
-    if min(level, amount) == 0 {
-      @tolerance.is_step(level, amount)
-    } else {
-      not @tolerance.agree(level, amount)
-    }
-  })
+  steady = plateaus(@readings, @tolerance)
 
   // The two part minutes of a pause may be alike, and are still no level.
   all = @with_peaks(steady.map(level => @without_part_minutes(level)))
