@@ -238,3 +238,14 @@ test "with a pause, one heavy run gets its dot and no flag" with scenarios {
     expect found.dots()[6..12] == [6.0, 6.0, 6.0, 6.0, 6.0, 9.0]
   })
 }
+
+test "a meter that counts whole gallons is understood when it's written in liters" with scenarios {
+  run = repeated(10, [(1, 30.28), (1, 34.07)])
+  morning = [(5, 0.0), (1, 3.79), (4, 0.0)] + run + [(10, 0.0)]
+  readings = readings_from("04:50", List.filled(3, morning)).replace("gallons", "liters")
+  with_tool(() => {
+    found = charted(readings, "Lawn,daily,05:00,20")
+    expect found.titles() == ["Nothing is flagged"]
+    expect found.picture.contains("Normally 32.2 L/min, 3 runs")
+  })
+}
