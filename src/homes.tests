@@ -41,6 +41,7 @@ pub data Home {
   leak: Int = 0,  // it flows from noon on the middle day
   unit: Unit = :gallons,
   tick: Int = 10,  // the least that the meter counts, in thousandths of its unit
+  last_place: Int = 1,  // its dial is rounded to this many of those before it's written down
 }
 
 // A steady flow, and the layer of the chart that it belongs in.
@@ -207,10 +208,14 @@ fn Home.metered(self, uses: [Use], edit rng: Rng) -> Meter {
   for minute, water in poured(uses, @days * 1440, @unit) {
     before = dial
     dial += water * rng.between(990, 1010) / 1000
-    readings.push(Reading { minute, amount: (dial / @tick - before / @tick) * @tick })
+    readings.push(Reading { minute, amount: @written(dial) - @written(before) })
   }
 
   Meter { unit: @unit, readings }
+}
+
+fn Home.written(self, dial: Int) -> Int {
+  (dial / @tick * @tick + @last_place / 2) / @last_place * @last_place
 }
 
 // The water of these uses in each of the first minutes, in thousandths of the unit.

@@ -19,3 +19,10 @@ test "a zone is understood wherever its draw falls between two ticks" {
   home = home_drawing(6000 + 50 * each(0..40))
   expect_understood(Home { ..home, tick: each(500, 1000) })
 }
+
+test "so it is if the ticks were converted to another unit, and rounded" {
+  home = Home { ..home_drawing(6000 + 100 * each(0..20)), last_place: each(10, 100) }
+  tenths_of_a_cubic_foot = Home { ..home, tick: 748 }
+  gallons_as_liters = Home { ..home, unit: :liters, tick: 3785 }
+  expect_understood(each(tenths_of_a_cubic_foot, gallons_as_liters))
+}
