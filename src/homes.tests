@@ -40,7 +40,7 @@ pub data Home {
   adjustment: Adjustment? = none,
   leak: Int = 0,  // it flows from noon on the middle day
   unit: Unit = :gallons,
-  tick: Int = 10,  // the least that the meter counts, in thousandths of its unit
+  tick: Int = 10,       // the least that the meter counts, in thousandths of its unit
   last_place: Int = 1,  // its dial is rounded to this many of those before it's written down
 }
 

@@ -6,6 +6,7 @@ import ./meter { Meter, Reading, Unit }
 import ./overnight
 import ./runs { Run, Runs }
 import ./split { Split }
+import ./ticks
 import ./timetable { Timetable, Zone }
 import ./trend { Trend }
 
@@ -97,10 +98,11 @@ pub fn Report.new(meter: Meter, timetable: Timetable) -> Report {
     if shown.split.layers[leak_layer] > 0 { result.has_leak() }
   }
 
-  flow = Flow.of(meter)
+  evened = ticks.evened(meter)
+  flow = Flow.of(evened)
   found = runs.find(flow, timetable)
   nights = leaks.nights(meter.readings, watered(meter.readings, found))
-  minutes = split_minutes(flow, nights, found, timetable.zones.size)
+  minutes = split_minutes(flow, meter.readings, nights, found, timetable.zones.size)
   zones = List.filled_by(timetable.zones.size, zone => {
     zone_report(flow, timetable.zones[zone], found.filter(run => run.zone == zone))
   })
@@ -136,25 +138,31 @@ fn watered(readings: [Reading], all: Runs) -> List<Bool> {
   marks
 }
 
-fn split_minutes(flow: Flow, nights: [Night], all: Runs, zone_count: Size) -> List<SplitMinute> {
+fn split_minutes(
+  flow: Flow,
+  readings: [Reading],
+  nights: [Night],
+  all: Runs,
+  zone_count: Size,
+) -> List<SplitMinute> {
   proved require flow.tolerance.least <= flow.unit.per_gallon
-  proved require overnight.are_in_order(nights, flow.readings.size)
-  claim result.size == flow.readings.size
-  claim every at, shown in result { accounts_for(shown, flow.readings[at], zone_count + 2) }
+  proved require overnight.are_in_order(nights, readings.size)
+  claim result.size == readings.size
+  claim every at, shown in result { accounts_for(shown, readings[at], zone_count + 2) }
   claim every shown in result {
     is_fair_to_zones(shown, all, zone_count, flow.unit.per_gallon)
   }
 
-  claim overnight.is_fair_to_nights(leak_amounts(result), flow.readings, nights)
+  claim overnight.is_fair_to_nights(leak_amounts(result), readings, nights)
   claim every shown in result {
     if shown.split.layers[leak_layer] > 0 {
       any night in nights { night.leak > 0 }
     }
   }
 
-  leaked = leaks.amounts(flow.readings, nights)
+  leaked = leaks.amounts(readings, nights)
   var minutes = List<SplitMinute>()
-  for at, reading in flow.readings {
+  for at, reading in readings {
     minutes.push(split_minute(flow, reading, leaked[at], all, zone_count))
   }
 

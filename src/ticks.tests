@@ -1,4 +1,5 @@
 // Meters that count in coarse ticks.
+import ./fixtures { meter_of }
 import ./homes { Change, Home, Valve }
 
 // Two zones that water at night. The first draws this many thousandths of a gallon a minute.
@@ -25,4 +26,22 @@ test "so it is if the ticks were converted to another unit, and rounded" {
   tenths_of_a_cubic_foot = Home { ..home, tick: 748 }
   gallons_as_liters = Home { ..home, unit: :liters, tick: 3785 }
   expect_understood(each(tenths_of_a_cubic_foot, gallons_as_liters))
+}
+
+test "evening moves no amount by more than a fifth of a gallon and a hundredth of itself" (
+  amounts: List<u16>,
+  largest: Volume,
+) {
+  flows = [0.75, 1.5] + amounts.map(amount => F64(amount) / 100.0) + [F64(largest) / 1000.0]
+  metered = meter_of(flows.map(flow => (1, flow)))
+  for at, reading in evened(metered).readings {
+    amount = metered.readings[at].amount
+    expect (reading.amount - amount).abs() <= 200 + amount / 100
+  }
+}
+
+test "exact amounts are left alone, and so are those that fit no tick" {
+  flows: List<F64> = each([0.0, 6.0, 11.0], [0.0, 0.5, 8.5], [0.0, 0.75, 1.5, 1.9], [0.0])
+  metered = meter_of(flows.map(flow => (1, flow)))
+  expect evened(metered) == metered
 }

@@ -1,0 +1,51 @@
+// A meter counts in ticks. If its amounts were converted from another unit and rounded, they're
+// only near to whole ticks, and a coarse meter would pass for a fine one whose flow never settles.
+import ./meter { Meter, Reading, Volume }
+
+// A tick that's less than this many times the amounts' last place can't be told from rounding.
+const least_places = 6
+
+// The meter with that rounding undone, or as it is if there's none to undo. This is only for
+// finding runs in, since its amounts aren't quite what was metered.
+pub fn evened(meter: Meter) -> Meter {
+  claim result.unit == meter.unit
+
+  counts = tick_counts(meter.readings) else return meter
+
+  // Steps allow for no tick above a gallon, and always allow for a sixth of one.
+  gallon = meter.unit.per_gallon
+  if not (gallon / 6 < counts.tick <= gallon) { return meter }
+  readings = meter.readings.map(reading => {
+    // An amount that would be rounded up past the largest that's allowed is left as it is.
+    amount = Volume.of(counts.by_amount[reading.amount] * counts.tick) else reading.amount
+    Reading { ..reading, amount }
+  })
+
+  Meter { ..meter, readings }
+}
+
+// How many ticks each amount stands for.
+data Counts { tick: Int, by_amount: Map<Int, Int> }
+
+// None unless the smallest amount is a tick, and all are whole ticks to within their last place.
+fn tick_counts(readings: [Reading]) -> Counts? {
+  amounts = Set.of(readings.map(reading => Int(reading.amount))).keys().sorted()
+  smallest = try amounts.first_where(amount => amount > 0)
+  var last_place = 0
+  for amount in amounts { last_place = last_place.gcd(amount) }
+  if smallest < least_places * last_place { return none }
+
+  // Each amount narrows the range that the tick is in, so that the next can be counted.
+  var low = smallest - last_place, high = smallest + last_place, by_amount = Map<Int, Int>()
+  for amount in amounts {
+    middle = (low + high) / 2
+    count = (amount + middle / 2) / middle
+    by_amount[amount] = count
+    if count == 0 { continue }
+    low = max(low, (amount - last_place) / count)
+    high = min(high, (amount + last_place).ceil_div(count))
+    if low > high { return none }
+  }
+
+  Counts { tick: low, by_amount }
+}
