@@ -116,3 +116,8 @@ test "nor does it hide a stop that the other minutes show" {
   _ = readings.remove(each(199..=204))
   expect nights(readings, readings.map(_ => false))[0].leak == 0
 }
+
+test "a leak that's slower by day isn't made up from the household's water" {
+  day = repeated(10, [(90, 0.4), (1, 2.0)])
+  expect leaked([(360, 0.5)] + day + [(1, 0.01)]).all(amount => amount <= 510)
+}
