@@ -94,7 +94,8 @@ pub spec fn is_dry(own: [Reading], from: Int, to: Int) -> Bool {
 
 // `leaked` is the water that's drawn as a leak in each reading. A night whose flow stopped has
 // none, and any other has its leak in each minute, as far as the meter shows that much. No stretch
-// has more than the worst night's leak lets out in it and in one wait for a tick.
+// has more than the worst night's leak lets out in it and in one wait for a tick, and no minute
+// has more than that leak and one tick.
 pub spec fn is_fair_to_nights(leaked: [Int], readings: [Reading], all: [Night]) -> Bool {
   leaked.size == readings.size
     and are_in_order(all, readings.size)
@@ -107,6 +108,7 @@ pub spec fn is_fair_to_nights(leaked: [Int], readings: [Reading], all: [Night]) 
         }
       }
     })
+    and (every amount in leaked { amount <= worst_leak(all) + tick_of(readings) })
     and every to in 0..=leaked.size {
       every from in 0..=to { leaked[from..to].sum() <= (to - from + 15) * worst_leak(all) }
     }
