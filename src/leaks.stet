@@ -155,7 +155,9 @@ pub fn amounts(readings: [Reading], all_nights: [Night]) -> List<Size> {
   flows = leak_flows(readings, all_nights)
   spec worst = worst_leak(all_nights)
 
-  // What leaks between a coarse meter's ticks is owed until the next one.
+  // What leaks between a coarse meter's ticks is owed until the next one. Any more than a tick
+  // would have moved the meter, so it didn't leak.
+  tick = least_amount(readings)
   var paid = List<Size>(), owed: Size = 0
   for at, reading in readings {
     invariant paid.size == at
@@ -163,6 +165,7 @@ pub fn amounts(readings: [Reading], all_nights: [Night]) -> List<Size> {
       min(flows[i], readings[i].amount) <= amount <= min(16 * flows[i], readings[i].amount)
     }
 
+    invariant every amount in paid { amount <= worst + tick }
     invariant every from in 0..=at {
       paid[from..].sum() + min(owed, 15 * worst) <= (at - from + 15) * worst
     }
@@ -171,7 +174,7 @@ pub fn amounts(readings: [Reading], all_nights: [Night]) -> List<Size> {
       every from in 0..=to { paid[from..to].sum() <= (to - from + 15) * worst }
     }
 
-    owed = min(owed, flows[at] * longest_dry_spell) + flows[at]
+    owed = min(owed, min(tick, flows[at] * longest_dry_spell)) + flows[at]
     amount = min(owed, reading.amount)
     paid.push(amount)
     owed -= amount
