@@ -56,3 +56,8 @@ test "the hour that repeats when clocks go back loses no water, and can't come a
   expect amounts("time,gallons\n{hour}{hour}2026-11-01 02:00,5") == [2000, 4000, 5000]
   expect mistake_in("time,gallons\n{hour}{hour}{hour}").starts_with("line 6: ")
 }
+
+test "a minute may be missing just as the clocks go back" {
+  text = "time,gallons\n2026-11-01 01:00,1\n2026-11-01 01:58,2\n2026-11-01 01:00,4\n"
+  expect amounts(text) == [5000, 2000]
+}
