@@ -61,3 +61,37 @@ test "a minute may be missing just as the clocks go back" {
   text = "time,gallons\n2026-11-01 01:00,1\n2026-11-01 01:58,2\n2026-11-01 01:00,4\n"
   expect amounts(text) == [5000, 2000]
 }
+
+type MissingMinutes = Int where 0 <= it <= 29
+
+// A gallon a minute from midnight to 03:00, on a night when 01:00 comes twice. The rows from
+// `from` to `to` minutes after midnight are left out.
+fn long_night(column: Str, from: Int, to: Int) -> Text {
+  var text = "time,{column}\n"
+  for elapsed in 0..240 {
+    if from <= elapsed < to { continue }
+    shown = clock.format_time_of_day(if elapsed < 120 { elapsed } else { elapsed - 60 })
+    text.add("2026-11-01 {shown},{if column == "gallons" { 1 } else { elapsed }}\n")
+  }
+
+  text
+}
+
+test "under half an hour may be missing anywhere in that night, and no water is misplaced" (
+  missing: MissingMinutes,
+) {
+  from = each(55..185)
+  expect parse(long_night("gallons", from, from + missing)).total() == (240 - missing) * 1000
+
+  // What a running total gains across the gap belongs to no minute.
+  totals = parse(long_night("total_gallons", from, from + missing))
+  expect totals.unplaced == if missing == 0 { 0 } else { (missing + 1) * 1000 }
+  expect totals.total() + totals.unplaced == 239_000
+}
+
+test "rows that go back by less, by day or into another hour are still refused" {
+  (first, second) =
+    each(("01:30", "01:30"), ("01:40", "01:11"), ("14:59", "14:00"), ("02:10", "01:20"))
+  expect mistake_in("time,gallons\n2026-11-01 {first},1\n2026-11-01 {second},1\n")
+    == "line 3: 2026-11-01 {second} isn't later than the reading before it"
+}
