@@ -81,7 +81,7 @@ fn water_column(file: Table) -> Column {
 }
 
 fn read_rows(edit file: Table, column: Str) -> List<Row> {
-  var rows = List<Row>(), repeated_hour: Minute? = none
+  var rows = List<Row>(), repeated_hour: Int? = none
   while file.next() {
     minute = clock.parse(file.cell("time"))
       else fail file.mistake("expected a time such as 2026-07-01 05:30")
@@ -89,11 +89,11 @@ fn read_rows(edit file: Table, column: Str) -> List<Row> {
     value = parse_volume(file.cell(column))
       else fail file.mistake("expected an amount from 0 to a billion")
     if rows.last() is some(last) and minute <= last.minute {
-      if not clocks_went_back(last.minute, minute) or repeated_hour == minute {
+      if not clocks_went_back(last.minute, minute) or repeated_hour == hour(minute) {
         fail file.mistake("{clock.format(minute)} isn't later than the reading before it")
       }
 
-      repeated_hour = minute
+      repeated_hour = hour(minute)
     }
 
     rows.push(Row { line: file.line(), minute, value })
@@ -102,9 +102,13 @@ fn read_rows(edit file: Table, column: Str) -> List<Row> {
   rows
 }
 
-// Summer time ends with an hour of the night that's lived twice.
+// Hours since the start of 1970.
+fn hour(minute: Minute) -> Int { minute.floor_div(60) }
+
+// Summer time ends with an hour of the night that's lived twice. Minutes may be missing just then,
+// but a step back of under half an hour is likelier to be rows that were pasted twice.
 fn clocks_went_back(before: Minute, after: Minute) -> Bool {
-  before - after == 59 and clock.minute_of_day(after) is 1380 | 0 | 60 | 120 | 180
+  before - after >= 30 and hour(before) == hour(after) and hour(after).floor_mod(24) is 23 | 0..=3
 }
 
 // Turns running totals into each minute's amount. Also returns what was gained across gaps.
@@ -114,7 +118,8 @@ fn differences(totals: [Row]) -> (List<Row>, Int) {
     (before, after) = (totals[i - 1], totals[i])
     gain = Volume.of(after.value - before.value)
       else fail Mistake { line: after.line, message: "the running total goes down" }
-    if after.minute > before.minute + 1 {
+    set_back = if clocks_went_back(before.minute, after.minute) { 60 } else { 0 }
+    if after.minute + set_back > before.minute + 1 {
       unplaced += gain
     } else {
       amounts.push(Row { ..before, value: gain })
