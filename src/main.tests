@@ -57,6 +57,14 @@ test "the sample can be read, and replaces no file" with scenarios {
   })
 }
 
+test "the sample writes neither file if either name is taken" with scenarios {
+  (own, other) = each(("timetable.csv", "readings.csv"), ("readings.csv", "timetable.csv"))
+  scenarios.run(main, autostart: false, files: [(own, "mine".bytes)], () => {
+    expect run_command("sample .").exit_code == 3
+    expect read_file(own) == "mine" and read_file(other) is none
+  })
+}
+
 // Readings that begin at this time on each day from July 6, and hold each flow for so many minutes.
 fn readings_from(start: Str, days: [List<(Int, F64)>]) -> Text {
   first = clock.parse("2026-07-06 {start}") else panic("that's a time")
