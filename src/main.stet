@@ -68,10 +68,13 @@ fn chart(options: Chart) {
 // A folder of real readings would have these names too, so nothing is ever replaced.
 fn write_sample(folder: Path) {
   (made, _) = sample.troubled().simulate()
+  timetable_path: Path = "{folder}/timetable.csv"
   {
+    // This is checked first, or made-up readings would be left beside a real timetable.
+    if io.exists(timetable_path) { fail io.error(timetable_path, :exists) }
     io.make_folders(folder)
     io.save_new("{folder}/readings.csv", sample.readings_csv(made))
-    io.save_new("{folder}/timetable.csv", "{sample.timetable_csv}\n")
+    io.save_new(timetable_path, "{sample.timetable_csv}\n")
   } catch e {
     fail Failure.write_failed("{e}")
   }
