@@ -48,3 +48,16 @@ test "a zone that really drops to a shower's flow is still flagged" {
   found = Home { ..home, change: Change { zone: 2, day: 21, percent: 15 } }.outcome()
   expect found.flags() == ["Zone 2 low"]
 }
+
+// Four rounds of two zones, and two days that the timer skips, which have these flows until 05:46.
+fn with_skipped_days(flows: List<(Int, F64)>) -> Report {
+  round: List<(Int, F64)> = [(300, 0.0), (20, 9.1), (26, 12.0), (1094, 0.0)]
+  skipped = [(346 - flows.sum(flow => flow.0), 0.0)] + flows + [(1094, 0.0)]
+  plan = timetable.parse("zone,days,start,minutes\nLawn,daily,05:00,20\nBeds,daily,05:20,26")
+  Report(meter_of(round + round + round + skipped + skipped + round), plan)
+}
+
+test "a shower that's no run doesn't vouch for the showers after it" {
+  shown = with_skipped_days([(15, 3.1), (26, 2.1)])
+  expect shown.zones[1].runs.map(run => run.draw) == List.filled(4, 12_000)
+}
