@@ -61,3 +61,12 @@ test "a shower that's no run doesn't vouch for the showers after it" {
   shown = with_skipped_days([(15, 3.1), (26, 2.1)])
   expect shown.zones[1].runs.map(run => run.draw) == List.filled(4, 12_000)
 }
+
+test "whatever flows come before it, no lone run has under half of its zone's draw" {
+  first = (each(9, 12, 15, 20, 24), each(1.6, 3.1, 4.7, 7.3))
+  shown = with_skipped_days([first, (each(20, 26), each(2.1, 5.3))])
+  for run in shown.runs {
+    is_lone = not shown.runs.any(other => other.stop == run.start or other.start == run.stop)
+    expect not is_lone or run.draw * 2 >= [9100, 12_000][run.zone]
+  }
+}
