@@ -154,9 +154,14 @@ pub fn Habits.expected(self, slot: Slot) -> Expected {
 
 // Those of a round's matches that are really their zones' runs.
 pub fn Habits.accepted(self, flow: Flow, round: [Match]) -> List<Match> {
-  sightings(flow, @beside, round)
+  fitting = sightings(flow, @beside, round)
     .filter(sighting => @fits(sighting))
     .map(sighting => sighting.found)
+
+  // A match that doesn't fit is no company for the one beside it.
+  company.sequences(fitting)
+    .filter(sequence => not @beside.disowns(sequence))
+    .flat_map(sequence => copy sequence)
 }
 
 fn Habits.fits(self, sighting: Sighting) -> Bool {
