@@ -245,3 +245,32 @@ test "allowing for pauses doesn't make showers raise more false flags" {
   expect false_flags([0]) <= 11
   expect false_flags([15, 30, 60, 90, 120]) <= 6
 }
+
+test "a head that breaks to one neighbor's draw is found, though the other is its twin" {
+  yard = each(
+    Yard { valves: valves([(6, 9), (4, 6), (9, 6)]), pause: 0, second: 0, broken: 1, extra: 43 },
+    Yard { valves: valves([(9, 4), (4, 5), (18, 4), (28, 9)]), pause: 0, second: 0, extra: 25 },
+    Yard {
+      valves: valves([(28, 5), (8, 3), (14, 3)]),
+      pause: 3,
+      second: 52,
+      broken: 1,
+      extra: 71,
+      heavy_days: 1,
+    },
+  )
+  yard.expect_understood(yard.mornings())
+}
+
+test "a change of one tick that doesn't come back is a step" {
+  yard = Yard { valves: valves([(6, 9), (5, 9), (4, 3)]), pause: 0, second: 45, heavy_days: 0 }
+  yard.expect_understood(yard.mornings())
+}
+
+test "a few amounts that are near to whole ticks by chance are left as they are" {
+  yard = each(
+    Yard { valves: valves([(7, 3), (10, 3), (5, 3)]), pause: 0, second: 39, heavy_days: 0 },
+    Yard { valves: valves([(6, 3), (4, 3)]), pause: 0, second: 46, heavy_days: 0 },
+  )
+  yard.expect_understood(yard.mornings())
+}
