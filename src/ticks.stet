@@ -14,7 +14,7 @@ pub fn evened(meter: Meter) -> Meter {
 
   // Steps allow for no tick above a gallon, and always allow for a sixth of one.
   gallon = meter.unit.per_gallon
-  if not (gallon / 6 < counts.tick <= gallon) { return meter }
+  if not (gallon / 6 < counts.tick <= gallon) or not counts.wobble_in(meter.readings) { return meter }
   readings = meter.readings.map(reading => {
     // An amount that would be rounded up past the largest that's allowed is left as it is.
     amount = Volume.of(counts.by_amount[reading.amount] * counts.tick) else reading.amount
@@ -26,6 +26,13 @@ pub fn evened(meter: Meter) -> Meter {
 
 // How many ticks each amount stands for.
 data Counts { tick: Int, by_amount: Map<Int, Int> }
+
+// Whether a flow ever goes one tick up and comes straight back, as a steady one does on a coarse
+// meter. Without that, a few amounts may be near to whole ticks by chance.
+fn Counts.wobble_in(self, readings: [Reading]) -> Bool {
+  counts = readings.map(reading => @by_amount[reading.amount])
+  any at in 2..counts.size { 0 < counts[at - 2] == counts[at] and counts[at - 1] == counts[at] + 1 }
+}
 
 // None unless the smallest amount is a tick, and all are whole ticks to within their last place.
 fn tick_counts(readings: [Reading]) -> Counts? {
