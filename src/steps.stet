@@ -20,9 +20,13 @@ pub fn Tolerance.agree(self, a: Int, b: Int) -> Bool { (a - b).abs() <= @at(max(
 
 fn Tolerance.is_step(self, a: Int, b: Int) -> Bool { (a - b).abs() >= @at(max(a, b)) }
 
-// A coarse meter's wobble of one tick stays inside a level, but a tick ends a dry spell.
-fn Tolerance.ends_level(self, level: Int, amount: Int) -> Bool {
-  if min(level, amount) == 0 { @is_step(level, amount) } else { not @agree(level, amount) }
+// Whether the first of these readings is no part of the level. A change of just one tick is a
+// coarse meter's wobble, if the flow soon comes back and isn't dry at either level.
+fn Tolerance.ends_level(self, level: Int, coming: [Reading]) -> Bool {
+  amount = coming[0].amount
+  if not @is_step(level, amount) { return false }
+  comes_back = coming.first_items(3).any(reading => not @is_step(level, reading.amount))
+  not (comes_back and @agree(level, amount) and min(level, amount) > 0)
 }
 
 // A timer may wait this many seconds between closing one valve and opening the next.
@@ -59,7 +63,7 @@ fn plateaus(readings: [Reading], tolerance: Tolerance) -> List<Plateau> {
   var found = List<Plateau>(), from = 0
   while from < readings.size {
     var to = from + 1, sum = Int(readings[from].amount)
-    while to < readings.size and not tolerance.ends_level(sum / (to - from), readings[to].amount) {
+    while to < readings.size and not tolerance.ends_level(sum / (to - from), readings[to..]) {
       sum += readings[to].amount
       to += 1
     }
