@@ -22,11 +22,18 @@ const longest_unseen_pause = 15
 pub data Expected {
   seconds: Int,
   is_exact: Bool = false,   // the timer has been seen to keep to this length
+  is_kept: Bool = false,    // it did so on this very day, all through the round
   draw: Int? = none,        // none until the zone has been learned
   light_draw: Int? = none,  // what it draws on its lighter runs, which no shower has added to
 }
 
 pub fn as_planned(slot: Slot) -> Expected { Expected { seconds: slot.minutes * 60 } }
+
+// The same, with the length that the timer kept to on this day, if that's known.
+pub fn Expected.keeping(self, length: Int?) -> Expected {
+  seconds = length else return self
+  Expected { ..self, seconds, is_exact: true, is_kept: true }
+}
 
 // `steadiness` is the share of its minutes that had just this draw.
 pub data Match { slot: Slot, start: Second, stop: Second, draw: Int, steadiness: F64 }
@@ -191,9 +198,9 @@ fn judge(
   if not opening.is_handover { points -= shortfall(start.step?.size() else 0, draw) }
 
   // A stop with no step was put where it's due, so its timing is no evidence, and would pay for
-  // cutting up one steady flow. Only twins are known to hand over without a step.
+  // cutting up one steady flow. That's no risk between twins, or if the length is known.
   is_on_time = expected.is_exact and (seconds - expected.seconds).abs() <= 75
-  if is_on_time and (stop.step is not none or is_before_twin) { points += 1.0 }
+  if is_on_time and (stop.step is not none or is_before_twin or expected.is_kept) { points += 1.0 }
 
   // This has a limit, so that a zone with a broken head is still found.
   if expected.draw is some(usual) { points += 0.5 - min(3.0 * log_ratio(draw, usual), 1.0) }

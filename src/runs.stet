@@ -41,10 +41,16 @@ pub fn find(metered: Flow, plan: Timetable) -> Runs {
     errors = timer.clock_errors(flow, rounds, slot => learned.expected_at_first(slot))
   }
 
-  found = match_rounds(flow, rounds, errors, slot => learned.expected_at_first(slot))
+  kept = kept_lengths(rounds, found, learned)
+  found = match_rounds(flow, rounds, errors, slot => {
+    learned.expected_at_first(slot).keeping(kept.get(slot))
+  })
+
   learned = habits.learn(flow, planned, found)
   for _ in 0..2 {
-    again = match_rounds(flow, rounds, errors, slot => learned.expected(slot))
+    again =
+      match_rounds(flow, rounds, errors, slot => { learned.expected(slot).keeping(kept.get(slot)) })
+
     if again == found { break }
     found = again
     learned = habits.learn(flow, planned, found)
@@ -61,6 +67,21 @@ pub fn find(metered: Flow, plan: Timetable) -> Runs {
   })
 
   with_extra_runs(flow, learned, timed)
+}
+
+// The length of each slot in the rounds whose zones all ran for as long as they did at first. The
+// timer wasn't changed for those, whatever they drew.
+fn kept_lengths(rounds: [Round], found: [List<Match>], learned: Habits) -> Map<Slot, Int> {
+  var lengths = Map<Slot, Int>()
+  for matches in found {
+    for each_run in matches {
+      seconds = learned.expected_at_first(each_run.slot).seconds
+      if (each_run.seconds() - seconds).abs() <= 60 { lengths[each_run.slot] = seconds }
+    }
+  }
+
+  whole = rounds.filter(round => round.slots.all(slot => lengths.has(slot)))
+  Map.of(whole.flat_map(round => round.slots), slot => (slot, lengths[slot]))
 }
 
 fn with_extra_runs(flow: Flow, learned: Habits, timed: [Run]) -> List<Run> {

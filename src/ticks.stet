@@ -14,7 +14,10 @@ pub fn evened(meter: Meter) -> Meter {
 
   // Steps allow for no tick above a gallon, and always allow for a sixth of one.
   gallon = meter.unit.per_gallon
-  if not (gallon / 6 < counts.tick <= gallon) or not counts.wobble_in(meter.readings) { return meter }
+  if not (gallon / 6 < counts.tick <= gallon) or not counts.wobble_in(meter.readings) {
+    return meter
+  }
+
   readings = meter.readings.map(reading => {
     // An amount that would be rounded up past the largest that's allowed is left as it is.
     amount = Volume.of(counts.by_amount[reading.amount] * counts.tick) else reading.amount
@@ -31,7 +34,9 @@ data Counts { tick: Int, by_amount: Map<Int, Int> }
 // meter. Without that, a few amounts may be near to whole ticks by chance.
 fn Counts.wobble_in(self, readings: [Reading]) -> Bool {
   counts = readings.map(reading => @by_amount[reading.amount])
-  any at in 2..counts.size { 0 < counts[at - 2] == counts[at] and counts[at - 1] == counts[at] + 1 }
+  any at in 2..counts.size {
+    0 < counts[at - 2] == counts[at] and counts[at - 1] == counts[at] + 1
+  }
 }
 
 // None unless the smallest amount is a tick, and all are whole ticks to within their last place.
