@@ -28,11 +28,13 @@ test "so it is if the ticks were converted to another unit, and rounded" {
   expect_understood(each(tenths_of_a_cubic_foot, gallons_as_liters))
 }
 
+const wobble: List<F64> = [0.75, 1.5, 0.75]
+
 test "evening moves no amount by more than a fifth of a gallon and a hundredth of itself" (
   amounts: List<u16>,
   largest: Volume,
 ) {
-  flows = [0.75, 1.5] + amounts.map(amount => F64(amount) / 100.0) + [F64(largest) / 1000.0]
+  flows = wobble + amounts.map(amount => F64(amount) / 100.0) + [F64(largest) / 1000.0]
   metered = meter_of(flows.map(flow => (1, flow)))
   for at, reading in evened(metered).readings {
     amount = metered.readings[at].amount
@@ -41,7 +43,7 @@ test "evening moves no amount by more than a fifth of a gallon and a hundredth o
 }
 
 test "exact amounts are left alone, and so are those that fit no tick" {
-  flows: List<F64> = each([0.0, 6.0, 11.0], [0.0, 0.5, 8.5], [0.0, 0.75, 1.5, 1.9], [0.0])
+  flows: List<F64> = each([6.0, 11.0, 6.0], [0.5, 8.5, 9.0, 8.5], wobble + [1.91], [0.0])
   metered = meter_of(flows.map(flow => (1, flow)))
   expect evened(metered) == metered
 }
