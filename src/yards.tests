@@ -274,3 +274,8 @@ test "a few amounts that are near to whole ticks by chance are left as they are"
   )
   yard.expect_understood(yard.mornings())
 }
+
+test "a small zone's sound run is kept, though most of the runs near it are heavy" {
+  yard = Yard { valves: valves([(5, 5), (5, 5), (4, 8), (4, 5)]), pause: 0, second: 1, extra: 25 }
+  yard.expect_understood(yard.mornings())
+}
