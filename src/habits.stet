@@ -171,7 +171,11 @@ fn Habits.fits(self, sighting: Sighting) -> Bool {
   is_on_time = examples.any(example => keeps_time(found, example, sighting.blur))
   if sighting.could_be_indoors {
     is_example = examples.has(found)
-    return is_example or (is_on_time and (is_alike(found.draw, usual) or found.draw > usual))
+
+    // Most of the runs around it may be heavy, so the zone's lighter draw will do too.
+    light = @light_draw(found.slot.zone) else panic("a zone with a draw has examples")
+    has_draw = is_alike(found.draw, usual) or is_alike(found.draw, light) or found.draw > usual
+    return is_example or (is_on_time and has_draw)
   }
 
   // With the timer's own timing it may draw anything, since that's how a burst pipe looks.
