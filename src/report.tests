@@ -85,7 +85,7 @@ test "those that water at night get no flag, and no run is anything but a valve'
 
 // With everyone showering within a quarter of an hour of one end of the round, some readings can't
 // be told from a fault. The limits are today's counts, so that no change adds to them unnoticed.
-test "watering at shower time raises no false drop in 100 homes, and a false jump in 17" {
+test "watering at shower time raises no false drop in 100 homes, and a false jump in 16" {
   set_time_limit(120s)
   var drops = 0, jumps = 0, false_runs = 0
   for seed in 0..50 {
@@ -97,7 +97,7 @@ test "watering at shower time raises no false drop in 100 homes, and a false jum
     }
   }
 
-  expect drops == 0 and jumps <= 17 and false_runs <= 11
+  expect drops == 0 and jumps <= 16 and false_runs <= 10
 }
 
 test "the broken zone is flagged, and only that one" {
