@@ -1,7 +1,14 @@
 # Notes
 
 ## Open questions about the spec
-None.
+1. Should meters that count more than a gallon at a time (10 liters, a cubic foot) be supported,
+   warned about or refused? Today they're charted without a word, and the zones are often wrong.
+   Supporting them would mean that a jump of less than a tick isn't flagged.
+2. Should a zone that stops running be mentioned? Today its dots just end, and the findings may say
+   "Nothing is flagged". It may be a dead valve, or turned off on purpose.
+3. Should a timer that's on the wrong day be looked for? Today it may be up to 13 hours off.
+4. When the clocks go forward, the skipped hour is reported as "No reading for 60 min". Should such
+   a gap be passed over? With no time zone, it can't be told from a real one.
 
 ## Rules that must always hold
 1. In every minute, the colored layers add up to what my meter measured.
@@ -19,6 +26,7 @@ None.
 - Amounts are rounded to a thousandth of their unit, and may be from 0 to a billion.
 - Times have no zone or offset, and their seconds are dropped. Rows must be in order, with no
   minute twice, apart from the night hour that repeats when clocks go back, whose rows are added up.
+  That's any step back of 30 minutes or more within one hour from 23:00 to 04:00, on any date.
 - A missing or blank minute is shaded and left out of the totals. A day with no readings has no
   strip. What a running total gains across a gap is reported, and isn't drawn.
 - Zone names that differ only in ASCII case are one zone. Colors repeat after 16 zones.
@@ -30,6 +38,7 @@ None.
 - A flow of up to 5 gal/min that could be indoor use, at either end of a watering, has to repeat
   like clockwork too, unless it comes with three in four of the neighboring zone's runs. So a zone
   that drops that low may need a third such run before it's flagged.
+- A zone is known by its first five runs, so that it keeps its own water when a neighbor stops.
 - A zone that usually runs beside another isn't given a lone run with under half of its usual draw.
 - A run that's off the timetable counts if it's within 6% of just one zone's draw, is from half to
   twice as long as usual, and is too large for indoor use or follows straight on from such a run.
@@ -42,5 +51,8 @@ None.
   A night's dry spell is a stop if it's over 15 minutes, or over one and a half times the wait
   between ticks at the flow of its quietest hour. By day, a leak ends after three such waits.
   A missing minute ends a dry spell, since it may have had a tick.
+- Amounts that are whole ticks but for their rounding are evened out to find the runs, if the tick
+  is from a sixth of a gallon to a gallon. The layers and the totals use them as they were read.
 - The timer's error is mentioned from five minutes up, as it was on the last few waterings.
-- The chart never replaces one of its inputs, and `sample` never replaces any file.
+- The chart never replaces one of its inputs, and `sample` never replaces any file. It writes
+  neither of its files if either name is taken.

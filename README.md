@@ -18,7 +18,8 @@ and 3 if the output can't be written.
 
 **The readings** have a row for each minute, in local time, with the water used in that minute.
 The column may be `gallons` or `liters`, or `total_gallons` or `total_liters` for the running total
-on the dial. Minutes may be missing.
+on the dial. Minutes may be missing. The amounts may be converted from another unit, but zones need
+a meter that counts in steps of a gallon or less.
 
     time,gallons
     2026-07-06 06:07,7.1
@@ -58,8 +59,9 @@ numbers and words that the chart is drawn from. Finding the runs and their draws
   quietest hour. Otherwise its leak is that flow. src/overnight.stet states the rule.
 - **Leaks.** No water is drawn as a leak unless some night has one, and none is in a night that was
   judged to have stopped. A leaking night has its leak in each minute that shows that much. No
-  stretch has more than the worst night's leak lets out in that time and 15 minutes more. How far a
-  leak is followed into the day is only tested.
+  minute has more than the worst night's leak and one tick of the meter, and no stretch has more
+  than that leak lets out in that time and 15 minutes more. How far a leak is followed into the day
+  is only tested.
 - **Warnings.** The findings warn of a zone, by its name and in the right direction, just when its
   trend is flagged, and of a leak just when a night has one. They then never say that nothing is
   flagged. A card is given a badge in just the same cases. The figures in them are only tested.
@@ -78,12 +80,18 @@ that the readings are in order, and that the runs are in order and don't overlap
   - in each of 40 made-up homes that share nothing with the sample, with a leak, a broken head or
     neither. They have 2 to 6 zones of 6 to 30 minutes and 4 to 16 gal/min, and meters that count a
     liter or less. Their timetables are rough, except where neighbors have the same draw.
+  - in a home with two zones, on meters that count half gallons, whole gallons or tenths of a cubic
+    foot, with the amounts converted and rounded
 
-  Expect less where zones are as small and short as showers, where the timer changes its run times
-  every day, or where everyone showers during the watering.
+  Expect less where zones are as small and short as showers, or where everyone showers during the
+  watering.
+- Changes in the yard. In 40 made-up homes that water at night, every run is found and given to its
+  own zone when a zone is turned off, a valve dies, a zone comes to draw like its neighbor, or the
+  run times change, once or every day. So it is with a second program that's skipped or turned off.
+  Each is tried alone, and those that happen once come after at least four ordinary runs.
 - Showers. Where three zones end or start at shower time and two have the same draw, no shower is
   taken for a run in 40 made-up homes. Of 100 varied homes that water at that hour, none gets a
-  false drop and 17 get a false jump. Larger trials gave a false drop in 1 or 2 homes in 100.
+  false drop and 16 get a false jump. Larger trials gave a false drop in 1 or 2 homes in 100.
 - Pauses between valves. In made-up yards with any pause up to two minutes, from any second of the
   minute, and no other use, every run of four minutes or more is found, with its draw to within 6%
   (or 0.2 gal/min, if all the readings are whole gallons), and only a broken head is flagged.
@@ -94,6 +102,11 @@ that the readings are in order, and that the runs are in order and don't overlap
 
 - Two zones with the same draw and no pause between them are parted by the timetable's minutes.
   If those are wrong, one can get the other's water, or a flag.
+- If a zone stops while its neighbor's draw or run time also changes, one can be taken for the
+  other. That can hide a broken head, or flag the wrong zone.
+- A timer that's a whole day off can swap two zones that run at the same time on different days.
+- On a meter that counts more than a gallon at a time, such as 10 liters or a cubic foot, the zones'
+  draws, totals and flags can't be trusted, and the chart doesn't say so.
 - A shower that covers a whole short run looks like a jump. Twice in a row, that raises a flag.
   Showers on most of a zone's runs can also hide a drop, or make its true draw look like one.
 - Showers with just a zone's draw and timing can be taken for its run.
