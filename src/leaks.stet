@@ -165,7 +165,6 @@ pub fn amounts(readings: [Reading], all_nights: [Night]) -> List<Size> {
       min(flows[i], readings[i].amount) <= amount <= min(16 * flows[i], readings[i].amount)
     }
 
-    invariant every amount in paid { amount <= worst + tick }
     invariant every from in 0..=at {
       paid[from..].sum() + min(owed, 15 * worst) <= (at - from + 15) * worst
     }

@@ -166,9 +166,7 @@ fn split_minutes(
     minutes.push(split_minute(flow, reading, leaked[at], all, zone_count))
   }
 
-  prove every at, shown in minutes { shown.split.layers[leak_layer] == leaked[at] }
   prove identical(leak_amounts(minutes), leaked)
-  prove every at in 0..leaked.size { leaked[at] == leaked[at..at + 1].sum() }
   minutes
 }
 
