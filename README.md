@@ -80,11 +80,11 @@ that the readings are in order, and that the runs are in order and don't overlap
   - in each of 40 made-up homes that share nothing with the sample, with a leak, a broken head or
     neither. They have 2 to 6 zones of 6 to 30 minutes and 4 to 16 gal/min, and meters that count a
     liter or less. Their timetables are rough, except where neighbors have the same draw.
-  - in a home with two zones, on meters that count half gallons, whole gallons or tenths of a cubic
-    foot, with the amounts converted and rounded
+  - in a home with two zones, on meters that count half or whole gallons, or whose ticks were
+    converted from gallons or tenths of a cubic foot and rounded
 
   Expect less where zones are as small and short as showers, or where everyone showers during the
-  watering.
+  watering. Larger trials fell short in about 1 home in 25 whose run times change.
 - Changes in the yard. In 40 made-up homes that water at night, every run is found and given to its
   own zone when a zone is turned off, a valve dies, a zone comes to draw like its neighbor, or the
   run times change, once or every day. So it is with a second program that's skipped or turned off.
