@@ -95,3 +95,37 @@ test "rows that go back by less, by day or into another hour are still refused" 
   expect mistake_in("time,gallons\n2026-11-01 {first},1\n2026-11-01 {second},1\n")
     == "line 3: 2026-11-01 {second} isn't later than the reading before it"
 }
+
+type MinuteOfHour = Int where 0 <= it <= 59
+type StepBack = Int where 0 <= it <= 58
+type Amounts = List<u8> where it.size > 0
+
+// The rows in `from..=to` of a meter that has gone through these amounts over and over.
+fn download(column: Str, gallons: Amounts, from: Minute, to: Minute) -> Text {
+  var text = "", dial = 500
+  for minute in 0..=to {
+    amount = gallons[minute % gallons.size]
+    value = if column == "gallons" { Int(amount) } else { dial }
+    if minute >= from { text.add("{clock.format(minute)},{value}\n") }
+    dial += amount
+  }
+
+  text
+}
+
+test "downloads that overlap are refused where they join, or else no water is counted twice" (
+  gallons: Amounts,
+  minute: MinuteOfHour,
+  step_back: StepBack,
+) {
+  column = each("gallons", "total_gallons")
+  end = each(1, 3, 14, 23) * 60 + minute
+  (first, again, last) = (end - 60, end - step_back, end + 70)
+  earlier = "time,{column}\n" + download(column, gallons, first, end)
+  joined = parse(earlier + download(column, gallons, again, last)) catch e {
+    expect "{e}" == "line 63: {clock.format(again)} isn't later than the reading before it"
+    return
+  }
+
+  expect joined == parse(earlier + download(column, gallons, end + 1, last))
+}
