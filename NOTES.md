@@ -27,6 +27,9 @@
 - Times have no zone or offset, and their seconds are dropped. Rows must be in order, with no
   minute twice, apart from the night hour that repeats when clocks go back, whose rows are added up.
   That's any step back of 30 minutes or more within one hour from 23:00 to 04:00, on any date.
+  But one of under 59 minutes is refused, at its first row, if every minute that's there both times
+  has the same amount, and some are above zero. Running totals are refused like that if the dial
+  reads the same both times and moves in those minutes, and never if it goes on rising.
 - A missing or blank minute is shaded and left out of the totals. A day with no readings has no
   strip. What a running total gains across a gap is reported, and isn't drawn.
 - Zone names that differ only in ASCII case are one zone. Colors repeat after 16 zones.

@@ -19,7 +19,8 @@ and 3 if the output can't be written.
 **The readings** have a row for each minute, in local time, with the water used in that minute.
 The column may be `gallons` or `liters`, or `total_gallons` or `total_liters` for the running total
 on the dial. Minutes may be missing. The amounts may be converted from another unit, but zones need
-a meter that counts in steps of a gallon or less.
+a meter that counts in steps of a gallon or less. The hour that repeats when clocks go back is added
+up, but rows that were pasted twice are refused.
 
     time,gallons
     2026-07-06 06:07,7.1
@@ -115,3 +116,6 @@ that the readings are in order, and that the runs are in order and don't overlap
 - A zone that runs for two minutes or less can be mistaken for a pause, or lost between two. On a
   meter that counts whole gallons, a short pause can still hide a jump of a gallon or two a minute.
 - A head that was broken before the first reading looks normal.
+- Amounts that were pasted twice for exactly one night hour, from :00 to :59, pass for the clocks
+  going back. And if a minute is missing just as they do go back, a flow that's the same in both
+  hours is refused as pasted. Running totals have neither trouble.

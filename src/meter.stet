@@ -57,7 +57,7 @@ data Row { line: Int, minute: Minute, value: Volume }
 pub fn parse(text: Str) -> Meter {
   var file = Table.new(text)
   column = water_column(file)
-  rows = read_rows(edit file, column.name)
+  rows = read_rows(edit file, column)
   (amounts, unplaced) = if column.is_running_total { differences(rows) } else { (rows, 0) }
   if amounts.is_empty() { fail Mistake { line: 1, message: "no minute has a reading" } }
   Meter { unit: column.unit, readings: by_minute(amounts), unplaced }
@@ -80,26 +80,47 @@ fn water_column(file: Table) -> Column {
   columns[0]
 }
 
-fn read_rows(edit file: Table, column: Str) -> List<Row> {
-  var rows = List<Row>(), repeated_hour: Int? = none
+fn read_rows(edit file: Table, column: Column) -> List<Row> {
+  var rows = List<Row>(), step_back: Size? = none  // the latest row that went back in time
   while file.next() {
     minute = clock.parse(file.cell("time"))
       else fail file.mistake("expected a time such as 2026-07-01 05:30")
-    if file.cell(column).is_empty() { continue }
-    value = parse_volume(file.cell(column))
+    if file.cell(column.name).is_empty() { continue }
+    value = parse_volume(file.cell(column.name))
       else fail file.mistake("expected an amount from 0 to a billion")
+    row = Row { line: file.line(), minute, value }
     if rows.last() is some(last) and minute <= last.minute {
-      if not clocks_went_back(last.minute, minute) or repeated_hour == hour(minute) {
-        fail file.mistake("{clock.format(minute)} isn't later than the reading before it")
+      if step_back is some(at) {
+        if is_pasted_twice(rows, at, column) { fail out_of_order(rows[at]) }
+        if hour(rows[at].minute) == hour(minute) { fail out_of_order(row) }
       }
 
-      repeated_hour = hour(minute)
+      if not clocks_went_back(last.minute, minute) { fail out_of_order(row) }
+      step_back = rows.size
     }
 
-    rows.push(Row { line: file.line(), minute, value })
+    rows.push(row)
   }
 
+  if step_back is some(at) and is_pasted_twice(rows, at, column) { fail out_of_order(rows[at]) }
   rows
+}
+
+fn out_of_order(row: Row) -> Mistake {
+  message = "{clock.format(row.minute)} isn't later than the reading before it"
+  Mistake { line: row.line, message }
+}
+
+// Whether the step back to the row at `at` is short of a whole hour, and only gives the same water
+// again. That's two downloads that overlap, though its times may pass for the clocks going back.
+fn is_pasted_twice(rows: [Row], at: Size, column: Column) -> Bool {
+  if rows[at - 1].minute - rows[at].minute >= 59 { return false }
+  earlier = Map.of(rows[..at].last_items(60), row => (row.minute, row.value))
+  repeated = rows[at..].first_items(60).filter(row => earlier.has(row.minute))
+  first = repeated.first() else return false
+  dry_value = if column.is_running_total { first.value } else { 0 }
+  repeated.all(row => row.value == earlier[row.minute])
+    and repeated.any(row => row.value != dry_value)
 }
 
 // Hours since the start of 1970.

@@ -65,13 +65,15 @@ test "a minute may be missing just as the clocks go back" {
 type MissingMinutes = Int where 0 <= it <= 29
 
 // A gallon a minute from midnight to 03:00, on a night when 01:00 comes twice. The rows from
-// `from` to `to` minutes after midnight are left out.
-fn long_night(column: Str, from: Int, to: Int) -> Text {
+// `from` to `to` minutes after midnight are left out. In a column of gallons, those after the
+// change of the clocks have `later`.
+fn long_night(column: Str, from: Int, to: Int, later: Int = 1) -> Text {
   var text = "time,{column}\n"
   for elapsed in 0..240 {
     if from <= elapsed < to { continue }
     shown = clock.format_time_of_day(if elapsed < 120 { elapsed } else { elapsed - 60 })
-    text.add("2026-11-01 {shown},{if column == "gallons" { 1 } else { elapsed }}\n")
+    amount = if elapsed < 120 { 1 } else { later }
+    text.add("2026-11-01 {shown},{if column == "gallons" { amount } else { elapsed }}\n")
   }
 
   text
@@ -81,7 +83,17 @@ test "under half an hour may be missing anywhere in that night, and no water is 
   missing: MissingMinutes,
 ) {
   from = each(55..185)
-  expect parse(long_night("gallons", from, from + missing)).total() == (240 - missing) * 1000
+  rows_after_change = 120 - max(from + missing - max(from, 120), 0)
+  expect parse(long_night("gallons", from, from + missing, later: 2)).total()
+    == (240 - missing + rows_after_change) * 1000
+
+  // With a gap at the change itself, a flow that never varies is just like rows pasted twice.
+  steady = long_night("gallons", from, from + missing)
+  if missing > 0 and from <= 120 <= from + missing {
+    expect mistake_in(steady).ends_with("isn't later than the reading before it")
+  } else {
+    expect parse(steady).total() == (240 - missing) * 1000
+  }
 
   // What a running total gains across the gap belongs to no minute.
   totals = parse(long_night("total_gallons", from, from + missing))
@@ -128,4 +140,25 @@ test "downloads that overlap are refused where they join, or else no water is co
   }
 
   expect joined == parse(earlier + download(column, gallons, end + 1, last))
+}
+
+// The rows of 01:00 and 01:45, with these amounts.
+fn part_hour(first: F64, last: F64) -> Text {
+  "2026-11-01 01:00,{first}\n2026-11-01 01:45,{last}\n"
+}
+
+test "a short step back is the clocks' if one minute differs, or no water is repeated" {
+  expect amounts("time,gallons\n" + part_hour(1.0, 2.0) + part_hour(1.0, 2.001)) == [2000, 4001]
+  expect amounts("time,gallons\n" + part_hour(0.0, 0.0).repeat(2)) == [0, 0]
+  expect amounts("time,gallons\n2026-11-01 01:40,3\n" + part_hour(1.0, 2.0)) == [1000, 3000, 2000]
+
+  still = "2026-11-01 01:00,7\n2026-11-01 01:01,7\n2026-11-01 01:45,7\n"
+  expect amounts("time,total_gallons\n" + still.repeat(2)) == [0]
+}
+
+test "pasted rows are refused at their first, whatever is missing from them or follows them" {
+  pasted = "time,gallons\n{part_hour(1.0, 2.0)}2026-11-01 01:00,1\n"
+  rest = each("", "2026-11-01 01:20,5\n", part_hour(1.0, 2.0), "2026-10-01 12:00,1\n")
+  expect mistake_in(pasted + rest)
+    == "line 4: 2026-11-01 01:00 isn't later than the reading before it"
 }
