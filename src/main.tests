@@ -280,3 +280,72 @@ test "clocks that go back with a minute missing still get a chart" with scenario
     expect found.picture.contains("The meter measured 1.9 gal")
   })
 }
+
+const three_zones = "Front,daily,05:00,20\nBack,daily,05:20,20\nSide,daily,05:40,10"
+
+// Mornings from 04:50, with a hex digit for each minute's ticks. Amounts are rounded to `places`.
+fn charted_ticks(unit: Str, tick: F64, places: Int, mornings: [Str]) -> Charted {
+  days = mornings.map(digits => {
+    once_each(digits.bytes.map(digit => {
+      count = digit.to_digit(16) else panic("that's a hex digit")
+      (F64(count) * tick).to_fixed(places).to_float() else panic("that's a number")
+    }))
+  })
+
+  charted(readings_from("04:50", days).replace("gallons", unit), three_zones)
+}
+
+test "a meter that counts 10 liters at a time is called too coarse, before any flag"
+    with scenarios {
+  mornings = [
+    "00000000004454444544444544444434333333333333333333222212222200000000001000000100",
+    "00000000004444454444444444444433333333333333333233222221222200000000000100000100",
+    "00000000004444544444444544444433333333333333333333122222221200000001000000010000",
+    "00100000004444544445444454444533333333333333343333221222222200000000000100000100",
+    "00000000004544454444544454444544544544454454454445222122222200000000001000001000",
+    "00000000004544454445444454444544544454454454445445212222222200000000000100000000",
+    "00100000004454444544445444445444544454445444544454222212222200000000001000000100",
+  ]
+  with_tool(() => {
+    expect charted_ticks("liters", 10.0, 0, mornings).titles() == [
+      "The meter counts in steps of 10 L: too coarse to judge the zones",
+      "Back jumped 33%: look for a broken head",
+    ]
+  })
+}
+
+test "a meter that counts cubic feet gets no all-clear while it hides a broken head"
+    with scenarios {
+  mornings = [
+    "00000000001212121211212121212111111211111111111112011011011000000000000010000000",
+    "00000000001212121121212121121211111111111111111112010110110100000000000000010000",
+    "00000000001212121121212121121211111111111112111111011011011000000001000000000000",
+    "00000000002121212121212112121211111112111111111111111011011000000000000010000000",
+    "00000000002121211212121212121212121221212121212121110110110100000000000000100000",
+    "00000000001212121212121212121212121212121212122121101101101100000000000000000000",
+    "00100000001212121121212121212121212121212121212121110110110100000000000000001000",
+  ]
+  with_tool(() => {
+    found = charted_ticks("gallons", 7.48, 2, mornings)
+    expect found.findings[0]
+      == "The meter counts in steps of 7.5 gal: too coarse to judge the zones. "
+        + "The zones' totals and flags may be wrong, and a broken head missed. "
+        + "No night had enough readings to check for a leak."
+    expect not found.picture.contains("Nothing is flagged")
+  })
+}
+
+test "whole gallons that were converted to liters aren't too coarse" with scenarios {
+  mornings = [
+    "0010000000bbbbbbbbbbbbbbbbbbbb88888888888888888888555555555500000010001010010100",
+    "0010000000bbabbabbbabbbabbabbb78888788887888878888455555554500000011000010100100",
+    "0010000000bbbbabbbbbabbbbbabbb88788888878888888788555555554500000011000010100100",
+    "0010000000cbbbbbbbbcbbbbbbbbbb98888888888988888888555555555500000011000010100100",
+    "0020000000bbbbbcbbbbbbcbbbbbcb88888988888889888888556555555500000010001010010100",
+    "0010000000bbcbbbbbcbbbbbbcbbbb88889888888898888888555655555500000010001001010000",
+    "0020000000bbbbbbcbbbbbbbbbbbbb88888888888889888888555555555500000010001001010000",
+  ]
+  with_tool(() => {
+    expect charted_ticks("liters", 3.785411784, 1, mornings).titles() == ["Nothing is flagged"]
+  })
+}
