@@ -1,4 +1,5 @@
 // Meters that count in coarse ticks.
+import ./findings
 import ./fixtures { meter_of }
 import ./homes { Change, Home, Valve }
 
@@ -46,4 +47,41 @@ test "exact amounts are left alone, and so are those that fit no tick" {
   flows: List<F64> = each([6.0, 11.0, 6.0], [0.5, 8.5, 9.0, 8.5], wobble + [1.91], [0.0])
   metered = meter_of(flows.map(flow => (1, flow)))
   expect evened(metered) == metered
+}
+
+type Hundredths = Int where 0 <= it <= 1500
+
+fn titles(home: Home) -> List<Text> {
+  findings.of(home.outcome().shown).map(finding => finding.title)
+}
+
+test "any home whose meter counts over 1.2 gallons or 4.5 liters is told so first" (
+  seed: u8,
+  over: Hundredths,
+  is_metric: Bool,
+  has_leak: Bool,
+) {
+  home = Home {
+    ..homes.drawn(seed),
+    days: 4,
+    leak: if has_leak { 500 } else { 0 },
+    unit: if is_metric { :liters } else { :gallons },
+    tick: (if is_metric { 4510 } else { 1210 }) + 10 * over,
+  }
+
+  said = titles(home)
+  expect said[0]
+    == "The meter counts in steps of {home.unit.volume(home.tick)}: too coarse to judge the zones"
+  expect not said.has("Nothing is flagged")
+}
+
+test "no home with a finer meter is" (seed: u8, under: Hundredths, is_metric: Bool) {
+  home = Home {
+    ..homes.drawn(seed),
+    days: 4,
+    unit: if is_metric { :liters } else { :gallons },
+    tick: if is_metric { 4500 - 2 * under } else { 1200 - under / 2 },
+  }
+
+  expect not titles(home).any(title => title.contains("too coarse"))
 }
