@@ -1,13 +1,10 @@
 # Notes
 
 ## Open questions about the spec
-1. Should meters that count more than a gallon at a time (10 liters, a cubic foot) be supported,
-   warned about or refused? Today they're charted without a word, and the zones are often wrong.
-   Supporting them would mean that a jump of less than a tick isn't flagged.
-2. Should a zone that stops running be mentioned? Today its dots just end, and the findings may say
+1. Should a zone that stops running be mentioned? Today its dots just end, and the findings may say
    "Nothing is flagged". It may be a dead valve, or turned off on purpose.
-3. Should a timer that's on the wrong day be looked for? Today it may be up to 13 hours off.
-4. When the clocks go forward, the skipped hour is reported as "No reading for 60 min". Should such
+2. Should a timer that's on the wrong day be looked for? Today it may be up to 13 hours off.
+3. When the clocks go forward, the skipped hour is reported as "No reading for 60 min". Should such
    a gap be passed over? With no time zone, it can't be told from a real one.
 
 ## Rules that must always hold
@@ -19,6 +16,7 @@
 6. I'm told about flow that never stops overnight, and not about a leak on a night when my meter
    shows that it stopped.
 7. A pause between my valves doesn't hide a broken head, or move the blame to another zone.
+8. I'm never told that nothing is flagged when my meter is too coarse to tell.
 
 ## Other rules
 - Household use and other use are one layer, "Household and other use".
@@ -54,6 +52,8 @@
   A night's dry spell is a stop if it's over 15 minutes, or over one and a half times the wait
   between ticks at the flow of its quietest hour. By day, a leak ends after three such waits.
   A missing minute ends a dry spell, since it may have had a tick.
+- A meter that's too coarse is read like any other. Its warning comes first, and if no night has a
+  leak, ends with what "Nothing is flagged" says of the nights.
 - Amounts that are whole ticks but for their rounding are evened out to find the runs, if the tick
   is from a sixth of a gallon to a gallon. The layers and the totals use them as they were read.
 - The timer's error is mentioned from five minutes up, as it was on the last few waterings.

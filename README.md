@@ -40,6 +40,10 @@ are that far below it. A night is flagged when the flow never stops from midnigh
 Minutes that read 0 are a stop, unless they're just the wait between the meter's ticks. A tick is
 taken to be the smallest amount above zero in any minute of the readings.
 
+**Coarse meters.** A meter is too coarse to judge the zones if its tick is over 1.2 gallons, or over
+4.5 in a file of liters, and every amount is within a quarter of a tick of a whole number of ticks.
+The first finding then says so: the zones' totals and flags may be wrong, and a broken head missed.
+
 ## What's proved
 
 The proofs start from the readings and from the runs that were found in them. They end at the
@@ -64,8 +68,9 @@ numbers and words that the chart is drawn from. Finding the runs and their draws
   than that leak lets out in that time and 15 minutes more. How far a leak is followed into the day
   is only tested.
 - **Warnings.** The findings warn of a zone, by its name and in the right direction, just when its
-  trend is flagged, and of a leak just when a night has one. They then never say that nothing is
-  flagged. A card is given a badge in just the same cases. The figures in them are only tested.
+  trend is flagged, and of a leak just when a night has one. A card is given a badge in just the
+  same cases. They begin with a warning of the meter just when it's too coarse. With any warning,
+  they never say that nothing is flagged. The figures in them are only tested.
 
 Two things that the proofs rely on are checked on every run, which would stop if one were false:
 that the readings are in order, and that the runs are in order and don't overlap.
@@ -106,8 +111,8 @@ that the readings are in order, and that the runs are in order and don't overlap
 - If a zone stops while its neighbor's draw or run time also changes, one can be taken for the
   other. That can hide a broken head, or flag the wrong zone.
 - A timer that's a whole day off can swap two zones that run at the same time on different days.
-- On a meter that counts more than a gallon at a time, such as 10 liters or a cubic foot, the zones'
-  draws, totals and flags can't be trusted, and the chart doesn't say so.
+- Readings that have nothing but sprinklers in them, at one draw or its multiples, look like those
+  of a coarse meter, and get its warning.
 - A shower that covers a whole short run looks like a jump. Twice in a row, that raises a flag.
   Showers on most of a zone's runs can also hide a drop, or make its true draw look like one.
 - Showers with just a zone's draw and timing can be taken for its run.

@@ -9,11 +9,12 @@ pub data Finding { is_warning: Bool = false, title: Text, detail: Text }
 
 // The warnings come first.
 pub fn of(shown: Report) -> List<Finding> {
-  // Every warning is about a zone whose trend is flagged, or about a night with a leak.
+  // Every warning is about a zone whose trend is flagged, a night with a leak or a coarse meter.
   claim every finding in result {
     if finding.is_warning {
       (any zone in shown.zones { warns_of(finding, zone) })
         or (warns_of_leak(finding) and shown.has_leak())
+        or (warns_of_meter(finding) and shown.coarse_tick is not none)
     }
   }
 
@@ -28,13 +29,18 @@ pub fn of(shown: Report) -> List<Finding> {
     any finding in result { warns_of_leak(finding) }
   }
 
+  claim if shown.coarse_tick is not none { result.size > 0 and warns_of_meter(result[0]) }
+
   claim before all_clear(_) {
-    not shown.has_leak() and every zone in shown.zones { not zone.is_flagged() }
+    shown.coarse_tick is none
+      and not shown.has_leak()
+      and every zone in shown.zones { not zone.is_flagged() }
   }
 
   flags = shown.zones.filter_map(zone => flagged_zone(shown, zone))
   others = [leak(shown), missing_zones(shown), timer_clock(shown), gaps(shown)]
   var all = flags + others.filter_map(finding => finding)
+  if shown.coarse_tick is some(tick) { all.insert(0, coarse_meter(shown, tick)) }
   if not all.any(finding => finding.is_warning) { all.insert(0, all_clear(shown)) }
   all
 }
@@ -49,6 +55,21 @@ spec fn warns_of(finding: Finding, zone: ZoneReport) -> Bool {
 
 spec fn warns_of_leak(finding: Finding) -> Bool {
   finding.is_warning and finding.title.starts_with("Flow never stopped on ")
+}
+
+spec fn warns_of_meter(finding: Finding) -> Bool {
+  finding.is_warning and finding.title.starts_with("The meter counts in steps of ")
+}
+
+fn coarse_meter(shown: Report, tick: Size) -> Finding {
+  claim warns_of_meter(result)
+
+  doubt = "The zones' totals and flags may be wrong, and a broken head missed."
+  Finding {
+    is_warning: true,
+    title: "The meter counts in steps of {shown.unit.volume(tick)}: too coarse to judge the zones",
+    detail: if leak(shown) is none { "{doubt} {dry_nights(shown)}" } else { doubt },
+  }
 }
 
 fn flagged_zone(shown: Report, zone: ZoneReport) -> Finding? {
@@ -119,15 +140,18 @@ fn leak(shown: Report) -> Finding? {
 }
 
 fn all_clear(shown: Report) -> Finding {
-  overnight = if shown.nights.is_empty() {
+  Finding {
+    title: "Nothing is flagged",
+    detail: "No zone drew unusually on two runs in a row. {dry_nights(shown)}",
+  }
+}
+
+// What's said of the nights if none has a leak.
+fn dry_nights(shown: Report) -> Text {
+  if shown.nights.is_empty() {
     "No night had enough readings to check for a leak."
   } else {
     "The flow stopped on every night that could be checked."
-  }
-
-  Finding {
-    title: "Nothing is flagged",
-    detail: "No zone drew unusually on two runs in a row. {overnight}",
   }
 }
 

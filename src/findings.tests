@@ -38,7 +38,8 @@ test "a leak says whether it's still running, and doesn't get a zone flagged" {
 }
 
 test "a wrong clock and a zone that never ran are mentioned" {
-  found = said(meter_of(days(3, 10.1)), "Lawn,daily,06:15,20\nBeds,daily,20:00,45")
+  tap = [(1, 0.4)]  // It shows that the meter is a fine one.
+  found = said(meter_of(days(3, 10.1) + tap), "Lawn,daily,06:15,20\nBeds,daily,20:00,45")
   expect found.size == 3 and found[0].starts_with("Nothing is flagged.")
   expect found[1].starts_with("1 zone wasn't found. No steady draw fits Beds.")
   expect found[2].starts_with("The timer runs about 1 h 15 min early.")
@@ -50,4 +51,16 @@ test "no night is called dry if it wasn't seen" {
   found = said(meter)
   expect found[0].ends_with("No night had enough readings to check for a leak.")
   expect found[1].starts_with("No reading for 280 min.")
+}
+
+test "a coarse meter's warning ends with the nights, unless one has a leak" {
+  warning = "The meter counts in steps of 2 gal: too coarse to judge the zones. "
+    + "The zones' totals and flags may be wrong, and a broken head missed."
+  day = [(300, 0.0), (20, 10.0), (100, 0.0), (1, 2.0), (1019, 0.0)]
+  expect said(meter_of(repeated(3, day)))
+    == ["{warning} The flow stopped on every night that could be checked."]
+
+  leaking = said(meter_of(repeated(3, day) + [(400, 2.0)]))
+  expect leaking.size == 2 and leaking[0] == warning
+  expect leaking[1].starts_with("Flow never stopped on 1 night")
 }

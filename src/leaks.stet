@@ -6,6 +6,7 @@ import ./overnight {
   idle_amounts, is_dry, is_judged_rightly, is_night, is_quietest, midnight_before, shows_stop,
   tick_of,
 }
+import ./ticks { least_amount }
 
 // A night runs from midnight to 06:00, and is judged if it has four hours of readings.
 const night_minutes = 6 * 60
@@ -17,13 +18,6 @@ const longest_dry_spell = 15
 // The readings of the night are those in `from..to`. `hourly` is the water of its quietest hour.
 // `leak` is a flow, and is 0 if the flow stopped. `least` is its smallest amount above zero.
 pub data Night { midnight: Minute, from: Size, to: Size, hourly: Size, leak: Size, least: Size }
-
-// A meter counts no coarser than the least that it shows for any minute, by day or night.
-fn least_amount(readings: [Reading]) -> Size {
-  claim result == tick_of(readings)
-
-  readings.map(reading => reading.amount).filter(amount => amount > 0).min() else 0
-}
 
 // `is_watering` says for each reading whether a zone was running.
 pub fn nights(readings: [Reading], is_watering: [Bool]) -> List<Night> {

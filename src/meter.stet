@@ -6,9 +6,10 @@ import ./input { Mistake, Table }
 // volume of one minute.
 pub type Volume = Int where 0 <= it <= 1_000_000_000_000
 
-pub table Unit | symbol: Str | per_gallon: Volume {
-  gallons      | "gal"       | 1000
-  liters       | "L"         | 3785
+// `coarsest_tick` is the most that a meter can count at a time, for its zones to be judged.
+pub table Unit | symbol: Str | per_gallon: Volume | coarsest_tick: Volume {
+  gallons      | "gal"       | 1000               | 1200
+  liters       | "L"         | 3785               | 4500
 }
 
 // Such as "1,250 gal" or "3.5 gal".

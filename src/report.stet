@@ -35,6 +35,7 @@ pub type Report {
   pub readonly runs: List<Run>,
   pub readonly nights: List<Night>,
   pub readonly unplaced: Int,
+  pub readonly coarse_tick: Size?,  // none unless the meter is too coarse to judge the zones
 }
   // Each zone has all of its own runs, and no other zone's.
   claim every zone, own in @zones { own.runs == @runs.filter(run => run.zone == zone) }
@@ -98,6 +99,8 @@ pub fn Report.new(meter: Meter, timetable: Timetable) -> Report {
     if shown.split.layers[leak_layer] > 0 { result.has_leak() }
   }
 
+  claim (result.coarse_tick is not none) == ticks.is_too_coarse(meter)
+
   evened = ticks.evened(meter)
   flow = Flow.of(evened)
   found = runs.find(flow, timetable)
@@ -107,7 +110,15 @@ pub fn Report.new(meter: Meter, timetable: Timetable) -> Report {
     zone_report(flow, timetable.zones[zone], found.filter(run => run.zone == zone))
   })
 
-  Report { unit: meter.unit, minutes, zones, runs: found, nights, unplaced: meter.unplaced }
+  Report {
+    unit: meter.unit,
+    minutes,
+    zones,
+    runs: found,
+    nights,
+    unplaced: meter.unplaced,
+    coarse_tick: ticks.coarse_tick(meter),
+  }
 }
 
 spec fn accounts_for(shown: SplitMinute, reading: Reading, layer_count: Int) -> Bool {

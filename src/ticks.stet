@@ -1,6 +1,46 @@
 // A meter counts in ticks. If its amounts were converted from another unit and rounded, they're
 // only near to whole ticks, and a coarse meter would pass for a fine one whose flow never settles.
 import ./meter { Meter, Reading, Volume }
+import ./overnight { tick_of }
+
+// A meter counts no coarser than the least that it shows for any minute, by day or night.
+pub fn least_amount(readings: [Reading]) -> Size {
+  claim result == tick_of(readings)
+
+  readings.map(reading => reading.amount).filter(amount => amount > 0).min() else 0
+}
+
+// The meter's tick, if that's too coarse to judge the zones by.
+pub fn coarse_tick(meter: Meter) -> Size? {
+  claim (result is not none) == is_too_coarse(meter)
+  claim if result is some(tick) { tick == tick_of(meter.readings) }
+
+  tick = least_amount(meter.readings)
+  if tick <= meter.unit.coarsest_tick { return none }
+  if meter.readings.all(reading => is_near_whole(reading.amount, tick)) { tick } else { none }
+}
+
+fn is_near_whole(amount: Size, tick: Size) -> Bool {
+  require tick > 0
+  claim result == is_whole_ticks(amount, tick)
+
+  over = amount % tick
+  spec nearest = if 2 * over <= tick { amount / tick } else { amount / tick + 1 }
+  prove (amount - nearest * tick).abs() == min(over, tick - over)
+  4 * min(over, tick - over) <= tick
+}
+
+// Its tick is over 1.2 gallons or 4.5 liters, and it isn't a fine meter that saw only large flows.
+pub spec fn is_too_coarse(meter: Meter) -> Bool {
+  tick = tick_of(meter.readings)
+  tick > (if meter.unit == :liters { 4500 } else { 1200 })
+    and every reading in meter.readings { is_whole_ticks(reading.amount, tick) }
+}
+
+// To within a quarter of a tick.
+spec fn is_whole_ticks(amount: Int, tick: Int) -> Bool {
+  any count: Int { 4 * (amount - count * tick).abs() <= tick }
+}
 
 // A tick that's less than this many times the amounts' last place can't be told from rounding.
 const least_places = 6

@@ -85,3 +85,12 @@ test "no home with a finer meter is" (seed: u8, under: Hundredths, is_metric: Bo
 
   expect not titles(home).any(title => title.contains("too coarse"))
 }
+
+fn coarse_tick_in(flows: [F64]) -> Size? { coarse_tick(meter_of(flows.map(flow => (1, flow)))) }
+
+expect coarse_tick_in([0.0]) is none
+expect coarse_tick_in([0.0, 1.2, 2.4]) is none
+expect coarse_tick_in([0.0, 1.201, 2.4]) == 1201
+expect coarse_tick_in([2.0, 7.5, 8.5]) == 2000
+expect coarse_tick_in([2.0, 7.499]) is none
+expect coarse_tick_in([2.0, 8.501]) is none
