@@ -349,3 +349,40 @@ test "whole gallons that were converted to liters aren't too coarse" with scenar
     expect charted_ticks("liters", 3.785411784, 1, mornings).titles() == ["Nothing is flagged"]
   })
 }
+
+// From 04:50 to 06:09, with some indoor use around three zones that draw these flows.
+fn morning_of(front: F64, back: F64, side: F64) -> List<(Int, F64)> {
+  [(2, 0.0), (1, 1.61), (7, 0.0), (20, front), (20, back), (10, side)]
+    + [(6, 0.0), (2, 0.6), (2, 0.0), (8, 0.4), (2, 0.0)]
+}
+
+fn after_five_sound_mornings(later: List<List<(Int, F64)>>) -> Charted {
+  charted(readings_from("04:50", List.filled(5, morning_of(11.0, 8.0, 5.0)) + later), three_zones)
+}
+
+test "a zone that stops while its neighbors go on gets a warning and a badge" with scenarios {
+  with_tool(() => {
+    found = after_five_sound_mornings(List.filled(2, morning_of(11.0, 0.0, 5.0)))
+    expect found.titles() == ["Back hasn't run since Jul 10"]
+    expect found.findings[0]
+      == "Back hasn't run since Jul 10. It missed 2 waterings. "
+        + "Unless it was turned off, look for a dead valve."
+    expect found.picture.count(">Stopped<") == 1
+  })
+}
+
+test "one missed watering and two rain days aren't a stop" with scenarios {
+  rain = morning_of(0.0, 0.0, 0.0)
+  with_tool(() => {
+    found = after_five_sound_mornings([morning_of(11.0, 0.0, 5.0), rain, rain])
+    expect found.titles() == ["Nothing is flagged"] and not found.picture.contains(">Stopped<")
+  })
+}
+
+test "nor are one missed watering and readings that end partway through the next" with scenarios {
+  cut_short = morning_of(11.0, 8.0, 5.0)[..4] + [(11, 8.0)]
+  with_tool(() => {
+    found = after_five_sound_mornings([morning_of(11.0, 8.0, 0.0), cut_short])
+    expect found.titles() == ["Nothing is flagged"]
+  })
+}
