@@ -1,7 +1,9 @@
 // Yards that don't water the same way every day. Each zone has to keep its own runs, and only a
 // zone whose draw changed may be flagged.
 import random
-import ./homes { Adjustment, Change, Home, Program, Shutoff, Valve }
+import ./clock
+import ./findings
+import ./homes { Adjustment, Change, Home, Outcome, Program, Shutoff, Valve }
 
 // Up to five valves, of which no two have about the same draw. In every other yard they all run for
 // the same time, so that only their draws tell them apart.
@@ -73,4 +75,59 @@ test "run times that are cut or raised partway through move no water to another 
 
 test "nor do run times that change with the weather every day" {
   expect_understood(Home { ..home_of(each(0..40)), weather_percent: 30 })
+}
+
+// What's said of the zones that have stopped, up to the advice.
+fn stops(found: Outcome) -> List<Text> {
+  findings.of(found.shown)
+    .filter(finding => finding.title.contains("hasn't run"))
+    .map(finding => "{finding.title}. {finding.detail.cut('.').0}")
+}
+
+fn stop_of(zone: Int, last_day: Int, missed: Int) -> List<Text> {
+  if missed < 2 { return [] }
+  date = clock.short_date(last_day * clock.minutes_per_day)
+  ["Zone {zone} hasn't run since {date}. It missed {missed} waterings"]
+}
+
+test "a zone that stops is told from rain days, whatever the timer's clock and the timetable say" {
+  home = home_of(each(0..40))
+  (zone, day) = (home.seed % home.valves.size, each(6, 10, 11))
+  shutoff = Shutoff { zone, day, is_dead: each(false, true) }
+  expect stops(Home { ..home, shutoff, rain_from: 12 }.outcome())
+    == stop_of(zone, last_day: day - 1, missed: 12 - day)
+}
+
+test "a watering counts just if it has all its readings" {
+  home = home_of(each(0..20))
+  zone = home.seed % home.valves.size
+  exact = Home { ..home, guess_percent: 100, shutoff: Shutoff { zone, day: 11, is_dead: true } }
+  start = (12 * 86_400 + home.start) / 60
+  end = (12 * 86_400 + home.start + home.round_seconds()) / 60
+  (minute, missed) =
+    each((start - 3, 3), (start + 1, 2), ((start + end) / 2, 2), (end - 1, 2), (end + 3, 3))
+  expect stops(Home { ..exact, unread: [(minute, minute + 1)] }.outcome())
+    == stop_of(zone, last_day: 10, missed)
+}
+
+type Percent = Int where 0 <= it <= 100
+type Gap = ends_early | starts_late | lasts(u8)
+
+test "rain days and missing readings never get a sound zone called stopped" (
+  seed: u8,
+  gap: Gap,
+  how_far_in: Percent,
+  rain_days: Bool,
+) {
+  home = Home { ..home_of(seed), rain_from: if rain_days { 12 } else { none } }
+  unread = [9, 10, 11, 12, 13].map(day => {
+    at = (day * 86_400 + home.start + home.round_seconds() * how_far_in / 100) / 60
+    match gap {
+      :ends_early => (at, at + 600)
+      :starts_late => (at - 600, at)
+      :lasts(minutes) => (at, at + minutes)
+    }
+  })
+
+  expect stops(Home { ..home, unread }.outcome()).is_empty()
 }

@@ -1,7 +1,7 @@
 // Made-up homes, each with its own zones, timetable, meter and habits. They share nothing with the
 // program's sample, which the estimates were tuned on.
 import random { Rng }
-import ./clock { Second }
+import ./clock { Minute, Second }
 import ./meter { Meter, Reading, Unit }
 import ./report { Report }
 import ./timetable
@@ -29,6 +29,7 @@ pub data Home {
   days: Int = 42,
   days_apart: Int = 1,
   rain_percent: Int = 0,     // the timer skips this many of its days
+  rain_from: Int? = none,  // it skips every day from this one on
   weather_percent: Int = 0,  // each day it makes the runs up to this much longer or shorter
   pause: Int = 0,
   timer_late: Int = 0,         // minutes
@@ -42,6 +43,7 @@ pub data Home {
   unit: Unit = :gallons,
   tick: Int = 10,       // the least that the meter counts, in thousandths of its unit
   last_place: Int = 1,  // its dial is rounded to this many of those before it's written down
+  unread: List<(Minute, Minute)> = [],  // the minutes in each `from..to` have no readings
 }
 
 // A steady flow, and the layer of the chart that it belongs in.
@@ -98,12 +100,13 @@ pub fn Home.has_twins(self) -> Bool {
   false
 }
 
-fn Home.round_seconds(self) -> Int { @valves.sum(valve => valve.minutes * 60 + @pause) - @pause }
+pub fn Home.round_seconds(self) -> Int { @valves.sum(valve => valve.minutes * 60 + @pause) - @pause }
 
 pub fn Home.outcome(self) -> Outcome {
   var rng = random.stream(@seed, 1), uses = List<Use>()
   for day in 0..@days {
-    if day % @days_apart == 0 and rng.below(100) >= @rain_percent {
+    is_rainy = @rain_from is some(first) and day >= first
+    if day % @days_apart == 0 and rng.below(100) >= @rain_percent and not is_rainy {
       uses.append(@watering(day, edit rng))
     }
 
@@ -208,6 +211,7 @@ fn Home.metered(self, uses: [Use], edit rng: Rng) -> Meter {
   for minute, water in poured(uses, @days * 1440, @unit) {
     before = dial
     dial += water * rng.between(990, 1010) / 1000
+    if @unread.any(((from, to)) => from <= minute < to) { continue }
     readings.push(Reading { minute, amount: @written(dial) - @written(before) })
   }
 
