@@ -1,11 +1,11 @@
 # Notes
 
 ## Open questions about the spec
-1. Should a zone that stops running be mentioned? Today its dots just end, and the findings may say
-   "Nothing is flagged". It may be a dead valve, or turned off on purpose.
-2. Should a timer that's on the wrong day be looked for? Today it may be up to 13 hours off.
-3. When the clocks go forward, the skipped hour is reported as "No reading for 60 min". Should such
-   a gap be passed over? With no time zone, it can't be told from a real one.
+1. May the layers change, to find more of the zones that stop? A stop is judged from the runs that
+   were found, and a stopped zone can be given its neighbor's water. Then it's missed, or the
+   neighbor is named, against rule 8. README.md says when.
+2. Should a steady leak be let through when a minute is missing just as the clocks go back? If it
+   reads the same in both hours, the file is refused as pasted twice, so the leak isn't reported.
 
 ## Rules that must always hold
 1. In every minute, the colored layers add up to what my meter measured.
@@ -16,7 +16,8 @@
 6. I'm told about flow that never stops overnight, and not about a leak on a night when my meter
    shows that it stopped.
 7. A pause between my valves doesn't hide a broken head, or move the blame to another zone.
-8. I'm never told that nothing is flagged when my meter is too coarse to tell.
+8. I'm never told that nothing is flagged when my meter is too coarse to tell, or a zone has stopped.
+9. One missed watering, a rain day or missing readings never get a zone called stopped.
 
 ## Other rules
 - Household use and other use are one layer, "Household and other use".
@@ -46,6 +47,13 @@
 - A zone's normal draw is the first level that it holds for two runs, or for three if most runs are
   lighter. On a coarse meter, an unusual draw also has to be a whole tick away from normal.
 - A zone shows only its latest flag. After two more runs, if the last is normal, it's called past.
+- A stopped zone's warning comes after those of jumps and drops. Its badge is under any other.
+- A watering is placed by the runs that were found in it. It needs readings for the timetable's
+  minutes from its start, and for as long as its missing zones usually take. If it doesn't start
+  within 90 seconds of when it last ran whole, or its first zone is turned off, it needs five
+  minutes more at each end.
+- Only the runs of a watering's own zones make it count. A lone one that's over 20 minutes from the
+  usual time is taken to be started by hand, unless three keep the same time to within 90 seconds.
 - A night is judged only if it has four hours of readings, one of them without sprinklers. Its leak
   is the flow of its quietest hour, and is followed into the day for as long as the flow keeps up.
 - A meter's tick is the smallest amount above zero in any minute of the readings, by day or night.
@@ -56,6 +64,7 @@
   leak, ends with what "Nothing is flagged" says of the nights.
 - Amounts that are whole ticks but for their rounding are evened out to find the runs, if the tick
   is from a sixth of a gallon to a gallon. The layers and the totals use them as they were read.
+- A timer that's on the wrong day isn't looked for. The hour that's skipped in spring is a gap.
 - The timer's error is mentioned from five minutes up, as it was on the last few waterings.
 - The chart never replaces one of its inputs, and `sample` never replaces any file. It writes
   neither of its files if either name is taken.

@@ -40,6 +40,12 @@ are that far below it. A night is flagged when the flow never stops from midnigh
 Minutes that read 0 are a stop, unless they're just the wait between the meter's ticks. A tick is
 taken to be the smallest amount above zero in any minute of the readings.
 
+**Stopped zones.** A watering is a sequence of the timetable's runs with no more than 30 minutes
+between them. A zone misses one that lists it if another zone's run is found in it, and none of its
+own. It doesn't count if no zone ran, or if any minute of it, by the timer's clock, has no reading.
+A zone that has missed two or more since its last run, listed or not, gets a warning and a "Stopped"
+badge. A zone that waters alone, or a whole timer that stops, can't be told from rain days.
+
 **Coarse meters.** A meter is too coarse to judge the zones if its tick is over 1.2 gallons, or over
 4.5 in a file of liters, and every amount is within a quarter of a tick of a whole number of ticks.
 The first finding then says so: the zones' totals and flags may be wrong, and a broken head missed.
@@ -67,10 +73,14 @@ numbers and words that the chart is drawn from. Finding the runs and their draws
   minute has more than the worst night's leak and one tick of the meter, and no stretch has more
   than that leak lets out in that time and 15 minutes more. How far a leak is followed into the day
   is only tested.
+- **Stops.** A zone has stopped just when two or more waterings since its last run list it, have a
+  run of another of their zones, and have a reading in every minute. So it never has if no other
+  zone has run since. Finding the waterings, and which minutes they took, is only tested.
 - **Warnings.** The findings warn of a zone, by its name and in the right direction, just when its
-  trend is flagged, and of a leak just when a night has one. A card is given a badge in just the
-  same cases. They begin with a warning of the meter just when it's too coarse. With any warning,
-  they never say that nothing is flagged. The figures in them are only tested.
+  trend is flagged, of a stop just when the zone has stopped, and of a leak just when a night has
+  one. A card is given a badge in just the same cases. The findings begin with a warning of the
+  meter just when it's too coarse. With any warning, they never say that nothing is flagged. The
+  figures and dates in them are only tested.
 
 Two things that the proofs rely on are checked on every run, which would stop if one were false:
 that the readings are in order, and that the runs are in order and don't overlap.
@@ -95,6 +105,8 @@ that the readings are in order, and that the runs are in order and don't overlap
   own zone when a zone is turned off, a valve dies, a zone comes to draw like its neighbor, or the
   run times change, once or every day. So it is with a second program that's skipped or turned off.
   Each is tried alone, and those that happen once come after at least four ordinary runs.
+- Stops. In those 40 homes, a zone that's turned off or dies is named with its true date and count,
+  and no sound zone is called stopped, with rain days or with gaps anywhere in the watering.
 - Showers. Where three zones end or start at shower time and two have the same draw, no shower is
   taken for a run in 40 made-up homes. Of 100 varied homes that water at that hour, none gets a
   false drop and 16 get a false jump. Larger trials gave a false drop in 1 or 2 homes in 100.
@@ -109,7 +121,14 @@ that the readings are in order, and that the runs are in order and don't overlap
 - Two zones with the same draw and no pause between them are parted by the timetable's minutes.
   If those are wrong, one can get the other's water, or a flag.
 - If a zone stops while its neighbor's draw or run time also changes, one can be taken for the
-  other. That can hide a broken head, or flag the wrong zone.
+  other. That can hide a broken head or the stop, or flag the wrong zone. So can a neighbor with
+  about the same draw, or showers during the watering. In larger trials about 1 stop in 20 was
+  missed, and 1 in 5 if the run times changed daily.
+- If a first zone of over 30 minutes is turned off, and the timer has a second program, the zone
+  often gets the next one's water. Then that one is called stopped instead.
+- On rain days, showers that are taken for a small zone's runs can get the others called stopped.
+  So can a zone that's started by hand at the watering's time, or at one time on three days. And so,
+  rarely, can a gap in the readings that begins just when the timer's clock is set again.
 - A timer that's a whole day off can swap two zones that run at the same time on different days.
 - Readings that have nothing but sprinklers in them, at one draw or its multiples, look like those
   of a coarse meter, and get its warning.

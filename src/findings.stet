@@ -9,10 +9,11 @@ pub data Finding { is_warning: Bool = false, title: Text, detail: Text }
 
 // The warnings come first.
 pub fn of(shown: Report) -> List<Finding> {
-  // Every warning is about a zone whose trend is flagged, a night with a leak or a coarse meter.
+  // Every warning is about a zone that's flagged or has stopped, a leak or a coarse meter.
   claim every finding in result {
     if finding.is_warning {
       (any zone in shown.zones { warns_of(finding, zone) })
+        or (any zone in shown.zones { warns_of_stop(finding, zone) and zone.has_stopped() })
         or (warns_of_leak(finding) and shown.has_leak())
         or (warns_of_meter(finding) and shown.coarse_tick is not none)
     }
@@ -25,6 +26,12 @@ pub fn of(shown: Report) -> List<Finding> {
     }
   }
 
+  claim every zone in shown.zones {
+    if zone.has_stopped() {
+      any finding in result { warns_of_stop(finding, zone) }
+    }
+  }
+
   claim if shown.has_leak() {
     any finding in result { warns_of_leak(finding) }
   }
@@ -34,12 +41,13 @@ pub fn of(shown: Report) -> List<Finding> {
   claim before all_clear(_) {
     shown.coarse_tick is none
       and not shown.has_leak()
-      and every zone in shown.zones { not zone.is_flagged() }
+      and every zone in shown.zones { not zone.is_flagged() and not zone.has_stopped() }
   }
 
   flags = shown.zones.filter_map(zone => flagged_zone(shown, zone))
+  stopped = shown.zones.filter_map(zone => stopped_zone(zone))
   others = [leak(shown), missing_zones(shown), timer_clock(shown), gaps(shown)]
-  var all = flags + others.filter_map(finding => finding)
+  var all = flags + stopped + others.filter_map(finding => finding)
   if shown.coarse_tick is some(tick) { all.insert(0, coarse_meter(shown, tick)) }
   if not all.any(finding => finding.is_warning) { all.insert(0, all_clear(shown)) }
   all
@@ -51,6 +59,10 @@ spec fn warns_of(finding: Finding, zone: ZoneReport) -> Bool {
     :high => finding.title.starts_with(zone.name + " jumped ")
     :low => finding.title.starts_with(zone.name + " dropped ")
   }
+}
+
+spec fn warns_of_stop(finding: Finding, zone: ZoneReport) -> Bool {
+  finding.is_warning and finding.title.starts_with(zone.name + " hasn't run since ")
 }
 
 spec fn warns_of_leak(finding: Finding) -> Bool {
@@ -108,6 +120,19 @@ fn flagged_zone(shown: Report, zone: ZoneReport) -> Finding? {
       title: "{zone.name} dropped {percent}%",
       detail: "{facts} Unless it was repaired, look for a blocked head.",
     }
+  }
+}
+
+fn stopped_zone(zone: ZoneReport) -> Finding? {
+  claim (result is not none) == zone.has_stopped()
+  claim if result is some(finding) { warns_of_stop(finding, zone) }
+
+  if not zone.has_stopped() { return none }
+  last = zone.runs[zone.runs.size - 1]
+  Finding {
+    is_warning: true,
+    title: "{zone.name} hasn't run since {clock.short_date(last.start.floor_div(60))}",
+    detail: "It missed {zone.missed} waterings. Unless it was turned off, look for a dead valve.",
   }
 }
 

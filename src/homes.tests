@@ -29,7 +29,7 @@ pub data Home {
   days: Int = 42,
   days_apart: Int = 1,
   rain_percent: Int = 0,     // the timer skips this many of its days
-  rain_from: Int? = none,  // it skips every day from this one on
+  rain_from: Int? = none,    // it skips every day from this one on
   weather_percent: Int = 0,  // each day it makes the runs up to this much longer or shorter
   pause: Int = 0,
   timer_late: Int = 0,         // minutes
@@ -41,7 +41,7 @@ pub data Home {
   adjustment: Adjustment? = none,
   leak: Int = 0,  // it flows from noon on the middle day
   unit: Unit = :gallons,
-  tick: Int = 10,       // the least that the meter counts, in thousandths of its unit
+  tick: Int = 10,  // the least that the meter counts, in thousandths of its unit
   last_place: Int = 1,  // its dial is rounded to this many of those before it's written down
   unread: List<(Minute, Minute)> = [],  // the minutes in each `from..to` have no readings
 }
@@ -100,7 +100,9 @@ pub fn Home.has_twins(self) -> Bool {
   false
 }
 
-pub fn Home.round_seconds(self) -> Int { @valves.sum(valve => valve.minutes * 60 + @pause) - @pause }
+pub fn Home.round_seconds(self) -> Int {
+  @valves.sum(valve => valve.minutes * 60 + @pause) - @pause
+}
 
 pub fn Home.outcome(self) -> Outcome {
   var rng = random.stream(@seed, 1), uses = List<Use>()

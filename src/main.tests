@@ -386,3 +386,20 @@ test "nor are one missed watering and readings that end partway through the next
     expect found.titles() == ["Nothing is flagged"]
   })
 }
+
+test "a zone that jumped and then stopped gets both warnings and both badges" with scenarios {
+  later = [11.2, 11.2, 0.0, 0.0].map(back => morning_of(15.0, back, 5.0))
+  with_tool(() => {
+    found = charted(
+      readings_from("04:50", List.filled(4, morning_of(15.0, 8.0, 5.0)) + later),
+      three_zones,
+    )
+    expect found.titles()
+      == ["Back jumped 40%: look for a broken head", "Back hasn't run since Jul 11"]
+    card = (found.picture.cut_text("run by run").1 else "")
+        .cut_text(">Side<").0
+        .cut_text(">Back<").1
+      else ""
+    expect card.contains(">▲ Broken head?<") and card.contains(">Stopped<")
+  })
+}

@@ -6,9 +6,11 @@ import ./meter { Meter, Reading, Unit }
 import ./overnight
 import ./runs { Run, Runs }
 import ./split { Split }
+import ./stops
 import ./ticks
 import ./timetable { Timetable, Zone }
 import ./trend { Trend }
+import ./waterings { Watering }
 
 // Its layers are the leak, each zone in the timetable's order, and other use.
 pub data SplitMinute { minute: Minute, split: Split }
@@ -21,18 +23,21 @@ pub type ZoneReport {
   pub readonly name: Text,
   pub readonly runs: List<Run>,
   pub readonly trend: Trend?,
+  pub readonly missed: Size,  // waterings, since its last run
 }
   // The trend holds the draw of each run, in order. A zone that was never recognized has none.
   claim match @trend {
     some(held) => @runs.size > 0 and held.draws == @runs.map(run => run.draw)
     none => @runs.size == 0
   }
+  claim if @missed > 0 { @runs.size > 0 }
 
 pub type Report {
   pub readonly unit: Unit,
   pub readonly minutes: List<SplitMinute>,
   pub readonly zones: List<ZoneReport>,
   pub readonly runs: List<Run>,
+  pub readonly waterings: List<Watering>,
   pub readonly nights: List<Night>,
   pub readonly unplaced: Int,
   pub readonly coarse_tick: Size?,  // none unless the meter is too coarse to judge the zones
@@ -86,6 +91,15 @@ pub fn Report.new(meter: Meter, timetable: Timetable) -> Report {
     own.name == timetable.zones[zone] and is_sensitive(own, meter.unit.per_gallon)
   }
 
+  // Each has missed just the waterings that the rule says, and it takes two to have stopped.
+  claim every zone, own in result.zones {
+    own.missed == result.waterings.count(
+      watering => stops.is_missed(watering, zone, result.runs, meter.readings)
+    )
+  }
+
+  claim every own in result.zones { own.has_stopped() == (own.missed > 1) }
+
   // The nights follow the overnight rule, and the sprinklers that it allows for are these runs.
   claim overnight.follows_rule(
     result.nights,
@@ -103,11 +117,12 @@ pub fn Report.new(meter: Meter, timetable: Timetable) -> Report {
 
   evened = ticks.evened(meter)
   flow = Flow.of(evened)
-  found = runs.find(flow, timetable)
+  runs.Found { runs: found, waterings: placed } = runs.find(flow, timetable)
   nights = leaks.nights(meter.readings, watered(meter.readings, found))
   minutes = split_minutes(flow, meter.readings, nights, found, timetable.zones.size)
   zones = List.filled_by(timetable.zones.size, zone => {
-    zone_report(flow, timetable.zones[zone], found.filter(run => run.zone == zone))
+    missed = stops.missed(zone, placed, found, meter.readings)
+    zone_report(flow, timetable.zones[zone], found.filter(run => run.zone == zone), missed)
   })
 
   Report {
@@ -115,6 +130,7 @@ pub fn Report.new(meter: Meter, timetable: Timetable) -> Report {
     minutes,
     zones,
     runs: found,
+    waterings: placed,
     nights,
     unplaced: meter.unplaced,
     coarse_tick: ticks.coarse_tick(meter),
@@ -233,15 +249,23 @@ fn estimates(
   wanted
 }
 
-fn zone_report(flow: Flow, name: Str, take own: List<Run>) -> ZoneReport {
-  claim result.name == name and result.runs == old own
+fn zone_report(flow: Flow, name: Str, take own: List<Run>, missed: Size) -> ZoneReport {
+  proved require if missed > 0 { own.size > 0 }
+  claim result.name == name and result.runs == old own and result.missed == missed
   claim is_sensitive(result, max(flow.tolerance.least, 1))
 
-  if own.is_empty() { return ZoneReport { name, runs: own, trend: none } }
-  ZoneReport { name, trend: Trend(own.map(run => run.draw), flow.tolerance.least), runs: own }
+  if own.is_empty() { return ZoneReport { name, runs: own, trend: none, missed } }
+  ZoneReport {
+    name,
+    trend: Trend(own.map(run => run.draw), flow.tolerance.least),
+    runs: own,
+    missed,
+  }
 }
 
 pub spec fn ZoneReport.is_flagged(self) -> Bool { @trend?.flag is not none }
+
+pub fn ZoneReport.has_stopped(self) -> Bool { @missed >= 2 }
 
 pub spec fn Report.has_leak(self) -> Bool {
   any night in @nights { night.leak > 0 }

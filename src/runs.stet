@@ -10,6 +10,7 @@ import ./pauses
 import ./steps { Pulse }
 import ./timer
 import ./timetable { Round, Slot, Timetable, Zone }
+import ./waterings { Watering }
 
 // `lateness` is in seconds, against the timetable. It's none for a run that isn't on it.
 pub data Run { zone: Zone, start: Second, stop: Second, draw: Size, lateness: Int? }
@@ -21,7 +22,9 @@ pub type Runs = List<Run>
     run.start < run.stop and (i == 0 or it[i - 1].stop <= run.start)
   }
 
-pub fn find(metered: Flow, plan: Timetable) -> Runs {
+pub data Found { runs: Runs, waterings: List<Watering> }
+
+pub fn find(metered: Flow, plan: Timetable) -> Found {
   rounds = plan.rounds(dates_near(metered))
 
   // Until the timer's own pause is known, any short dip in the flow may be one.
@@ -66,7 +69,8 @@ pub fn find(metered: Flow, plan: Timetable) -> Runs {
     })
   })
 
-  with_extra_runs(flow, learned, timed)
+  all = with_extra_runs(flow, learned, timed)
+  Found { runs: all, waterings: waterings.place(flow, learned, rounds, errors, all) }
 }
 
 // The length of each slot in the rounds whose zones all ran for as long as they did at first. The

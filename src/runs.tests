@@ -4,12 +4,12 @@ import ./meter { Meter }
 import ./sample { Fault, Household }
 
 fn runs_in(meter: Meter, lines: Str) -> List<Run> {
-  find(Flow.of(meter), timetable.parse("zone,days,start,minutes\n{lines}"))
+  find(Flow.of(meter), timetable.parse("zone,days,start,minutes\n{lines}")).runs
 }
 
 fn runs_of(household: Household) -> List<Run> {
   (meter, _) = household.simulate()
-  find(Flow.of(meter), timetable.parse(sample.timetable_csv))
+  find(Flow.of(meter), timetable.parse(sample.timetable_csv)).runs
 }
 
 // A day that's dry but for these stretches, which begin at 05:00.

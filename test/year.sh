@@ -1,6 +1,6 @@
 #!/bin/sh
 # Charts a year of readings from twelve zones, with a timer that's 50 minutes late, a head that
-# breaks in October and a leak that starts in December.
+# breaks in October, a valve that dies in November and a leak that starts in December.
 set -eu
 
 awk 'BEGIN {
@@ -16,7 +16,7 @@ awk 'BEGIN {
     for (minute = 0; minute < 1440; minute++) {
       flow = month == 12 ? 0.15 : 0
       zone = int((minute - 170) / 14)
-      if (minute >= 170 && zone < 12) {
+      if (minute >= 170 && zone < 12 && !(zone == 8 && month >= 11)) {
         draw = 4 + zone * 5 % 12 + (zone == 3 && month >= 10 ? 3 : 0)
         flow += draw * (0.98 + minute * day % 5 / 100)
       }
@@ -31,8 +31,10 @@ awk 'BEGIN {
 
 cat > expected <<'END'
 Zone 3 jumped 43%: look for a broken head
+Zone 8 hasn't run since Oct 31
 Flow never stopped on 31 nights: look for a leak
 The timer runs about 50 min late
 END
 cut -d . -f 1 findings | diff expected -
-test "$(grep -o '<circle' chart.svg | wc -l)" -eq $((12 * 365))
+test "$(grep -o '<circle' chart.svg | wc -l)" -eq $((12 * 365 - 61))
+grep -q 'It missed 61 waterings' findings

@@ -74,8 +74,9 @@ fn Graph.dates(self) -> List<Html> {
   ]
 }
 
-fn card_top(card: Rect, color: Str, name: Str, about: Str, flag: Text?) -> List<Html> {
-  border = if flag is none { svg.rule_color } else { alarm_color }
+// There's room for two badges, one under the other.
+fn card_top(card: Rect, color: Str, name: Str, about: Str, badges: [Text]) -> List<Html> {
+  border = if badges.is_empty() { svg.rule_color } else { alarm_color }
   var shapes: List<Html> = [
     svg.rect(card, border),
     svg.rect(card.inset(1.0), "#ffffff"),
@@ -84,34 +85,40 @@ fn card_top(card: Rect, color: Str, name: Str, about: Str, flag: Text?) -> List<
       card.x + 33.0,
       card.y + 25.0,
       :strong,
-      svg.shortened(name, if flag is none { 38 } else { 20 }),
+      svg.shortened(name, if badges.is_empty() { 38 } else { 20 }),
     ),
     svg.text(card.x + 14.0, card.y + 43.0, :note, about),
   ]
-  if flag is some(words) {
-    shapes.push(svg.text(card.right() - 14.0, card.y + 25.0, :alarm, words, :end))
+  for line, words in badges {
+    shapes.push(
+      svg.text(card.right() - 14.0, card.y + 25.0 + 18.0 * F64(line), :alarm, words, :end)
+    )
   }
 
   shapes
 }
 
 fn zone_card(shown: Report, zone: Zone, card: Rect) -> List<Html> {
-  // The card has the zone's name, and a badge and a red border just when its trend is flagged.
+  // The card has the zone's name, a badge if its trend is flagged, and one if it has stopped.
   claim card_top.calls.size == 1
-  claim before card_top(_, _, name, _, flag) {
-    name == shown.zones[zone].name and (flag is not none) == shown.zones[zone].is_flagged()
+  claim before card_top(_, _, name, _, badges) {
+    name == shown.zones[zone].name
+      and badges.any(words => words != "Stopped") == shown.zones[zone].is_flagged()
+      and badges.any(words => words == "Stopped") == shown.zones[zone].has_stopped()
   }
 
   own = shown.zones[zone]
   color = area.layer_color(shown, report.zone_layer(zone))
-  trend = own.trend else return card_top(card, color, own.name, "Not found in the flow", none)
+  trend = own.trend else return card_top(card, color, own.name, "Not found in the flow", [])
 
   about = "Normally {shown.unit.flow(trend.normal)}, {own.runs.size.with_noun("run", "runs")}"
-  flag = trend.flag.map(raised => badge(raised.direction, trend.has_recovered()))
+  var badges = List<Text>()
+  if trend.flag is some(flag) { badges.push(badge(flag.direction, trend.has_recovered())) }
+  if own.has_stopped() { badges.push("Stopped") }
   (least, most) = (trend.draws.min() else trend.normal, trend.draws.max() else trend.normal)
   low = max(min(least, trend.normal - 2 * trend.margin), 0)
   graph = Graph(shown, card, low, max(most, trend.normal + 2 * trend.margin))
-  card_top(card, color, own.name, about, flag)
+  card_top(card, color, own.name, about, badges)
     + graph.dates()
     + normal_band(graph, trend)
     + dots(shown, graph, own, trend, color)
@@ -159,11 +166,11 @@ fn dots(shown: Report, graph: Graph, own: ZoneReport, trend: Trend, color: Str) 
 
 fn overnight_card(shown: Report, card: Rect) -> List<Html> {
   claim card_top.calls.size == 1
-  claim before card_top(_, _, _, _, flag) { (flag is not none) == shown.has_leak() }
+  claim before card_top(_, _, _, _, badges) { (badges.size > 0) == shown.has_leak() }
 
   name = "Overnight flow"
   worst = shown.nights.map(night => Int(night.leak)).max()
-    else return card_top(card, alarm_color, name, "No night had enough readings", none)
+    else return card_top(card, alarm_color, name, "No night had enough readings", [])
 
   wet = shown.nights.count(night => night.leak > 0)
   about = if wet == 0 {
@@ -172,9 +179,9 @@ fn overnight_card(shown: Report, card: Rect) -> List<Html> {
     "Never stopped on {wet} of {shown.nights.size.with_noun("night", "nights")}"
   }
 
-  flag: Text? = if wet > 0 { "▲ Leak?" } else { none }
+  badges: List<Text> = if wet > 0 { ["▲ Leak?"] } else { [] }
   graph = Graph(shown, card, 0, if worst > 0 { worst } else { shown.unit.per_gallon })
-  var shapes = card_top(card, alarm_color, name, about, flag) + graph.dates()
+  var shapes = card_top(card, alarm_color, name, about, badges) + graph.dates()
   shapes.append(graph.level(0) + graph.level(graph.high))
   for night in shown.nights {
     x = graph.x(night.midnight)

@@ -1,0 +1,126 @@
+// When each of the timetable's rounds really took place. That goes by the runs that were found in
+// it, and leaves room for those that weren't, since a gap in the readings may have hidden them.
+import ./clock { Minute, Second }
+import ./flow { Flow }
+import ./habits { Habits }
+import ./matching { longest_handover, roughness }
+import ./runs { Run }
+import ./timetable { Round, Slot, Zone }
+
+// A round that lists these zones, and took the minutes in `from..to` by the meter's clock.
+pub data Watering { zones: List<Zone>, from: Minute, to: Minute }
+
+data Turn { slot: Slot, run: Run }
+
+// `lateness` is that of the round's start, and `opener` is the timetable's line that it begins
+// with. One that's `in_doubt` has just one run, far from the usual time.
+data Sighting { watering: Watering, opener: Size, lateness: Int, in_doubt: Bool }
+
+// A timer starts within this many seconds of the same time each day.
+const clockwork = 90
+
+// `errors` has the clock's rough error for each round. A round with no run is left out.
+pub fn place(
+  flow: Flow,
+  learned: Habits,
+  rounds: [Round],
+  errors: [Int],
+  all: [Run],
+) -> List<Watering> {
+  by_due = Map.of_pairs(all.filter_map(run => (run.start - (try run.lateness), run)))
+  extras = all.filter(run => run.lateness is none)
+  var seen = List<Sighting>(), usual_lateness = Map<Size, Int>()
+  for index, round in rounds {
+    var turns = round.slots.filter_map(slot => Turn { slot, run: try by_due.get(slot.start * 60) })
+    (opener, due) = (round.slots[0].entry, round.start() * 60)
+
+    // Only a round with all its runs is sure to show the timer's clock.
+    if turns.size == round.slots.size { usual_lateness[opener] = turns[0].run.start - due }
+    if turns.is_empty() { turns = untimed_turns(round, errors[index], extras) }
+    if turns.is_empty() { continue }
+    seen.push(
+      sighting(flow, learned, round, turns, usual_lateness.get(opener).map(late => due + late))
+    )
+  }
+
+  // A zone that's started by hand on a rain day can pass for a change of the clock, but it isn't
+  // started like clockwork three times.
+  var placed = List<Watering>()
+  for _, repeats in seen.group_by(one => one.opener) {
+    for index, one in repeats {
+      around = repeats[max(index - 2, 0)..min(index + 3, repeats.size)]
+      keeps_time = around.count(other => is_near(one.lateness, other.lateness, clockwork)) >= 3
+      if keeps_time or not one.in_doubt { placed.push(one.watering) }
+    }
+  }
+
+  placed
+}
+
+fn is_near(at: Int, other: Int?, most: Int) -> Bool {
+  other is some(known) and (at - known).abs() <= most
+}
+
+// If a long zone is turned off, the next ones start too early to pass for the timetable's runs.
+fn untimed_turns(round: Round, error: Int, extras: [Run]) -> List<Turn> {
+  extras
+    .filter(run => round.start() * 60 + error < run.stop and run.start < round.end() * 60 + error)
+    .filter_map(run => Turn {
+      slot: try round.slots.first_where(slot => slot.zone == run.zone),
+      run,
+    })
+}
+
+// `usual` is when the round would start by the timer's clock as it was last known.
+fn sighting(flow: Flow, learned: Habits, round: Round, turns: [Turn], usual: Second?) -> Sighting {
+  first = turns[0]
+  reckoned = start_of(flow, learned, round, first)
+
+  // If a later zone has the round's usual start, and no valve handed over to it, the ones before it
+  // were turned off. Otherwise they may have run for longer than usual.
+  start = if first.slot == round.slots[0] {
+    reckoned
+  } else if is_near(first.run.start, usual, clockwork) and rose_by_draw(flow, first.run) {
+    first.run.start
+  } else if usual is some(known) and is_near(reckoned, known, roughness) {
+    min(reckoned, known)
+  } else {
+    reckoned
+  }
+
+  lateness = start - round.start() * 60
+  stop = max(stop_of(flow, learned, round, turns[turns.size - 1]), round.end() * 60 + lateness)
+
+  // What a gap leaves of a round can pass for other zones at another time. Then it borders the gap.
+  margin = if is_near(reckoned, usual, clockwork) { 0 } else { longest_handover }
+  Sighting {
+    watering: Watering {
+      zones: round.slots.map(slot => slot.zone),
+      from: (start - margin).floor_div(60),
+      to: (stop + margin).ceil_div(60),
+    },
+    opener: round.slots[0].entry,
+    lateness,
+    in_doubt: turns.size == 1
+      and not [start, first.run.start].any(at => is_near(at, usual, roughness)),
+  }
+}
+
+fn start_of(flow: Flow, learned: Habits, round: Round, first: Turn) -> Second {
+  earlier = round.slots.filter(slot => slot.start < first.slot.start)
+  first.run.start - (first.slot.start - round.start()) * 60 - overrun(flow, learned, earlier)
+}
+
+fn rose_by_draw(flow: Flow, run: Run) -> Bool {
+  flow.step_ending_at(run.start) is some(step) and flow.tolerance.agree(step.size(), run.draw)
+}
+
+fn stop_of(flow: Flow, learned: Habits, round: Round, last: Turn) -> Second {
+  later = round.slots.filter(slot => slot.start > last.slot.start)
+  last.run.stop + (round.end() - last.slot.end()) * 60 + overrun(flow, learned, later)
+}
+
+// How many more seconds these slots usually take than the timetable gives them.
+fn overrun(flow: Flow, learned: Habits, slots: [Slot]) -> Int {
+  slots.sum(slot => learned.expected(slot).seconds + flow.timer_pause - slot.minutes * 60)
+}
