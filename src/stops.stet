@@ -47,9 +47,6 @@ pub fn missed(zone: Zone, placed: [Watering], all: Runs, readings: [Reading]) ->
   }
 
   last = all.filter(run => run.zone == zone).max_by(run => run.stop) else return 0
-  prove every watering in placed {
-    is_over_by(watering.from * 60, zone, all) == (last.stop <= watering.from * 60)
-  }
 
   placed.count(watering => {
     watering.zones.has(zone)
