@@ -93,12 +93,9 @@ pub fn Report.new(meter: Meter, timetable: Timetable) -> Report {
 
   // Each has missed just the waterings that the rule says, and it takes two to have stopped.
   claim every zone, own in result.zones {
-    own.missed == result.waterings.count(
-      watering => stops.is_missed(watering, zone, result.runs, meter.readings)
-    )
+    count = result.waterings.count(one => stops.is_missed(one, zone, result.runs, meter.readings))
+    own.missed == count and own.has_stopped() == (count > 1)
   }
-
-  claim every own in result.zones { own.has_stopped() == (own.missed > 1) }
 
   // The nights follow the overnight rule, and the sprinklers that it allows for are these runs.
   claim overnight.follows_rule(
@@ -113,6 +110,7 @@ pub fn Report.new(meter: Meter, timetable: Timetable) -> Report {
     if shown.split.layers[leak_layer] > 0 { result.has_leak() }
   }
 
+  // The meter is called too coarse just when it is.
   claim (result.coarse_tick is not none) == ticks.is_too_coarse(meter)
 
   evened = ticks.evened(meter)
