@@ -1,11 +1,7 @@
 # Notes
 
 ## Open questions about the spec
-1. May the layers change, to find more of the zones that stop? A stop is judged from the runs that
-   were found, and a stopped zone can be given its neighbor's water. Then it's missed, or the
-   neighbor is named, against rule 8. README.md says when.
-2. Should a steady leak be let through when a minute is missing just as the clocks go back? If it
-   reads the same in both hours, the file is refused as pasted twice, so the leak isn't reported.
+None.
 
 ## Rules that must always hold
 1. In every minute, the colored layers add up to what my meter measured.
@@ -18,6 +14,9 @@
 7. A pause between my valves doesn't hide a broken head, or move the blame to another zone.
 8. I'm never told that nothing is flagged when my meter is too coarse to tell, or a zone has stopped.
 9. One missed watering, a rain day or missing readings never get a zone called stopped.
+10. Each week's bar adds up to its readings, and no week is called within budget unless every minute
+    was read.
+11. Other use, a leak or an exempt zone is never counted as forbidden watering.
 
 ## Other rules
 - Household use and other use are one layer, "Household and other use".
@@ -29,6 +28,7 @@
   But one of under 59 minutes is refused, at its first row, if every minute that's there both times
   has the same amount, and some are above zero. Running totals are refused like that if the dial
   reads the same both times and moves in those minutes, and never if it goes on rising.
+  So a steady flow with a minute missing just as the clocks go back is refused, as the owner chose.
 - A missing or blank minute is shaded and left out of the totals. A day with no readings has no
   strip. What a running total gains across a gap is reported, and isn't drawn.
 - Zone names that differ only in ASCII case are one zone. Colors repeat after 16 zones.
@@ -48,6 +48,8 @@
   lighter. On a coarse meter, an unusual draw also has to be a whole tick away from normal.
 - A zone shows only its latest flag. After two more runs, if the last is normal, it's called past.
 - A stopped zone's warning comes after those of jumps and drops. Its badge is under any other.
+- A stop is judged from the runs that were found, so it can be missed, against rule 8. README.md
+  says when. The owner allows a later fix for that to change the layers.
 - A watering is placed by the runs that were found in it. It needs readings for the timetable's
   minutes from its start, and for as long as its missing zones usually take. If it doesn't start
   within 90 seconds of when it last ran whole, or its first zone is turned off, it needs five
@@ -68,3 +70,14 @@
 - The timer's error is mentioned from five minutes up, as it was on the last few waterings.
 - The chart never replaces one of its inputs, and `sample` never replaces any file. It writes
   neither of its files if either name is taken.
+- The limits file needs all five columns, and just one for the budget, even if it's blank. A budget
+  is an amount like a reading's, and may be 0. Midnight is 00:00 at either end of `hours`.
+- A row of limits replaces the whole of the one before, with its exempt zones. Those are named as in
+  the timetable, in any ASCII case, so a zone with `;` in its name can't be exempt.
+- An exempt zone's water counts toward the budget, and toward "all zones' water" in its advice.
+- A week that uses exactly its budget isn't over. That's judged before the amounts are rounded.
+- The hour that repeats when clocks go back has to be read both times, for its week to be read in
+  full. Each of its minutes counts once as a forbidden one.
+- The warnings about times and the budget follow the leak's, in that order. With neither, "No broken
+  limit was found" takes their place. What's left of the last week's budget is the last note.
+- On a meter that's too coarse, the forbidden times are still shaded, and the weeks still judged.
