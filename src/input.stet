@@ -1,4 +1,4 @@
-// What the two input files have in common: CSV with a header, and mistakes that name their line.
+// What the input files have in common: CSV with a header, and mistakes that name their line.
 import csv
 import system
 

@@ -1,10 +1,11 @@
-// yardwater chart READINGS TIMETABLE [-o FILE]
+// yardwater chart READINGS TIMETABLE [--limits FILE] [-o FILE]
 // yardwater sample FOLDER
 import cli
 import io
 import system
 import ./chart/page
 import ./findings
+import ./limits { Limits }
 import ./meter
 import ./report { Report }
 import ./sample
@@ -18,13 +19,17 @@ type Command =
 data Chart {
   readings: cli.File,   // a CSV file with the columns time and gallons, or time and liters
   timetable: cli.File,  // a CSV file with the columns zone, days, start and minutes
+  limits: cli.File?,    // check the watering against the days, hours and budget in this CSV file
   out: cli.File?,       // save the chart here, instead of printing it
 }
 
 Command is cli.Cli
 
 Chart is cli.Cli {
-  readings as "READINGS", timetable as "TIMETABLE", out as "-o --out FILE"
+  readings as "READINGS",
+  timetable as "TIMETABLE",
+  limits as "--limits FILE",
+  out as "-o --out FILE"
 }
 
 // Each case holds the message for the user.
@@ -42,6 +47,13 @@ fn read_report(options: Chart) -> Report {
   Report(readings, plan)
 }
 
+fn read_limits(file: cli.File, shown: Report) -> Limits {
+  text = read_text(file)
+  limits.parse(text, shown.unit, shown.zones.map(zone => zone.name)) catch e {
+    fail Failure.bad_input("the limits, {e}")
+  }
+}
+
 fn refuse_to_replace(out: cli.File, input: cli.File) {
   is_same = io.is_same_file(out.path(), input.path()) catch e { fail Failure.bad_input("{e}") }
   if is_same {
@@ -53,9 +65,11 @@ fn chart(options: Chart) {
   if options.out is some(out) {
     refuse_to_replace(out, options.readings)
     refuse_to_replace(out, options.timetable)
+    if options.limits is some(file) { refuse_to_replace(out, file) }
   }
 
   shown = read_report(options)
+  if options.limits is some(file) { _ = read_limits(file, shown) }
   picture = page.render(shown)
   io.save_or_print(options.out?.path(), add => add(picture)) catch e {
     fail Failure.write_failed("{e}")

@@ -403,3 +403,42 @@ test "a zone that jumped and then stopped gets both warnings and both badges" wi
     expect card.contains(">▲ Broken head?<") and card.contains(">Stopped<")
   })
 }
+
+const limits_header = "from,days,hours,gallons,exempt\n"
+
+// Front waters for 20 minutes and Back for 25, with 420 gallons in all.
+fn front_and_back(is_on: Bool) -> List<(Int, F64)> {
+  if is_on { [(20, 11.0), (25, 8.0)] } else { [(45, 0.0)] }
+}
+
+// A gallon from a tap, between so many dry minutes.
+fn tap(before: Int, after: Int) -> List<(Int, F64)> {
+  [(before, 0.0), (1, 0.3), (1, 0.7), (after, 0.0)]
+}
+
+test "limits that name an unknown zone are refused, and nothing is saved" with scenarios {
+  morning = [(10, 0.0)] + front_and_back(true) + tap(7, 2)
+  with_tool(() => {
+    write_file("readings.csv", readings_from("04:50", List.filled(3, morning)))
+    write_file("plan.csv", "zone,days,start,minutes\nFront,daily,05:00,20\nBack,daily,05:20,25\n")
+    write_file(
+      "limits.csv",
+      limits_header + "2026-07-06,Mon Wed Fri,,2000,Back\n2026-08-01,none,,1500,Back;Orchard\n",
+    )
+    expect run_command("chart readings.csv plan.csv --limits limits.csv -o a.svg")
+      == refusal(`the limits, line 3: the timetable has no zone called "Orchard"`)
+    expect run_command("chart readings.csv plan.csv --limits x -o a.svg")
+      == refusal(`"x": no such file or folder`)
+    expect read_file("a.svg") is none
+  })
+}
+
+test "the chart never replaces the limits" with scenarios {
+  text = limits_header + "2026-07-06,Sat,,,\n"
+  with_tool(() => {
+    write_file("limits.csv", text)
+    expect run_command("chart readings.csv plan.csv --limits limits.csv -o ./limits.csv")
+      == refusal("the chart would replace one of its inputs")
+    expect read_file("limits.csv") == text
+  })
+}

@@ -166,7 +166,7 @@ fn by_minute(rows: [Row]) -> List<Reading> {
   readings
 }
 
-fn parse_volume(text: Str) -> Volume? {
+pub fn parse_volume(text: Str) -> Volume? {
   number = try text.to_float()
   if number < 0.0 { return none }
   Volume.of(try (number * 1000.0).round().to_int())

@@ -68,7 +68,7 @@ fn parse_minutes(text: Str) -> Int? {
   if 1 <= minutes <= clock.minutes_per_day { minutes } else { none }
 }
 
-fn parse_days(text: Str) -> Days? {
+pub fn parse_days(text: Str) -> Days? {
   words = text.lower_ascii().replace(",", " ").replace("/", " ")
   if words == "odd" { return :odd_dates }
   if words == "even" { return :even_dates }

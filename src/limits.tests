@@ -1,0 +1,73 @@
+const header = "from,days,hours,gallons,exempt\n"
+const zone_names: List<Text> = ["Front", "Rose drip", "Beds"]
+
+fn limits_of(lines: Str) -> Limits { parse(header + lines, :gallons, zone_names) }
+
+fn minute_at(text: Str) -> Minute { clock.parse(text) else panic("that's a time") }
+
+fn mistake_in(text: Str, unit: Unit = :gallons) -> Text {
+  _ = parse(text, unit, zone_names) catch e { return "{e}" }
+  "none"
+}
+
+test "reads each row's limits, and a blank cell as no limit" {
+  lines = """
+    2026-07-06,Mon Wed Fri,18:00 - 9:00,2000.5,
+    2026-08-01,None,,0,rose DRIP; Beds
+    2026-08-02,,,,
+    """
+  expect limits_of(lines).rules == [
+    Rule {
+      from: minute_at("2026-07-06 00:00"),
+      days: Days.weekdays([1, 3, 5]),
+      hours: Hours { start: 1080, end: 540 },
+      budget: 2_000_500,
+      exempt: [],
+    },
+    Rule {
+      from: minute_at("2026-08-01 00:00"),
+      days: Days.weekdays([]),
+      hours: none,
+      budget: 0,
+      exempt: [1, 2],
+    },
+    Rule { from: minute_at("2026-08-02 00:00"), days: none, hours: none, budget: none, exempt: [] },
+  ]
+}
+
+test "a mistake names its line" {
+  (line, message) = each(
+    (",,,,", "expected a date"),
+    ("2026-09-31,,,,", "expected a date"),
+    ("2026-08-01 05:00,,,,", "expected a date"),
+    ("2026-07-06,,,,", "2026-07-06 isn't later"),
+    ("2026-07-05,,,,", "2026-07-05 isn't later"),
+    ("2026-08-01,never,,,", "expected days"),
+    ("2026-08-01,none Mon,,,", "expected days"),
+    ("2026-08-01,,18:00,,", "expected hours"),
+    ("2026-08-01,,18:00-,,", "expected hours"),
+    ("2026-08-01,,18:00-24:00,,", "expected hours"),
+    ("2026-08-01,,1:00-2:00-3:00,,", "expected hours"),
+    ("2026-08-01,,9:00-09:00,,", "the hours start and end at the same time"),
+    ("2026-08-01,,,-1,", "expected a budget"),
+    ("2026-08-01,,,nan,", "expected a budget"),
+    ("2026-08-01,,,1000000001,", "expected a budget"),
+    ("2026-08-01,,,,Beds;Orchard", `the timetable has no zone called "Orchard"`),
+    ("2026-08-01,,,,Beds;", `the timetable has no zone called ""`),
+    ("2026-08-01,Sat", ""),
+  )
+  expect mistake_in("{header}2026-07-06,,,,\n{line}").starts_with("line 3: {message}")
+}
+
+test "the file needs its columns, a row, and the unit of the readings" {
+  expect mistake_in(header) == "line 1: no limits follow the header"
+  expect mistake_in(each("", "from,day,hours,gallons,exempt\n2026-07-06,Sat,,,"))
+    .starts_with("line 1: expected the columns")
+
+  in_liters = "From,days,hours,Liters,exempt\n2026-07-06,,,,"
+  expect mistake_in(in_liters, :liters) == "none"
+  expect mistake_in(in_liters)
+    == "line 1: expected one column for the budget, gallons, to match the readings"
+  expect mistake_in("from,days,hours,gallons,liters,exempt\n2026-07-06,,,,,", each(Unit.all))
+    .starts_with("line 1: expected one column")
+}
