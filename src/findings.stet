@@ -1,6 +1,7 @@
 // What the homeowner should know, in words.
+import ./audit { Audit }
 import ./clock
-
+import ./limit_findings
 import ./numbers { median }
 import ./report { Report, ZoneReport }
 import ./runs
@@ -8,7 +9,7 @@ import ./runs
 pub data Finding { is_warning: Bool = false, title: Text, detail: Text }
 
 // The warnings come first.
-pub fn of(shown: Report) -> List<Finding> {
+pub fn of(shown: Report, checked: Audit? = none) -> List<Finding> {
   // Every warning is about a zone that's flagged or has stopped, a leak or a coarse meter.
   claim every finding in result {
     if finding.is_warning {
@@ -46,7 +47,8 @@ pub fn of(shown: Report) -> List<Finding> {
 
   flags = shown.zones.filter_map(zone => flagged_zone(shown, zone))
   stopped = shown.zones.filter_map(zone => stopped_zone(zone))
-  others = [leak(shown), missing_zones(shown), timer_clock(shown), gaps(shown)]
+  times = if checked is some(held) { limit_findings.forbidden_watering(shown, held) } else { none }
+  others = [leak(shown), times, missing_zones(shown), timer_clock(shown), gaps(shown)]
   var all = flags + stopped + others.filter_map(finding => finding)
   if shown.coarse_tick is some(tick) { all.insert(0, coarse_meter(shown, tick)) }
   if not all.any(finding => finding.is_warning) { all.insert(0, all_clear(shown)) }

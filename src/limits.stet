@@ -15,6 +15,21 @@ pub data Rule { from: Minute, days: Days?, hours: Hours?, budget: Volume?, exemp
 pub data Limits { rules: List<Rule> }
   where every at in 1..rules.size { rules[at - 1].from < rules[at].from }
 
+// The rule that's in force at this minute. There's none before the first.
+pub fn Limits.on(self, minute: Minute) -> read Rule? {
+  @rules.last_where(rule => rule.from <= minute)
+}
+
+// Whether the minute's own date or time isn't allowed, to zones that aren't exempt.
+pub fn Rule.forbids(self, minute: Minute) -> Bool {
+  (@days is some(days) and not days.include(clock.date(minute)))
+    or (@hours is some(hours) and not hours.include(clock.minute_of_day(minute)))
+}
+
+fn Hours.include(self, minute_of_day: Int) -> Bool {
+  if @start < @end { @start <= minute_of_day < @end } else { not (@end <= minute_of_day < @start) }
+}
+
 // `unit` is that of the readings, and `zones` are the timetable's.
 pub fn parse(text: Str, unit: Unit, zones: [Text]) -> Limits {
   var file = Table.new(text)

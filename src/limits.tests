@@ -71,3 +71,25 @@ test "the file needs its columns, a row, and the unit of the readings" {
   expect mistake_in("from,days,hours,gallons,liters,exempt\n2026-07-06,,,,,", each(Unit.all))
     .starts_with("line 1: expected one column")
 }
+
+fn is_forbidden(lines: Str, time_text: Str) -> Bool {
+  minute = minute_at(time_text)
+  limits_of(lines).on(minute) is some(rule) and rule.forbids(minute)
+}
+
+test "hours include their start and not their end, across midnight or not" {
+  times = ["00:00", "08:59", "09:00", "17:59", "18:00", "23:59"]
+  (hours, forbidden) = each(
+    ("18:00-09:00", [false, false, true, true, false, false]),
+    ("09:00-18:00", [true, true, false, false, true, true]),
+    ("18:00-00:00", [true, true, true, true, false, false]),
+  )
+  expect times.map(at => is_forbidden("2026-07-06,,{hours},,", "2026-07-07 {at}")) == forbidden[..]
+}
+
+test "a row holds from its midnight until the next row's, and nothing is limited before" {
+  lines = "2026-07-06,none,,,\n2026-07-08,odd,,,\n2026-07-11,,,,\n9999-12-31,none,,,"
+  times = ["05 23:59", "06 00:00", "07 23:59", "09 00:00", "10 23:59", "12 00:00"]
+  expect times.map(at => is_forbidden(lines, "2026-07-{at}"))
+    == [false, true, true, false, true, false]
+}

@@ -3,6 +3,7 @@
 import cli
 import io
 import system
+import ./audit { Audit }
 import ./chart/page
 import ./findings
 import ./limits { Limits }
@@ -69,14 +70,14 @@ fn chart(options: Chart) {
   }
 
   shown = read_report(options)
-  if options.limits is some(file) { _ = read_limits(file, shown) }
-  picture = page.render(shown)
+  checked = options.limits.map(file => Audit(shown, read_limits(file, shown)))
+  picture = page.render(shown, checked)
   io.save_or_print(options.out?.path(), add => add(picture)) catch e {
     fail Failure.write_failed("{e}")
   }
 
   // These go to standard error, since the chart may be on standard output.
-  for finding in findings.of(shown) { io.print_error("{finding.title}. {finding.detail}") }
+  for finding in findings.of(shown, checked) { io.print_error("{finding.title}. {finding.detail}") }
 }
 
 // A folder of real readings would have these names too, so nothing is ever replaced.

@@ -94,10 +94,10 @@ fn texts_in(picture: Str, tag: Str) -> List<Text> {
 data Charted { findings: List<Text>, picture: Text }
 
 // Runs the command, and checks that the saved chart gives the same findings as standard error.
-fn charted(readings: Str, lines: Str) -> Charted {
+fn charted(readings: Str, lines: Str, options: Str = "") -> Charted {
   write_file("readings.csv", readings)
   write_file("plan.csv", "zone,days,start,minutes\n{lines}\n")
-  result = run_command("chart readings.csv plan.csv -o water.svg")
+  result = run_command("chart readings.csv plan.csv -o water.svg{options}")
   expect result.exit_code == 0 and result.stdout == ""
 
   picture = read_file("water.svg") else panic("the chart was saved")
@@ -440,5 +440,63 @@ test "the chart never replaces the limits" with scenarios {
     expect run_command("chart readings.csv plan.csv --limits limits.csv -o ./limits.csv")
       == refusal("the chart would replace one of its inputs")
     expect read_file("limits.csv") == text
+  })
+}
+
+fn charted_with_limits(readings: Str, lines: Str, rules: Str) -> Charted {
+  write_file("limits.csv", "{limits_header}{rules}\n")
+  charted(readings, lines, " --limits limits.csv")
+}
+
+// Whether that many days after Monday, July 6 is a Monday, a Wednesday or a Friday.
+fn is_watering_day(day: Int) -> Bool { day % 7 is 0 | 2 | 4 }
+
+const front_then_back = "Front,Mon Wed Fri,05:00,20\nBack,Mon Wed Fri,05:20,25"
+
+test "a timer that's late is judged by the meter's clock" with scenarios {
+  mornings =
+    List.filled_by(5, day => [(22, 0.0)] + front_and_back(is_watering_day(day)) + tap(8, 3))
+  with_tool(() => {
+    found = charted_with_limits(
+      readings_from("05:10", mornings),
+      "Front,Mon Wed Fri,05:15,20\nBack,Mon Wed Fri,05:35,25",
+      "2026-07-06,Mon Wed Fri,18:00-06:00,,",
+    )
+    expect found.findings[0]
+      == "Sprinklers ran outside the allowed times on 3 days. Back used 408 gal then, last on Jul 10."
+    expect not found.picture.contains("Nothing is flagged")
+  })
+}
+
+test "one forbidden minute breaks no limit, and nor does an exempt zone" with scenarios {
+  mornings = List.filled_by(12, day => {
+    is_on = is_watering_day(day)
+    [(10, 0.0)] + front_and_back(is_on) + [(16, if is_on { 6.0 } else { 0.0 })] + tap(7, 2)
+  })
+
+  with_tool(() => {
+    found = charted_with_limits(
+      readings_from("04:50", mornings),
+      "{front_then_back}\nRose drip,Mon Wed Fri,05:45,16",
+      "2026-07-06,Mon Wed Fri,18:00-06:00,,\n2026-07-15,Wed,,,rose drip",
+    )
+    expect found.findings[0]
+      == "Sprinklers ran outside the allowed times on 1 day. "
+        + "Front, Back used 420 gal then, last on Jul 17."
+  })
+}
+
+test "a run that passes midnight is judged by each minute's own date" with scenarios {
+  nights = List.filled_by(5, day => [(10, 0.0)] + front_and_back(is_watering_day(day)) + tap(10, 3))
+  readings = readings_from("00:00", [tap(25, 3)])
+    + readings_from("23:20", nights + [[(40, 0.0)]]).trim_prefix("time,gallons\n")
+  with_tool(() => {
+    found = charted_with_limits(
+      readings,
+      "Front,Mon Wed Fri,23:30,20\nBack,Mon Wed Fri,23:50,25",
+      "2026-07-07,Mon Wed Fri,,,",
+    )
+    expect found.findings[0]
+      == "Sprinklers ran outside the allowed times on 3 days. Back used 360 gal then, last on Jul 11."
   })
 }

@@ -279,6 +279,17 @@ pub fn Report.between(self, from: Minute, to: Minute) -> [SplitMinute] {
   later[..later.partition_point(shown => shown.minute < to)]
 }
 
+// The start of each day or week that has readings. `start_of` gives that for any of its minutes.
+pub fn Report.periods(self, start_of: fn(Minute) -> Minute) -> List<Minute> {
+  var starts = List<Minute>()
+  for shown in @minutes {
+    start = start_of(shown.minute)
+    if starts.last() != start { starts.push(start) }
+  }
+
+  starts
+}
+
 pub fn Report.layer_count(self) -> Size { @zones.size + 2 }
 
 pub fn Report.layer_name(self, layer: Size) -> Str {

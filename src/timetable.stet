@@ -83,7 +83,7 @@ pub fn parse_days(text: Str) -> Days? {
   if weekdays.is_empty() { none } else { :weekdays(weekdays) }
 }
 
-fn Days.include(self, date: time.Date) -> Bool {
+pub fn Days.include(self, date: time.Date) -> Bool {
   match self {
     :odd_dates => date.day % 2 == 1
     :even_dates => date.day % 2 == 0

@@ -1,5 +1,6 @@
 // The top of the page: the title, each source's total, and the findings.
 import markup
+import ../audit { Audit }
 import ../clock
 import ../findings
 import ../report { Report }
@@ -30,8 +31,8 @@ fn share(part: Int, whole: Int) -> Text {
   if part * 100 < whole { "<1%" } else { "{(100.0 * F64(part) / F64(whole)).round()}%" }
 }
 
-pub fn section(shown: Report) -> Section {
-  (left, right) = (totals(shown), notices(shown))
+pub fn section(shown: Report, checked: Audit?) -> Section {
+  (left, right) = (totals(shown), notices(shown, checked))
   Section { height: max(left.height, right.height), shapes: left.shapes + right.shapes }
 }
 
@@ -56,9 +57,9 @@ fn totals(shown: Report) -> Section {
   Section { height: y, shapes }
 }
 
-fn notices(shown: Report) -> Section {
+fn notices(shown: Report, checked: Audit?) -> Section {
   var shapes: List<Html> = [svg.text(findings_left, 14.0, :heading, "What to know")], y = 30.0
-  for finding in findings.of(shown) {
+  for finding in findings.of(shown, checked) {
     top = y
     for line in svg.wrapped(finding.title, 66) {
       y += 17.0

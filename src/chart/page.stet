@@ -1,4 +1,5 @@
 // The whole chart, as an SVG file.
+import ../audit { Audit }
 import ../report { Report }
 import ./close_ups
 import ./days
@@ -8,8 +9,11 @@ import ./trends
 
 const title = "Where the Yard Water Went"
 
-pub fn render(shown: Report) -> Text {
-  var sections: List<svg.Section> = [overview.heading(shown, title), overview.section(shown)]
+pub fn render(shown: Report, checked: Audit? = none) -> Text {
+  var sections: List<svg.Section> = [
+    overview.heading(shown, title),
+    overview.section(shown, checked),
+  ]
   if close_ups.section(shown) is some(section) { sections.push(section) }
   sections.push(trends.section(shown))
   sections.push(days.section(shown))

@@ -1,0 +1,12 @@
+// How the readings compare with the drought limits. It only reads the report, so no layer changes.
+import ./breaches { Breach }
+import ./limits { Limits }
+import ./report { Report }
+
+pub type Audit { pub readonly limits: Limits, pub readonly breaches: List<Breach> }
+
+pub fn Audit.new(shown: Report, take allowed: Limits) -> Audit {
+  // A meter that's too coarse can't show when a zone ran.
+  found: List<Breach> = if shown.coarse_tick is none { breaches.find(shown, allowed) } else { [] }
+  Audit { limits: allowed, breaches: found }
+}
