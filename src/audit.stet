@@ -2,11 +2,20 @@
 import ./breaches { Breach }
 import ./limits { Limits }
 import ./report { Report }
+import ./weeks { Week }
 
-pub type Audit { pub readonly limits: Limits, pub readonly breaches: List<Breach> }
+pub type Audit {
+  pub readonly limits: Limits,
+  pub readonly breaches: List<Breach>,
+  pub readonly weeks: List<Week>,
+}
 
 pub fn Audit.new(shown: Report, take allowed: Limits) -> Audit {
   // A meter that's too coarse can't show when a zone ran.
   found: List<Breach> = if shown.coarse_tick is none { breaches.find(shown, allowed) } else { [] }
-  Audit { limits: allowed, breaches: found }
+  Audit { breaches: found, weeks: weeks.find(shown, allowed), limits: allowed }
+}
+
+pub fn Audit.has_broken_limit(self) -> Bool {
+  @breaches.size > 0 or @weeks.any(week => week.verdict() == :over)
 }

@@ -3,6 +3,7 @@
 import time
 
 pub const minutes_per_day = 1440
+pub const minutes_per_week = 7 * minutes_per_day
 
 // Minutes since the start of 1970.
 pub type Minute = Int
@@ -18,6 +19,11 @@ pub fn day(minute: Minute) -> Int { minute.floor_div(minutes_per_day) }
 pub fn date(minute: Minute) -> time.Date { time.Date.from_day_number(day(minute)) }
 
 pub fn minute_of_day(minute: Minute) -> Int { minute.floor_mod(minutes_per_day) }
+
+// The midnight that starts the minute's week. 1970 began on a Thursday.
+pub fn monday(minute: Minute) -> Minute {
+  minute - (minute + 3 * minutes_per_day).floor_mod(minutes_per_week)
+}
 
 // Reads "5:30", "05:30" or "05:30:00" as minutes since midnight. Seconds are dropped.
 pub fn parse_time_of_day(text: Str) -> Int? {
@@ -56,3 +62,5 @@ expect parse("2026-02-30 05:00") is none
 expect parse("2026-02-03 24:00") is none
 expect parse("2026-02-03") is none
 expect format(-1) == "1969-12-31 23:59"
+expect format(monday(-1)) == "1969-12-29 00:00"
+expect parse(each("2026-07-06 00:00", "2026-07-12 23:59")).map(monday) == parse("2026-07-06 00:00")

@@ -47,8 +47,16 @@ pub fn of(shown: Report, checked: Audit? = none) -> List<Finding> {
 
   flags = shown.zones.filter_map(zone => flagged_zone(shown, zone))
   stopped = shown.zones.filter_map(zone => stopped_zone(zone))
-  times = if checked is some(held) { limit_findings.forbidden_watering(shown, held) } else { none }
-  others = [leak(shown), times, missing_zones(shown), timer_clock(shown), gaps(shown)]
+  others = [
+    leak(shown),
+    limit_findings.forbidden_watering(shown, checked),
+    limit_findings.over_budget(shown, checked),
+    limit_findings.none_broken(shown, checked),
+    missing_zones(shown),
+    timer_clock(shown),
+    gaps(shown),
+    limit_findings.budget_left(shown, checked),
+  ]
   var all = flags + stopped + others.filter_map(finding => finding)
   if shown.coarse_tick is some(tick) { all.insert(0, coarse_meter(shown, tick)) }
   if not all.any(finding => finding.is_warning) { all.insert(0, all_clear(shown)) }

@@ -500,3 +500,72 @@ test "a run that passes midnight is judged by each minute's own date" with scena
       == "Sprinklers ran outside the allowed times on 3 days. Back used 360 gal then, last on Jul 11."
   })
 }
+
+// From 04:50 to 05:55 on so many days from July 6.
+fn short_mornings(count: Int) -> Text {
+  readings_from(
+    "04:50",
+    List.filled_by(count, day => [(10, 0.0)] + front_and_back(is_watering_day(day)) + tap(7, 2)),
+  )
+}
+
+test "a week has the budget that's in force on its Monday" with scenarios {
+  with_tool(() => {
+    found = charted_with_limits(
+      short_mornings(12),
+      front_then_back,
+      "2026-07-06,,,1000,\n2026-07-08,,,1100,",
+    )
+    expect found.findings[0]
+      == "Over budget in 2 weeks. The week of Jul 6 used 1,267 gal, 267 gal over. "
+        + "Run times 22% shorter would have saved that."
+  })
+}
+
+test "a week that uses exactly its budget breaks no limit" with scenarios {
+  days = List.filled_by(8, day => {
+    morning = [(300, 0.0)] + front_and_back(is_watering_day(day)) + tap(7, 6)
+    morning + match day {
+      1 => [(360, 0.0), (10, 2.0), (710, 0.0)]
+      3 => [(440, 0.0), (15, 4.0), (625, 0.0)]
+      7 => []
+      else => [(1080, 0.0)]
+    }
+  })
+
+  with_tool(() => {
+    found = charted_with_limits(
+      readings_from("00:00", days),
+      front_then_back,
+      "2026-07-06,Mon Wed Fri,18:00-09:00,1347,",
+    )
+    expect found.findings[0].starts_with("Nothing is flagged.")
+    expect found.findings[1..] == [
+      "No broken limit was found. Weeks read in full: 1 of 2.",
+      "The week of Jul 13 has at most 926 gal left. It has used 421 gal of 1,347 gal.",
+    ]
+  })
+}
+
+test "the last note says what's left of the week's budget" with scenarios {
+  with_tool(() => {
+    found = charted_with_limits(short_mornings(10), front_then_back, "2026-07-01,,,1500,")
+    expect found.findings.last()
+      == "The week of Jul 13 has at most 657 gal left. It has used 843 gal of 1,500 gal."
+  })
+}
+
+test "a leak that's larger than the excess is what to mend" with scenarios {
+  morning = [(420, 0.3), (20, 11.3), (25, 8.3), (15, 0.3)]
+  with_tool(() => {
+    found = charted_with_limits(
+      readings_from("00:00", List.filled(3, morning)),
+      "Front,daily,07:00,20\nBack,daily,07:20,25",
+      "2026-07-06,,,1500,",
+    )
+    expect found.findings[0].starts_with("Flow never stopped on 3 nights")
+    expect found.findings[1]
+      == "Over budget in 1 week. The week of Jul 6 used 1,692 gal, 192 gal over. "
+        + "Mending the leak would have saved that."
+  })
+}
