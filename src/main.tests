@@ -569,3 +569,40 @@ test "a leak that's larger than the excess is what to mend" with scenarios {
         + "Mending the leak would have saved that."
   })
 }
+
+// The week to Sunday, November 1, when 01:00 comes twice, with a gallon in each minute of that
+// hour's second pass. The rows from `from` to `to` minutes into its first are blank or left out.
+fn long_week(column: Str, from: Int, to: Int, is_blank: Bool) -> Text {
+  monday = clock.parse("2026-10-26 00:00") else panic("that's a time")
+  change = 6 * clock.minutes_per_day + 120
+  is_total = column == "total_gallons"
+  var text = "time,{column}\n", dial = 0
+  for elapsed in 0..clock.minutes_per_week + (if is_total { 61 } else { 60 }) {
+    time = clock.format(monday + (if elapsed < change { elapsed } else { elapsed - 60 }))
+    amount = if change <= elapsed < change + 60 { 1 } else { 0 }
+    if not (from <= elapsed - change + 60 < to) {
+      text.add("{time},{if is_total { dial } else { amount }}\n")
+    } else if is_blank {
+      text.add("{time},\n")
+    }
+
+    dial += amount
+  }
+
+  text
+}
+
+test "a week isn't read in full unless the hour that repeats was read both times" with scenarios {
+  (from, to, is_blank, count) = each(
+    (0, 0, false, 1),
+    (20, 21, false, 0),
+    (59, 60, false, 0),
+    (70, 110, false, 0),
+    (60, 120, true, 0),
+  )
+  readings = long_week(each("gallons", "total_gallons"), from, to, is_blank)
+  with_tool(() => {
+    found = charted_with_limits(readings, front_then_back, "2026-10-26,,,100,")
+    expect found.findings[1].contains("Weeks read in full: {count} of 1.")
+  })
+}

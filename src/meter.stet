@@ -38,6 +38,7 @@ pub data Meter {
   unit: Unit,
   readings: List<Reading>,  // in order of time, with none for a minute that the file leaves out
   unplaced: Int = 0,  // what a running total gained across gaps, which belongs to no known minute
+  half_read: List<Minute> = [],  // the start of each hour that came twice, and lacks some minute
 } where readings.size > 0 and is_in_order(readings)
 
 pub fn is_in_order(readings: [Reading]) -> Bool {
@@ -58,10 +59,11 @@ data Row { line: Int, minute: Minute, value: Volume }
 pub fn parse(text: Str) -> Meter {
   var file = Table.new(text)
   column = water_column(file)
-  rows = read_rows(edit file, column)
+  (rows, repeated_hours) = read_rows(edit file, column)
   (amounts, unplaced) = if column.is_running_total { differences(rows) } else { (rows, 0) }
   if amounts.is_empty() { fail Mistake { line: 1, message: "no minute has a reading" } }
-  Meter { unit: column.unit, readings: by_minute(amounts), unplaced }
+  half_read = half_read_hours(amounts, repeated_hours)
+  Meter { unit: column.unit, readings: by_minute(amounts), unplaced, half_read }
 }
 
 fn water_column(file: Table) -> Column {
@@ -81,11 +83,18 @@ fn water_column(file: Table) -> Column {
   columns[0]
 }
 
-fn read_rows(edit file: Table, column: Column) -> List<Row> {
+// Also returns the hours in which the clocks went back, which even blank rows can show.
+fn read_rows(edit file: Table, column: Column) -> (List<Row>, Set<Int>) {
   var rows = List<Row>(), step_back: Size? = none  // the latest row that went back in time
+  var repeated_hours = Set<Int>(), previous: Minute? = none
   while file.next() {
     minute = clock.parse(file.cell("time"))
       else fail file.mistake("expected a time such as 2026-07-01 05:30")
+    if previous is some(before) and clocks_went_back(before, minute) {
+      repeated_hours.add(hour(minute))
+    }
+
+    previous = minute
     if file.cell(column.name).is_empty() { continue }
     value = parse_volume(file.cell(column.name))
       else fail file.mistake("expected an amount from 0 to a billion")
@@ -104,7 +113,7 @@ fn read_rows(edit file: Table, column: Column) -> List<Row> {
   }
 
   if step_back is some(at) and is_pasted_twice(rows, at, column) { fail out_of_order(rows[at]) }
-  rows
+  (rows, repeated_hours)
 }
 
 fn out_of_order(row: Row) -> Mistake {
@@ -149,6 +158,16 @@ fn differences(totals: [Row]) -> (List<Row>, Int) {
   }
 
   (amounts, unplaced)
+}
+
+// A minute of a repeated hour has a reading if either of its rows does, so a gap there can hide.
+fn half_read_hours(amounts: [Row], repeated_hours: Set<Int>) -> List<Minute> {
+  var counts = Map.of(repeated_hours.keys(), repeated => (repeated, 0))
+  for row in amounts {
+    if edit counts.get(hour(row.minute)) is some(count) { count += 1 }
+  }
+
+  counts.filter_map((repeated, count) => if count < 120 { repeated * 60 } else { none })
 }
 
 // A minute of the repeated hour gets the water of both of its rows.

@@ -40,6 +40,7 @@ pub type Report {
   pub readonly waterings: List<Watering>,
   pub readonly nights: List<Night>,
   pub readonly unplaced: Int,
+  pub readonly half_read: List<Minute>,
   pub readonly coarse_tick: Size?,  // none unless the meter is too coarse to judge the zones
 }
   // Each zone has all of its own runs, and no other zone's.
@@ -131,6 +132,7 @@ pub fn Report.new(meter: Meter, timetable: Timetable) -> Report {
     waterings: placed,
     nights,
     unplaced: meter.unplaced,
+    half_read: meter.half_read,
     coarse_tick: ticks.coarse_tick(meter),
   }
 }

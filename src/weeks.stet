@@ -24,7 +24,8 @@ fn week_of(shown: Report, allowed: Limits, monday: Minute) -> Week {
     monday,
     used: report.total(minutes),
     layers: List.filled_by(shown.layer_count(), layer => report.layer_total(minutes, layer)),
-    is_all_read: minutes.size == minutes_per_week,
+    is_all_read: minutes.size == minutes_per_week
+      and not shown.half_read.any(start => clock.monday(start) == monday),
     budget: allowed.on(monday)?.budget,
   }
 }
