@@ -45,9 +45,13 @@ pub fn format_time_of_day(minute: Minute) -> Text {
 
 pub fn format(minute: Minute) -> Text { "{date(minute)} {format_time_of_day(minute)}" }
 
-// Such as "Jul 6".
+// The calendar repeats every 400 years.
+const minutes_per_cycle = 146_097 * minutes_per_day
+
+// Such as "Jul 6". This works for the Monday before year 0 too, which has no `date`.
 pub fn short_date(minute: Minute) -> Text {
-  "{time.month_names[date(minute).month - 1][..3]} {date(minute).day}"
+  alike = date(minute.floor_mod(minutes_per_cycle))
+  "{time.month_names[alike.month - 1][..3]} {alike.day}"
 }
 
 pub fn long_date(minute: Minute) -> Text { "{short_date(minute)}, {date(minute).year}" }

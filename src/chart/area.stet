@@ -20,6 +20,19 @@ pub fn layer_color(shown: Report, layer: Size) -> Text {
   zone_colors[(layer - 1) % zone_colors.size]
 }
 
+// Each layer's amount, stacked from the left. `largest` would fill the frame.
+pub fn bar(shown: Report, amounts: [Int], frame: Rect, largest: Int) -> List<Html> {
+  var shapes = List<Html>(), x = frame.x
+  for layer, amount in amounts {
+    if amount == 0 { continue }
+    width = frame.width * F64(amount) / F64(largest)
+    shapes.push(svg.rect(Rect { ..frame, x, width }, layer_color(shown, layer)))
+    x += width
+  }
+
+  shapes
+}
+
 // A frame that shows the minutes in `from..to`, and flows from 0 to `top`.
 pub data Plot { frame: Rect, from: Minute, to: Minute, top: Int } where from < to and top > 0
 

@@ -66,17 +66,9 @@ fn strip(shown: Report, plot: Plot) -> List<Html> {
 }
 
 fn total_bar(shown: Report, day: [SplitMinute], largest: Int, baseline: F64) -> List<Html> {
-  var shapes = List<Html>(), x = bar_left
-  for layer in 0..shown.layer_count() {
-    amount = report.layer_total(day, layer)
-    if amount == 0 { continue }
-    width = bar_width * F64(amount) / F64(largest)
-    shapes.push(
-      svg.rect(Rect { x, y: baseline - 12.0, width, height: 12.0 }, area.layer_color(shown, layer))
-    )
-    x += width
-  }
-
+  amounts = List.filled_by(shown.layer_count(), layer => report.layer_total(day, layer))
+  frame = Rect { x: bar_left, y: baseline - 12.0, width: bar_width, height: 12.0 }
+  shapes = area.bar(shown, amounts, frame, largest)
   total = shown.unit.volume(report.total(day))
   shapes + [svg.text(svg.page_width - margin, baseline - 1.0, :body, total, :end)]
 }

@@ -1,6 +1,7 @@
 // The whole chart, as an SVG file.
 import ../audit { Audit }
 import ../report { Report }
+import ./budgets
 import ./close_ups
 import ./days
 import ./overview
@@ -16,6 +17,7 @@ pub fn render(shown: Report, checked: Audit? = none) -> Text {
   ]
   if close_ups.section(shown) is some(section) { sections.push(section) }
   sections.push(trends.section(shown))
+  if checked is some(held) { sections.push(budgets.section(shown, held.weeks)) }
   sections.push(days.section(shown))
   svg.page(title, sections)
 }
