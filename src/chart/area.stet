@@ -42,9 +42,15 @@ pub fn Plot.x(self, minute: F64) -> F64 {
 
 pub fn Plot.y(self, flow: Int) -> F64 { @frame.bottom() - @frame.height * F64(flow) / F64(@top) }
 
+// The part of the frame that shows the minutes in `from..to`.
+pub fn Plot.span(self, from: Minute, to: Minute) -> Rect {
+  (left, right) = (@x(F64(from)), @x(F64(to)))
+  Rect { ..@frame, x: left, width: right - left }
+}
+
 // The outlines are in minutes and exact amounts, and one transform scales them all. So no rounding
-// can open a gap between two layers, or make them overlap.
-pub fn draw(shown: Report, plot: Plot) -> Html {
+// can open a gap between two layers, or make them overlap. `shading` goes under the layers.
+pub fn draw(shown: Report, plot: Plot, shading: [Html] = []) -> Html {
   minutes = shown.between(plot.from, plot.to)
   var shapes = gaps(minutes, plot)
   var layers = List<Html>()
@@ -61,18 +67,14 @@ pub fn draw(shown: Report, plot: Plot) -> Html {
   x_scale = plot.frame.width / F64(plot.to - plot.from)
   y_scale = -plot.frame.height / F64(plot.top)
   transform = "translate({origin}) scale({x_scale.to_fixed(6)} {y_scale.to_fixed(14)})"
-  "{shapes}<g class=\"layers\" transform=\"{transform}\">{layers}</g>\n"
+  "{shapes}{shading}<g class=\"layers\" transform=\"{transform}\">{layers}</g>\n"
 }
 
 // Shades the minutes that have no reading, so that they don't look dry.
 fn gaps(minutes: [SplitMinute], plot: Plot) -> List<Html> {
   var shades = List<Html>(), from = plot.from
   for to in minutes.map(shown => shown.minute) + [plot.to] {
-    if to > from {
-      (left, right) = (plot.x(F64(from)), plot.x(F64(to)))
-      shades.push(svg.rect(Rect { ..plot.frame, x: left, width: right - left }, gap_color))
-    }
-
+    if to > from { shades.push(svg.rect(plot.span(from, to), gap_color)) }
     from = to + 1
   }
 

@@ -43,7 +43,7 @@ fn row(shown: Report, week: Week, largest: Int, baseline: F64) -> List<Html> {
     style: svg.Style = if verdict == :over { :alarm } else { :strong }
     shapes.append([
       svg.rect(line, budget_color),
-      svg.text(total_right + 6.0, baseline, :body, "of {shown.unit.volume(budget)}"),
+      svg.text(total_right + 4.0, baseline, :body, "of {shown.unit.volume(budget)}"),
       svg.text(svg.page_width - margin, baseline, style, verdict.words, :end),
     ])
   }

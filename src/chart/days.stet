@@ -1,8 +1,10 @@
 // A strip for each day, with every minute of it, and the day's total beside it.
 import markup
+import ../audit { Audit }
 import ../clock { minutes_per_day }
 import ../report { Report, SplitMinute }
 import ./area { Plot }
+import ./forbidden
 import ./svg { Rect, Section, margin }
 
 const strip_left = margin + 84.0
@@ -12,7 +14,7 @@ const bar_left = strip_left + strip_width + 24.0
 const bar_width = 84.0
 const leak_tint = "#fcedea"
 
-pub fn section(shown: Report) -> Section {
+pub fn section(shown: Report, checked: Audit?) -> Section {
   days = shown.minutes.chunks_by(each_minute => clock.day(each_minute.minute))
   top = report.peak(shown.minutes)
   largest = days.map(day => report.total(day)).max() else panic("there's a reading")
@@ -23,6 +25,11 @@ pub fn section(shown: Report) -> Section {
   ]
 
   var y = 44.0
+  if checked is not none {
+    shapes.append([forbidden.pattern, svg.text(margin, 50.0, :note, forbidden.key)])
+    y += 16.0
+  }
+
   for index, day in days {
     if index % 7 == 0 {
       y += 20.0
@@ -32,7 +39,7 @@ pub fn section(shown: Report) -> Section {
     midnight = clock.day(day[0].minute) * minutes_per_day
     frame = Rect { x: strip_left, y, width: strip_width, height: row_height - 6.0 }
     plot = Plot { frame, from: midnight, to: midnight + minutes_per_day, top: max(top, 1) }
-    shapes.append(strip(shown, plot))
+    shapes.append(strip(shown, checked, plot))
     shapes.append(total_bar(shown, day, largest, frame.bottom()))
     y += row_height
   }
@@ -48,7 +55,7 @@ fn hour_labels(y: F64) -> List<Html> {
   })
 }
 
-fn strip(shown: Report, plot: Plot) -> List<Html> {
+fn strip(shown: Report, checked: Audit?, plot: Plot) -> List<Html> {
   frame = plot.frame
   label = "{clock.weekday(plot.from)} {clock.short_date(plot.from)}"
   var shapes: List<Html> = [svg.text(margin, frame.bottom() - 1.0, :body, label)]
@@ -61,7 +68,13 @@ fn strip(shown: Report, plot: Plot) -> List<Html> {
   }
 
   shapes.push(svg.line(frame.x, frame.bottom() + 0.5, frame.right(), frame.bottom() + 0.5))
-  shapes.push(area.draw(shown, plot))
+  if checked is some(held) {
+    shapes.push(area.draw(shown, plot, forbidden.shading(held.limits, plot)))
+    shapes.append(forbidden.marks(held.breaches, plot))
+  } else {
+    shapes.push(area.draw(shown, plot))
+  }
+
   shapes
 }
 

@@ -18,6 +18,6 @@ pub fn render(shown: Report, checked: Audit? = none) -> Text {
   if close_ups.section(shown) is some(section) { sections.push(section) }
   sections.push(trends.section(shown))
   if checked is some(held) { sections.push(budgets.section(shown, held.weeks)) }
-  sections.push(days.section(shown))
+  sections.push(days.section(shown, checked))
   svg.page(title, sections)
 }

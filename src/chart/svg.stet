@@ -42,6 +42,12 @@ pub fn rect(area: Rect, color: Str) -> Html {
     """
 }
 
+pub fn frame(area: Rect, color: Str, tip: Str) -> Html {
+  """
+    <rect x="{number(area.x)}" y="{number(area.y)}" width="{number(area.width)}" height="{number(area.height)}" fill="none" stroke="{color}" stroke-width="1.5"><title>{tip}</title></rect>
+    """
+}
+
 pub fn line(x1: F64, y1: F64, x2: F64, y2: F64, color: Str = rule_color) -> Html {
   """
     <path d="M{number(x1)} {number(y1)}L{number(x2)} {number(y2)}" stroke="{color}"/>

@@ -1,0 +1,71 @@
+import ../audit { Audit }
+import ../fixtures { meter_of, repeated }
+import ../meter { Meter }
+import ../report { Report }
+import ../timetable
+import ./page
+
+// From Thursday, January 1, 1970. The lawn runs from 05:00 to 05:20, and the beds until 05:50.
+fn four_days(tap: F64 = 0.4) -> Meter {
+  meter_of(repeated(4, [(300, 0.0), (20, 10.0), (30, 6.0), (400, 0.0), (5, tap), (685, 0.0)]))
+}
+
+fn strips_of(meter: Meter, rules: Str) -> List<Text> {
+  plan = timetable.parse("zone,days,start,minutes\nLawn,daily,5:00,20\nBeds,daily,5:20,30")
+  shown = Report(meter, plan)
+  allowed = limits.parse("from,days,hours,gallons,exempt\n{rules}", :gallons, plan.zones)
+  below = page.render(shown, Audit(shown, allowed)).cut_text("day by day").1
+    else panic("the chart has that heading")
+  expect below.count(`<pattern id="forbidden"`) == 1
+  below.split_text(" Jan ").list()[1..].map(strip => "{strip}")
+}
+
+// The minutes of the day that each such rectangle covers, less its `padding` on each side.
+fn spans_in(strip: Str, paint: Str, padding: F64 = 0.0) -> List<(Int, Int)> {
+  strip.split_text("<rect").filter(rect => rect.cut('>').0.contains(paint)).map(rect => {
+    parts = rect.split('"').list()
+    (some(x), some(width)) = (parts[1].to_float(), parts[5].to_float()) else panic("it has a place")
+    (minute_at(x + padding), minute_at(x + width - padding))
+  })
+}
+
+fn minute_at(x: F64) -> Int {
+  ((x - 124.0) / 0.6).round().to_int() else panic("it's on the page")
+}
+
+fn hatched(strip: Str) -> List<(Int, Int)> { spans_in(strip, "url(#forbidden)") }
+
+fn framed(strip: Str) -> List<(Int, Int)> { spans_in(strip, "stroke=\"{svg.alarm_color}\"", 1.5) }
+
+test "a strip is hatched at just its forbidden times, and framed where a zone broke them" {
+  rules = "1970-01-02,,18:00-05:10,,\n1970-01-03,Sun,,,Lawn\n1970-01-04,Sun,05:01-05:49,,"
+  strips = strips_of(four_days(), rules)
+  expect strips.map(strip => hatched(strip))
+    == [[], [(310, 1080)], [(0, 1440)], [(0, 301), (349, 1440)]]
+  expect strips.map(strip => framed(strip)) == [[], [(310, 350)], [(320, 350)], []]
+  expect strips[1].contains(">Forbidden watering from 05:10 to 05:50<")
+}
+
+test "a run that starts and ends outside the allowed hours gets a frame at each end" {
+  strip = strips_of(four_days(), "1970-01-01,,05:01-05:19,,Beds")[0]
+  expect framed(strip) == [(300, 301), (319, 320)]
+}
+
+test "the hatching is over the missing minutes, and under the water" {
+  var meter = four_days()
+  meter.readings.remove_range(600, 660)
+  strip = strips_of(meter, "1970-01-01,none,,,")[0]
+  (under, some(over)) = strip.cut_text("url(#forbidden)") else panic("the day is forbidden")
+  expect spans_in(under, "#ece8dd") == [(600, 660)] and over.contains(`class="layers"`)
+}
+
+test "a meter that's too coarse gets the hatching and no frames" {
+  strips = strips_of(four_days(tap: 2.0), "1970-01-01,none,,,")
+  expect strips.all(strip => hatched(strip) == [(0, 1440)] and framed(strip).is_empty())
+}
+
+test "without limits, the chart has none of this" {
+  picture =
+    page.render(Report(four_days(), timetable.parse("zone,days,start,minutes\nA,daily,5:00,20")))
+  expect not picture.lower_ascii().contains(each("forbidden", "budget", "limit"))
+}
