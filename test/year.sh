@@ -38,3 +38,26 @@ END
 cut -d . -f 1 findings | diff expected -
 test "$(grep -o '<circle' chart.svg | wc -l)" -eq $((12 * 365 - 61))
 grep -q 'It missed 61 waterings' findings
+
+# Again with limits. From July 1, only Saturday is allowed and the first zone is exempt.
+cat > limits.csv <<'END'
+from,days,hours,gallons,exempt
+2026-01-01,daily,18:00-09:00,12500,
+2026-07-01,Sat,,12500,Zone 0
+END
+"$PROGRAM" chart readings.csv timetable.csv --limits limits.csv -o limited.svg 2> findings
+
+cat > expected <<'END'
+Zone 3 jumped 43%: look for a broken head
+Zone 8 hasn't run since Oct 31
+Flow never stopped on 31 nights: look for a leak
+Sprinklers ran outside the allowed times on 158 days
+Over budget in 2 weeks
+The timer runs about 50 min late
+The week of Dec 28 has at most 5,359 gal left
+END
+cut -d . -f 1 findings | diff expected -
+grep -q 'days. Zone 1, Zone 2, .* Zone 11 used .* last on Dec 31' findings
+grep -q 'The week of Dec 7 used 12,525 gal, 25 gal over. Mending the leak' findings
+test "$(grep -o '>Week of ' limited.svg | wc -l)" -eq 53
+test "$(grep -o '>Within<' limited.svg | wc -l)" -eq 49
