@@ -11,6 +11,14 @@ pub type Audit {
 }
 
 pub fn Audit.new(shown: Report, take allowed: Limits) -> Audit {
+  claim result.limits == old allowed
+  claim weeks.are_weeks_of(result.weeks, shown, result.limits)
+
+  // The harm that this rules out: a week passes when water that nobody read may have put it over.
+  claim every week in result.weeks {
+    if week.verdict() == :within { weeks.was_all_read(week.monday, shown) }
+  }
+
   // A meter that's too coarse can't show when a zone ran.
   found: List<Breach> = if shown.coarse_tick is none { breaches.find(shown, allowed) } else { [] }
   Audit { breaches: found, weeks: weeks.find(shown, allowed), limits: allowed }

@@ -10,7 +10,7 @@ pub data Breach { midnight: Minute, zone: Zone, minutes: List<Minute>, amount: I
 // In order of their dates, and then of the timetable.
 pub fn find(shown: Report, allowed: Limits) -> List<Breach> {
   var found = List<Breach>()
-  for midnight in shown.periods(minute => clock.day(minute) * minutes_per_day) {
+  for midnight in shown.starts(:day) {
     for zone in 0..shown.zones.size {
       if breach_on(shown, allowed, midnight, zone) is some(breach) { found.push(breach) }
     }

@@ -20,9 +20,14 @@ pub fn date(minute: Minute) -> time.Date { time.Date.from_day_number(day(minute)
 
 pub fn minute_of_day(minute: Minute) -> Int { minute.floor_mod(minutes_per_day) }
 
-// The midnight that starts the minute's week. 1970 began on a Thursday.
-pub fn monday(minute: Minute) -> Minute {
-  minute - (minute + 3 * minutes_per_day).floor_mod(minutes_per_week)
+pub type Period = day | week
+
+// The midnight that starts the minute's day, or its week. 1970's first Monday was its fifth day.
+pub fn Period.start(self, minute: Minute) -> Minute {
+  match self {
+    :day => minute - minute_of_day(minute)
+    :week => minute - (minute - 4 * minutes_per_day).floor_mod(minutes_per_week)
+  }
 }
 
 // Reads "5:30", "05:30" or "05:30:00" as minutes since midnight. Seconds are dropped.
@@ -66,5 +71,7 @@ expect parse("2026-02-30 05:00") is none
 expect parse("2026-02-03 24:00") is none
 expect parse("2026-02-03") is none
 expect format(-1) == "1969-12-31 23:59"
-expect format(monday(-1)) == "1969-12-29 00:00"
-expect parse(each("2026-07-06 00:00", "2026-07-12 23:59")).map(monday) == parse("2026-07-06 00:00")
+expect format(Period.week.start(-1)) == "1969-12-29 00:00"
+
+expect parse(each("2026-07-06 00:00", "2026-07-12 23:59")).map(minute => Period.week.start(minute))
+  == parse("2026-07-06 00:00")

@@ -17,6 +17,13 @@ pub data Limits { rules: List<Rule> }
 
 // The rule that's in force at this minute. There's none before the first.
 pub fn Limits.on(self, minute: Minute) -> read Rule? {
+  claim (result is none) == every rule in @rules { rule.from > minute }
+  claim if result is some(found) {
+    @rules.has(found)
+      and found.from <= minute
+      and every rule in @rules { not (found.from < rule.from <= minute) }
+  }
+
   @rules.last_where(rule => rule.from <= minute)
 }
 

@@ -1,5 +1,5 @@
 // Everything that's worked out from the readings and the timetable, ready to be shown.
-import ./clock { Minute }
+import ./clock { Minute, Period }
 import ./flow { Flow }
 import ./leaks { Night }
 import ./meter { Meter, Reading, Unit }
@@ -43,6 +43,8 @@ pub type Report {
   pub readonly half_read: List<Minute>,
   pub readonly coarse_tick: Size?,  // none unless the meter is too coarse to judge the zones
 }
+  claim every at in 1..@minutes.size { @minutes[at - 1].minute < @minutes[at].minute }
+
   // Each zone has all of its own runs, and no other zone's.
   claim every zone, own in @zones { own.runs == @runs.filter(run => run.zone == zone) }
   claim every shown in @minutes {
@@ -110,6 +112,8 @@ pub fn Report.new(meter: Meter, timetable: Timetable) -> Report {
   claim every shown in result.minutes {
     if shown.split.layers[leak_layer] > 0 { result.has_leak() }
   }
+
+  claim result.half_read == meter.half_read
 
   // The meter is called too coarse just when it is.
   claim (result.coarse_tick is not none) == ticks.is_too_coarse(meter)
@@ -277,15 +281,45 @@ pub fn Report.last_minute(self) -> Minute { @minutes[@minutes.size - 1].minute }
 
 // The minutes in `from..to` that have readings.
 pub fn Report.between(self, from: Minute, to: Minute) -> [SplitMinute] {
-  later = @minutes[@minutes.partition_point(shown => shown.minute < from)..]
-  later[..later.partition_point(shown => shown.minute < to)]
+  claim result == @minutes.filter(shown => from <= shown.minute < to)
+
+  proof in_order(self)
+  first = @minutes.partition_point(shown => shown.minute < from)
+  later = @minutes[first..]
+  count = later.partition_point(shown => shown.minute < to)
+  proof only_these(@minutes, first, first + count, from, to)
+  later[..count]
 }
 
-// The start of each day or week that has readings. `start_of` gives that for any of its minutes.
-pub fn Report.periods(self, start_of: fn(Minute) -> Minute) -> List<Minute> {
+proof fn only_these(all: [SplitMinute], first: Int, end: Int, from: Int, to: Int) {
+  require 0 <= first <= end <= all.size
+  require every at, shown in all { (from <= shown.minute < to) == (first <= at < end) }
+  claim all.filter(shown => from <= shown.minute < to) == all[first..end]
+
+  prove all == all[..first] + all[first..end] + all[end..]
+  prove all[first..end].filter(shown => from <= shown.minute < to) == all[first..end]
+}
+
+pub proof fn in_order(whole: Report) {
+  claim every later in 0..whole.minutes.size {
+    every earlier in 0..later { whole.minutes[earlier].minute < whole.minutes[later].minute }
+  }
+}
+
+// The start of each day or week that has readings.
+pub fn Report.starts(self, period: Period) -> List<Minute> {
+  claim every shown in @minutes { result.has(period.start(shown.minute)) }
+  claim every start in result {
+    any shown in @minutes { period.start(shown.minute) == start }
+  }
+
+  claim every at in 1..result.size { result[at - 1] < result[at] }
+
   var starts = List<Minute>()
-  for shown in @minutes {
-    start = start_of(shown.minute)
+  for at, shown in @minutes {
+    invariant starts.last() == @minutes[..at].last().map(before => period.start(before.minute))
+
+    start = period.start(shown.minute)
     if starts.last() != start { starts.push(start) }
   }
 
