@@ -13,6 +13,11 @@ pub type Audit {
 pub fn Audit.new(shown: Report, take allowed: Limits) -> Audit {
   claim result.limits == old allowed
   claim weeks.are_weeks_of(result.weeks, shown, result.limits)
+  claim if shown.coarse_tick is none {
+    breaches.are_breaches_of(result.breaches, shown, result.limits)
+  } else {
+    result.breaches.is_empty()
+  }
 
   // The harm that this rules out: a week passes when water that nobody read may have put it over.
   claim every week in result.weeks {

@@ -6,10 +6,11 @@ import ./meter { Unit, Volume }
 import ./timetable { Days, Zone }
 
 // In minutes since midnight. They run across midnight if `end` is the earlier.
-pub data Hours { start: Int, end: Int } where start != end
+pub data Hours { start: Int, end: Int } where 0 <= start < 1440 and 0 <= end < 1440 and start != end
 
 // One row of the file. `days` and `hours` are the allowed ones, and none means no limit.
 pub data Rule { from: Minute, days: Days?, hours: Hours?, budget: Volume?, exempt: List<Zone> }
+  where clock.minute_of_day(from) == 0
 
 // Each rule holds from its midnight until the next one's.
 pub data Limits { rules: List<Rule> }
@@ -27,6 +28,13 @@ pub fn Limits.on(self, minute: Minute) -> read Rule? {
   @rules.last_where(rule => rule.from <= minute)
 }
 
+pub proof fn holds_all_day(allowed: Limits, midnight: Minute, minute: Minute) {
+  require midnight.floor_mod(1440) == 0, midnight <= minute < midnight + 1440
+  claim identical(allowed.on(minute), allowed.on(midnight))
+
+  prove every rule in allowed.rules { (rule.from <= minute) == (rule.from <= midnight) }
+}
+
 // Whether the minute's own date or time isn't allowed, to zones that aren't exempt.
 pub fn Rule.forbids(self, minute: Minute) -> Bool {
   (@days is some(days) and not days.include(clock.date(minute)))
@@ -34,6 +42,11 @@ pub fn Rule.forbids(self, minute: Minute) -> Bool {
 }
 
 fn Hours.include(self, minute_of_day: Int) -> Bool {
+  // Going forward from the start, the minute comes before the end does.
+  claim if 0 <= minute_of_day < 1440 {
+    result == ((minute_of_day - @start).floor_mod(1440) < (@end - @start).floor_mod(1440))
+  }
+
   if @start < @end { @start <= minute_of_day < @end } else { not (@end <= minute_of_day < @start) }
 }
 
