@@ -1,7 +1,7 @@
 // What the homeowner should know, in words.
 import ./audit { Audit }
 import ./clock
-import ./limit_findings
+import ./limit_findings { has_breach, has_week_over, warns_of_budget, warns_of_times }
 import ./numbers { median }
 import ./report { Report, ZoneReport }
 import ./runs
@@ -10,13 +10,16 @@ pub data Finding { is_warning: Bool = false, title: Text, detail: Text }
 
 // The warnings come first.
 pub fn of(shown: Report, checked: Audit? = none) -> List<Finding> {
-  // Every warning is about a zone that's flagged or has stopped, a leak or a coarse meter.
+  // Every warning is about a zone that's flagged or has stopped, a leak, a coarse meter or a
+  // broken limit.
   claim every finding in result {
     if finding.is_warning {
       (any zone in shown.zones { warns_of(finding, zone) })
         or (any zone in shown.zones { warns_of_stop(finding, zone) and zone.has_stopped() })
         or (warns_of_leak(finding) and shown.has_leak())
         or (warns_of_meter(finding) and shown.coarse_tick is not none)
+        or (warns_of_times(finding) and has_breach(checked))
+        or (warns_of_budget(finding) and has_week_over(checked))
     }
   }
 
@@ -37,11 +40,21 @@ pub fn of(shown: Report, checked: Audit? = none) -> List<Finding> {
     any finding in result { warns_of_leak(finding) }
   }
 
+  claim if has_breach(checked) {
+    any finding in result { warns_of_times(finding) }
+  }
+
+  claim if has_week_over(checked) {
+    any finding in result { warns_of_budget(finding) }
+  }
+
   claim if shown.coarse_tick is not none { result.size > 0 and warns_of_meter(result[0]) }
 
   claim before all_clear(_) {
     shown.coarse_tick is none
       and not shown.has_leak()
+      and not has_breach(checked)
+      and not has_week_over(checked)
       and every zone in shown.zones { not zone.is_flagged() and not zone.has_stopped() }
   }
 

@@ -5,7 +5,25 @@ import ./findings { Finding }
 import ./report { Report }
 import ./weeks { Week }
 
+pub spec fn has_breach(checked: Audit?) -> Bool { checked is some(held) and held.breaches.size > 0 }
+
+pub spec fn has_week_over(checked: Audit?) -> Bool {
+  checked is some(held)
+    and any week in held.weeks { week.budget is some(budget) and week.used > budget }
+}
+
+pub spec fn warns_of_times(finding: Finding) -> Bool {
+  finding.is_warning and finding.title.starts_with("Sprinklers ran outside the allowed times on ")
+}
+
+pub spec fn warns_of_budget(finding: Finding) -> Bool {
+  finding.is_warning and finding.title.starts_with("Over budget in ")
+}
+
 pub fn forbidden_watering(shown: Report, checked: Audit?) -> Finding? {
+  claim (result is not none) == has_breach(checked)
+  claim if result is some(finding) { warns_of_times(finding) }
+
   found = (try checked).breaches
   last = try found.last()
   days = found.chunks_by(breach => breach.midnight).size
@@ -20,6 +38,9 @@ pub fn forbidden_watering(shown: Report, checked: Audit?) -> Finding? {
 }
 
 pub fn over_budget(shown: Report, checked: Audit?) -> Finding? {
+  claim (result is not none) == has_week_over(checked)
+  claim if result is some(finding) { warns_of_budget(finding) }
+
   over = (try checked).weeks.filter_map(week => (week, try week.excess()))
   (worst, excess) = try over.max_by(((week, by)) => (by, week.monday))
   facts = "The week of {clock.short_date(worst.monday)} used {shown.unit.volume(worst.used)}, "
@@ -43,6 +64,9 @@ fn advice(week: Week, excess: Int) -> Text {
 }
 
 pub fn none_broken(shown: Report, checked: Audit?) -> Finding? {
+  claim (result is none) == (checked is none or has_breach(checked) or has_week_over(checked))
+  claim result?.is_warning != true
+
   held = try checked
   if held.has_broken_limit() { return none }
   read = "Weeks read in full: {held.weeks.count(week => week.is_all_read)} of {held.weeks.size}."
@@ -55,6 +79,8 @@ pub fn none_broken(shown: Report, checked: Audit?) -> Finding? {
 
 // It's "at most", since minutes with no reading may have used some.
 pub fn budget_left(shown: Report, checked: Audit?) -> Finding? {
+  claim result?.is_warning != true
+
   week = (try checked).weeks.last() else panic("there's a reading")
   budget = try week.budget
   has_ended = shown.last_minute() == week.monday + clock.minutes_per_week - 1
