@@ -14,7 +14,6 @@ pub fn find(shown: Report, allowed: Limits) -> List<Breach> {
   var found = List<Breach>()
   days = shown.starts(:day)
   for at, midnight in days {
-    invariant are_in_order(found) and every breach in found { is_true_to(breach, shown, allowed) }
     invariant if found.last() is some(last) { at > 0 and last.midnight <= days[at - 1] }
     invariant every done in days[..at] { has_all_of(found, done, shown, allowed) }
 
@@ -103,8 +102,6 @@ fn breaches_on(shown: Report, allowed: Limits, midnight: Minute) -> List<Breach>
 
   var found = List<Breach>()
   for zone in 0..shown.zones.size {
-    invariant every breach in found { breach.zone < zone }
-
     wet = forbidden_minutes(shown, allowed, midnight, zone)
     if wet.size < 2 { continue }
     amount = report.layer_total(wet, report.zone_layer(zone))

@@ -80,12 +80,6 @@ proof fn layers_add_up(minutes: [SplitMinute], totals: [Int]) {
   claim totals.sum() == minutes.sum(one => one.split.metered)
 
   layers = range_list(0, totals.size)
-  prove totals == layers.map(layer => layer_sum(minutes, layer))
-  prove every one in minutes {
-    one.split.metered == layers.sum(layer => one.split.layers.get(layer) else 0)
-  } by {
-    prove one.split.layers == layers.map(layer => one.split.layers.get(layer) else 0)
-  }
 
   sum_by_rows_or_columns(
     minutes,
