@@ -1,7 +1,11 @@
 # Notes
 
 ## Open questions about the spec
-None.
+1. May the layers change, so that a shower is less often counted as forbidden watering? Times are
+   judged from the layers, as asked. So a shower that's taken for a zone's run can get that zone a
+   warning, against the intent of rule 11. README.md says how often.
+2. Should the week in which clocks go forward be able to be "Within"? The readings have no time
+   zone, so the skipped hour looks like any other gap, and the week is "Partly read" at best.
 
 ## Rules that must always hold
 1. In every minute, the colored layers add up to what my meter measured.

@@ -50,6 +50,27 @@ badge. A zone that waters alone, or a whole timer that stops, can't be told from
 4.5 in a file of liters, and every amount is within a quarter of a tick of a whole number of ticks.
 The first finding then says so: the zones' totals and flags may be wrong, and a broken head missed.
 
+**Drought limits.** Add `--limits FILE` to `chart`, to check your district's days, hours and weekly
+budget. The exit code stays 0 if they're broken.
+
+    from,days,hours,gallons,exempt
+    2026-07-06,Mon Wed Fri,18:00-09:00,2000,
+    2026-08-01,Sat,,1500,Rose drip;Beds
+
+Each row holds from its date until the next row's. Nothing is limited before the first, or by a
+blank cell. `days` is as in the timetable, or `none`. `hours` are the allowed ones, with the start
+and without the end. The budget's column is `gallons` or `liters`, to match the readings. Exempt
+zones may water at any time.
+
+- A minute is forbidden if its own date or time, by the meter's clock, isn't allowed. A zone breaks
+  the limits on a date when its layer has water in two or more such minutes, and one such date gets
+  a warning. The daily strips hatch the forbidden times, and frame that watering in red.
+- A week is Monday to Sunday, with the budget in force on its Monday. All its readings count, but
+  not what a running total gains in gaps. Its bar says "Over" if it used more than its budget, else
+  "Within" if every minute was read, else "Partly read". One warning counts the weeks over, and
+  says what would have saved the largest excess. A note says what's left of an unfinished week.
+- On a meter that's too coarse, times aren't judged and no saving is suggested.
+
 ## What's proved
 
 The proofs start from the readings and from the runs that were found in them. They end at the
@@ -76,11 +97,20 @@ numbers and words that the chart is drawn from. Finding the runs and their draws
 - **Stops.** A zone has stopped just when two or more waterings since its last run list it, have a
   run of another of their zones, and have a reading in every minute. So it never has if no other
   zone has run since. Finding the waterings, and which minutes they took, is only tested.
+- **Weeks.** Each reading is in just one week, whose layers add up to exactly its readings. A week
+  is "Over" just when they exceed the budget in force on its Monday. It's "Within" only if each of
+  its minutes has a reading, and no gap was found in an hour that repeats. Finding such a gap is
+  only tested.
+- **Forbidden watering.** Unless the meter is too coarse, a zone breaks the limits on just the dates
+  when its layer has water in two or more forbidden minutes, and only that water is counted. So the
+  layers of the leak and of other use never are, nor is a zone's while it's exempt or has no run.
+  Which minutes a row forbids is only tested.
 - **Warnings.** The findings warn of a zone, by its name and in the right direction, just when its
   trend is flagged, of a stop just when the zone has stopped, and of a leak just when a night has
   one. A card is given a badge in just the same cases. The findings begin with a warning of the
-  meter just when it's too coarse. With any warning, they never say that nothing is flagged. The
-  figures and dates in them are only tested.
+  meter just when it's too coarse. They warn of the times just when a zone broke them, and of the
+  budget just when a week is over. With any warning, they never say that nothing is flagged. Their
+  figures, dates and advice, and the zones named for forbidden watering, are only tested.
 
 Two things that the proofs rely on are checked on every run, which would stop if one were false:
 that the readings are in order, and that the runs are in order and don't overlap.
@@ -89,7 +119,11 @@ that the readings are in order, and that the runs are in order and don't overlap
 
 - Reading the files, and drawing. Tests read the SVG back. The shapes of the daily strips stack up
   to the reading in every minute, each under its own name and color, and each card has its own
-  zone's dots and badge.
+  zone's dots and badge. Each week's bar stacks up to its readings, and the hatching and the red
+  frames cover the right minutes.
+- The limits' two warnings agree with a plain model, on generated limits. In 40 made-up homes that
+  water at night, showers, a leak and an exempt zone break no limit, though the allowed hours fit
+  the true runs to the minute.
 - All the estimates: the timer's clock, which water is a zone's, each run's draw and the normal
   draw. No real meter's data has been tried. At least 96% of the water goes to its true source:
   - in the sample's household, with clock errors, rain days, adjusted run times and dead valves
@@ -139,6 +173,12 @@ that the readings are in order, and that the runs are in order and don't overlap
   meter, and can look like a leak on a coarse one.
 - A zone that runs for two minutes or less can be mistaken for a pause, or lost between two. On a
   meter that counts whole gallons, a short pause can still hide a jump of a gallon or two a minute.
+- Forbidden watering goes by the layers. A shower that's taken for a zone's run, or for a part of
+  one, counts as that zone's, and a run that isn't recognized doesn't count. With allowed hours that
+  fit the true runs to the minute, 6 of 200 made-up homes got a false warning. So did 2 when all
+  watered at night, and 18 to 34 when everyone showered just as the watering began or ended.
+- The week in which clocks go forward lacks an hour, so it's never "Within". When they go back, a
+  gap of exactly an hour, in the hour that repeats, can't be seen.
 - A head that was broken before the first reading looks normal.
 - Amounts that were pasted twice for exactly one night hour, from :00 to :59, pass for the clocks
   going back. And if a minute is missing just as they do go back, a flow that's the same in both
