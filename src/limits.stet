@@ -25,14 +25,21 @@ pub fn Limits.on(self, minute: Minute) -> read Rule? {
       and every rule in @rules { not (found.from < rule.from <= minute) }
   }
 
-  @rules.last_where(rule => rule.from <= minute)
+  @rules[..@rules.partition_point(rule => rule.from <= minute)].last()
 }
 
 pub proof fn holds_all_day(allowed: Limits, midnight: Minute, minute: Minute) {
   require midnight.floor_mod(1440) == 0, midnight <= minute < midnight + 1440
   claim identical(allowed.on(minute), allowed.on(midnight))
 
-  prove every rule in allowed.rules { (rule.from <= minute) == (rule.from <= midnight) }
+  rules = allowed.rules
+  prove every rule in rules { (rule.from <= minute) == (rule.from <= midnight) }
+  prove every later in 0..rules.size {
+    every earlier in 0..later { rules[earlier].from < rules[later].from }
+  }
+
+  prove rules.partition_point(rule => rule.from <= minute)
+    == rules.partition_point(rule => rule.from <= midnight)
 }
 
 // Whether the minute's own date or time isn't allowed, to zones that aren't exempt.
