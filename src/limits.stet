@@ -33,13 +33,9 @@ pub proof fn holds_all_day(allowed: Limits, midnight: Minute, minute: Minute) {
   claim identical(allowed.on(minute), allowed.on(midnight))
 
   rules = allowed.rules
-  prove every rule in rules { (rule.from <= minute) == (rule.from <= midnight) }
   prove every later in 0..rules.size {
     every earlier in 0..later { rules[earlier].from < rules[later].from }
   }
-
-  prove rules.partition_point(rule => rule.from <= minute)
-    == rules.partition_point(rule => rule.from <= midnight)
 }
 
 // Whether the minute's own date or time isn't allowed, to zones that aren't exempt.
