@@ -81,7 +81,8 @@
 - An exempt zone's water counts toward the budget, and toward "all zones' water" in its advice.
 - A week that uses exactly its budget isn't over. That's judged before the amounts are rounded.
 - The hour that repeats when clocks go back has to be read both times, for its week to be read in
-  full. Each of its minutes counts once as a forbidden one.
+  full. Each of its minutes counts once as a forbidden one. Dry rows that were pasted twice, and
+  pass for that hour, leave their week partly read.
 - The warnings about times and the budget follow the leak's, in that order. With neither, "No broken
   limit was found" takes their place. What's left of the last week's budget is the last note.
 - On a meter that's too coarse, the forbidden times are still shaded, and the weeks still judged.

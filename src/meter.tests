@@ -139,7 +139,9 @@ test "downloads that overlap are refused where they join, or else no water is co
     return
   }
 
-  expect joined == parse(earlier + download(column, gallons, end + 1, last))
+  // An overlap that's let through looks just like the clocks going back, with a gap in that hour.
+  whole = parse(earlier + download(column, gallons, end + 1, last))
+  expect whole.half_read.is_empty() and joined == Meter { ..whole, half_read: [end - minute] }
 }
 
 // The rows of 01:00 and 01:45, with these amounts.
@@ -161,4 +163,9 @@ test "pasted rows are refused at their first, whatever is missing from them or f
   rest = each("", "2026-11-01 01:20,5\n", part_hour(1.0, 2.0), "2026-10-01 12:00,1\n")
   expect mistake_in(pasted + rest)
     == "line 4: 2026-11-01 01:00 isn't later than the reading before it"
+}
+
+test "a dry overlap in the night can't be told from a repeated hour that's half read" {
+  text = "time,gallons\n" + download("gallons", [0], 30, 90) + download("gallons", [0], 60, 160)
+  expect parse(text).half_read == [60]
 }
