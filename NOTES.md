@@ -1,11 +1,10 @@
 # Notes
 
 ## Open questions about the spec
-1. May the layers change, so that a shower is less often counted as forbidden watering? Times are
-   judged from the layers, as asked. So a shower that's taken for a zone's run can get that zone a
-   warning, against the intent of rule 11. README.md says how often.
-2. Should the week in which clocks go forward be able to be "Within"? The readings have no time
-   zone, so the skipped hour looks like any other gap, and the week is "Partly read" at best.
+1. Should a single run-on flag its zone? The ticket asks to hear of every one and to flag the zone,
+   but rule 4 says that one odd run never does. Both are kept: it's told in a note, with no badge,
+   and "Nothing is flagged" is left out. Run-ons after any two of the zone's runs flag it, even if
+   those aren't in a row.
 
 ## Rules that must always hold
 1. In every minute, the colored layers add up to what my meter measured.
@@ -21,10 +20,13 @@
 10. Each week's bar adds up to its readings, and no week is called within budget unless every minute
     was read.
 11. Other use, a leak or an exempt zone is never counted as forbidden watering.
+12. Every run-on that belongs to a zone is told in the findings.
+13. Run-ons change no layer, and a minute with no reading is never part of one.
 
 ## Other rules
 - Household use and other use are one layer, "Household and other use".
-- "More than one run" means two in a row, in the same direction. Any other odd run gets a hollow dot.
+- For a jump or a drop, "more than one run" means two in a row, in the same direction. Any other odd
+  run gets a hollow dot.
 - Amounts are rounded to a thousandth of their unit, and may be from 0 to a billion.
 - Times have no zone or offset, and their seconds are dropped. Rows must be in order, with no
   minute twice, apart from the night hour that repeats when clocks go back, whose rows are added up.
@@ -50,8 +52,15 @@
   twice as long as usual, and is too large for indoor use or follows straight on from such a run.
 - A zone's normal draw is the first level that it holds for two runs, or for three if most runs are
   lighter. On a coarse meter, an unusual draw also has to be a whole tick away from normal.
-- A zone shows only its latest flag. After two more runs, if the last is normal, it's called past.
-- A stopped zone's warning comes after those of jumps and drops. Its badge is under any other.
+- A zone shows only its latest jump or drop. After two more runs, if the last is normal, it's
+  called past.
+- A stopped zone's warning comes after those of jumps and drops. Its badge is under theirs.
+- A sticking valve's warning comes after those of stopped zones, and its badge is under any other.
+  It's never called past. The notes of run-ons that flag no zone come before the other notes.
+- A run-on lasts for as long as its minutes qualify. A flow that's exactly 15% off is within 15%,
+  and water exactly six hours before its first minute counts. All of that is by the meter's clock.
+- Another zone's run can cut one valve's running on into two run-ons. Both are told, but they don't
+  flag the zone unless it started a run of its own between them.
 - A stop is judged from the runs that were found, so it can be missed, against rule 8. README.md
   says when. The owner allows a later fix for that to change the layers.
 - A watering is placed by the runs that were found in it. It needs readings for the timetable's
@@ -86,3 +95,6 @@
 - The warnings about times and the budget follow the leak's, in that order. With neither, "No broken
   limit was found" takes their place. What's left of the last week's budget is the last note.
 - On a meter that's too coarse, the forbidden times are still shaded, and the weeks still judged.
+- Rule 11 is about the layers. They don't change for a shower that's taken for a zone's run, so that
+  can count as forbidden watering, as the owner chose.
+- The week when clocks go forward is "Partly read" at best, as the owner chose.
