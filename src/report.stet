@@ -4,6 +4,7 @@ import ./flow { Flow }
 import ./leaks { Night }
 import ./meter { Meter, Reading, Unit }
 import ./overnight
+import ./run_ons { RunOn }
 import ./runs { Run, Runs }
 import ./split { Split }
 import ./stops
@@ -37,6 +38,7 @@ pub type Report {
   pub readonly minutes: List<SplitMinute>,
   pub readonly zones: List<ZoneReport>,
   pub readonly runs: List<Run>,
+  pub readonly run_ons: List<RunOn>,
   pub readonly waterings: List<Watering>,
   pub readonly nights: List<Night>,
   pub readonly unplaced: Int,
@@ -128,7 +130,10 @@ pub fn Report.new(meter: Meter, timetable: Timetable) -> Report {
     zone_report(flow, timetable.zones[zone], found.filter(run => run.zone == zone), missed)
   })
 
+  coarse_tick = ticks.coarse_tick(meter)
+  normals = zones.map(own => own.trend?.normal)
   Report {
+    run_ons: if coarse_tick is none { run_ons.find(minutes, normals, meter.unit) } else { [] },
     unit: meter.unit,
     minutes,
     zones,
@@ -137,7 +142,7 @@ pub fn Report.new(meter: Meter, timetable: Timetable) -> Report {
     nights,
     unplaced: meter.unplaced,
     half_read: meter.half_read,
-    coarse_tick: ticks.coarse_tick(meter),
+    coarse_tick,
   }
 }
 
