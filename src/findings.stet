@@ -5,6 +5,7 @@ import ./limit_findings { has_breach, has_week_over, warns_of_budget, warns_of_t
 import ./numbers { median }
 import ./report { Report, ZoneReport }
 import ./runs
+import ./timetable { Zone }
 
 pub data Finding { is_warning: Bool = false, title: Text, detail: Text }
 
@@ -60,19 +61,28 @@ pub fn of(shown: Report, checked: Audit? = none) -> List<Finding> {
 
   flags = shown.zones.filter_map(zone => flagged_zone(shown, zone))
   stopped = shown.zones.filter_map(zone => stopped_zone(zone))
-  others = [
+  ran_on =
+    List.filled_by(shown.zones.size, zone => kept_running(shown, zone)).filter_map(one => one)
+  sticking = ran_on.filter(finding => finding.is_warning)
+  ran_on_once = ran_on.filter(finding => not finding.is_warning)
+  warnings = [
     leak(shown),
     limit_findings.forbidden_watering(shown, checked),
     limit_findings.over_budget(shown, checked),
+  ].filter_map(finding => finding)
+  notes = [
     limit_findings.none_broken(shown, checked),
     missing_zones(shown),
     timer_clock(shown),
     gaps(shown),
     limit_findings.budget_left(shown, checked),
-  ]
-  var all = flags + stopped + others.filter_map(finding => finding)
+  ].filter_map(finding => finding)
+  var all = flags + stopped + sticking + warnings + ran_on_once + notes
   if shown.coarse_tick is some(tick) { all.insert(0, coarse_meter(shown, tick)) }
-  if not all.any(finding => finding.is_warning) { all.insert(0, all_clear(shown)) }
+  if ran_on.is_empty() and not all.any(finding => finding.is_warning) {
+    all.insert(0, all_clear(shown))
+  }
+
   all
 }
 
@@ -156,6 +166,20 @@ fn stopped_zone(zone: ZoneReport) -> Finding? {
     is_warning: true,
     title: "{zone.name} hasn't run since {clock.short_date(last.start.floor_div(60))}",
     detail: "It missed {zone.missed} waterings. Unless it was turned off, look for a dead valve.",
+  }
+}
+
+// It's only a note until the zone is flagged.
+fn kept_running(shown: Report, zone: Zone) -> Finding? {
+  own = shown.run_ons_of(zone)
+  last = try own.last()
+  title = "{shown.zones[zone].name} kept running {own.size.with_noun("time", "times")}"
+  facts = "That used {shown.unit.volume(own.sum(one => one.amount))} "
+    + "in {own.sum(one => one.minutes).with_commas()} min, last on {clock.short_date(last.start)}."
+  if shown.is_sticking(zone) {
+    Finding { is_warning: true, title: "{title}: look for a sticking valve", detail: facts }
+  } else {
+    Finding { title, detail: "{facts} Its valve may have stuck, but one run doesn't flag a zone." }
   }
 }
 

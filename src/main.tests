@@ -606,3 +606,80 @@ test "a week isn't read in full unless the hour that repeats was read both times
     expect found.findings[1].contains("Weeks read in full: {count} of 1.")
   })
 }
+
+const front_back_side = "{front_then_back}\nSide,Mon Wed Fri,05:45,10"
+
+// From 04:30 to 07:29 on six watering days. The last ones go on like this once Back has run.
+fn mornings_ending(endings: [List<(Int, F64)>], scale: F64 = 1.0) -> Text {
+  sound: List<(Int, F64)> = [(10, 5.0)]
+  waterings = List.filled(6 - endings.size, sound) + endings
+  days = List.filled_by(12, day => {
+    if not is_watering_day(day) { return [] }
+    ending = waterings[day / 7 * 3 + day % 7 / 2]
+    morning = [(5, 0.0), (1, 0.3), (1, 0.7), (23, 0.0)] + front_and_back(true) + ending
+    (morning + [(105 - ending.sum(stretch => stretch.0), 0.0)]).map(
+      ((minutes, gallons)) => (minutes, gallons * scale)
+    )
+  })
+
+  readings_from("04:30", days)
+}
+
+fn charted_endings(endings: [List<(Int, F64)>]) -> Charted {
+  charted(mornings_ending(endings), front_back_side)
+}
+
+test "a zone's run-ons are added up in its warning" with scenarios {
+  with_tool(() => {
+    found = charted_endings([[(55, 5.0)], [(70, 5.0)]])
+    expect found.findings[0]
+      == "Side kept running 2 times: look for a sticking valve. "
+        + "That used 525 gal in 105 min, last on Jul 17."
+    expect not found.picture.contains("Nothing is flagged")
+  })
+}
+
+test "30 minutes are a run-on, and 29 aren't" with scenarios {
+  with_tool(() => {
+    expect charted_endings([[(40, 5.0)], [(40, 5.0)], [(40, 5.0)]]).findings[0]
+      == "Side kept running 3 times: look for a sticking valve. "
+        + "That used 450 gal in 90 min, last on Jul 17."
+    expect charted_endings([[(39, 5.0)], [(39, 5.0)]]).titles() == ["Nothing is flagged"]
+  })
+}
+
+test "a shower adds nothing to a run-on, and a minute with no reading ends it" with scenarios {
+  readings = mornings_ending([[(25, 5.0), (10, 7.2), (25, 5.0)], [(80, 5.0)]])
+    .replace("2026-07-17 06:35,5\n", each("", "2026-07-17 06:35,\n"))
+  with_tool(() => {
+    expect charted(readings, front_back_side).findings[0]
+      == "Side kept running 2 times: look for a sticking valve. "
+        + "That used 450 gal in 90 min, last on Jul 17."
+  })
+}
+
+test "a valve that stays open under the next zone's run is known by its draw" with scenarios {
+  with_tool(() => {
+    found = charted_endings([[(10, 13.0), (40, 8.0)], [(10, 13.0), (60, 8.0)]])
+    expect found.findings[0].starts_with("Side jumped 160%")
+    expect found.findings[1]
+      == "Back kept running 2 times: look for a sticking valve. "
+        + "That used 800 gal in 100 min, last on Jul 17."
+  })
+}
+
+test "a flow that's like no zone's, or that starts after a pause, isn't told" with scenarios {
+  ending: List<(Int, F64)> = each([(10, 5.0), (60, 3.0)], [(10, 5.0), (10, 0.0), (60, 5.0)])
+  with_tool(() => {
+    expect charted_endings([ending, ending]).titles() == ["Nothing is flagged"]
+  })
+}
+
+test "run-ons are told in liters too" with scenarios {
+  readings = mornings_ending([[(50, 5.0)], [(60, 5.0)]], scale: 4.0).replace("gallons", "liters")
+  with_tool(() => {
+    expect charted(readings, front_back_side).findings[0]
+      == "Side kept running 2 times: look for a sticking valve. "
+        + "That used 1,800 L in 90 min, last on Jul 17."
+  })
+}

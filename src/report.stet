@@ -276,6 +276,19 @@ pub spec fn ZoneReport.is_flagged(self) -> Bool { @trend?.flag is not none }
 
 pub fn ZoneReport.has_stopped(self) -> Bool { @missed >= 2 }
 
+pub fn Report.run_ons_of(self, zone: Zone) -> List<RunOn> {
+  @run_ons.filter(one => one.zone == zone)
+}
+
+// One odd run never flags a zone, even if another zone's water cuts what follows it into two
+// run-ons. So it has to have run again between its first run-on and its last.
+pub fn Report.is_sticking(self, zone: Zone) -> Bool {
+  own = @run_ons_of(zone)
+  first = own.first() else return false
+  last = own[own.size - 1]
+  @zones[zone].runs.any(run => first.start <= run.start.floor_div(60) < last.start)
+}
+
 pub spec fn Report.has_leak(self) -> Bool {
   any night in @nights { night.leak > 0 }
 }
