@@ -211,3 +211,39 @@ test "just the nights whose flow never stopped are pink" {
   days = (picture.cut_text("day by day").1 else "").split_text(" Jan ").list()[1..]
   expect days.map(day => day.contains("#fcedea")) == wet_nights[..]
 }
+
+// The card of Beds, which runs from 05:20 at each draw for so many minutes.
+fn beds_card(runs: [(Int, F64)]) -> Text {
+  var stretches = List<(Int, F64)>()
+  for (minutes, draw) in List.filled(5, (20, 6.1)) + runs {
+    stretches.extend([(300, 0.0), (20, 14.3), (minutes, draw), (1120 - minutes, 0.0)])
+  }
+
+  plan = timetable.parse("zone,days,start,minutes\nLawn,daily,5:00,20\nBeds,daily,5:20,20")
+  cards = render(Report(meter_of(stretches), plan)).cut_text("run by run").1 else ""
+  (lawn, some(rest)) = cards.cut_text(">Beds<") else panic("each zone has a card")
+  expect not lawn.contains("Sticking")
+  rest.cut_text(">Overnight flow<").0
+}
+
+test "a card says Sticking after run-ons on two runs, and not on one" {
+  expect not beds_card([(120, 6.1)]).contains(`class="alarm"`)
+  expect beds_card([(120, 6.1), (120, 6.1)]).count(">Sticking<") == 1
+}
+
+// The number in the last of these attributes before `words`.
+fn attribute_before(card: Str, words: Str, name: Str) -> F64 {
+  value = card.cut_text(words).0.split_text(" {name}=\"").last() else panic("there's a part")
+  value.cut('"').0.to_float() else panic("that's a number")
+}
+
+test "a third badge is under the other two, and clear of the dots" {
+  card = beds_card([(120, 6.1), (120, 6.1), (20, 9.1), (20, 9.1), (20, 0.0), (20, 0.0)])
+  heights = [">▲ Broken head?<", ">Stopped<", ">Sticking<"].map(words => {
+    expect card.contains(words)
+    attribute_before(card, words, "y")
+  })
+
+  expect heights[0] + 14.0 < heights[1] and heights[1] + 14.0 < heights[2]
+  expect attribute_before(card, ": 9.1 gal/min", "cy") > heights[2] + 8.0
+}

@@ -12,6 +12,7 @@ const columns = 3
 const gutter = 16.0
 const card_width = (content_width - 2.0 * gutter) / 3.0
 const card_height = 168.0
+const badge_height = 18.0
 
 pub fn section(shown: Report) -> Section {
   key = "Each dot is a run, in {shown.unit.symbol}/min, and the band is the zone's normal range. "
@@ -74,7 +75,7 @@ fn Graph.dates(self) -> List<Html> {
   ]
 }
 
-// There's room for two badges, one under the other.
+// The badges go one under the other. There's room for two above the graph.
 fn card_top(card: Rect, color: Str, name: Str, about: Str, badges: [Text]) -> List<Html> {
   border = if badges.is_empty() { svg.rule_color } else { alarm_color }
   var shapes: List<Html> = [
@@ -91,7 +92,7 @@ fn card_top(card: Rect, color: Str, name: Str, about: Str, badges: [Text]) -> Li
   ]
   for line, words in badges {
     shapes.push(
-      svg.text(card.right() - 14.0, card.y + 25.0 + 18.0 * F64(line), :alarm, words, :end)
+      svg.text(card.right() - 14.0, card.y + 25.0 + badge_height * F64(line), :alarm, words, :end)
     )
   }
 
@@ -99,12 +100,16 @@ fn card_top(card: Rect, color: Str, name: Str, about: Str, badges: [Text]) -> Li
 }
 
 fn zone_card(shown: Report, zone: Zone, card: Rect) -> List<Html> {
-  // The card has the zone's name, a badge if its trend is flagged, and one if it has stopped.
+  // The card has the zone's name, a badge if its trend is flagged, one if it has stopped, and a
+  // last one if its valve sticks.
   claim card_top.calls.size == 1
   claim before card_top(_, _, name, _, badges) {
     name == shown.zones[zone].name
-      and badges.any(words => words != "Stopped") == shown.zones[zone].is_flagged()
+      and badges.any(words => words != "Stopped" and words != "Sticking")
+        == shown.zones[zone].is_flagged()
       and badges.any(words => words == "Stopped") == shown.zones[zone].has_stopped()
+      and badges.any(words => words == "Sticking") == shown.is_sticking(zone)
+      and if shown.is_sticking(zone) { badges.last() == "Sticking" }
   }
 
   own = shown.zones[zone]
@@ -115,9 +120,12 @@ fn zone_card(shown: Report, zone: Zone, card: Rect) -> List<Html> {
   var badges = List<Text>()
   if trend.flag is some(flag) { badges.push(badge(flag.direction, trend.has_recovered())) }
   if own.has_stopped() { badges.push("Stopped") }
+  if shown.is_sticking(zone) { badges.push("Sticking") }
+  lowered = badge_height * F64(max(badges.size - 2, 0))
+  room = Rect { ..card, y: card.y + lowered, height: card.height - lowered }
   (least, most) = (trend.draws.min() else trend.normal, trend.draws.max() else trend.normal)
   low = max(min(least, trend.normal - 2 * trend.margin), 0)
-  graph = Graph(shown, card, low, max(most, trend.normal + 2 * trend.margin))
+  graph = Graph(shown, room, low, max(most, trend.normal + 2 * trend.margin))
   card_top(card, color, own.name, about, badges)
     + graph.dates()
     + normal_band(graph, trend)
