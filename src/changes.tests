@@ -3,7 +3,7 @@
 import random
 import ./clock
 import ./findings
-import ./homes { Adjustment, Change, Home, Outcome, Program, Shutoff, Valve }
+import ./homes { Adjustment, Change, Home, Outcome, Program, Shutoff, Sticking, Valve }
 
 // Up to five valves, of which no two have about the same draw. In every other yard they all run for
 // the same time, so that only their draws tell them apart.
@@ -30,6 +30,7 @@ fn expect_understood(home: Home) {
   found = home.outcome()
   expect found.flags().is_empty()
   expect found.has_true_runs()
+  expect found.shown.run_ons.is_empty()
 }
 
 fn with_second_program(seed: Int, days_apart: Int, until: Int) -> Home {
@@ -130,4 +131,16 @@ test "rain days and missing readings never get a sound zone called stopped" (
   })
 
   expect stops(Home { ..home, unread }.outcome()).is_empty()
+}
+
+test "a valve that sticks for five hours is told each time, and flagged the second time" {
+  home = home_of(each(0..40))
+  zone = home.seed % home.valves.size
+  days = [7, 11].first_items(each(1, 2))
+  shown = Home { ..home, sticking: Sticking { zone, days, minutes: 300 } }.outcome().shown
+  expect shown.run_ons.map(one => clock.day(one.start)) == days
+  expect shown.run_ons.all(one => one.zone == zone)
+  for other in 0..shown.zones.size {
+    expect shown.is_sticking(other) == (other == zone and days.size == 2)
+  }
 }

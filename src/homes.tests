@@ -15,6 +15,9 @@ pub data Change { zone: Size, day: Int, percent: Int }
 // From this day on, the zone has no water. If its valve is dead, the timer still gives it its time.
 pub data Shutoff { zone: Size, day: Int, is_dead: Bool }
 
+// On each of these days, the zone's valve stays open for so many minutes after its run.
+pub data Sticking { zone: Size, days: List<Int>, minutes: Int }
+
 // From this day on, each run takes this much of the time that it did.
 pub data Adjustment { day: Int, percent: Int }
 
@@ -38,6 +41,7 @@ pub data Home {
   second_program: Program? = none,
   change: Change? = none,
   shutoff: Shutoff? = none,
+  sticking: Sticking? = none,
   adjustment: Adjustment? = none,
   leak: Int = 0,  // it flows from noon on the middle day
   unit: Unit = :gallons,
@@ -145,6 +149,10 @@ fn Home.watering(self, day: Int, edit rng: Rng) -> List<Use> {
 
     flow = valve.flow * percent * pressure / 100_000
     uses.push(Use { layer: report.zone_layer(zone), start, stop, flow })
+    if @sticking is some(stuck) and stuck.zone == zone and stuck.days.has(day) {
+      uses.push(Use { layer: @other_layer(), start: stop, stop: stop + stuck.minutes * 60, flow })
+    }
+
     start = stop + @pause
   }
 
@@ -183,12 +191,14 @@ fn Home.indoor_uses(self, day: Int, edit rng: Rng) -> List<Use> {
   }
 
   uses.map(((start, seconds, flow)) => Use {
-    layer: @valves.size + (@second_program?.valves.size else 0) + 1,
+    layer: @other_layer(),
     start: day * 86_400 + start,
     stop: day * 86_400 + start + seconds,
     flow,
   })
 }
+
+fn Home.other_layer(self) -> Size { @valves.size + (@second_program?.valves.size else 0) + 1 }
 
 fn waking_second(edit rng: Rng) -> Second { rng.between(6 * 3600, 23 * 3600) }
 

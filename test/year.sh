@@ -61,3 +61,24 @@ grep -q 'days. Zone 1, Zone 2, .* Zone 11 used .* last on Dec 31' findings
 grep -q 'The week of Dec 7 used 12,525 gal, 25 gal over. Mending the leak' findings
 test "$(grep -o '>Week of ' limited.svg | wc -l)" -eq 53
 test "$(grep -o '>Within<' limited.svg | wc -l)" -eq 49
+
+# Again with the last zone's valve open for five more hours on the 10th of each month to November.
+awk -F , -v OFS=, '
+  $1 ~ /-10 / && $1 !~ /-12-/ {
+    minute = substr($1, 12, 2) * 60 + substr($1, 15, 2)
+    if (minute >= 338 && minute < 638) $2 += 11
+  }
+  { print }
+' readings.csv > stuck.csv
+"$PROGRAM" chart stuck.csv timetable.csv -o stuck.svg 2> findings
+
+cat > expected <<'END'
+Zone 3 jumped 43%: look for a broken head
+Zone 8 hasn't run since Oct 31
+Zone 11 kept running 11 times: look for a sticking valve
+Flow never stopped on 31 nights: look for a leak
+The timer runs about 50 min late
+END
+cut -d . -f 1 findings | diff expected -
+grep -q 'That used 36,300 gal in 3,300 min, last on Nov 10' findings
+test "$(grep -o '>Sticking<' stuck.svg | wc -l)" -eq 1
