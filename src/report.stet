@@ -115,6 +115,18 @@ pub fn Report.new(meter: Meter, timetable: Timetable) -> Report {
     if shown.split.layers[leak_layer] > 0 { result.has_leak() }
   }
 
+  // The run-ons are just those that the finished layers have, and a coarse meter has none.
+  claim if result.coarse_tick is none {
+    run_ons.are_run_ons_of(
+      result.run_ons,
+      result.minutes,
+      result.zones.map(own => own.trend?.normal),
+      meter.unit,
+    )
+  } else {
+    result.run_ons.is_empty()
+  }
+
   claim result.half_read == meter.half_read
 
   // The meter is called too coarse just when it is.

@@ -21,15 +21,150 @@ pub data RunOn { zone: Zone, start: Minute, minutes: Size, flow: Int, amount: In
 
 // Those that belong to a zone, in order of time. `normals` has each zone's normal draw.
 pub fn find(all: [SplitMinute], normals: [Size?], unit: Unit) -> List<RunOn> {
+  proved require is_layered(all, normals.size)
+  claim are_run_ons_of(result, all, normals, unit)
+
   var found = List<RunOn>()
   for from in 1..all.size {
+    invariant if found.last() is some(last) { last.start <= all[from - 1].minute }
+    invariant every first in 1..from { has_any_at(found, first, all, normals, unit) }
+
     if starting_at(all, from, normals, unit) is some(run_on) { found.push(run_on) }
   }
 
   found
 }
 
+// The minutes are in order, and each has a layer for the leak, each zone and other use.
+pub spec fn is_layered(all: [SplitMinute], zone_count: Int) -> Bool {
+  (every one in all { one.split.layers.size == zone_count + 2 }) and every later in 0..all.size {
+    every earlier in 0..later { all[earlier].minute < all[later].minute }
+  }
+}
+
+// Each run-on that belongs to a zone is there once, and nothing else is.
+pub spec fn are_run_ons_of(
+  found: [RunOn],
+  all: [SplitMinute],
+  normals: [Size?],
+  unit: Unit,
+) -> Bool {
+  (every one in found { is_real(one, all, normals, unit) })
+    and (every at in 1..found.size { found[at - 1].start < found[at].start })
+    and every from in 1..all.size { has_any_at(found, from, all, normals, unit) }
+}
+
+spec fn is_real(one: RunOn, all: [SplitMinute], normals: [Size?], unit: Unit) -> Bool {
+  any from in 1..all.size { is_true_to(one, from, all, normals, unit) }
+}
+
+spec fn has_any_at(
+  found: [RunOn],
+  from: Int,
+  all: [SplitMinute],
+  normals: [Size?],
+  unit: Unit,
+) -> Bool {
+  if is_due(from, all, normals, unit) {
+    any one in found { one.start == all[from].minute }
+  }
+}
+
+// A run-on starts at this reading, and could be some zone's.
+spec fn is_due(from: Int, all: [SplitMinute], normals: [Size?], unit: Unit) -> Bool {
+  any to in from..=all.size {
+    is_run_on(all, from, to, unit)
+      and any zone in 0..normals.size { fits(zone, flow_of(all[from..to]), all, from, normals) }
+  }
+}
+
+spec fn is_true_to(
+  one: RunOn,
+  from: Int,
+  all: [SplitMinute],
+  normals: [Size?],
+  unit: Unit,
+) -> Bool {
+  to = from + one.minutes
+  is_run_on(all, from, to, unit)
+    and one.start == all[from].minute
+    and one.flow == flow_of(all[from..to])
+    and one.amount == all[from..to].map(own => top_layer(own)).sum(amount => min(amount, one.flow))
+    and belongs_to(one.zone, one.flow, all, from, normals)
+}
+
+// The readings in `from..to` are the whole of a run-on.
+spec fn is_run_on(all: [SplitMinute], from: Int, to: Int, unit: Unit) -> Bool {
+  0 < from
+    and from + 30 <= to <= all.size
+    and has_zone_water(all[from - 1])
+    and (every at in from..to { runs_on(all, at, unit) })
+    and not runs_on(all, to, unit)
+}
+
+spec fn runs_on(all: [SplitMinute], at: Int, unit: Unit) -> Bool {
+  0 < at < all.size
+    and all[at].minute == all[at - 1].minute + 1
+    and not has_zone_water(all[at])
+    and top_layer(all[at]) >= if unit == :liters { 4000 } else { 1000 }
+}
+
+spec fn has_zone_water(one: SplitMinute) -> Bool {
+  any layer in 1..one.split.layers.size - 1 { one.split.layers[layer] > 0 }
+}
+
+spec fn top_layer(one: SplitMinute) -> Int { one.split.layers.last() else 0 }
+
+spec fn flow_of(own: [SplitMinute]) -> Int {
+  own.map(one => top_layer(one)).sorted().get((own.size - 1) / 2) else 0
+}
+
+spec fn belongs_to(zone: Int, flow: Int, all: [SplitMinute], from: Int, normals: [Size?]) -> Bool {
+  fits(zone, flow, all, from, normals) and every other in 0..normals.size {
+    if fits(other, flow, all, from, normals) {
+      (distance(zone, flow, normals), zone) <= (distance(other, flow, normals), other)
+    }
+  }
+}
+
+spec fn distance(zone: Int, flow: Int, normals: [Size?]) -> Int {
+  if 0 <= zone < normals.size and normals[zone] is some(normal) { (flow - normal).abs() } else { 0 }
+}
+
+spec fn fits(zone: Int, flow: Int, all: [SplitMinute], from: Int, normals: [Size?]) -> Bool {
+  0 <= zone < normals.size
+    and normals[zone] is some(normal)
+    and 85 * normal <= 100 * flow <= 115 * normal
+    and had_water(zone, all, from)
+}
+
+spec fn had_water(zone: Int, all: [SplitMinute], from: Int) -> Bool {
+  from < all.size and any at in 0..from {
+    all[from].minute - all[at].minute <= 360 and (all[at].split.layers.get(zone + 1) else 0) > 0
+  }
+}
+
+// The harm that this rules out: a valve is blamed for a minute that nobody read.
+pub proof fn was_all_read(one: RunOn, from: Int, all: [SplitMinute], normals: [Size?], unit: Unit) {
+  require is_true_to(one, from, all, normals, unit)
+  claim every at in from..from + one.minutes { all[at].minute == one.start + at - from } by {
+    are_in_a_row(all, from, at, unit)
+  }
+}
+
+proof fn are_in_a_row(all: [SplitMinute], from: Int, last: Int, unit: Unit) {
+  require 0 <= from <= last < all.size, every at in from..=last { runs_on(all, at, unit) }
+  decreases last - from
+  claim all[last].minute == all[from].minute + last - from
+
+  if from < last { are_in_a_row(all, from, last - 1, unit) }
+}
+
 fn starting_at(all: [SplitMinute], from: Size, normals: [Size?], unit: Unit) -> RunOn? {
+  proved require is_layered(all, normals.size), 0 < from < all.size
+  claim if result is some(one) { is_true_to(one, from, all, normals, unit) }
+  claim if result is none { not is_due(from, all, normals, unit) }
+
   if not is_watered(all[from - 1]) { return none }
   to = end_of_flow(all, from, unit)
   if to - from < least_minutes { return none }
@@ -47,6 +182,10 @@ fn starting_at(all: [SplitMinute], from: Size, normals: [Size?], unit: Unit) -> 
 
 // The first reading from `from` on that follows a gap, has a zone's water or has too little flow.
 fn end_of_flow(all: [SplitMinute], from: Size, unit: Unit) -> Size {
+  proved require 0 < from <= all.size
+  claim from <= result <= all.size and not runs_on(all, result, unit)
+  claim every at in from..result { runs_on(all, at, unit) }
+
   for at in from..all.size {
     is_after_gap = all[at].minute - 1 != all[at - 1].minute
     if is_after_gap or is_watered(all[at]) or other_use(all[at]) < least_flow(unit) { return at }
@@ -57,10 +196,28 @@ fn end_of_flow(all: [SplitMinute], from: Size, unit: Unit) -> Size {
 
 // The zone whose valve it is, if this flow starts at the reading `from`.
 fn owner(all: [SplitMinute], from: Size, flow: Int, normals: [Size?]) -> Zone? {
+  proved require is_layered(all, normals.size), from < all.size
+  claim if result is some(zone) { belongs_to(zone, flow, all, from, normals) }
+  claim if result is none {
+    every zone in 0..normals.size { not fits(zone, flow, all, from, normals) }
+  }
+
   since = all[from].minute - recent_minutes
   recent = all[all.partition_point(one => one.minute < since)..from]
   var nearest: Zone? = none, least_off = 0
   for zone in 0..normals.size {
+    invariant if nearest is some(best) {
+      best < zone
+        and fits(best, flow, all, from, normals)
+        and least_off == distance(best, flow, normals)
+    }
+
+    invariant every other in 0..zone {
+      if fits(other, flow, all, from, normals) {
+        nearest is some(best) and (least_off, best) <= (distance(other, flow, normals), other)
+      }
+    }
+
     normal = normals[zone] else continue
     off = (flow - normal).abs()
     if off * 100 > normal * 15 { continue }
@@ -75,6 +232,8 @@ fn owner(all: [SplitMinute], from: Size, flow: Int, normals: [Size?]) -> Zone? {
 }
 
 fn is_watered(one: SplitMinute) -> Bool {
+  claim result == has_zone_water(one)
+
   one.split.layers[report.zone_layer(0)..one.split.layers.size - 1].any(layer => layer > 0)
 }
 
