@@ -11,12 +11,13 @@ pub data Finding { is_warning: Bool = false, title: Text, detail: Text }
 
 // The warnings come first.
 pub fn of(shown: Report, checked: Audit? = none) -> List<Finding> {
-  // Every warning is about a zone that's flagged or has stopped, a leak, a coarse meter or a
-  // broken limit.
+  // Every warning is about a zone that's flagged, has stopped or sticks, a leak, a coarse meter or
+  // a broken limit.
   claim every finding in result {
     if finding.is_warning {
       (any zone in shown.zones { warns_of(finding, zone) })
         or (any zone in shown.zones { warns_of_stop(finding, zone) and zone.has_stopped() })
+        or is_about_run_ons(finding, shown)
         or (warns_of_leak(finding) and shown.has_leak())
         or (warns_of_meter(finding) and shown.coarse_tick is not none)
         or (warns_of_times(finding) and has_breach(checked))
@@ -37,6 +38,9 @@ pub fn of(shown: Report, checked: Audit? = none) -> List<Finding> {
     }
   }
 
+  // Every run-on is told, whether or not it flags its zone.
+  claim every one in shown.run_ons { is_told(one.zone, result, shown) }
+
   claim if shown.has_leak() {
     any finding in result { warns_of_leak(finding) }
   }
@@ -53,6 +57,7 @@ pub fn of(shown: Report, checked: Audit? = none) -> List<Finding> {
 
   claim before all_clear(_) {
     shown.coarse_tick is none
+      and shown.run_ons.is_empty()
       and not shown.has_leak()
       and not has_breach(checked)
       and not has_week_over(checked)
@@ -61,10 +66,7 @@ pub fn of(shown: Report, checked: Audit? = none) -> List<Finding> {
 
   flags = shown.zones.filter_map(zone => flagged_zone(shown, zone))
   stopped = shown.zones.filter_map(zone => stopped_zone(zone))
-  ran_on =
-    List.filled_by(shown.zones.size, zone => kept_running(shown, zone)).filter_map(one => one)
-  sticking = ran_on.filter(finding => finding.is_warning)
-  ran_on_once = ran_on.filter(finding => not finding.is_warning)
+  (sticking, ran_on_once) = zones_that_ran_on(shown)
   warnings = [
     leak(shown),
     limit_findings.forbidden_watering(shown, checked),
@@ -79,7 +81,13 @@ pub fn of(shown: Report, checked: Audit? = none) -> List<Finding> {
   ].filter_map(finding => finding)
   var all = flags + stopped + sticking + warnings + ran_on_once + notes
   if shown.coarse_tick is some(tick) { all.insert(0, coarse_meter(shown, tick)) }
-  if ran_on.is_empty() and not all.any(finding => finding.is_warning) {
+  prove every zone in shown.zones {
+    if zone.is_flagged() or zone.has_stopped() {
+      any finding in all { finding.is_warning }
+    }
+  }
+
+  if shown.run_ons.is_empty() and not all.any(finding => finding.is_warning) {
     all.insert(0, all_clear(shown))
   }
 
@@ -96,6 +104,25 @@ spec fn warns_of(finding: Finding, zone: ZoneReport) -> Bool {
 
 spec fn warns_of_stop(finding: Finding, zone: ZoneReport) -> Bool {
   finding.is_warning and finding.title.starts_with(zone.name + " hasn't run since ")
+}
+
+spec fn is_about_run_ons(finding: Finding, shown: Report) -> Bool {
+  any zone in 0..shown.zones.size { tells_of_run_ons(finding, shown, zone) }
+}
+
+spec fn is_told(zone: Int, all: [Finding], shown: Report) -> Bool {
+  any finding in all { tells_of_run_ons(finding, shown, zone) }
+}
+
+// The title names the zone and counts its run-ons. It's a warning just if the valve sticks.
+spec fn tells_of_run_ons(finding: Finding, shown: Report, zone: Int) -> Bool {
+  count = shown.run_ons.count(one => one.zone == zone)
+  0 <= zone < shown.zones.size
+    and count > 0
+    and finding.is_warning == shown.ran_on_again(zone)
+    and finding.title.starts_with(
+      shown.zones[zone].name + " kept running " + count.with_noun("time", "times")
+    )
 }
 
 spec fn warns_of_leak(finding: Finding) -> Bool {
@@ -169,8 +196,34 @@ fn stopped_zone(zone: ZoneReport) -> Finding? {
   }
 }
 
+// The warnings and the notes, each in the timetable's order.
+fn zones_that_ran_on(shown: Report) -> (List<Finding>, List<Finding>) {
+  claim every finding in result.0 { is_about_run_ons(finding, shown) }
+  claim every finding in result.1 { not finding.is_warning }
+  claim every one in shown.run_ons {
+    is_told(one.zone, result.0, shown) or is_told(one.zone, result.1, shown)
+  }
+
+  var warnings = List<Finding>(), notes = List<Finding>()
+  for zone in 0..shown.zones.size {
+    invariant every one in shown.run_ons {
+      if one.zone < zone {
+        is_told(one.zone, warnings, shown) or is_told(one.zone, notes, shown)
+      }
+    }
+
+    finding = kept_running(shown, zone) else continue
+    if finding.is_warning { warnings.push(finding) } else { notes.push(finding) }
+  }
+
+  (warnings, notes)
+}
+
 // It's only a note until the zone is flagged.
 fn kept_running(shown: Report, zone: Zone) -> Finding? {
+  claim (result is not none) == any one in shown.run_ons { one.zone == zone }
+  claim if result is some(finding) { tells_of_run_ons(finding, shown, zone) }
+
   own = shown.run_ons_of(zone)
   last = try own.last()
   title = "{shown.zones[zone].name} kept running {own.size.with_noun("time", "times")}"

@@ -53,6 +53,14 @@ pub type Report {
     is_fair_to_zones(shown, @runs, @zones.size, @unit.per_gallon)
   }
 
+  // The run-ons are in order, and each comes after some water of its own zone.
+  claim every later in 0..@run_ons.size {
+    every earlier in 0..later { @run_ons[earlier].start < @run_ons[later].start }
+  }
+  claim every one in @run_ons {
+    one.zone < @zones.size and run_ons.follows_own_water(one, @minutes)
+  }
+
 // A zone gets no more of a minute than its own runs could have drawn in it, and none of the minute
 // is other use until each run has its draw.
 spec fn is_fair_to_zones(shown: SplitMinute, all: [Run], zone_count: Int, gallon: Int) -> Bool {
@@ -295,10 +303,36 @@ pub fn Report.run_ons_of(self, zone: Zone) -> List<RunOn> {
 // One odd run never flags a zone, even if another zone's water cuts what follows it into two
 // run-ons. So it has to have run again between its first run-on and its last.
 pub fn Report.is_sticking(self, zone: Zone) -> Bool {
+  claim result == @ran_on_again(zone)
+
+  // The harm that this rules out: a zone is flagged for one run-on, or with only one run.
+  claim if result {
+    @run_ons.count(one => one.zone == zone) >= 2 and @zones[zone].runs.size >= 2
+  }
+
   own = @run_ons_of(zone)
   first = own.first() else return false
   last = own[own.size - 1]
+  proof follows_own_run(self, first)
   @zones[zone].runs.any(run => first.start <= run.start.floor_div(60) < last.start)
+}
+
+proof fn follows_own_run(whole: Report, one: RunOn) {
+  require whole.run_ons.has(one)
+  claim any run in whole.zones[one.zone].runs { run.start < one.start * 60 }
+
+  if whole.minutes.find_where(own => own.minute < one.start and own.split.layers[one.zone + 1] > 0)
+      is some(at) {
+    no_water_without_a_run(whole, at, one.zone)
+  }
+}
+
+// One of the zone's runs starts between two of its run-ons.
+pub spec fn Report.ran_on_again(self, zone: Int) -> Bool {
+  0 <= zone < @zones.size and any run in @zones[zone].runs {
+    (any one in @run_ons { one.zone == zone and one.start * 60 <= run.start })
+      and any one in @run_ons { one.zone == zone and run.start < one.start * 60 }
+  }
 }
 
 pub spec fn Report.has_leak(self) -> Bool {

@@ -23,6 +23,7 @@ pub data RunOn { zone: Zone, start: Minute, minutes: Size, flow: Int, amount: In
 pub fn find(all: [SplitMinute], normals: [Size?], unit: Unit) -> List<RunOn> {
   proved require is_layered(all, normals.size)
   claim are_run_ons_of(result, all, normals, unit)
+  claim every one in result { one.zone < normals.size and follows_own_water(one, all) }
 
   var found = List<RunOn>()
   for from in 1..all.size {
@@ -52,6 +53,12 @@ pub spec fn are_run_ons_of(
   (every one in found { is_real(one, all, normals, unit) })
     and (every at in 1..found.size { found[at - 1].start < found[at].start })
     and every from in 1..all.size { has_any_at(found, from, all, normals, unit) }
+}
+
+pub spec fn follows_own_water(one: RunOn, all: [SplitMinute]) -> Bool {
+  any own in all {
+    own.minute < one.start and (own.split.layers.get(one.zone + 1) else 0) > 0
+  }
 }
 
 spec fn is_real(one: RunOn, all: [SplitMinute], normals: [Size?], unit: Unit) -> Bool {

@@ -108,8 +108,8 @@ fn zone_card(shown: Report, zone: Zone, card: Rect) -> List<Html> {
       and badges.any(words => words != "Stopped" and words != "Sticking")
         == shown.zones[zone].is_flagged()
       and badges.any(words => words == "Stopped") == shown.zones[zone].has_stopped()
-      and badges.any(words => words == "Sticking") == shown.is_sticking(zone)
-      and if shown.is_sticking(zone) { badges.last() == "Sticking" }
+      and badges.any(words => words == "Sticking") == shown.ran_on_again(zone)
+      and if shown.ran_on_again(zone) { badges.last() == "Sticking" }
   }
 
   own = shown.zones[zone]
