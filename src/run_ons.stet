@@ -154,17 +154,7 @@ spec fn had_water(zone: Int, all: [SplitMinute], from: Int) -> Bool {
 // The harm that this rules out: a valve is blamed for a minute that nobody read.
 pub proof fn was_all_read(one: RunOn, from: Int, all: [SplitMinute], normals: [Size?], unit: Unit) {
   require is_true_to(one, from, all, normals, unit)
-  claim every at in from..from + one.minutes { all[at].minute == one.start + at - from } by {
-    are_in_a_row(all, from, at, unit)
-  }
-}
-
-proof fn are_in_a_row(all: [SplitMinute], from: Int, last: Int, unit: Unit) {
-  require 0 <= from <= last < all.size, every at in from..=last { runs_on(all, at, unit) }
-  decreases last - from
-  claim all[last].minute == all[from].minute + last - from
-
-  if from < last { are_in_a_row(all, from, last - 1, unit) }
+  claim every at in from..from + one.minutes { all[at].minute == one.start + at - from }
 }
 
 fn starting_at(all: [SplitMinute], from: Size, normals: [Size?], unit: Unit) -> RunOn? {
