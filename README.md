@@ -46,6 +46,17 @@ own. It doesn't count if no zone ran, or if any minute of it, by the timer's clo
 A zone that has missed two or more since its last run, listed or not, gets a warning and a "Stopped"
 badge. A zone that waters alone, or a whole timer that stops, can't be told from rain days.
 
+**Sticking valves.** A run-on is 30 or more minutes in a row, straight after a minute with a zone's
+water. Each has a reading, no zone's water, and at least 1 gal (or 4 L) of other use. Its flow is the
+lower median of those amounts, and its water is their sum, with no minute counted above that flow.
+It belongs to the zone whose normal draw is nearest that flow, of those that it's within 15% of and
+that had water in the six hours before. A tie goes to the timetable's first. If there's no such
+zone, or the meter is too coarse, nothing is said.
+
+A zone that runs on after two or more of its runs gets a "Sticking" badge, and a warning that adds
+up its run-ons. One odd run flags no zone, so that gets a note, such as `Side kept running 1 time`.
+The water stays other use, and a valve that's open all night is still a leak.
+
 **Coarse meters.** A meter is too coarse to judge the zones if its tick is over 1.2 gallons, or over
 4.5 in a file of liters, and every amount is within a quarter of a tick of a whole number of ticks.
 The first finding then says so: the zones' totals and flags may be wrong, and a broken head missed.
@@ -97,6 +108,12 @@ numbers and words that the chart is drawn from. Finding the runs and their draws
 - **Stops.** A zone has stopped just when two or more waterings since its last run list it, have a
   run of another of their zones, and have a reading in every minute. So it never has if no other
   zone has run since. Finding the waterings, and which minutes they took, is only tested.
+- **Run-ons.** Unless the meter is too coarse, the run-ons are just those that the layers have by
+  the rule above, each with its zone, start, minutes, flow and water. Every minute of one has a
+  reading. Each zone that has any is named in the findings, with their count, and it's then never
+  said that nothing is flagged. That's a warning, and the card's last badge is "Sticking", just when
+  one of the zone's runs starts between two of its run-ons. So one run-on, or one run, never flags
+  it. The totals and the date in those words, and their place among the findings, are only tested.
 - **Weeks.** Each reading is in just one week, whose layers add up to exactly its readings. A week
   is "Over" just when they exceed the budget in force on its Monday. It's "Within" only if each of
   its minutes has a reading, and no gap was found in an hour that repeats. Finding such a gap is
@@ -105,8 +122,8 @@ numbers and words that the chart is drawn from. Finding the runs and their draws
   when its layer has water in two or more forbidden minutes, and only that water is counted. So the
   layers of the leak and of other use never are, nor is a zone's while it's exempt or has no run.
   Which minutes a row forbids is only tested.
-- **Warnings.** The findings warn of a zone, by its name and in the right direction, just when its
-  trend is flagged, of a stop just when the zone has stopped, and of a leak just when a night has
+- **Warnings.** The findings warn of a zone's draw, by name and in the right direction, just when
+  its trend is flagged, of a stop just when the zone has stopped, and of a leak just when a night has
   one. A card is given a badge in just the same cases. The findings begin with a warning of the
   meter just when it's too coarse. They warn of the times just when a zone broke them, and of the
   budget just when a week is over. With any warning, they never say that nothing is flagged. Their
@@ -141,6 +158,8 @@ that the readings are in order, and that the runs are in order and don't overlap
   Each is tried alone, and those that happen once come after at least four ordinary runs.
 - Stops. In those 40 homes, a zone that's turned off or dies is named with its true date and count,
   and no sound zone is called stopped, with rain days or with gaps anywhere in the watering.
+- Sticking valves. In those 40 homes, a valve that stays open for five hours is told each time, under
+  its own zone, and is flagged the second time. Their sound valves get no run-on.
 - Showers. Where three zones end or start at shower time and two have the same draw, no shower is
   taken for a run in 40 made-up homes. Of 100 varied homes that water at that hour, none gets a
   false drop and 16 get a false jump. Larger trials gave a false drop in 1 or 2 homes in 100.
@@ -177,6 +196,13 @@ that the readings are in order, and that the runs are in order and don't overlap
   one, counts as that zone's, and a run that isn't recognized doesn't count. With allowed hours that
   fit the true runs to the minute, 6 of 200 made-up homes got a false warning. So did 2 when all
   watered at night, and 18 to 34 when everyone showered just as the watering began or ended.
+- A hose, or a zone with a like draw, can be taken for a sticking valve. Of 200 made-up homes whose
+  valve stuck twice for five hours, about 185 had it flagged, and about 16 had another zone named
+  for a run-on. None of them had a run-on with sound valves.
+- Run-ons go by the layers. While later zones run, a stuck valve's water looks like theirs, and can
+  get them flagged for a jump. Only what follows them is a run-on, so a valve that closes within 30
+  minutes of their end is missed. So is water that's taken for a longer run, or that follows a run
+  that wasn't recognized. A missing minute ends a run-on, and what comes after it isn't counted.
 - The week in which clocks go forward lacks an hour, so it's never "Within". When they go back, a
   gap of exactly an hour, in the hour that repeats, can't be seen.
 - A head that was broken before the first reading looks normal.
