@@ -5,6 +5,10 @@
    but rule 4 says that one odd run never does. Both are kept: it's told in a note, with no badge,
    and "Nothing is flagged" is left out. Run-ons after any two of the zone's runs flag it, even if
    those aren't in a row.
+2. Is one mend to the layers acceptable, though the ticket says that none changes? A short zone that
+   broke to a long neighbor's draw could be given the water of its other neighbor, if that had its
+   old draw and the pause was a few seconds or none. That hid the broken head, against rule 7. The
+   layers differ only where the old reading gave such a watering the wrong run times.
 
 ## Rules that must always hold
 1. In every minute, the colored layers add up to what my meter measured.
@@ -25,8 +29,8 @@
 
 ## Other rules
 - Household use and other use are one layer, "Household and other use".
-- For a jump or a drop, "more than one run" means two in a row, in the same direction. Any other odd
-  run gets a hollow dot.
+- For a jump or a drop, "more than one run" means two in a row, in the same direction. Any other
+  odd run gets a hollow dot.
 - Amounts are rounded to a thousandth of their unit, and may be from 0 to a billion.
 - Times have no zone or offset, and their seconds are dropped. Rows must be in order, with no
   minute twice, apart from the night hour that repeats when clocks go back, whose rows are added up.

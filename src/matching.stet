@@ -35,6 +35,11 @@ pub fn Expected.keeping(self, length: Int?) -> Expected {
   Expected { ..self, seconds, is_exact: true, is_kept: true }
 }
 
+fn Expected.is_about(self, seconds: Int) -> Bool { (seconds - @seconds).abs() <= 75 }
+
+// A run may have any length, unless the timer is known to have kept to one on this day.
+fn Expected.allows(self, seconds: Int) -> Bool { not @is_kept or @is_about(seconds) }
+
 // `steadiness` is the share of its minutes that had just this draw.
 pub data Match { slot: Slot, start: Second, stop: Second, draw: Int, steadiness: F64 }
 
@@ -89,17 +94,17 @@ pub fn align(
     is_before_twin =
       expected.get(index + 1) is some(next) and are_twins(flow, expected[index], next)
     for opening in best_at_each_time(openings) {
-      // Between twins there's no step to find, so this gives back what the two edges lose for
-      // having none. Otherwise the step of any shower nearby would win.
-      refund = if is_after_twin and opening.follows_unseen(round.slots[index - 1]) {
-        1.6
-      } else {
-        0.0
-      }
-
+      is_between_twins = is_after_twin
+        and opening.follows_unseen(round.slots[index - 1])
+        and have_allowed_lengths(opening.earlier, round, expected)
       for stop in possible_stops(flow, opening.edge.at, expected[index]) {
         fit = judge(flow, background, opening, stop, expected[index], is_before_twin) else continue
-        points = opening.points + refund + fit.points
+
+        // Between twins there's no step to find, so this gives back what the two edges lose for
+        // having none. Otherwise the step of any shower nearby would win. It mustn't pay for
+        // cutting one zone's run in two, as when a broken head makes its twin draw like another.
+        is_refunded = is_between_twins and expected[index].allows(stop.at - opening.edge.at)
+        points = opening.points + (if is_refunded { 1.6 } else { 0.0 }) + fit.points
         if best_by_stop.get(stop.at) is some(rival) and rival.points >= points { continue }
         found = Match {
           slot,
@@ -125,6 +130,13 @@ pub fn align(
 fn are_twins(flow: Flow, first: Expected, next: Expected) -> Bool {
   (some(before), some(after)) = (first.light_draw, next.light_draw) else return false
   flow.timer_pause <= longest_unseen_pause and flow.tolerance.agree(before, after)
+}
+
+fn have_allowed_lengths(matches: [Match], round: Round, expected: [Expected]) -> Bool {
+  matches.all(found => {
+    index = round.slots.find(found.slot) else panic("a match is of one of its round's slots")
+    expected[index].allows(found.seconds())
+  })
 }
 
 fn Opening.follows_unseen(self, slot: Slot) -> Bool {
@@ -199,7 +211,7 @@ fn judge(
 
   // A stop with no step was put where it's due, so its timing is no evidence, and would pay for
   // cutting up one steady flow. That's no risk between twins, or if the length is known.
-  is_on_time = expected.is_exact and (seconds - expected.seconds).abs() <= 75
+  is_on_time = expected.is_exact and expected.is_about(seconds)
   if is_on_time and (stop.step is not none or is_before_twin or expected.is_kept) { points += 1.0 }
 
   // This has a limit, so that a zone with a broken head is still found.

@@ -279,3 +279,25 @@ test "a small zone's sound run is kept, though most of the runs near it are heav
   yard = Yard { valves: valves([(5, 5), (5, 5), (4, 8), (4, 5)]), pause: 0, second: 1, extra: 25 }
   yard.expect_understood(yard.mornings())
 }
+
+test "a short run that breaks to a long neighbor's draw isn't given its twin's water" {
+  yard = each(
+    Yard {
+      valves: valves([(4, 3), (29, 5), (4, 3), (15, 3)]),
+      pause: 0,
+      second: 0,
+      broken: 2,
+      extra: 64,
+      heavy_days: 1,
+    },
+    Yard {
+      valves: valves([(20, 11), (4, 6), (24, 6)]),
+      pause: 1,
+      second: 56,
+      broken: 1,
+      extra: 81,
+    },
+    Yard { valves: valves([(29, 9), (4, 6), (29, 6)]), pause: 0, second: 4, broken: 1, extra: 49 },
+  )
+  yard.expect_understood(yard.mornings())
+}
