@@ -47,11 +47,11 @@ A zone that has missed two or more since its last run, listed or not, gets a war
 badge. A zone that waters alone, or a whole timer that stops, can't be told from rain days.
 
 **Sticking valves.** A run-on is 30 or more minutes in a row, straight after a minute with a zone's
-water. Each has a reading, no zone's water, and at least 1 gal (or 4 L) of other use. Its flow is the
-lower median of those amounts, and its water is their sum, with no minute counted above that flow.
-It belongs to the zone whose normal draw is nearest that flow, of those that it's within 15% of and
-that had water in the six hours before. A tie goes to the timetable's first. If there's no such
-zone, or the meter is too coarse, nothing is said.
+water. Each has a reading, no zone's water, and at least 1 gal (or 4 L) of other use. Its flow is
+the lower median of those amounts, and its water is their sum, with no minute counted above that
+flow. It belongs to the zone whose normal draw is nearest that flow, of those that it's within 15%
+of and that had water in the six hours before. A tie goes to the timetable's first. If there's no
+such zone, or the meter is too coarse, nothing is said.
 
 A zone that runs on after two or more of its runs gets a "Sticking" badge, and a warning that adds
 up its run-ons. One odd run flags no zone, so that gets a note, such as `Side kept running 1 time`.
@@ -123,8 +123,8 @@ numbers and words that the chart is drawn from. Finding the runs and their draws
   layers of the leak and of other use never are, nor is a zone's while it's exempt or has no run.
   Which minutes a row forbids is only tested.
 - **Warnings.** The findings warn of a zone's draw, by name and in the right direction, just when
-  its trend is flagged, of a stop just when the zone has stopped, and of a leak just when a night has
-  one. A card is given a badge in just the same cases. The findings begin with a warning of the
+  its trend is flagged, of a stop just when the zone has stopped, and of a leak just when a night
+  has one. A card is given a badge in just the same cases. The findings begin with a warning of the
   meter just when it's too coarse. They warn of the times just when a zone broke them, and of the
   budget just when a week is over. With any warning, they never say that nothing is flagged. Their
   figures, dates and advice, and the zones named for forbidden watering, are only tested.
@@ -158,8 +158,8 @@ that the readings are in order, and that the runs are in order and don't overlap
   Each is tried alone, and those that happen once come after at least four ordinary runs.
 - Stops. In those 40 homes, a zone that's turned off or dies is named with its true date and count,
   and no sound zone is called stopped, with rain days or with gaps anywhere in the watering.
-- Sticking valves. In those 40 homes, a valve that stays open for five hours is told each time, under
-  its own zone, and is flagged the second time. Their sound valves get no run-on.
+- Sticking valves. In those 40 homes, a valve that stays open for five hours is told each time,
+  under its own zone, and is flagged the second time. Their sound valves get no run-on.
 - Showers. Where three zones end or start at shower time and two have the same draw, no shower is
   taken for a run in 40 made-up homes. Of 100 varied homes that water at that hour, none gets a
   false drop and 16 get a false jump. Larger trials gave a false drop in 1 or 2 homes in 100.
