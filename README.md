@@ -85,7 +85,9 @@ zones may water at any time.
 ## What's proved
 
 The proofs start from the readings and from the runs that were found in them. They end at the
-numbers and words that the chart is drawn from. Finding the runs and their draws is only tested.
+numbers and words that the chart is drawn from. Finding the runs, their draws and each zone's normal
+draw is only tested. So if a run is missed or misread, every rule below still holds, but a warning
+can be false or missing. REVIEWS.md has such cases.
 
 - **Layers.** Each reading is divided into layers that add up to exactly that reading, and none is
   negative.
@@ -94,43 +96,41 @@ numbers and words that the chart is drawn from. Finding the runs and their draws
   or a nineteenth of the draw, whichever is more. No water is other use until each run has its draw.
 - **Trends.** A zone's trend holds the draws of all its own runs and no others, and its normal draw
   is one of them. It's flagged only if two or more in a row are unusual, and it always is if two in
-  a row are too high, or too low. A change of under 15% from normal is never unusual, and one of
-  both 15% and a gallon a minute always is. Which draw is the normal one is only tested.
-- **Nights.** A night is judged just if it has four hours of readings, one of them outside the runs.
-  If the meter moved in all of its readings, it has a leak. It has none if the meter stood still
-  for over 15 minutes, or for over one and a half times the wait for a tick at the flow of the
-  quietest hour. Otherwise its leak is that flow. src/overnight.stet states the rule.
+  a row are too high, or too low. A change of under 15% from normal is never unusual. One of 15% or
+  more is proved to be unusual only if it's also at least a gallon a minute.
+- **Nights.** A night is judged just when it has four hours of readings, with an hour of them outside
+  the runs. A judged night has no leak if the meter stood still for over 15 minutes, or for over one
+  and a half times the wait for a tick at the flow of its quietest hour. Otherwise its leak is that
+  flow, so it always has one if the meter moved in every reading. src/overnight.stet states the rule.
 - **Leaks.** No water is drawn as a leak unless some night has one, and none is in a night that was
   judged to have stopped. A leaking night has its leak in each minute that shows that much. No
-  minute has more than the worst night's leak and one tick of the meter, and no stretch has more
-  than that leak lets out in that time and 15 minutes more. How far a leak is followed into the day
-  is only tested.
+  minute's leak is more than the worst night's flow plus one tick of the meter. Over any stretch,
+  it's at most 15 minutes ahead of that flow. How far a leak is followed into the day is only tested.
 - **Stops.** A zone has stopped just when two or more waterings since its last run list it, have a
   run of another of their zones, and have a reading in every minute. So it never has if no other
   zone has run since. Finding the waterings, and which minutes they took, is only tested.
-- **Run-ons.** Unless the meter is too coarse, the run-ons are just those that the layers have by
-  the rule above, each with its zone, start, minutes, flow and water. Every minute of one has a
-  reading. Each zone that has any is named in the findings, with their count, and it's then never
-  said that nothing is flagged. That's a warning, and the card's last badge is "Sticking", just when
-  one of the zone's runs starts between two of its run-ons. So one run-on, or one run, never flags
-  it. The totals and the date in those words, and their place among the findings, are only tested.
+- **Run-ons.** Unless the meter is too coarse, the run-ons are just those that the rule in "Sticking
+  valves" finds in the layers, and every minute of one has a reading. A zone that has any is named
+  in the findings, with their count, and "Nothing is flagged" is left out. The zone gets a warning
+  and the "Sticking" badge just when one of its runs starts between two of its run-ons. So one
+  run-on is never enough, but a valve that sticks once, right through its own next run, can be.
 - **Weeks.** Each reading is in just one week, whose layers add up to exactly its readings. A week
   is "Over" just when they exceed the budget in force on its Monday. It's "Within" only if each of
   its minutes has a reading, and no gap was found in an hour that repeats. Finding such a gap is
   only tested.
 - **Forbidden watering.** Unless the meter is too coarse, a zone breaks the limits on just the dates
-  when its layer has water in two or more forbidden minutes, and only that water is counted. So the
-  layers of the leak and of other use never are, nor is a zone's while it's exempt or has no run.
-  Which minutes a row forbids is only tested.
-- **Warnings.** The findings warn of a zone's draw, by name and in the right direction, just when
-  its trend is flagged, of a stop just when the zone has stopped, and of a leak just when a night
-  has one. A card is given a badge in just the same cases. The findings begin with a warning of the
-  meter just when it's too coarse. They warn of the times just when a zone broke them, and of the
-  budget just when a week is over. With any warning, they never say that nothing is flagged. Their
-  figures, dates and advice, and the zones named for forbidden watering, are only tested.
+  when its layer has water in two or more forbidden minutes, and only that water is counted. An
+  exempt zone, the leak and other use never count, so nor does a stuck valve's run-on. Which minutes
+  a row forbids is only tested.
+- **Warnings.** The findings warn of each of these just when the rules above find it: a zone's jump
+  or drop, by name and in the right direction, a stopped zone, a leak, forbidden watering and a week
+  over budget. They begin with a warning of the meter just when it's too coarse. With any warning,
+  they never say that nothing is flagged. A card gets a badge just when it has a jump or drop, a
+  stop, a sticking valve or a leak. The findings' amounts, dates and advice are only tested. So are
+  the order of the rest, the zones named for forbidden watering, and which way a badge's arrow points.
 
-Two things that the proofs rely on are checked on every run, which would stop if one were false:
-that the readings are in order, and that the runs are in order and don't overlap.
+The proofs rely on two things that the program checks each time it's used, and it stops if either is
+false: the readings are in order, and the runs are in order and don't overlap.
 
 ## What's only tested
 
