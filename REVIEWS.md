@@ -98,3 +98,82 @@ the usual yard, unless another is given.
 - **Other gaps that README.md names** are as it says. A first zone of 40 minutes that's turned off,
   before another of 40, gets that one called stopped. Twins with wrong minutes swap water. A shower
   over a short run on two days raises a jump. A night hour that's pasted twice is counted twice.
+
+## 2027-01-09, second review, at e465b0b
+
+Four more bugs were found. The code is the same as in the first review, so its six are still open.
+
+**Tried.** Some 10,000 made-up homes from a new simulator: cycle and soak, zones on different days,
+weekly watering, up to 16 zones, starts that drift or cross midnight, clocks 13 hours off, surges,
+files that begin or end in a run, and a gap at the same time each day. Most kinds were also tried
+with a jump, a drop, a leak and like draws. Then converted units, ten years of readings, the night
+when clocks go back, odd cells in the readings and the limits, and outputs that can't be written.
+None gave a panic or lost a file. One chart with limits, a gap and long names was looked at.
+
+### Bugs, worst first
+
+The cases have the first review's terms and defaults: 14 days from 2026-07-06, and 0.3 gal at noon.
+
+1. **A burst is called normal, and the zone's sound runs are lost.** Front 20 × 12 at 05:00 on `odd`
+   days, and Back 15 × 8 at 05:20 on Mon Wed Fri. From Jul 13 Back draws 20 gal/min.
+   - Right: "Back jumped 150%", with 6 runs and 1,260 gal. It had three sound runs first, on time
+     and on a fine meter. A smaller break, to 15 gal/min, is flagged.
+   - Got: "Nothing is flagged", with no note. Back is "Normally 20 gal/min, 3 runs", with 900 gal.
+     Its first three runs are other use. It's the same at 17 or 24 gal/min, and with 28 days of
+     readings. NOTES.md's rule on lone runs doesn't excuse it, since 8 is the usual draw.
+
+2. **A leak that ends soon after the watering gets sound zones flagged.** The usual yard. From
+   Jul 12 a toilet runs at 2 gal/min each night, from 22:00 to 07:00.
+   - Right: only the leak, as when it runs until 08:00. No zone's draw changed, and the chart's own
+     layers give the zones 12, 8 and 5 gal/min throughout.
+   - Got: the leak, and "look for a broken head" for every zone: "Front jumped 17%", "Back jumped
+     25%" and "Side jumped 40%". Their 630 gal "extra" are counted in the leak too.
+   - If Back really drops to 6 gal/min from Jul 13, it's the one zone that isn't flagged.
+   - One leak is enough. At 2 gal/min from Jul 16 04:00 to Jul 17 07:00, all three "jumped for a
+     while".
+
+3. **A whole-gallon meter's amounts, converted to whole liters, give false flags and hide true ones.**
+   Front 20 × 12.4, Back 15 × 8.5 and Side 10 × 5.5. Each minute's gallons are multiplied by 3.78541
+   and rounded, in the column `liters`. From Jul 13 Back draws 12.5.
+   - Right: "Back jumped 47%", as in gallons or in tenths of a liter. README.md allows converted
+     amounts and steps of a gallon.
+   - Got: "Back hasn't run since Jul 12… look for a dead valve", and Side isn't found. Front has
+     18,130 L (truly 13,140). Nothing says that the meter is too coarse.
+   - With no break, and the running total rounded in `total_liters`: "Back jumped 50% for a while",
+     and Front has 5,743 L.
+   - Of 200 varied homes, 22 got wrong findings in `liters` and 19 in `total_liters`. None did in
+     gallons or in tenths of a liter.
+
+4. **A year with long drip runs and a cooler takes nine minutes.** 365 days of Trees 240 × 2.5 and
+   Beds 240 × 3.5, daily at 20:00. A cooler draws 0.5 gal/min for two minutes in every six, from
+   00:02 on, day and night.
+   - Right: seconds. Without the cooler it takes 0.2 s, and the usual yard with such a cooler 3 s.
+   - Got: 544 s with the release build, though the findings are right. A month takes over 30 s.
+
+The first review's bug 1 is wider than it says. Where each zone ran for half, once or twice the
+timetable's minutes, over a tenth of the water went astray in 22 of 150 homes.
+
+### For the owner to decide
+
+Each of these follows the ticket, README.md or NOTES.md, but could hurt. All were seen. They're in
+the usual yard, unless another is given.
+
+- **Should a valve that's stuck open for good be called dead?** Side never closes after its run on
+  Jul 13. The leak is told, but the first warning is "Side hasn't run since Jul 13… look for a dead
+  valve", and nothing says that it's sticking.
+- **Should one late reading hide a night's leak?** With a leak of 1 gal/min from Jul 13, the dial's
+  total is a minute late once each night, so one minute has 0 and the next 2. Some 10,000 gal are
+  lost, and "Nothing is flagged… The flow stopped on every night that could be checked".
+- **Should a leak be looked for when the sprinklers take over five hours of the night?** Three zones
+  run from 00:30 to 05:50, and that leak starts on Jul 13. No minute is dry for a week, yet "Nothing
+  is flagged… No night had enough readings", though none is missing.
+- **Should "every third day" be written as `daily`?** README.md says so. Back runs every third day,
+  after a daily Front. If the readings end two days after its last run, it "missed 2 waterings.
+  Unless it was turned off, look for a dead valve".
+- **Should a blocked head be called normal?** Back runs twice at 8 gal/min, and at 5 from then on:
+  "Back jumped 60% for a while… It's back to normal: a head was mended".
+- **Should two programs that run at once be noticed?** Drip 120 × 1.5 starts at 04:00 on Mon Tue Thu
+  Fri, and runs through the others: "Back dropped 16%" and "Side dropped 23%". Only NOTES.md says
+  that one zone runs at a time.
+- **Should "No broken limit was found" be said when no limit applied?** It is, with "Weeks read in
+  full: 2 of 2", when the limits' only row has 2027 by mistake for 2026.
