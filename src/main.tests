@@ -683,3 +683,66 @@ test "run-ons are told in liters too" with scenarios {
         + "That used 1,800 L in 90 min, last on Jul 17."
   })
 }
+
+// A steady flow, from this many minutes after the start of July 6.
+data Pour { from: Int, minutes: Int, gallons: F64 }
+
+// These flows in turn, from `start` minutes after midnight on each of these days.
+fn on_days(days: [Int], start: Int, stretches: [(Int, F64)]) -> List<Pour> {
+  var pours = List<Pour>()
+  for day in days {
+    var from = day * clock.minutes_per_day + start
+    for (minutes, gallons) in stretches {
+      pours.push(Pour { from, minutes, gallons })
+      from += minutes
+    }
+  }
+
+  pours
+}
+
+fn days_in(from: Int, to: Int) -> List<Int> { List.filled_by(to - from, day => from + day) }
+
+// Two weeks of these flows and 0.3 gallons at noon, on a meter that counts `tick` thousandths. Only
+// the minutes around noon are read, and those of each day that are in one of the `spans`.
+fn two_weeks(pours: [Pour], spans: [(Int, Int)], tick: Int = 1) -> Text {
+  first = clock.parse("2026-07-06 00:00") else panic("that's a time")
+  var water = List.filled(15 * clock.minutes_per_day, 0)
+  for pour in pours + on_days(days_in(0, 14), 720, [(1, 0.3)]) {
+    amount = (pour.gallons * 1000.0).round().to_int() else panic("a test's flows are small")
+    for minute in pour.from..pour.from + pour.minutes { water[minute] += amount }
+  }
+
+  var text = "time,gallons\n", dial = 0
+  for minute, amount in water[..14 * clock.minutes_per_day] {
+    shown = (dial + amount) / tick * tick - dial / tick * tick
+    dial += amount
+    if (spans + [(715, 726)]).any(((from, to)) => from <= clock.minute_of_day(minute) < to) {
+      text.add("{clock.format(first + minute)},{F64(shown) / 1000.0}\n")
+    }
+  }
+
+  text
+}
+
+// What the chart's legend gives for this source.
+fn Charted.total(self, name: Str) -> Text {
+  texts = texts_in(@picture, "</text>")
+  texts[1 + (texts.find(name) else panic("the legend has each source"))]
+}
+
+test "a zone that had company only after it burst keeps its sound runs" with scenarios {
+  pours = on_days([1, 3, 5, 7, 9, 11, 13], 300, [(20, 12.0)])
+    + on_days([0, 2, 4], 320, [(15, 8.0)])
+    + on_days([7, 9, 11], 320, [(15, 20.0)])
+  with_tool(() => {
+    found = charted(two_weeks(pours, [(240, 420)]), "Front,odd,05:00,20\nBack,Mon Wed Fri,05:20,15")
+    expect found.titles() == ["Back jumped 150%: look for a broken head"]
+    expect found.findings[0].ends_with(
+      "It drew 20 gal/min on 3 runs since Jul 13, against its normal 8 gal/min. "
+        + "That's 540 gal extra."
+    )
+    expect found.picture.contains("Normally 8 gal/min, 6 runs")
+    expect found.total("Back") == "1,260 gal"
+  })
+}
