@@ -144,3 +144,31 @@ test "a valve that sticks for five hours is told each time, and flagged the seco
     expect shown.is_sticking(other) == (other == zone and days.size == 2)
   }
 }
+
+// Whether the zone's normal draw is within a tenth of what its valve drew while it was sound.
+fn knows_normal_draw(home: Home, found: Outcome, zone: Size) -> Bool {
+  sound = home.valves[zone].flow * home.unit.per_gallon / 1000
+  found.shown.zones[zone].trend is some(trend) and (trend.normal - sound).abs() * 10 <= sound
+}
+
+// The day of the valve's run that comes after so many others.
+fn day_of_run(valve: Valve, earlier_runs: Size) -> Int {
+  List.filled_by(28, day => day).filter(day => valve.runs_on(day))[earlier_runs]
+}
+
+test "a burst never becomes a zone's normal draw, whichever days it and its neighbors water on" {
+  drawn = home_of(each(0..60))
+
+  // The timer's clock may be off, but not onto another day.
+  home = Home { ..drawn, days: 21, guess_percent: 100, timer_late: -drawn.timer_late.abs() }
+  var rng = random.stream(home.seed, 3)
+  valves = home.valves.map(valve => {
+    Valve { ..valve, days: ["daily", "odd", "even", "Mon Wed Fri", "Tue Sat"][rng.below(5)] }
+  })
+
+  zone = home.seed % valves.size
+  change = Change { zone, day: day_of_run(valves[zone], each(2, 4)), percent: each(150, 230, 400) }
+  found = Home { ..home, valves, change }.outcome()
+  expect found.flags() == ["Zone {zone} high"]
+  expect knows_normal_draw(home, found, zone)
+}

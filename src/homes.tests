@@ -6,8 +6,13 @@ import ./meter { Meter, Reading, Unit }
 import ./report { Report }
 import ./timetable
 
-// Flows are in thousandths of a gallon a minute.
-pub data Valve { minutes: Int, flow: Int }
+// Flows are in thousandths of a gallon a minute. `days` are as in the timetable.
+pub data Valve { minutes: Int, flow: Int, days: Text = "daily" }
+
+pub fn Valve.runs_on(self, day: Int) -> Bool {
+  listed = timetable.parse_days(@days) else panic("a test's days can be read")
+  listed.include(clock.date(day * clock.minutes_per_day))
+}
 
 // From this day on, the zone draws this much of what it did.
 pub data Change { zone: Size, day: Int, percent: Int }
@@ -135,6 +140,7 @@ fn Home.watering(self, day: Int, edit rng: Rng) -> List<Use> {
   length_percent = set_percent + rng.between(-@weather_percent, @weather_percent)
   var uses = List<Use>(), start = day * 86_400 + @start
   for zone, valve in @valves {
+    if not valve.runs_on(day) { continue }
     percent = if @change is some(change) and change.zone == zone and day >= change.day {
       change.percent
     } else {
@@ -203,15 +209,15 @@ fn Home.other_layer(self) -> Size { @valves.size + (@second_program?.valves.size
 fn waking_second(edit rng: Rng) -> Second { rng.between(6 * 3600, 23 * 3600) }
 
 fn Home.timetable_csv(self) -> Text {
-  var lines = @valves.map(valve => (@start, valve.minutes))
+  var lines = @valves.map(valve => (@start, valve))
   if @second_program is some(second) {
-    lines.append(second.valves.map(valve => (second.start, valve.minutes)))
+    lines.append(second.valves.map(valve => (second.start, valve)))
   }
 
   var text = "zone,days,start,minutes\n"
-  for zone, (true_start, minutes) in lines {
+  for zone, (true_start, valve) in lines {
     start = clock.format_time_of_day(true_start / 60 - @timer_late)
-    text.add("Zone {zone},daily,{start},{(minutes * @guess_percent + 50) / 100}\n")
+    text.add("Zone {zone},{valve.days},{start},{(valve.minutes * @guess_percent + 50) / 100}\n")
   }
 
   text
