@@ -26,6 +26,7 @@
 11. Other use, a leak or an exempt zone is never counted as forbidden watering.
 12. Every run-on that belongs to a zone is told in the findings.
 13. Run-ons change no layer, and a minute with no reading is never part of one.
+14. A burst doesn't become a zone's normal draw.
 
 ## Other rules
 - Household use and other use are one layer, "Household and other use".
@@ -49,13 +50,16 @@
   like clockwork. A zone that's never learned is reported, and its water is other use.
 - A flow of up to 5 gal/min that could be indoor use, at either end of a watering, has to repeat
   like clockwork too, unless it comes with three in four of the neighboring zone's runs. So a zone
-  that drops that low may need a third such run before it's flagged.
+  that drops that low may need a third such run before it's flagged. A zone's first two runs are
+  enough, if they're alike and a heavier third keeps time with them.
 - A zone is known by its first five runs, so that it keeps its own water when a neighbor stops.
 - A zone that usually runs beside another isn't given a lone run with under half of its usual draw.
+  If it repeated a lighter draw before it first drew that much, the lighter one is its usual draw.
 - A run that's off the timetable counts if it's within 6% of just one zone's draw, is from half to
   twice as long as usual, and is too large for indoor use or follows straight on from such a run.
 - A zone's normal draw is the first level that it holds for two runs, or for three if most runs are
-  lighter. On a coarse meter, an unusual draw also has to be a whole tick away from normal.
+  lighter. But if two or more runs came before that level, and each drew at most two thirds of it,
+  it's their middle draw. On a coarse meter, an unusual draw is also a whole tick away from normal.
 - A zone shows only its latest jump or drop. After two more runs, if the last is normal, it's
   called past.
 - A stopped zone's warning comes after those of jumps and drops. Its badge is under theirs.

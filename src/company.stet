@@ -1,6 +1,7 @@
 // Which matches are vouched for by the ones beside them. Valves hand over to each other, so a match
 // that touches a zone's run is usually the next zone's. But so does a shower at the same hour.
 import ./flow { Flow }
+import ./habits
 import ./matching { Match, longest_handover }
 import ./meter { Unit }
 import ./numbers { median }
@@ -9,7 +10,7 @@ import ./numbers { median }
 const largest_shower = 5
 
 // The lines of the timetable whose valves are as small as a shower, and what each line usually
-// draws when it runs beside another.
+// draws when it runs beside another, or drew before it burst.
 pub type Company { small_entries: Set<Size>, draws: Map<Size, Int> }
 
 // The stretches of a round's matches that hand over to each other.
@@ -53,8 +54,26 @@ pub fn Company.of(flow: Flow, rounds: [List<Match>]) -> Company {
     if count * 4 >= runs[neighbor] * 3 { entry } else { none }
   })
 
-  usual = draws.map((entry, all) => (entry, median(all) else panic("a line is added with a draw")))
+  by_entry = rounds.flat_map(round => round).group_by(found => found.slot.entry)
+  usual = draws.map((entry, all) => {
+    draw = median(all) else panic("a line is added with a draw")
+    (entry, draw_before(draw, by_entry[entry], flow.unit) else draw)
+  })
+
   Company { small_entries: Set.of(small_entries), draws: Map.of_pairs(usual) }
+}
+
+// The lighter draw that a line repeated before it first came near to this one. Its runs beside
+// another may all have come after a burst, if the two water on different days.
+fn draw_before(draw: Int, own: [Match], unit: Unit) -> Int? {
+  first = try own.find_where(found => found.draw > draw or habits.is_alike(found.draw, draw))
+  for turn in 1..first {
+    (before, found) = (own[turn - 1], own[turn])
+    is_valve = habits.keeps_time(before, found) or not could_be_indoors([found], unit)
+    if is_valve and habits.is_alike(before.draw, found.draw) { return found.draw }
+  }
+
+  none
 }
 
 // Whether the match may be a shower that came just before the valves or just after them.

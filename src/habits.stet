@@ -20,6 +20,8 @@ pub type Habits {
 // large for indoor use.
 data Sighting { found: Match, could_be_indoors: Bool, is_in_watering: Bool, waited: Int, blur: Int }
 
+const least_steadiness = 1.0 / 3.0
+
 // `planned` are all the slots for which there are readings.
 pub fn learn(flow: Flow, planned: [Slot], rounds: [List<Match>]) -> Habits {
   beside = Company.of(flow, rounds)
@@ -31,10 +33,12 @@ pub fn learn(flow: Flow, planned: [Slot], rounds: [List<Match>]) -> Habits {
   kinds = seen.group_by(sighting => (sighting.found.slot.entry, sighting.is_in_watering))
   for (entry, _), repeats in kinds {
     chances = planned.count(slot => slot.entry == entry)
+    sound = before_early_burst(seen.filter(sighting => sighting.found.slot.entry == entry))
     var believed = List<Match>()
     for index, sighting in repeats {
       neighbors = repeats[max(index - 2, 0)..index] + repeats[index + 1..].first_items(2)
-      if is_believed(sighting, neighbors.map(neighbor => neighbor.found), chances) {
+      if sound.has(sighting.found)
+          or is_believed(sighting, neighbors.map(neighbor => neighbor.found), chances) {
         believed.push(sighting.found)
       }
     }
@@ -70,10 +74,22 @@ fn sightings(flow: Flow, beside: Company, round: [Match]) -> List<Sighting> {
   seen
 }
 
+// A small zone that bursts after two runs never shows its sound draw a third time. So a line's
+// first two matches are believed if they're alike, and a heavier third keeps time with them.
+fn before_early_burst(own: [Sighting]) -> List<Match> {
+  [first, second, third] = own.first_items(3).map(sighting => sighting.found) else return []
+  is_sound = is_alike(first.draw, second.draw)
+    and third.draw > second.draw
+    and keeps_time(first, second)
+    and keeps_time(second, third, own[2].blur)
+    and min(first.steadiness, second.steadiness) >= least_steadiness
+  if is_sound { [first, second] } else { [] }
+}
+
 // Less is asked if the readings are so short that the run had few chances to repeat.
 fn is_believed(sighting: Sighting, neighbors: [Match], chances: Int) -> Bool {
   found = sighting.found
-  if found.steadiness < 1.0 / 3.0 { return false }
+  if found.steadiness < least_steadiness { return false }
   alike = neighbors.filter(other => is_alike(found.draw, other.draw))
   if sighting.could_be_indoors {
     witnesses =
@@ -84,10 +100,10 @@ fn is_believed(sighting: Sighting, neighbors: [Match], chances: Int) -> Bool {
   }
 }
 
-fn is_alike(draw: Int, usual: Int) -> Bool { (draw - usual).abs() * 100 <= 15 * usual }
+pub fn is_alike(draw: Int, usual: Int) -> Bool { (draw - usual).abs() * 100 <= 15 * usual }
 
 // Allows for a clock that drifts by half a minute a day.
-fn keeps_time(a: Match, b: Match, blur: Int = 0) -> Bool {
+pub fn keeps_time(a: Match, b: Match, blur: Int = 0) -> Bool {
   drift = min((a.start - b.start).abs() / 86_400 * 30, 5 * 60)
   (a.lateness() - b.lateness()).abs() <= 90 + drift
     and (a.seconds() - b.seconds()).abs() <= 60 + blur

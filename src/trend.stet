@@ -64,13 +64,17 @@ fn direction_of(draw: Size, normal: Size, margin: Size) -> Direction? {
 
 // The first level that the zone holds for two runs. The median of all its runs would call a broken
 // head normal, once it had been broken for half of them. Other use can only make a run look
-// heavier, so a level that's above most of the runs has to hold for three.
+// heavier, so a level that's above most of the runs has to hold for three. One that comes after
+// two or more runs that were all far lighter is a burst, even if other use made those differ.
 fn normal_draw(draws: [Size]) -> Size {
   for run, level in draws {
     is_heavy = draws.count(draw => draw < level and not is_close(draw, level)) * 2 > draws.size
     needed = if is_heavy { 3 } else { 2 }
     if draws[run..].first_items(needed).count(draw => is_close(draw, level)) == needed {
-      return middle(draws.filter(draw => is_close(draw, level)))
+      is_burst = run >= 2 and draws[..run].all(draw => draw * 3 <= level * 2)
+      return middle(
+        if is_burst { draws[..run] } else { draws.filter(draw => is_close(draw, level)) }
+      )
     }
   }
 
