@@ -1,14 +1,7 @@
 # Notes
 
 ## Open questions about the spec
-1. Should a single run-on flag its zone? The ticket asks to hear of every one and to flag the zone,
-   but rule 4 says that one odd run never does. Both are kept: it's told in a note, with no badge,
-   and "Nothing is flagged" is left out. Run-ons after any two of the zone's runs flag it, even if
-   those aren't in a row.
-2. Is one mend to the layers acceptable, though the ticket says that none changes? A short zone that
-   broke to a long neighbor's draw could be given the water of its other neighbor, if that had its
-   old draw and the pause was a few seconds or none. That hid the broken head, against rule 7. The
-   layers differ only where the old reading gave such a watering the wrong run times.
+None.
 
 ## Rules that must always hold
 1. In every minute, the colored layers add up to what my meter measured.
@@ -65,6 +58,8 @@
 - A stopped zone's warning comes after those of jumps and drops. Its badge is under theirs.
 - A sticking valve's warning comes after those of stopped zones, and its badge is under any other.
   It's never called past. The notes of run-ons that flag no zone come before the other notes.
+- A single run-on is a note, with no badge, as the owner chose. Run-ons after any two of a zone's
+  runs flag it, even if those aren't in a row.
 - A run-on lasts for as long as its minutes qualify. A flow that's exactly 15% off is within 15%,
   and water exactly six hours before its first minute counts. All of that is by the meter's clock.
 - Another zone's run can cut one valve's running on into two run-ons. Both are told, but they don't
