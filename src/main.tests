@@ -746,3 +746,50 @@ test "a zone that had company only after it burst keeps its sound runs" with sce
     expect found.total("Back") == "1,260 gal"
   })
 }
+
+const usual_yard = "Front,daily,05:00,20\nBack,daily,05:20,15\nSide,daily,05:35,10"
+const usual_round: List<(Int, F64)> = [(20, 12.0), (15, 8.0), (10, 5.0)]
+
+// The same readings, as the running total on the dial.
+fn as_totals(readings: Str) -> Text {
+  var text = "time,total_gallons\n", dial = 0.0
+  for line in readings.lines()[1..] {
+    (time, amount) = line.cut(',')
+    text.add("{time},{dial.to_fixed(1)}\n")
+    dial += amount?.to_float() else panic("each row has an amount")
+  }
+
+  text
+}
+
+test "a dial that's a minute late each night doesn't hide a leak" with scenarios {
+  pours = on_days(days_in(0, 14), 300, usual_round)
+    + on_days(days_in(10, 14), 0, [(100, 1.0), (1, 0.0), (1, 2.0), (1338, 1.0)])
+  with_tool(() => {
+    found = charted(as_totals(two_weeks(pours, [(0, 1440)])), usual_yard)
+    expect found.titles() == ["Flow never stopped on 4 nights: look for a leak"]
+    expect found.findings[0].contains("first on Jul 16 and last on Jul 19, 2026, at 1 gal/min.")
+  })
+}
+
+test "a dry minute is late only after five wet ones, and before half again as much" with scenarios {
+  odd_minutes: List<List<F64>> = [
+    [0.0, 2.0],
+    [0.0, 1.5],
+    [0.0, 1.49],
+    [0.0, 0.0, 3.0],
+    [0.0, 2.0, 1.0, 1.0, 1.0, 0.0, 2.0],
+    [0.0, 2.0, 1.0, 1.0, 1.0, 1.0, 0.0, 2.0],
+  ]
+  var pours = List<Pour>()
+  for day, odd in odd_minutes {
+    pours.append(on_days([day], 0, [(100, 1.0)] + once_each(odd) + [(320 - odd.size, 1.0)]))
+  }
+
+  with_tool(() => {
+    expect charted(two_weeks(pours, [(0, 430)]), "Front,Sun,20:00,20").findings[0].starts_with(
+      "Flow never stopped on 3 nights: look for a leak. "
+        + "It ran all night first on Jul 6 and last on Jul 11, 2026"
+    )
+  })
+}
