@@ -121,3 +121,36 @@ test "a leak that's slower by day isn't made up from the household's water" {
   day = repeated(10, [(90, 0.4), (1, 2.0)])
   expect leaked([(360, 0.5)] + day + [(1, 0.01)]).all(amount => amount <= 510)
 }
+
+// In hundredths of a gallon a minute.
+type LeakFlow = Int where 1 <= it <= 500
+
+// A leak from 20:00 to 10:00, in two days on a fine meter. The dial is a minute late at `late_at`.
+fn with_late_dial(flow: LeakFlow, late_at: Int) -> List<Reading> {
+  stretches = [(1, 0.001), (1199, 0.0), (840, F64(flow) / 100.0), (840, 0.0)]
+  var readings = meter_of(stretches).readings
+  readings[late_at + 1].amount += readings[late_at].amount
+  readings[late_at].amount = 0
+  readings
+}
+
+test "one late reading, by night or by day, hides neither a leak nor the rest of it" (
+  flow: LeakFlow,
+  minute: u16,
+) {
+  late_at = each(1205 + Int(minute) % 833, 1439, 1440, 1442, 1799, 1800)
+  readings = with_late_dial(flow, late_at)
+  found = nights(readings, readings.map(_ => false))
+  expect found.map(night => night.leak > 0) == [false, true]
+  for at, amount in amounts(readings, found) {
+    expect (amount > 0) == (1200 <= at < 2040 and at != late_at)
+  }
+}
+
+test "a dry minute isn't late unless the five before it and the one after have readings" {
+  var readings = with_late_dial(100, late_at: 1500)
+  missing = each(1494, 1495, 1497, 1499, 1501, 1502)
+  readings[1502].amount *= 2  // Whichever reading follows the dry one is large enough.
+  _ = readings.remove(missing)
+  expect (nights(readings, readings.map(_ => false))[1].leak > 0) == (missing is 1494 | 1502)
+}
