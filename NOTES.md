@@ -10,7 +10,7 @@ None.
 4. One odd run never gets a zone flagged. It takes more than one.
 5. My zones are recognized even when the timer's clock is off.
 6. I'm told about flow that never stops overnight, and not about a leak on a night when my meter
-   shows that it stopped.
+   shows that it stopped. One late reading is no stop, and doesn't hide a leak.
 7. A pause between my valves doesn't hide a broken head, or move the blame to another zone.
 8. I'm never told that nothing is flagged when my meter is too coarse to tell, or a zone has stopped.
 9. One missed watering, a rain day or missing readings never get a zone called stopped.
@@ -78,6 +78,8 @@ None.
   A night's dry spell is a stop if it's over 15 minutes, or over one and a half times the wait
   between ticks at the flow of its quietest hour. By day, a leak ends after three such waits.
   A missing minute ends a dry spell, since it may have had a tick.
+- A late minute's water stays in the next reading. Up to a tick of it is drawn as the leak, and the
+  rest as other use. The six minutes that make it late may be outside the night.
 - A meter that's too coarse is read like any other. Its warning comes first, and if no night has a
   leak, ends with what "Nothing is flagged" says of the nights.
 - Amounts that are whole ticks but for their rounding are evened out to find the runs, if the tick

@@ -40,6 +40,11 @@ are that far below it. A night is flagged when the flow never stops from midnigh
 Minutes that read 0 are a stop, unless they're just the wait between the meter's ticks. A tick is
 taken to be the smallest amount above zero in any minute of the readings.
 
+For leaks only, by night or day, a minute that reads 0 is late, and no stop, if each of the five
+minutes before it reads above zero, and the one after it reads at least one and a half times the one
+before. All six need readings, and none is altered. A reading that's two minutes late can still hide
+a leak.
+
 **Stopped zones.** A watering is a sequence of the timetable's runs with no more than 30 minutes
 between them. A zone misses one that lists it if another zone's run is found in it, and none of its
 own. It doesn't count if no zone ran, or if any minute of it, by the timer's clock, has no reading.
@@ -100,8 +105,9 @@ can be false or missing. REVIEWS.md has such cases.
   more is proved to be unusual only if it's also at least a gallon a minute.
 - **Nights.** A night is judged just when it has four hours of readings, with an hour of them outside
   the runs. A judged night has no leak if the meter stood still for over 15 minutes, or for over one
-  and a half times the wait for a tick at the flow of its quietest hour. Otherwise its leak is that
-  flow, so it always has one if the meter moved in every reading. src/overnight.stet states the rule.
+  and a half times the wait for a tick at the flow of its quietest hour. A late minute doesn't count.
+  Otherwise its leak is that flow, so it always has one if the meter moved in every reading, or in
+  all but one that's late. src/overnight.stet states the rule.
 - **Leaks.** No water is drawn as a leak unless some night has one, and none is in a night that was
   judged to have stopped. A leaking night has its leak in each minute that shows that much. No
   minute's leak is more than the worst night's flow plus one tick of the meter. Over any stretch,
@@ -167,7 +173,8 @@ false: the readings are in order, and the runs are in order and don't overlap.
   minute, and no other use, every run of four minutes or more is found, with its draw to within 6%
   (or 0.2 gal/min, if all the readings are whole gallons), and only a broken head is flagged.
 - The nights. A steady flow is a leak whatever the meter counts in, if it ticks at least every 15
-  minutes. Bursts of four ticks or more with dry minutes between them never are.
+  minutes. Bursts of four ticks or more with dry minutes between them never are. A leak is followed
+  into the day past a late reading.
 
 ## What one meter can't tell
 

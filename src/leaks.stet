@@ -3,8 +3,8 @@ import ./clock { Minute }
 import ./meter { Reading }
 import ./overnight {
   are_in_order, is_fair_to_nights, worst_leak, can_be_judged, follows_rule, has_verdict,
-  idle_amounts, is_dry, is_judged_rightly, is_night, is_quietest, midnight_before, shows_stop,
-  tick_of,
+  idle_amounts, is_judged_rightly, is_night, is_quietest, is_still, late_marks, midnight_before,
+  shows_stop, tick_of,
 }
 import ./ticks { least_amount }
 
@@ -14,6 +14,9 @@ const least_readings = 4 * 60
 
 // A coarse meter shows a slow leak as a tick every few minutes. After this many, it has stopped.
 const longest_dry_spell = 15
+
+// A dry minute can be a late reading only if the meter moved in this many minutes before it.
+const wet_before_late = 5
 
 // The readings of the night are those in `from..to`. `hourly` is the water of its quietest hour.
 // `leak` is a flow, and is 0 if the flow stopped. `least` is its smallest amount above zero.
@@ -26,6 +29,7 @@ pub fn nights(readings: [Reading], is_watering: [Bool]) -> List<Night> {
   claim follows_rule(result, readings, is_watering)
 
   tick = least_amount(readings)
+  late = late_readings(readings)
   var found = List<Night>(), from = 0
   while from < readings.size {
     invariant 0 <= from <= readings.size
@@ -59,7 +63,8 @@ pub fn nights(readings: [Reading], is_watering: [Bool]) -> List<Night> {
       }
     }
 
-    if judge(readings[from..to], is_watering[from..to], midnight, from, tick) is some(night) {
+    if judge(readings[from..to], is_watering[from..to], late[from..to], midnight, from, tick)
+        is some(night) {
       found.push(night)
     }
 
@@ -84,20 +89,49 @@ proof fn in_order(readings: [Reading]) {
   }
 }
 
+// Whether each reading is dry only because the dial was late, and showed its water in the next.
+fn late_readings(readings: [Reading]) -> List<Bool> {
+  claim result == late_marks(readings)
+
+  List.filled_by(readings.size, at => is_late(readings, at))
+}
+
+fn is_late(readings: [Reading], at: Size) -> Bool {
+  require at < readings.size
+  claim result == overnight.is_late(readings, at)
+
+  if readings[at].amount > 0 or at < wet_before_late or at + 1 == readings.size { return false }
+  for before in at - wet_before_late..at {
+    if readings[before].amount == 0 or readings[before].minute != readings[before + 1].minute - 1 {
+      return false
+    }
+  }
+
+  next = readings[at + 1]
+  next.minute - 1 == readings[at].minute and next.amount * 2 >= readings[at - 1].amount * 3
+}
+
 // `own` are the night's readings, and the first of them is at `from`.
-fn judge(own: [Reading], is_watering: [Bool], midnight: Minute, from: Size, tick: Size) -> Night? {
-  require is_watering.size == own.size
+fn judge(
+  own: [Reading],
+  is_watering: [Bool],
+  late: [Bool],
+  midnight: Minute,
+  from: Size,
+  tick: Size,
+) -> Night? {
+  require is_watering.size == own.size, late.size == own.size
   claim (result is not none) == (own.size >= 240 and is_watering.count(is_on => not is_on) >= 60)
   claim if result is some(night) {
     night.midnight == midnight
       and night.from == from
       and night.to == from + own.size
-      and has_verdict(night, own, is_watering, tick)
+      and has_verdict(night, own, is_watering, late, tick)
   }
 
   if own.size < least_readings { return none }
   hourly = try quietest_hour(own, is_watering)
-  leak = if has_stop(own, hourly, tick) { 0 } else { hourly.ceil_div(60) }
+  leak = if has_stop(own, late, hourly, tick) { 0 } else { hourly.ceil_div(60) }
   Night { midnight, from, to: from + own.size, hourly, leak, least: least_amount(own) }
 }
 
@@ -120,18 +154,19 @@ fn quietest_hour(own: [Reading], is_watering: [Bool]) -> Size? {
 }
 
 // Whether the meter stood still for well over the time that this much an hour takes to move it.
-fn has_stop(own: [Reading], hourly: Size, tick: Size) -> Bool {
-  claim result == shows_stop(own, hourly, tick)
+fn has_stop(own: [Reading], late: [Bool], hourly: Size, tick: Size) -> Bool {
+  require late.size == own.size
+  claim result == shows_stop(own, late, hourly, tick)
 
   var dry_minutes = 0
   for at, reading in own {
     invariant every from in 0..at {
-      if is_dry(own, from, at) { at - from <= dry_minutes }
+      if is_still(own, late, from, at) { at - from <= dry_minutes }
     }
 
     if at > 0 and reading.minute - 1 != own[at - 1].minute { dry_minutes = 0 }
-    dry_minutes = if reading.amount == 0 { dry_minutes + 1 } else { 0 }
-    prove is_dry(own, at + 1 - dry_minutes, at + 1)
+    dry_minutes = if reading.amount == 0 and not late[at] { dry_minutes + 1 } else { 0 }
+    prove is_still(own, late, at + 1 - dry_minutes, at + 1)
 
     if dry_minutes > longest_dry_spell or dry_minutes * hourly > tick * 90 { return true }
   }
@@ -187,6 +222,7 @@ fn leak_flows(readings: [Reading], all_nights: [Night]) -> List<Size> {
   }
 
   tick = least_amount(readings)
+  late = late_readings(readings)
   var flows: List<Size> = List.filled(readings.size, 0)
   for index, night in all_nights {
     invariant every other, known in all_nights {
@@ -196,12 +232,12 @@ fn leak_flows(readings: [Reading], all_nights: [Night]) -> List<Size> {
     }
 
     if night.leak == 0 { continue }
-    before = readings[all_nights.get(index - 1)?.to else 0..night.from]
-    after = readings[night.to..all_nights.get(index + 1)?.from else readings.size]
-    (from, to) =
-      (night.from - reach(before.reversed(), night, tick), night.to + reach(after, night, tick))
-
-    raise(edit flows, from, to, night.leak)
+    first = all_nights.get(index - 1)?.to else 0
+    end = all_nights.get(index + 1)?.from else readings.size
+    earlier =
+      reach(readings[first..night.from].reversed(), late[first..night.from].reversed(), night, tick)
+    later = reach(readings[night.to..end], late[night.to..end], night, tick)
+    raise(edit flows, night.from - earlier, night.to + later, night.leak)
   }
 
   flows
@@ -217,12 +253,14 @@ fn raise(edit flows: List<Size>, from: Int, to: Int, least: Size) {
 }
 
 // How many of these readings pass before the flow stays under half of the night's leak. It may sag
-// for a while, but a dry minute is excused only as the wait for a tick.
-fn reach(readings: [Reading], night: Night, tick: Int) -> Int {
+// for a while, but a dry minute is excused only if it's late, or as the wait for a tick.
+fn reach(readings: [Reading], late: [Bool], night: Night, tick: Int) -> Int {
+  require late.size == readings.size
   claim 0 <= result <= readings.size
 
   var reached = 0, shortfall = 0
   for index, reading in readings {
+    if late[index] { continue }
     shortfall = max(shortfall + night.leak - 2 * reading.amount, 0)
     if shortfall > 3 * if reading.amount == 0 { tick } else { night.least } { break }
     if shortfall == 0 { reached = index + 1 }

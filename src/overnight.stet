@@ -47,15 +47,22 @@ pub spec fn is_judged_rightly(night: Night, readings: [Reading], is_watering: [B
       night,
       readings[night.from..night.to],
       is_watering[night.from..night.to],
+      late_marks(readings)[night.from..night.to],
       tick_of(readings),
     )
 }
 
 // The leak is the flow of the quietest hour, unless the meter shows a stop.
-pub spec fn has_verdict(night: Night, own: [Reading], is_watering: [Bool], tick: Int) -> Bool {
+pub spec fn has_verdict(
+  night: Night,
+  own: [Reading],
+  is_watering: [Bool],
+  late: [Bool],
+  tick: Int,
+) -> Bool {
   is_quietest(night.hourly, idle_amounts(own, is_watering))
     and night.leak
-      == if shows_stop(own, night.hourly, tick) { 0 } else { night.hourly.ceil_div(60) }
+      == if shows_stop(own, late, night.hourly, tick) { 0 } else { night.hourly.ceil_div(60) }
 }
 
 pub spec fn tick_of(readings: [Reading]) -> Int {
@@ -76,13 +83,32 @@ pub spec fn is_quietest(hourly: Int, idle: [Int]) -> Bool {
     and any hour in 0..idle.size / 60 { hourly == idle[hour * 60..hour * 60 + 60].sum() }
 }
 
-// A dry spell is a stop if it's over 15 minutes, or over one and a half waits for a tick.
-pub spec fn shows_stop(own: [Reading], hourly: Int, tick: Int) -> Bool {
+// A minute that reads 0 is late if each of the five before it reads above zero, and the one after
+// it reads at least one and a half times the one before. All six have readings.
+pub spec fn is_late(readings: [Reading], at: Int) -> Bool {
+  5 <= at < readings.size - 1
+    and readings[at].amount == 0
+    and (every near in at - 5..at + 1 { readings[near + 1].minute == readings[near].minute + 1 })
+    and (every near in at - 5..at { readings[near].amount > 0 })
+    and 2 * readings[at + 1].amount >= 3 * readings[at - 1].amount
+}
+
+pub spec fn late_marks(readings: [Reading]) -> [Bool] {
+  range_list(0, readings.size).map(at => is_late(readings, at))
+}
+
+// A dry spell is a stop if it's over 15 minutes, or over one and a half waits for a tick. A late
+// minute is no part of one.
+pub spec fn shows_stop(own: [Reading], late: [Bool], hourly: Int, tick: Int) -> Bool {
   any to in 1..=own.size {
     any from in 0..to {
-      is_dry(own, from, to) and (to - from > 15 or (to - from) * hourly > tick * 90)
+      is_still(own, late, from, to) and (to - from > 15 or (to - from) * hourly > tick * 90)
     }
   }
+}
+
+pub spec fn is_still(own: [Reading], late: [Bool], from: Int, to: Int) -> Bool {
+  is_dry(own, from, to) and late.size == own.size and every at in from..to { not late[at] }
 }
 
 // A minute with no reading may have had a tick, so it's no part of a dry spell.
@@ -140,9 +166,55 @@ proof fn idle_is_wet(own: [Reading], is_watering: [Bool]) {
   claim every amount in idle_amounts(own, is_watering) { amount > 0 }
 }
 
+// Nor does it go untold because the dial was late for one of those minutes.
+pub proof fn one_late_reading_hides_no_leak(
+  all: [Night],
+  readings: [Reading],
+  is_watering: [Bool],
+  from: Int,
+  to: Int,
+  late_at: Int,
+) {
+  require follows_rule(all, readings, is_watering), can_be_judged(readings, is_watering, from, to)
+  require from <= late_at < to, is_late(readings, late_at)
+  require every at in from..to { at == late_at or readings[at].amount > 0 }
+  claim any night in all { night.from == from and night.leak > 0 }
+
+  (own, late) = (readings[from..to], late_marks(readings)[from..to])
+  idle = idle_amounts(own, is_watering[from..to])
+  idle_is_nearly_wet(own, is_watering[from..to], late_at - from)
+  prove every hour in 0..idle.size / 60 { idle[hour * 60..hour * 60 + 60].sum() > 0 } by {
+    has_water(idle[hour * 60..hour * 60 + 60])
+  }
+
+  prove every last in 1..=own.size {
+    every first in 0..last { not is_still(own, late, first, last) }
+  }
+}
+
+proof fn idle_is_nearly_wet(own: [Reading], is_watering: [Bool], dry_at: Int) {
+  require every at, reading in own { at == dry_at or reading.amount > 0 }
+  decreases own.size
+
+  spec idle = idle_amounts(own, is_watering)
+  claim every amount in idle { amount >= 0 }
+  claim every at in 1..idle.size { idle[at - 1] > 0 or idle[at] > 0 }
+
+  if own.size == 0 or own.size != is_watering.size { return }
+  last = own.size - 1
+  idle_is_nearly_wet(own[..last], is_watering[..last], dry_at)
+  if dry_at == last { idle_is_wet(own[..last], is_watering[..last]) }
+}
+
+proof fn has_water(amounts: [Int]) {
+  require every amount in amounts { amount >= 0 }
+  require amounts.size >= 2, amounts[0] > 0 or amounts[1] > 0
+  claim amounts.sum() > 0
+}
+
 // The second: someone is sent after a leak on a night when the meter stood still, for over a
 // quarter of an hour, or while that leak would have passed half again as much as it's known to
-// count.
+// count. Only a single minute that's late is excused.
 pub proof fn a_stop_is_no_leak(
   night: Night,
   readings: [Reading],
@@ -154,7 +226,8 @@ pub proof fn a_stop_is_no_leak(
   require is_judged_rightly(night, readings, is_watering), night.leak > 0
   require from < to, is_dry(readings[night.from..night.to], from, to)
   require readings.has(counted), counted.amount > 0
-  claim to - from <= 15 and 2 * (to - from) * (night.leak - 1) < 3 * counted.amount
+  claim (to - from == 1 and is_late(readings, night.from + from))
+    or (to - from <= 15 and 2 * (to - from) * (night.leak - 1) < 3 * counted.amount)
 
   prove (to - from) * (night.leak - 1) * 60 < (to - from) * night.hourly
 }
