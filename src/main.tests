@@ -793,3 +793,33 @@ test "a dry minute is late only after five wet ones, and before half again as mu
     )
   })
 }
+
+// A week of the usual yard, and then one in which Front draws this much.
+fn front_changing_to(gallons: F64) -> List<Pour> {
+  on_days(days_in(0, 7), 300, usual_round)
+    + on_days(days_in(7, 14), 300, [(20, gallons)] + usual_round[1..])
+}
+
+test "a toilet that runs until soon after the watering is no zone's draw" with scenarios {
+  toilet = on_days(days_in(6, 14), 22 * 60, [(each(9, 10) * 60, 2.0)])
+  with_tool(() => {
+    readings = two_weeks(front_changing_to(10.0) + toilet, [(0, 540), (1310, 1440)])
+    found = charted(readings, usual_yard)
+    expect found.titles()
+      == ["Front dropped 17%", "Flow never stopped on 7 nights: look for a leak"]
+    expect found.dots()
+      == List.filled(7, 12.0) + List.filled(7, 10.0) + List.filled(14, 8.0) + List.filled(14, 5.0)
+  })
+}
+
+test "nor is one leak that lasts through two waterings" with scenarios {
+  leak = on_days([10], 4 * 60, [(27 * 60, 2.0)])
+  with_tool(() => {
+    found = charted(two_weeks(front_changing_to(16.0) + leak, [(0, 1440)]), usual_yard)
+    expect found.titles() == [
+      "Front jumped 33%: look for a broken head",
+      "Flow never stopped on 1 night: look for a leak",
+    ]
+    expect found.findings[0].ends_with("That's 560 gal extra.")
+  })
+}
