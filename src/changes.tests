@@ -3,7 +3,8 @@
 import random
 import ./clock
 import ./findings
-import ./homes { Adjustment, Change, Home, Outcome, Program, Shutoff, Sticking, Valve }
+import ./homes { Adjustment, Change, Home, Outcome, Program, Shutoff, Spill, Sticking, Valve }
+import ./report
 
 // Up to five valves, of which no two have about the same draw. In every other yard they all run for
 // the same time, so that only their draws tell them apart.
@@ -171,4 +172,37 @@ test "a burst never becomes a zone's normal draw, whichever days it and its neig
   found = Home { ..home, valves, change }.outcome()
   expect found.flags() == ["Zone {zone} high"]
   expect knows_normal_draw(home, found, zone)
+}
+
+// Whether each run has its valve's true draw, to within 4%.
+fn has_true_draws(found: Outcome) -> Bool {
+  every zone, own in found.shown.zones {
+    opened = found.uses.filter(one => one.layer == report.zone_layer(zone))
+    every turn, run in own.runs {
+      flow = opened[turn].flow * found.shown.unit.per_gallon / 1000
+      (run.draw - flow).abs() * 25 <= flow
+    }
+  }
+}
+
+test "a leak is no part of any draw, however soon it starts before a watering or ends after it" {
+  home = home_of(each(0..40))
+  (before, after) = each((300, 4), (300, 75), (4, 300), (60, 60), (20, 20))
+  spill = Spill { day: 6, flow: 500 + 70 * home.seed, before, after }
+  change = Change {
+    zone: home.seed % home.valves.size,
+    day: 8,
+    percent: [100, 80, 130][home.seed % 3],
+  }
+
+  found = Home { ..home, spill, change, showers: [9 * 3600] }.outcome()
+  expect found.has_true_runs() and has_true_draws(found)
+  expect found.flags().size == Int(change.percent != 100)
+}
+
+test "nor does a leak that ends during the watering get a sound zone flagged" {
+  home = home_of(each(0..40))
+  after = -home.round_seconds() / 60 * each(1, 2) / 3
+  spill = Spill { day: 6, flow: 500 + 50 * home.seed, before: 300, after }
+  expect Home { ..home, spill }.outcome().flags().is_empty()
 }

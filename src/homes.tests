@@ -26,6 +26,10 @@ pub data Sticking { zone: Size, days: List<Int>, minutes: Int }
 // From this day on, each run takes this much of the time that it did.
 pub data Adjustment { day: Int, percent: Int }
 
+// From this day on, a leak starts so many minutes before each day's watering is due to begin, and
+// stops so many after it's due to end.
+pub data Spill { day: Int, flow: Int, before: Int, after: Int }
+
 // Valves that run in turn at another time of day, before day `until`. Their zones come last.
 pub data Program { valves: List<Valve>, start: Second, days_apart: Int, until: Int }
 
@@ -49,6 +53,7 @@ pub data Home {
   sticking: Sticking? = none,
   adjustment: Adjustment? = none,
   leak: Int = 0,  // it flows from noon on the middle day
+  spill: Spill? = none,
   unit: Unit = :gallons,
   tick: Int = 10,  // the least that the meter counts, in thousandths of its unit
   last_place: Int = 1,  // its dial is rounded to this many of those before it's written down
@@ -123,6 +128,12 @@ pub fn Home.outcome(self) -> Outcome {
 
     if @second_program is some(second) and day % second.days_apart == 0 and day < second.until {
       uses.append(second.watering(day, first_zone: @valves.size, pause: @pause))
+    }
+
+    if @spill is some(spill) and day >= spill.day {
+      due = day * 86_400 + @start
+      (start, stop) = (due - spill.before * 60, due + @round_seconds() + spill.after * 60)
+      uses.push(Use { layer: report.leak_layer, start, stop, flow: spill.flow })
     }
 
     uses.append(@indoor_uses(day, edit rng))
