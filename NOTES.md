@@ -20,6 +20,7 @@ None.
 12. Every run-on that belongs to a zone is told in the findings.
 13. Run-ons change no layer, and a minute with no reading is never part of one.
 14. A burst doesn't become a zone's normal draw.
+15. A steady leak doesn't get a sound zone flagged.
 
 ## Other rules
 - Household use and other use are one layer, "Household and other use".
@@ -53,6 +54,9 @@ None.
 - A zone's normal draw is the first level that it holds for two runs, or for three if most runs are
   lighter. But if two or more runs came before that level, and each drew at most two thirds of it,
   it's their middle draw. On a coarse meter, an unusual draw is also a whole tick away from normal.
+- A steady flow is left out of a watering's draws if it shows by itself on both sides, is never
+  undercut in between, and lasts 30 minutes longer than the watering. It needn't be a night's leak.
+  One that only shows in the hour before is left out of the runs that are heavy by just that much.
 - A zone shows only its latest jump or drop. After two more runs, if the last is normal, it's
   called past.
 - A stopped zone's warning comes after those of jumps and drops. Its badge is under theirs.

@@ -11,14 +11,19 @@ pub data ExtraRun { zone: Zone, pulse: Pulse }
 
 // The runs in `from..=to`, in order of time.
 pub fn find(flow: Flow, learned: Habits, from: Second, to: Second) -> List<ExtraRun> {
-  var found = List<ExtraRun>()
+  var found = List<ExtraRun>(), leak = 0
   for start in flow.steps_between(from, to) {
     busy_until = found.last()?.pulse.stop
     if busy_until is some(stop) and start.at < stop { continue }
 
     is_handover = busy_until is some(stop) and start.at - stop <= flow.timer_pause
+    if not is_handover {
+      longest = learned.zones().filter_map(zone => learned.seconds(zone, start.at)).sum()
+      leak = flow.floors.leak(start, longest)
+    }
+
     fitting = learned.zones().filter_map(zone => {
-      ExtraRun { zone, pulse: try run_from(flow, learned, zone, start, to, is_handover) }
+      ExtraRun { zone, pulse: try run_from(flow, learned, zone, start, to, is_handover, leak) }
     })
 
     if fitting is [only] { found.push(only) }
@@ -34,12 +39,13 @@ fn run_from(
   start: Step,
   latest_stop: Second,
   is_handover: Bool,
+  leak: Int,
 ) -> Pulse? {
   usual = try learned.draw(zone, start.at)
   usual_seconds = try learned.seconds(zone, start.at)
   if not is_handover and not flow.tolerance.agree(start.size(), usual) { return none }
 
-  background = flow.background(start.at, start.at)
+  background = max(flow.background(start.at, start.at), leak)
 
   // It stops where the flow falls, or where it rises just when the next valve is due.
   opens = start.end()

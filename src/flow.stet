@@ -1,5 +1,6 @@
 // The meter's flow with its steps, and how much a valve drew between two of them.
 import ./clock { Second }
+import ./floors { Floors }
 import ./meter { Meter, Reading, Unit }
 import ./numbers { median }
 import ./steps { Step, Tolerance }
@@ -8,6 +9,7 @@ pub data Flow {
   unit: Unit,
   readings: [Reading],
   steps: List<Step>,
+  floors: Floors,
   tolerance: Tolerance,
   timer_pause: Int = 0,  // the steps allow for a pause of this many seconds between valves
 }
@@ -17,12 +19,14 @@ pub fn Flow.of(meter: Meter) -> Flow {
   claim 0 < result.tolerance.least <= meter.unit.per_gallon
 
   tolerance = Tolerance.of(meter)
-  found = steps.find(meter.readings, tolerance)
-  Flow { unit: meter.unit, readings: meter.readings, steps: found, tolerance }
+  flow = Flow { unit: meter.unit, readings: meter.readings, steps: [], floors: Floors(), tolerance }
+  flow.with_pause(0)
 }
 
-pub fn Flow.with_pause(self, timer_pause: Int) -> Flow {
-  Flow { ..self, steps: steps.find(@readings, @tolerance, timer_pause), timer_pause }
+pub fn Flow.with_pause(take self, timer_pause: Int) -> Flow {
+  var flow = Flow { ..self, steps: steps.find(@readings, @tolerance, timer_pause), timer_pause }
+  flow.floors = Floors.of(flow)
+  flow
 }
 
 // How far around a run to look for the flow that was there without it.
@@ -49,9 +53,14 @@ pub fn Flow.steps_around(self, start: Second, stop: Second) -> [Step] {
   @steps_between(start - surroundings, stop + surroundings)
 }
 
-// The lowest steady flow around this time. That's nothing, unless there's a leak.
+// The lowest steady flow around this time. That's nothing, unless a leak lasts all through it.
 pub fn Flow.background(self, start: Second, stop: Second) -> Int {
   @steps_around(start, stop).map(step => min(step.before, step.after)).min() else 0
+}
+
+// The lowest steady flow in the hour before this.
+pub fn Flow.lowest_before(self, start: Second) -> Int {
+  @steps_between(start - 3600, start).map(step => step.before).min() else 0
 }
 
 // `share` is the part of the minutes that had just this flow, with nothing on top of it.

@@ -40,8 +40,9 @@ fn Expected.is_about(self, seconds: Int) -> Bool { (seconds - @seconds).abs() <=
 // A run may have any length, unless the timer is known to have kept to one on this day.
 fn Expected.allows(self, seconds: Int) -> Bool { not @is_kept or @is_about(seconds) }
 
-// `steadiness` is the share of its minutes that had just this draw.
-pub data Match { slot: Slot, start: Second, stop: Second, draw: Int, steadiness: F64 }
+// `steadiness` is the share of its minutes that had just this draw. `leak` flows before, through
+// and after its watering, and is no part of the draw.
+pub data Match { slot: Slot, start: Second, stop: Second, draw: Int, steadiness: F64, leak: Int }
 
 pub fn Match.lateness(self) -> Int { @start - @slot.start * 60 }
 
@@ -83,7 +84,9 @@ pub fn align(
 ) -> List<Alignment> {
   require expected.size == round.slots.size
 
-  background = flow.background(round.start() * 60 + least_late, round.end() * 60 + most_late)
+  lowest = flow.background(round.start() * 60 + least_late, round.end() * 60 + most_late)
+  overrun = expected.sum(run => run.seconds) - round.slots.sum(slot => slot.minutes * 60)
+  length = (round.end() - round.start()) * 60 + overrun
   var best_by_stop = Map<Second, Alignment>()
   for index, slot in round.slots {
     var openings = flow.steps_between(slot.start * 60 + least_late, slot.start * 60 + most_late)
@@ -97,6 +100,8 @@ pub fn align(
       is_between_twins = is_after_twin
         and opening.follows_unseen(round.slots[index - 1])
         and have_allowed_lengths(opening.earlier, round, expected)
+      leak = opening.leak(flow, length)
+      background = max(lowest, leak)
       for stop in possible_stops(flow, opening.edge.at, expected[index]) {
         fit = judge(flow, background, opening, stop, expected[index], is_before_twin) else continue
 
@@ -112,6 +117,7 @@ pub fn align(
           stop: stop.at,
           draw: fit.draw,
           steadiness: fit.steadiness,
+          leak,
         }
 
         best_by_stop[stop.at] = Alignment {
@@ -141,6 +147,12 @@ fn have_allowed_lengths(matches: [Match], round: Round, expected: [Expected]) ->
 
 fn Opening.follows_unseen(self, slot: Slot) -> Bool {
   @edge.step is none and @earlier.last()?.slot == slot
+}
+
+// The leak under a watering of so many seconds has to be under each of its runs.
+fn Opening.leak(self, flow: Flow, seconds: Int) -> Int {
+  here = @edge.step.map(step => flow.floors.leak(step, seconds))
+  [here, @earlier.last()?.leak].filter_map(leak => leak).min() else 0
 }
 
 fn start_at(step: Step) -> Edge { Edge { at: step.end(), step } }
