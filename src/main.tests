@@ -823,3 +823,27 @@ test "nor is one leak that lasts through two waterings" with scenarios {
     expect found.findings[0].ends_with("That's 560 gal extra.")
   })
 }
+
+test "a zone that starts in the place of one that's turned off keeps its water" with scenarios {
+  pours = on_days([0, 2, 4], 300, [(40, 4.0), (20, 12.0)])
+    + on_days([7, 9, 11], 300, [(20, 12.0)])
+    + on_days([1, 3, 6, 8, 10, 13], 20 * 60, [(30, 3.0)])
+  with_tool(() => {
+    found = charted(
+      two_weeks(pours, [(240, 420), (1170, 1260)]),
+      "Front,Mon Wed Fri,05:00,40\nBack,Mon Wed Fri,05:40,20\nBeds,Tue Thu Sun,20:00,30",
+    )
+    expect found.titles() == ["Front hasn't run since Jul 10"]
+    expect found.findings[0].contains("It missed 3 waterings.")
+    expect found.total("Back") == "1,440 gal"
+  })
+}
+
+test "the time that's gained by skipping a zone is no error of the clock" with scenarios {
+  pours = on_days(days_in(0, 7), 300, usual_round) + on_days(days_in(7, 14), 300, usual_round[1..])
+  with_tool(() => {
+    found = charted(two_weeks(pours, [(240, 420)]), usual_yard)
+    expect found.titles() == ["Front hasn't run since Jul 12"]
+    expect found.findings[0].contains("It missed 7 waterings.")
+  })
+}
