@@ -206,3 +206,16 @@ test "nor does a leak that ends during the watering get a sound zone flagged" {
   spill = Spill { day: 6, flow: 500 + 50 * home.seed, before: 300, after }
   expect Home { ..home, spill }.outcome().flags().is_empty()
 }
+
+test "a first zone of any length that stops is all that's told, with or without a second program" {
+  seed = each(0..40)
+  drawn = each(home_of(seed), with_second_program(seed, days_apart: 1 + seed % 2, until: 14))
+  first = Valve { ..drawn.valves[0], minutes: [drawn.valves[0].minutes, 35, 50, 90][seed / 2 % 4] }
+  sound = Home { ..drawn, valves: [first] + drawn.valves[1..] }
+  (day, is_dead) = each((3, false), (9, false), (9, true))
+  found = Home { ..sound, shutoff: Shutoff { zone: 0, day, is_dead } }.outcome()
+  expect found.flags().is_empty() and found.has_true_runs()
+  expect stops(found) == stop_of(0, last_day: day - 1, missed: 14 - day)
+  expect findings.of(found.shown).any(finding => finding.title.contains("timer"))
+    == (sound.timer_late.abs() >= 5)
+}
