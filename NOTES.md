@@ -20,7 +20,7 @@ None.
 12. Every run-on that belongs to a zone is told in the findings.
 13. Run-ons change no layer, and a minute with no reading is never part of one.
 14. A burst doesn't become a zone's normal draw.
-15. A steady leak doesn't get a sound zone flagged.
+15. A steady leak or a turned-off zone doesn't get a sound zone flagged.
 
 ## Other rules
 - Household use and other use are one layer, "Household and other use".
@@ -47,6 +47,9 @@ None.
   that drops that low may need a third such run before it's flagged. A zone's first two runs are
   enough, if they're alike and a heavier third keeps time with them.
 - A zone is known by its first five runs, so that it keeps its own water when a neighbor stops.
+  Three that agree are enough, if the next has another zone's draw.
+- A zone may start in the place of those before it, if its draw is a tenth or more from each of
+  theirs. More than 30 minutes early, it needs a zone after it to follow, unless it's the last.
 - A zone that usually runs beside another isn't given a lone run with under half of its usual draw.
   If it repeated a lighter draw before it first drew that much, the lighter one is its usual draw.
 - A run that's off the timetable counts if it's within 6% of just one zone's draw, is from half to
@@ -90,6 +93,8 @@ None.
   is from a sixth of a gallon to a gallon. The layers and the totals use them as they were read.
 - A timer that's on the wrong day isn't looked for. The hour that's skipped in spring is a gap.
 - The timer's error is mentioned from five minutes up, as it was on the last few waterings.
+  Missing first zones are taken to be dead or turned off, whichever leaves the start within five
+  minutes of where it was. If neither does, they're taken to be as they last were, or else dead.
 - The chart never replaces one of its inputs, and `sample` never replaces any file. It writes
   neither of its files if either name is taken.
 - The limits file needs all five columns, and just one for the budget, even if it's blank. A budget

@@ -216,6 +216,7 @@ test "a first zone of any length that stops is all that's told, with or without 
   found = Home { ..sound, shutoff: Shutoff { zone: 0, day, is_dead } }.outcome()
   expect found.flags().is_empty() and found.has_true_runs()
   expect stops(found) == stop_of(0, last_day: day - 1, missed: 14 - day)
+  expect found.shown.timer_lateness.all(late => (late - sound.timer_late * 60).abs() <= 120)
   expect findings.of(found.shown).any(finding => finding.title.contains("timer"))
     == (sound.timer_late.abs() >= 5)
 }

@@ -86,7 +86,9 @@ pub fn Company.may_be_shower(self, sequence: [Match], turn: Size, unit: Unit) ->
 }
 
 // Whether this is a match with neither its neighbors nor half of its draw. On a day that the timer
-// skips, a string of showers can have the time and the length of one of its runs.
+// skips, a string of showers can have the time and the length of one of its runs. So can a bath,
+// in the place of the zones before it.
 pub fn Company.disowns(self, sequence: [Match]) -> Bool {
-  sequence is [found] and @draws.get(found.slot.entry) is some(usual) and found.draw * 2 < usual
+  [found] = sequence else return false
+  found.needs_company or (@draws.get(found.slot.entry) is some(usual) and found.draw * 2 < usual)
 }

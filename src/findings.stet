@@ -4,7 +4,6 @@ import ./clock
 import ./limit_findings { has_breach, has_week_over, warns_of_budget, warns_of_times }
 import ./numbers { median }
 import ./report { Report, ZoneReport }
-import ./runs
 import ./timetable { Zone }
 
 pub data Finding { is_warning: Bool = false, title: Text, detail: Text }
@@ -291,12 +290,10 @@ fn missing_zones(shown: Report) -> Finding? {
   }
 }
 
-// Only the first run of a round says what the clock reads. The rest wait for the ones before them.
 fn timer_clock(shown: Report) -> Finding? {
   claim result?.is_warning != true
 
-  minutes_late =
-    runs.in_rounds(shown.runs).filter_map(round => ((try round[0].lateness) + 30).floor_div(60))
+  minutes_late = shown.timer_lateness.map(seconds => (seconds + 30).floor_div(60))
   at_first = try median(minutes_late.first_items(4))
   lately = try median(minutes_late.last_items(4))
   has_changed = (lately - at_first).abs() > 15

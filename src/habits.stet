@@ -144,10 +144,22 @@ pub fn Habits.seconds(self, zone: Zone, at: Second) -> Int? {
 
 pub fn Habits.zones(self) -> List<Zone> { @by_zone.keys() }
 
+// A zone's first five runs, or just the three or four that agree, if it then seems to draw like
+// another. That's how it looks by the timetable alone when a zone is turned off.
+fn Habits.first_runs(self, zone: Zone) -> List<Match> {
+  var firsts = earliest(@by_zone, zone)
+  odd = firsts.find_where(example => not is_alike(example.draw, firsts[0].draw)) else return firsts
+  if odd >= 3 and @by_zone.any((_, others) => is_alike(firsts[odd].draw, others[0].draw)) {
+    firsts.truncate(odd)
+  }
+
+  firsts
+}
+
 // What the slot's first runs were like. Any later one may have been misread after a change in the
 // yard, and would then vouch for itself.
 pub fn Habits.expected_at_first(self, slot: Slot) -> Expected {
-  draw = lighter_draw(earliest(@by_zone, slot.zone))
+  draw = lighter_draw(@first_runs(slot.zone))
   lengths = earliest(@by_entry, slot.entry).map(example => example.seconds())
 
   // A shower can pass for a handover, so the lengths are used only if they all agree.

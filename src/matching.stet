@@ -41,8 +41,17 @@ fn Expected.is_about(self, seconds: Int) -> Bool { (seconds - @seconds).abs() <=
 fn Expected.allows(self, seconds: Int) -> Bool { not @is_kept or @is_about(seconds) }
 
 // `steadiness` is the share of its minutes that had just this draw. `leak` flows before, through
-// and after its watering, and is no part of the draw.
-pub data Match { slot: Slot, start: Second, stop: Second, draw: Int, steadiness: F64, leak: Int }
+// and after its watering, and is no part of the draw. One that `needs_company` is far from its own
+// time, in the place of zones that would be turned off, and has others that should follow it.
+pub data Match {
+  slot: Slot,
+  start: Second,
+  stop: Second,
+  draw: Int,
+  steadiness: F64,
+  leak: Int,
+  needs_company: Bool,
+}
 
 pub fn Match.lateness(self) -> Int { @start - @slot.start * 60 }
 
@@ -63,6 +72,11 @@ pub fn could_be_indoors(sequence: [Pulse], unit: Unit) -> Bool {
 pub data Alignment { matches: List<Match>, points: F64, loose_end: F64 } where matches.size > 0
 
 pub fn Alignment.lateness(self) -> Int { @matches[0].lateness() }
+
+// How late it is if the round's zones before it were turned off, and so took no time.
+pub fn Alignment.lateness_in_place(self, round: Round) -> Int {
+  @matches[0].start - round.start() * 60
+}
 
 pub fn Alignment.stop(self) -> Second { @matches[@matches.size - 1].stop }
 
@@ -90,7 +104,16 @@ pub fn align(
   var best_by_stop = Map<Second, Alignment>()
   for index, slot in round.slots {
     var openings = flow.steps_between(slot.start * 60 + least_late, slot.start * 60 + most_late)
-      .map(step => Opening { edge: start_at(step), earlier: [], points: 0.0, is_handover: false })
+      .map(step => first_opening(step, points: 0.0))
+
+    // If the zones before it are turned off, it starts in their place. That's a little less likely
+    // than that one of them ran.
+    if index > 0 and is_distinct(expected[..index], expected[index]) {
+      due = round.start() * 60
+      in_place = flow.steps_between(due + least_late, due + most_late)
+      openings.append(in_place.map(step => first_opening(step, points: -0.3)))
+    }
+
     for _, earlier in best_by_stop { openings.append(openings_after(flow, earlier, slot)) }
 
     is_after_twin = index > 0 and are_twins(flow, expected[index - 1], expected[index])
@@ -118,6 +141,9 @@ pub fn align(
           draw: fit.draw,
           steadiness: fit.steadiness,
           leak,
+          needs_company: opening.earlier.is_empty()
+            and opening.edge.at < slot.start * 60 + least_late
+            and index < round.slots.size - 1,
         }
 
         best_by_stop[stop.at] = Alignment {
@@ -158,6 +184,16 @@ fn Opening.leak(self, flow: Flow, seconds: Int) -> Int {
 fn start_at(step: Step) -> Edge { Edge { at: step.end(), step } }
 
 fn stop_at(step: Step) -> Edge { Edge { at: step.at, step } }
+
+// Whether the slot's run could be told from that of any slot before it, were it in their place.
+fn is_distinct(earlier: [Expected], own: Expected) -> Bool {
+  draw = own.draw else return true
+  not earlier.any(other => other.draw is some(theirs) and log_ratio(theirs, draw) < 0.1)
+}
+
+fn first_opening(step: Step, points: F64) -> Opening {
+  Opening { edge: start_at(step), earlier: [], points, is_handover: false }
+}
 
 // The next run follows as soon as the timer lets it, or after about the pause in the timetable.
 fn openings_after(flow: Flow, earlier: Alignment, slot: Slot) -> List<Opening> {

@@ -51,9 +51,12 @@ fn handover(flow: Flow, learned: Habits, round: [Match], turn: Size) -> Handover
   pause = next.start - first.stop
   if pause > matching.longest_handover { return none }
 
-  // The dip beside a heavy run is the one that's in doubt, so it's no evidence.
+  // The dip beside a heavy run is the one that's in doubt, so it's no evidence. A zone's first
+  // runs aren't heavy, though it may be given a lighter zone's water once it's turned off.
   for run in [first, next] {
-    if draws.is_heavy(run.draw, try learned.light_draw(run.slot.zone)) { return none }
+    at_first = try learned.expected_at_first(run.slot).draw
+    light = max(at_first, try learned.light_draw(run.slot.zone))
+    if draws.is_heavy(run.draw, light) { return none }
   }
 
   if pause == 0 and is_seamless(round) {

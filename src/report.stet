@@ -40,6 +40,7 @@ pub type Report {
   pub readonly runs: List<Run>,
   pub readonly run_ons: List<RunOn>,
   pub readonly waterings: List<Watering>,
+  pub readonly timer_lateness: List<Int>,  // in seconds, round by round
   pub readonly nights: List<Night>,
   pub readonly unplaced: Int,
   pub readonly half_read: List<Minute>,
@@ -142,7 +143,7 @@ pub fn Report.new(meter: Meter, timetable: Timetable) -> Report {
 
   evened = ticks.evened(meter)
   flow = Flow.of(evened)
-  runs.Found { runs: found, waterings: placed } = runs.find(flow, timetable)
+  runs.Found { runs: found, waterings: placed, timer_lateness } = runs.find(flow, timetable)
   nights = leaks.nights(meter.readings, watered(meter.readings, found))
   minutes = split_minutes(flow, meter.readings, nights, found, timetable.zones.size)
   zones = List.filled_by(timetable.zones.size, zone => {
@@ -159,6 +160,7 @@ pub fn Report.new(meter: Meter, timetable: Timetable) -> Report {
     zones,
     runs: found,
     waterings: placed,
+    timer_lateness,
     nights,
     unplaced: meter.unplaced,
     half_read: meter.half_read,

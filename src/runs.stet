@@ -22,7 +22,8 @@ pub type Runs = List<Run>
     run.start < run.stop and (i == 0 or it[i - 1].stop <= run.start)
   }
 
-pub data Found { runs: Runs, waterings: List<Watering> }
+// `timer_lateness` is in seconds, for each round that has a run, in order of time.
+pub data Found { runs: Runs, waterings: List<Watering>, timer_lateness: List<Int> }
 
 pub fn find(metered: Flow, plan: Timetable) -> Found {
   rounds = plan.rounds(dates_near(metered))
@@ -70,7 +71,11 @@ pub fn find(metered: Flow, plan: Timetable) -> Found {
   })
 
   all = with_extra_runs(flow, learned, timed)
-  Found { runs: all, waterings: waterings.place(flow, learned, rounds, errors, all) }
+  Found {
+    runs: all,
+    waterings: waterings.place(flow, learned, rounds, errors, all),
+    timer_lateness: waterings.lateness(flow, learned, rounds, all),
+  }
 }
 
 // The length of each slot in the rounds whose zones all ran for as long as they did at first. The
@@ -146,7 +151,9 @@ fn match_rounds(
       error + reach,
     ).filter(alignment => alignment.matches[0].start >= busy_until)
     best = alignments.max_by(alignment => {
-      alignment.score() - F64((alignment.lateness() - error).abs()) / F64(2 * reach)
+      is_in_place = alignment.lateness() < error - reach
+      lateness = if is_in_place { alignment.lateness_in_place(round) } else { alignment.lateness() }
+      alignment.score() - F64((lateness - error).abs()) / F64(2 * reach)
     }) else continue
 
     busy_until = best.stop()

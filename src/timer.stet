@@ -35,7 +35,7 @@ pub fn clock_errors(flow: Flow, rounds: [Round], expect_of: fn(Slot) -> Expected
     })
 
     totals = List.filled_by(error_count, index => {
-      moves[index].total + evidence(flow, alignments, error_at(index))
+      moves[index].total + evidence(flow, round, alignments, error_at(index))
     })
 
     came_from.push(moves.map(move => move.from))
@@ -74,10 +74,13 @@ fn best_move(totals: [F64], leader: Int, to: Int) -> Move {
   best
 }
 
-fn evidence(flow: Flow, alignments: [Alignment], error: Int) -> F64 {
+fn evidence(flow: Flow, round: Round, alignments: [Alignment], error: Int) -> F64 {
   var best = 0.0
   for alignment in alignments {
-    nearness = 1.0 - F64((alignment.lateness() - error).abs()) / F64(2 * roughness)
+    // Time that's gained by skipping a round's first zones is no error of the clock.
+    off_by =
+      min((alignment.lateness() - error).abs(), (alignment.lateness_in_place(round) - error).abs())
+    nearness = 1.0 - F64(off_by) / F64(2 * roughness)
     if nearness <= 0.0 { continue }
     pulses = alignment.matches.map(found => found.pulse())
     weight = if matching.could_be_indoors(pulses, flow.unit) { 0.4 } else { 1.0 }

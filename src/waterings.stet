@@ -27,11 +27,11 @@ pub fn place(
   errors: [Int],
   all: [Run],
 ) -> List<Watering> {
-  by_due = Map.of_pairs(all.filter_map(run => (run.start - (try run.lateness), run)))
+  timed = timed_turns(rounds, all)
   extras = all.filter(run => run.lateness is none)
   var seen = List<Sighting>(), usual_lateness = Map<Size, Int>()
   for index, round in rounds {
-    var turns = round.slots.filter_map(slot => Turn { slot, run: try by_due.get(slot.start * 60) })
+    var turns = timed[index]
     (opener, due) = (round.slots[0].entry, round.start() * 60)
 
     // Only a round with all its runs is sure to show the timer's clock.
@@ -57,11 +57,46 @@ pub fn place(
   placed
 }
 
+// The runs that were matched to each round's slots.
+fn timed_turns(rounds: [Round], all: [Run]) -> List<List<Turn>> {
+  by_due = Map.of_pairs(all.filter_map(run => (run.start - (try run.lateness), run)))
+  rounds.map(round => {
+    round.slots.filter_map(slot => Turn { slot, run: try by_due.get(slot.start * 60) })
+  })
+}
+
+// How late a round began. `skips` says that it gave no time to the zones before its first run.
+data Start { lateness: Int, skips: Bool }
+
+// The timer's start is taken not to have moved if it's within this many seconds.
+const same_start = 5 * 60
+
+// How many seconds late the timer began each round that has a run. If its first zones didn't run,
+// they may have had their time or been skipped, and what leaves the clock as it was is believed.
+pub fn lateness(flow: Flow, learned: Habits, rounds: [Round], all: [Run]) -> List<Int> {
+  var found = List<Int>(), latest = Map<Size, Start>()
+  for index, turns in timed_turns(rounds, all) {
+    (round, first) = (rounds[index], turns.first() else continue)
+    (opener, due) = (round.slots[0].entry, round.start() * 60)
+    before = latest.get(opener) else Start { lateness: found.last() else 0, skips: false }
+    waited = Start { lateness: start_of(flow, learned, round, first) - due, skips: false }
+    skipped = Start { lateness: first.run.start - due, skips: true }
+    start = [waited, skipped]
+        .filter(one => is_near(one.lateness, before.lateness, same_start))
+        .min_by(one => (one.lateness - before.lateness).abs())
+      else if before.skips { skipped } else { waited }
+    found.push(start.lateness)
+    latest[opener] = start
+  }
+
+  found
+}
+
 fn is_near(at: Int, other: Int?, most: Int) -> Bool {
   other is some(known) and (at - known).abs() <= most
 }
 
-// If a long zone is turned off, the next ones start too early to pass for the timetable's runs.
+// A round's runs may be too far from their time to pass for the timetable's, and still be found.
 fn untimed_turns(round: Round, error: Int, extras: [Run]) -> List<Turn> {
   extras
     .filter(run => round.start() * 60 + error < run.stop and run.start < round.end() * 60 + error)

@@ -108,3 +108,10 @@ test "nor is a long first zone called stopped when the readings have just its en
   lines = "zone,days,start,minutes\nA,daily,05:00,40\nB,daily,05:00,20\nC,daily,05:00,10"
   expect missed(read_only(meter, each(285..=300), 380), lines) == [0, 0, 0]
 }
+
+test "a clock that drifts or is set again is still followed once the first zone is turned off" {
+  starts: List<Int> = each([300, 300, 360, 360, 360], [302, 304, 306, 308, 310])
+  meter = after_five_sound_days(starts.flat_map(start => day(start, [back, side])))
+  expect Report(meter, timetable.parse(plan)).timer_lateness[5..]
+    == starts.map(start => (start - 300) * 60)
+}
