@@ -847,3 +847,15 @@ test "the time that's gained by skipping a zone is no error of the clock" with s
     expect found.findings[0].contains("It missed 7 waterings.")
   })
 }
+
+test "a burst drip line is found on a meter that counts whole gallons" with scenarios {
+  pours = on_days(days_in(0, 7), 300, [(20, 12.0), (60, 0.5)])
+    + on_days(days_in(7, 14), 300, [(20, 12.0), (60, 3.0)])
+  with_tool(() => {
+    readings = two_weeks(pours, [(240, 450)], tick: 1000)
+    found = charted(readings, "Lawn,daily,05:00,20\nDrip,daily,05:20,60")
+    expect found.titles() is [only] and only.starts_with("Drip jumped ")
+    expect found.total("Drip") == "1,470 gal"
+    expect found.dots()[14..21].all(draw => 0.48 <= draw <= 0.52)
+  })
+}
