@@ -859,3 +859,14 @@ test "a burst drip line is found on a meter that counts whole gallons" with scen
     expect found.dots()[14..21].all(draw => 0.48 <= draw <= 0.52)
   })
 }
+
+test "so it is if those gallons were converted to liters" with scenarios {
+  sound = [(10, 0.0), (20, 45.4)] + repeated(30, [(1, 0.0), (1, 3.8)]) + [(10, 0.0)]
+  burst: List<(Int, F64)> = [(10, 0.0), (20, 45.4), (60, 11.4), (10, 0.0)]
+  readings = readings_from("04:50", List.filled(4, sound) + List.filled(3, burst))
+  with_tool(() => {
+    found =
+      charted(readings.replace("gallons", "liters"), "Lawn,daily,05:00,20\nDrip,daily,05:20,60")
+    expect found.titles() is [only] and only.starts_with("Drip jumped ")
+  })
+}

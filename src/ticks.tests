@@ -1,7 +1,7 @@
 // Meters that count in coarse ticks.
 import ./findings
 import ./fixtures { meter_of }
-import ./homes { Change, Home, Valve }
+import ./homes { Change, Home, Outcome, Shutoff, Valve }
 
 // Two zones that water at night. The first draws this many thousandths of a gallon a minute.
 fn home_drawing(flow: Int) -> Home {
@@ -94,3 +94,49 @@ expect coarse_tick_in([0.0, 1.201, 2.4]) == 1201
 expect coarse_tick_in([2.0, 7.5, 8.5]) == 2000
 expect coarse_tick_in([2.0, 7.499]) is none
 expect coarse_tick_in([2.0, 8.501]) is none
+
+// A drip line of a quarter of a gallon a minute or more, before, between or after two larger zones.
+fn home_with_drip(seed: Int) -> Home {
+  home = home_drawing(6000 + 37 * seed)
+  drip = Valve { minutes: [40, 60, 120][seed / 3 % 3], flow: 250 + 25 * seed }
+  valves = home.valves[..seed % 3] + [drip] + home.valves[seed % 3..]
+  Home { ..home, valves, days: 12, pause: [0, 45][seed % 2], tick: 1000 }
+}
+
+// Whether the drip line has a run each day, and its first ones drew within a tenth of what it does.
+fn follows_drip(home: Home, found: Outcome) -> Bool {
+  zone = found.shown.zones[home.seed % 3]
+  flow = home.valves[home.seed % 3].flow * home.unit.per_gallon / 1000
+  zone.runs.size == home.days
+    and zone.trend is some(trend)
+    and (trend.normal - flow).abs() * 10 <= flow
+}
+
+test "a drip line is followed at any flow between two ticks, so its burst is flagged" {
+  gallons = home_with_drip(each(0..40))
+  home = each(
+    gallons,
+    Home { ..gallons, tick: 500 },
+    Home { ..gallons, unit: :liters, tick: 3785, last_place: 100 },
+  )
+  zone = home.seed % 3
+  change = Change { zone, day: each(3, 8), percent: 300_000 / home.valves[zone].flow }
+  found = Home { ..home, change }.outcome()
+  expect found.flags() == ["Zone {zone} high"] and follows_drip(home, found)
+}
+
+test "a leak of any part of a tick gets no zone flagged or called stopped, even a drip line" {
+  home = Home { ..home_with_drip(each(0..40)), leak: each(300, 500, 600, 1400, 2250) }
+  expect titles(home).map(title => "{title.cut(' ').0}") == ["Flow"]
+}
+
+test "a drip line that dies is called stopped, and one that's too small to follow never is" {
+  home = home_with_drip(each(3..40))
+  zone = home.seed % 3
+  dead = Home { ..home, shutoff: Shutoff { zone, day: 8, is_dead: true } }
+  expect titles(dead) == ["Zone {zone} hasn't run since Jan 8"]
+
+  var tiny = copy home
+  tiny.valves[zone] = Valve { minutes: 10 + home.seed % 4 * 10, flow: 140 + 4 * home.seed }
+  expect not titles(tiny).any(title => title.contains("hasn't run"))
+}
