@@ -28,9 +28,8 @@ pub fn Floors.of(metered: Flow) -> Floors {
       (before, after) = (returns[turn - 1], returns[turn])
       longer = if before.seconds() > after.seconds() { before } else { after }
       if longer.flow == 0 { continue }
-      flow = metered.level_during(longer.from, longer.to)?.flow else longer.flow
       for step in metered.steps[before.next..after.next] {
-        under.get_or_insert(step.at, []).push(Floor { flow, seconds })
+        under.get_or_insert(step.at, []).push(Floor { flow: longer.flow, seconds })
       }
     }
   }
@@ -48,11 +47,12 @@ pub fn Floors.leak(self, step: Step, watering: Int) -> Int {
 fn held_flows(metered: Flow) -> List<Held> {
   (found, readings) = (metered.steps[..], metered.readings)
   last = found.last() else return []
-  List.filled_by(found.size + 1, next => Held {
-    next,
-    flow: found.get(next)?.before else last.after,
-    from: found.get(next - 1)?.end() else readings[0].minute * 60,
-    to: found.get(next)?.at else readings[readings.size - 1].minute * 60 + 60,
+  List.filled_by(found.size + 1, next => {
+    from = found.get(next - 1)?.end() else readings[0].minute * 60
+    to = found.get(next)?.at else readings[readings.size - 1].minute * 60 + 60
+    at_end = found.get(next)?.before else last.after
+    flow = if at_end == 0 { 0 } else { metered.level_during(from, to)?.flow else at_end }
+    Held { next, flow, from, to }
   })
 }
 
@@ -62,11 +62,11 @@ data Returns { all: List<Held>, longest: Held }
 fn by_floor(all: [Held], tolerance: Tolerance) -> List<List<Held>> {
   var ended = List<Returns>(), open = List<Returns>()
   for held in all {
-    while open.last() is some(floor) and is_above(floor.longest.flow, held.flow, tolerance) {
+    while open.last() is some(floor) and floor.longest.is_above(held, tolerance) {
       ended.push(open.remove(open.size - 1))
     }
 
-    if edit open.last() is some(floor) and not is_above(held.flow, floor.longest.flow, tolerance) {
+    if edit open.last() is some(floor) and not held.is_above(floor.longest, tolerance) {
       floor.all.push(held)
       if held.seconds() > floor.longest.seconds() { floor.longest = held }
     } else {
@@ -75,6 +75,13 @@ fn by_floor(all: [Held], tolerance: Tolerance) -> List<List<Held>> {
   }
 
   (ended + open).map(floor => floor.all)
+}
+
+// The longer that two flows are held, the less a coarse meter's ticks can hide between them.
+fn Held.is_above(self, other: Held, tolerance: Tolerance) -> Bool {
+  doubt = 2 * 60 * tolerance.least / max(min(@seconds(), other.seconds()), 60)
+  is_above(@flow, other.flow, tolerance)
+    or @flow - other.flow >= max(tolerance.faintest + doubt, @flow / 10)
 }
 
 // A leak may sag by a tenth, or by a coarse meter's wobble, but not by half.

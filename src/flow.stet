@@ -4,12 +4,14 @@ import ./floors { Floors }
 import ./meter { Meter, Reading, Unit }
 import ./numbers { median }
 import ./steps { Step, Tolerance }
+import ./trickles { Trickle }
 
 pub data Flow {
   unit: Unit,
   readings: [Reading],
   steps: List<Step>,
   floors: Floors,
+  trickles: List<Trickle>,
   tolerance: Tolerance,
   timer_pause: Int = 0,  // the steps allow for a pause of this many seconds between valves
 }
@@ -19,12 +21,27 @@ pub fn Flow.of(meter: Meter) -> Flow {
   claim 0 < result.tolerance.least <= meter.unit.per_gallon
 
   tolerance = Tolerance.of(meter)
-  flow = Flow { unit: meter.unit, readings: meter.readings, steps: [], floors: Floors(), tolerance }
+  slow: List<Trickle> = if tolerance.least > tolerance.faintest {
+    trickles.find(meter.readings, tolerance.least)
+  } else {
+    []
+  }
+
+  flow = Flow {
+    unit: meter.unit,
+    readings: meter.readings,
+    steps: [],
+    floors: Floors(),
+    trickles: slow,
+    tolerance,
+  }
+
   flow.with_pause(0)
 }
 
 pub fn Flow.with_pause(take self, timer_pause: Int) -> Flow {
-  var flow = Flow { ..self, steps: steps.find(@readings, @tolerance, timer_pause), timer_pause }
+  found = steps.find(@readings, @tolerance, timer_pause, @trickles)
+  var flow = Flow { ..self, steps: found, timer_pause }
   flow.floors = Floors.of(flow)
   flow
 }
@@ -86,6 +103,39 @@ pub fn Flow.held_level(self, amounts: [Int]) -> Level? {
 
 pub fn Flow.level_during(self, start: Second, stop: Second) -> Level? {
   @held_level(@amounts_during(start, stop))
+}
+
+// The level of a valve that's open in `start..stop`, if it can be told from the background. Less
+// than a tick more can be, if it's a trickle for most of the time and never dries up.
+pub fn Flow.level_above(self, background: Int, start: Second, stop: Second) -> Level? {
+  level = try @level_during(start, stop)
+  if level.flow - background >= @tolerance.at(level.flow) { return level }
+
+  (flows, faintest) = (@trickle_flows(start, stop), @tolerance.faintest)
+  typical = try median(flows)
+  alike = flows.filter(flow => (flow - typical).abs() <= faintest)
+  flow = alike.sum() / alike.size
+  share = F64(alike.size) / F64(@during(start, stop).size)
+  if flow - background < faintest
+      or share < 0.5
+      or (level.flow - background) * 5 < (flow - background) * 4 {
+    return none
+  }
+
+  Level { flow, share }
+}
+
+// The flow of each whole minute in `start..stop` that's part of a trickle.
+fn Flow.trickle_flows(self, start: Second, stop: Second) -> List<Int> {
+  from = @readings.partition_point(reading => reading.minute * 60 < start)
+  to = from + @during(start, stop).size
+  var flows = List<Int>()
+  for trickle in @trickles[@trickles.partition_point(earlier => earlier.to <= from)..] {
+    if trickle.from >= to { break }
+    flows.grow_by(min(trickle.to, to) - max(trickle.from, from), trickle.flow)
+  }
+
+  flows
 }
 
 // The amounts of a run's whole minutes. A few seconds of a pause or of the next valve pass for

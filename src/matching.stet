@@ -243,10 +243,8 @@ fn judge(
   is_before_twin: Bool,
 ) -> Fit? {
   start = opening.edge
-  level = try flow.level_during(start.at, stop.at)
+  level = try flow.level_above(background, start.at, stop.at)
   draw = level.flow - background
-  if draw < flow.tolerance.at(level.flow) { return none }
-
   seconds = stop.at - start.at
 
   // A start with no step is reckoned from an earlier one, which a pause may have seemed to move.

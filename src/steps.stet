@@ -1,9 +1,11 @@
 // Steps in the flow: the moments when it moves from one steady level to another.
 import ./clock { Minute, Second, minutes_per_day }
 import ./meter { Meter, Reading }
+import ./trickles { Trickle }
 
-// How far a flow can wobble while nothing opens or closes.
-pub type Tolerance { pub readonly least: Int }
+// How far a flow can wobble while nothing opens or closes. `faintest` is that of a fine meter,
+// which a coarse one can match only over many minutes.
+pub type Tolerance { pub readonly least: Int, pub readonly faintest: Int }
 
 // A meter that counts whole gallons shows a steady 8.5 as 8, 9, 8, 9, so its wobble is a whole
 // tick.
@@ -11,7 +13,7 @@ pub fn Tolerance.of(meter: Meter) -> Tolerance {
   var tick = 0
   for reading in meter.readings { tick = tick.gcd(reading.amount) }
   gallon = meter.unit.per_gallon
-  Tolerance { least: tick.clamp(gallon / 6, gallon) }
+  Tolerance { least: tick.clamp(gallon / 6, gallon), faintest: gallon / 6 }
 }
 
 pub fn Tolerance.at(self, flow: Int) -> Int { max(@least, flow / 20) }
@@ -53,14 +55,25 @@ pub fn Step.pause_range(self) -> (Int, Int) {
   (max(60 - water / lower, 0), 60 - water / higher)
 }
 
-// The readings in `from..to` hold one level.
-data Plateau { from: Size, to: Size, level: Int }
+// The readings in `from..to` hold one level. If it's a trickle's, it's known to within `doubt`.
+data Plateau { from: Size, to: Size, level: Int, doubt: Int? = none }
 
 fn Plateau.size(self) -> Int { @to - @from }
 
+fn Search.plateaus(self) -> List<Plateau> {
+  var found = List<Plateau>(), done = 0
+  for Trickle { from, to, flow, doubt } in @slow {
+    found.append(plateaus_from(done, @readings[..from], @tolerance))
+    found.push(Plateau { from, to, level: flow, doubt })
+    done = to
+  }
+
+  found + plateaus_from(done, @readings, @tolerance)
+}
+
 // A level has to last for two readings, so a flush or a part of a minute makes no step.
-fn plateaus(readings: [Reading], tolerance: Tolerance) -> List<Plateau> {
-  var found = List<Plateau>(), from = 0
+fn plateaus_from(first: Size, readings: [Reading], tolerance: Tolerance) -> List<Plateau> {
+  var found = List<Plateau>(), from = first
   while from < readings.size {
     var to = from + 1, sum = Int(readings[from].amount)
     while to < readings.size and not tolerance.ends_level(sum / (to - from), readings[to..]) {
@@ -77,9 +90,14 @@ fn plateaus(readings: [Reading], tolerance: Tolerance) -> List<Plateau> {
 
 // A dip of up to `timer_pause` seconds is read as a pause between valves. That's a step even if
 // they have the same draw.
-pub fn find(readings: [Reading], tolerance: Tolerance, timer_pause: Int = 0) -> List<Step> {
-  search = Search { readings, tolerance, timer_pause }
-  levels = if timer_pause == 0 { plateaus(readings, tolerance) } else { search.valve_levels() }
+pub fn find(
+  readings: [Reading],
+  tolerance: Tolerance,
+  timer_pause: Int = 0,
+  slow: [Trickle] = [],
+) -> List<Step> {
+  search = Search { readings, tolerance, timer_pause, slow }
+  levels = if timer_pause == 0 { search.plateaus() } else { search.valve_levels() }
 
   var steps = List<Step>()
   for i in 1..levels.size {
@@ -91,10 +109,22 @@ pub fn find(readings: [Reading], tolerance: Tolerance, timer_pause: Int = 0) -> 
   steps
 }
 
-data Search { readings: [Reading], tolerance: Tolerance, timer_pause: Int }
+data Search { readings: [Reading], tolerance: Tolerance, timer_pause: Int, slow: [Trickle] }
+
+// Less than a tick is a step between two trickles, or between a trickle and no flow.
+fn Search.is_faint_step(self, before: Plateau, after: Plateau) -> Bool {
+  (some(first), some(second)) = (before.known_to(), after.known_to()) else return false
+  (before.level - after.level).abs() >= max(@tolerance.faintest, first + second)
+}
+
+fn Plateau.known_to(self) -> Int? {
+  if @level == 0 { 0 } else { @doubt }
+}
 
 fn Search.change(self, before: Plateau, after: Plateau) -> Step? {
-  if not @tolerance.is_step(before.level, after.level) { return none }
+  if not (@tolerance.is_step(before.level, after.level) or @is_faint_step(before, after)) {
+    return none
+  }
 
   // A valve opens partway through a minute, and that minute's amount shows when.
   seconds_early = @readings[before.to..after.from].sum(reading => {
@@ -147,7 +177,7 @@ fn Search.lowest_near(self, index: Size) -> Int {
 
 // The levels of a flow that has pauses in it.
 fn Search.valve_levels(self) -> List<Plateau> {
-  steady = plateaus(@readings, @tolerance)
+  steady = @plateaus()
 
   // The two part minutes of a pause may be alike, and are still no level.
   all = @with_peaks(steady.map(level => @without_part_minutes(level)))
@@ -175,6 +205,7 @@ fn Search.valve_levels(self) -> List<Plateau> {
 }
 
 fn Search.without_part_minutes(self, held: Plateau) -> Plateau {
+  if held.doubt is not none { return held }
   from = held.from + @part_minutes(@readings[held.from..held.to])
   to = held.to - @part_minutes(@readings[from..held.to].last_items(4).reversed())
   Plateau { from, to, level: @readings[from..to].sum(reading => reading.amount) / (to - from) }

@@ -2,6 +2,7 @@
 // only near to whole ticks, and a coarse meter would pass for a fine one whose flow never settles.
 import ./meter { Meter, Reading, Volume }
 import ./overnight { tick_of }
+import ./trickles
 
 // A meter counts no coarser than the least that it shows for any minute, by day or night.
 pub fn least_amount(readings: [Reading]) -> Size {
@@ -70,13 +71,16 @@ pub fn evened(meter: Meter) -> Meter {
 // How many ticks each amount stands for.
 data Counts { tick: Int, by_amount: Map<Int, Int> }
 
-// Whether a flow ever goes one tick up and comes straight back, as a steady one does on a coarse
-// meter. Without that, a few amounts may be near to whole ticks by chance.
+// Whether a flow ever goes one tick up and comes straight back, or trickles by single ticks, as a
+// steady one does on a coarse meter. Without that, a few amounts may be near to whole ticks by
+// chance.
 fn Counts.wobble_in(self, readings: [Reading]) -> Bool {
   counts = readings.map(reading => @by_amount[reading.amount])
-  any at in 2..counts.size {
+  wobbles = any at in 2..counts.size {
     0 < counts[at - 2] == counts[at] and counts[at - 1] == counts[at] + 1
   }
+
+  wobbles or trickles.find(readings, @tick).any(trickle => trickle.flow < @tick)
 }
 
 // None unless the smallest amount is a tick, and all are whole ticks to within their last place.

@@ -7,7 +7,8 @@ import ./matching { longest_handover, roughness }
 import ./runs { Run }
 import ./timetable { Round, Slot, Zone }
 
-// A round that lists these zones, and took the minutes in `from..to` by the meter's clock.
+// A round that lists these zones, and took the minutes in `from..to` by the meter's clock. A zone
+// that may have run in it unseen is left out.
 pub data Watering { zones: List<Zone>, from: Minute, to: Minute }
 
 data Turn { slot: Slot, run: Run }
@@ -128,9 +129,13 @@ fn sighting(flow: Flow, learned: Habits, round: Round, turns: [Turn], usual: Sec
 
   // What a gap leaves of a round can pass for other zones at another time. Then it borders the gap.
   margin = if is_near(reckoned, usual, clockwork) { 0 } else { longest_handover }
+  zones = round.slots.map(slot => slot.zone).filter(zone => {
+    turns.any(turn => turn.slot.zone == zone) or is_plain_to_see(flow, learned, zone, first.run)
+  })
+
   Sighting {
     watering: Watering {
-      zones: round.slots.map(slot => slot.zone),
+      zones,
       from: (start - margin).floor_div(60),
       to: (stop + margin).ceil_div(60),
     },
@@ -139,6 +144,18 @@ fn sighting(flow: Flow, learned: Habits, round: Round, turns: [Turn], usual: Sec
     in_doubt: turns.size == 1
       and not [start, first.run.start].any(at => is_near(at, usual, roughness)),
   }
+}
+
+// A zone that the meter can barely follow is missed now and then, so it mustn't be called stopped.
+// A leak beside this run can hide one that's a little larger.
+fn is_plain_to_see(flow: Flow, learned: Habits, zone: Zone, beside: Run) -> Bool {
+  (some(draw), some(seconds)) =
+    (learned.draw(zone, beside.start), learned.seconds(zone, beside.start)) else return true
+  tick = flow.tolerance.least
+  if tick == flow.tolerance.faintest or draw * 2 >= tick * 3 { return true }
+  draw * 2 >= flow.tolerance.faintest * 3
+    and draw * seconds >= 10 * 60 * tick
+    and flow.lowest_before(beside.start) == 0
 }
 
 fn start_of(flow: Flow, learned: Habits, round: Round, first: Turn) -> Second {
