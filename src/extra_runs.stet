@@ -17,11 +17,7 @@ pub fn find(flow: Flow, learned: Habits, from: Second, to: Second) -> List<Extra
     if busy_until is some(stop) and start.at < stop { continue }
 
     is_handover = busy_until is some(stop) and start.at - stop <= flow.timer_pause
-    if not is_handover {
-      longest = learned.zones().filter_map(zone => learned.seconds(zone, start.at)).sum()
-      leak = flow.floors.leak(start, longest)
-    }
-
+    if not is_handover { leak = leak_under(flow, learned, start) }
     fitting = learned.zones().filter_map(zone => {
       ExtraRun { zone, pulse: try run_from(flow, learned, zone, start, to, is_handover, leak) }
     })
@@ -30,6 +26,12 @@ pub fn find(flow: Flow, learned: Habits, from: Second, to: Second) -> List<Extra
   }
 
   found
+}
+
+// Any of the zones may be in the watering that begins with this step, so a leak outlasts them all.
+fn leak_under(flow: Flow, learned: Habits, start: Step) -> Int {
+  if start.before == 0 { return 0 }
+  flow.floors.leak(start, learned.zones().filter_map(zone => learned.seconds(zone, start.at)).sum())
 }
 
 fn run_from(

@@ -88,6 +88,14 @@ test "so it is if the timer pauses, even for a zone that's as small as a shower"
   expect extra.map(run => (run.zone, run.stop - run.start)) == [(0, 1200), (1, 900)]
 }
 
+test "so it is on top of a leak that lasts only a few hours" {
+  round = [(20, 9.1), (15, 12.0)]
+  leaking = [(400, 0.0), (60, 2.0), (20, 11.1), (15, 14.0), (60, 2.0)]
+  meter = meter_of(day(round) + day(round[..] + leaking) + day(round))
+  extra = runs_in(meter, two_zones).filter(run => run.lateness is none)
+  expect extra.map(run => run.draw) == [9100, 12_000]
+}
+
 test "off the timetable, a draw that fits no zone, or two of them, is no run" {
   (beds, stranger) = each((12.0, 7.0), (9.1, 9.1))
   round = [(20, 9.1), (15, beds)]
