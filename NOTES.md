@@ -92,7 +92,7 @@ None.
 - Amounts that are whole ticks but for their rounding are evened out to find the runs, if the tick
   is from a sixth of a gallon to a gallon. The layers and the totals use them as they were read.
 - If the tick is over a sixth of a gallon, a flow of under a tick is found from the running total.
-  It takes four evenly spaced ticks over eight minutes or more, and a sixth of a gallon a minute.
+  It takes five evenly spaced ticks over eight minutes or more, and a sixth of a gallon a minute.
 - On such a meter, a zone of under one and a half ticks a minute misses no watering while a leak
   runs, or if it draws under a quarter of a gallon a minute or ten ticks a run. It could run unseen.
 - A timer that's on the wrong day isn't looked for. The hour that's skipped in spring is a gap.

@@ -11,7 +11,7 @@ const most_ticks = 4
 
 // It takes this many ticks to show a steady flow, and this many minutes. A flow of a tick a minute
 // or more has to last longer than a shower.
-const least_ticks = 4
+const least_ticks = 5
 const least_minutes = 8
 const least_minutes_if_larger = 20
 
@@ -33,7 +33,7 @@ pub fn find(readings: [Reading], tick: Int) -> List<Trickle> {
       piece = pieces[index]
       if shown[index] is some(own) {
         known = own
-      } else if known is some(trickle) {
+      } else if known is some(trickle) and is_all_read(readings, trickle.from, piece.from) {
         surplus = piece.water - trickle.flow * piece.minutes()
         if surplus.abs() <= leeway(tick) {
           shown[index] = Trickle { ..trickle, from: piece.from, to: piece.to }
@@ -45,6 +45,11 @@ pub fn find(readings: [Reading], tick: Int) -> List<Trickle> {
   }
 
   shown.filter_map(trickle => trickle).filter(trickle => trickle.to - trickle.from >= 2)
+}
+
+// Whether no minute is missing between these two readings.
+fn is_all_read(readings: [Reading], one: Size, other: Size) -> Bool {
+  readings[other].minute - readings[one].minute == other - one
 }
 
 // The dial is up to a tick behind a steady flow, which may wobble a little too.
@@ -64,7 +69,7 @@ fn slow_stretches(readings: [Reading], tick: Int) -> List<Piece> {
     if reading.amount > most_ticks * tick { continue }
     if edit found.last() is some(last)
         and last.to == at
-        and readings[at - 1].minute + 1 == reading.minute
+        and is_all_read(readings, at - 1, at)
         and last.minutes() < minutes_per_day {
       last.to += 1
       last.water += reading.amount

@@ -11,6 +11,13 @@ test "a trickle is followed past a flush, and not into the dry time around it" {
   expect found.all(trickle => (trickle.flow - 500).abs() <= trickle.doubt)
 }
 
+test "nor past a gap in the readings" {
+  ticking = repeated(15, [(1, 1.0), (1, 0.0)])
+  var readings = meter_of(ticking + [(600, 0.0)] + ticking[..4] + [(5, 9.0)]).readings
+  readings.remove_range(30, 630)
+  expect find(readings, tick: 1000).map(trickle => (trickle.from, trickle.to)) == [(0, 30)]
+}
+
 test "a few taps are no trickle, and nor is a shower" {
   expect trickles_in([(9, 0.0)] + repeated(3, [(1, 1.0), (3, 0.0)]) + [(30, 0.0)]).is_empty()
   expect trickles_in([(30, 0.0)] + repeated(5, [(2, 2.0), (1, 3.0)]) + [(30, 0.0)]).is_empty()
