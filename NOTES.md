@@ -57,9 +57,8 @@ None.
 - A zone's normal draw is the first level that it holds for two runs, or for three if most runs are
   lighter. But if two or more runs came before that level, and each drew at most two thirds of it,
   it's their middle draw. On a coarse meter, an unusual draw is also a whole tick away from normal.
-- A steady flow is left out of a watering's draws if it shows by itself on both sides, is never
-  undercut in between, and lasts 30 minutes longer than the watering. It needn't be a night's leak.
-  One that only shows in the hour before is left out of the runs that are heavy by just that much.
+- A steady flow that's left out of a watering's draws needn't be a night's leak. One that flows for
+  the hour before, and isn't seen after, is left out of the runs that are heavy by just that much.
 - A zone shows only its latest jump or drop. After two more runs, if the last is normal, it's
   called past.
 - A stopped zone's warning comes after those of jumps and drops. Its badge is under theirs.

@@ -45,11 +45,15 @@ minutes before it reads above zero, and the one after it reads at least one and 
 before. All six need readings, and none is altered. A reading that's two minutes late can still hide
 a leak.
 
+A run's draw leaves out a steady leak that flows before, through and after its watering, and lasts
+at least half an hour longer than it. It has to show by itself for two minutes on each side.
+
 **Stopped zones.** A watering is a sequence of the timetable's runs with no more than 30 minutes
 between them. A zone misses one that lists it if another zone's run is found in it, and none of its
 own. It doesn't count if no zone ran, or if any minute of it, by the timer's clock, has no reading.
 A zone that has missed two or more since its last run, listed or not, gets a warning and a "Stopped"
 badge. A zone that waters alone, or a whole timer that stops, can't be told from rain days.
+If a first zone is turned off, the next may start in its place, and that's no error of the clock.
 
 **Sticking valves.** A run-on is 30 or more minutes in a row, straight after a minute with a zone's
 water. Each has a reading, no zone's water, and at least 1 gal (or 4 L) of other use. Its flow is
@@ -65,6 +69,11 @@ The water stays other use, and a valve that's open all night is still a leak.
 **Coarse meters.** A meter is too coarse to judge the zones if its tick is over 1.2 gallons, or over
 4.5 in a file of liters, and every amount is within a quarter of a tick of a whole number of ticks.
 The first finding then says so: the zones' totals and flags may be wrong, and a broken head missed.
+
+The smallest zone that a whole-gallon meter can follow draws a quarter of a gallon a minute, and
+uses ten gallons a run: 40 minutes at 0.25 gal/min, or 20 at 0.5. A smaller one is found only on
+some days, or never. It isn't called stopped, and its burst can pass for its normal draw. On such a
+meter, a jump or a drop also has to be a whole gallon a minute to be flagged.
 
 **Drought limits.** Add `--limits FILE` to `chart`, to check your district's days, hours and weekly
 budget. The exit code stays 0 if they're broken.
@@ -103,18 +112,19 @@ can be false or missing. REVIEWS.md has such cases.
   is one of them. It's flagged only if two or more in a row are unusual, and it always is if two in
   a row are too high, or too low. A change of under 15% from normal is never unusual. One of 15% or
   more is proved to be unusual only if it's also at least a gallon a minute.
-- **Nights.** A night is judged just when it has four hours of readings, with an hour of them outside
-  the runs. A judged night has no leak if the meter stood still for over 15 minutes, or for over one
-  and a half times the wait for a tick at the flow of its quietest hour. A late minute doesn't count.
-  Otherwise its leak is that flow, so it always has one if the meter moved in every reading, or in
-  all but one that's late. src/overnight.stet states the rule.
+- **Nights.** A night is judged just when it has four hours of readings, with an hour of them
+  outside the runs. A judged night has no leak if the meter stood still for over 15 minutes, or for
+  over one and a half times the wait for a tick at the flow of its quietest hour. A late minute
+  doesn't count. Otherwise its leak is that flow, so it always has one if the meter moved in every
+  reading, or in all but one that's late. src/overnight.stet states the rule.
 - **Leaks.** No water is drawn as a leak unless some night has one, and none is in a night that was
   judged to have stopped. A leaking night has its leak in each minute that shows that much. No
   minute's leak is more than the worst night's flow plus one tick of the meter. Over any stretch,
   it's at most 15 minutes ahead of that flow. How far a leak is followed into the day is only tested.
 - **Stops.** A zone has stopped just when two or more waterings since its last run list it, have a
   run of another of their zones, and have a reading in every minute. So it never has if no other
-  zone has run since. Finding the waterings, and which minutes they took, is only tested.
+  zone has run since. Finding the waterings, which minutes they took, and which of their zones are
+  too small for the meter to count as listed, is only tested.
 - **Run-ons.** Unless the meter is too coarse, the run-ons are just those that the rule in "Sticking
   valves" finds in the layers, and every minute of one has a reading. A zone that has any is named
   in the findings, with their count, and "Nothing is flagged" is left out. The zone gets a warning
@@ -163,7 +173,16 @@ false: the readings are in order, and the runs are in order and don't overlap.
   run times change, once or every day. So it is with a second program that's skipped or turned off.
   Each is tried alone, and those that happen once come after at least four ordinary runs.
 - Stops. In those 40 homes, a zone that's turned off or dies is named with its true date and count,
-  and no sound zone is called stopped, with rain days or with gaps anywhere in the watering.
+  and no sound zone is called stopped, with rain days or with gaps anywhere in the watering. A first
+  zone of up to 90 minutes that stops after three runs or more is all that's flagged, with or
+  without a second program, and the timer's clock is still read rightly.
+- Bursts. In 60 such homes whose zones water on different days, a zone that bursts to as much as
+  four times its draw, after two sound runs or four, is flagged and keeps its normal draw. So does a
+  drip line of 0.25 to 1.2 gal/min for 40 minutes or more, on a meter that counts half or whole
+  gallons.
+- Leaks under the watering. In the 40 homes, each run has its draw to within 4%, with a leak that
+  starts or stops as little as four minutes from the watering. Nor does one that ends partway
+  through flag a zone, or one that isn't a whole number of a coarse meter's ticks.
 - Sticking valves. In those 40 homes, a valve that stays open for five hours is told each time,
   under its own zone, and is flagged the second time. Their sound valves get no run-on.
 - Showers. Where three zones end or start at shower time and two have the same draw, no shower is
@@ -184,8 +203,13 @@ false: the readings are in order, and the runs are in order and don't overlap.
   other. That can hide a broken head or the stop, or flag the wrong zone. So can a neighbor with
   about the same draw, or showers during the watering. In larger trials about 1 stop in 20 was
   missed, and 1 in 5 if the run times changed daily.
-- If a first zone of over 30 minutes is turned off, and the timer has a second program, the zone
-  often gets the next one's water. Then that one is called stopped instead.
+- If a first zone is turned off and the next has a like draw, the next can be called stopped
+  instead. If the timer's clock is set again at the same time, the time gained is told as part of
+  its error.
+- A leak that starts or ends during a watering, or outlasts it by under half an hour, can still get
+  a zone flagged or hide a change. In larger trials that was about 1 such home in 8, and 1 in 20.
+- A drip line that draws under a gallon and a half a minute can go unseen on top of a leak, on a
+  meter that counts whole gallons. So it isn't called stopped while a leak runs.
 - On rain days, showers that are taken for a small zone's runs can get the others called stopped.
   So can a zone that's started by hand at the watering's time, or at one time on three days. And so,
   rarely, can a gap in the readings that begins just when the timer's clock is set again.
@@ -212,7 +236,7 @@ false: the readings are in order, and the runs are in order and don't overlap.
   that wasn't recognized. A missing minute ends a run-on, and what comes after it isn't counted.
 - The week in which clocks go forward lacks an hour, so it's never "Within". When they go back, a
   gap of exactly an hour, in the hour that repeats, can't be seen.
-- A head that was broken before the first reading looks normal.
+- A head that was broken before its zone's second run in the readings looks normal.
 - Amounts that were pasted twice for exactly one night hour, from :00 to :59, pass for the clocks
   going back. And if a minute is missing just as they do go back, a flow that's the same in both
   hours is refused as pasted. Running totals have neither trouble.

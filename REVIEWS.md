@@ -1,5 +1,8 @@
 # Reviews
 
+Fixed since: the first review's bugs 2, 3 and 6, and the second's 1 and 2. So are the gaps about one
+late reading, and about a first zone of 40 minutes that's turned off. The rest are open.
+
 ## 2027-01-09, at 5121ed2
 
 Six bugs were found. All readings came from a simulator that shares nothing with the project's.
