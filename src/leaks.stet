@@ -32,6 +32,7 @@ pub fn nights(readings: [Reading], is_watering: [Bool]) -> List<Night> {
   late = late_readings(readings)
   var found = List<Night>(), from = 0
   while from < readings.size {
+    // The nights before `from` are all there, in order and rightly judged.
     invariant 0 <= from <= readings.size
     invariant from == 0
       or from == readings.size

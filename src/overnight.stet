@@ -203,7 +203,6 @@ proof fn idle_is_nearly_wet(own: [Reading], is_watering: [Bool], dry_at: Int) {
   if own.size == 0 or own.size != is_watering.size { return }
   last = own.size - 1
   idle_is_nearly_wet(own[..last], is_watering[..last], dry_at)
-  if dry_at == last { idle_is_wet(own[..last], is_watering[..last]) }
 }
 
 proof fn has_water(amounts: [Int]) {
