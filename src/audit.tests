@@ -1,9 +1,9 @@
 import ./clock { Minute }
 import ./findings
+import ./fixtures { audit_of, in_words, sample_report }
 import ./homes { Home }
 import ./limits { Hours, Rule }
 import ./sample { Household }
-import ./timetable
 
 // A row of limits that begins so many days after the one before.
 data Row { wait: Wait, days: Choice, hours: (Edge, Edge), budget: Budget?, exempt: [Bool; 5] }
@@ -35,8 +35,8 @@ fn dated(rows: Rows, shown: Report) -> List<(Minute, Row)> {
   })
 }
 
-fn limits_csv(rows: [(Minute, Row)], names: [Text]) -> Text {
-  var text = "from,days,hours,gallons,exempt\n"
+fn rules_of(rows: [(Minute, Row)], names: [Text]) -> Text {
+  var text = ""
   for (from, row) in rows {
     times = [row.hours.0, row.hours.1].map(edge => clock.format_time_of_day(edge.minute))
     hours = if times[0] == times[1] { "" } else { times.join("-") }
@@ -104,11 +104,10 @@ fn modeled_budget(shown: Report, rows: [(Minute, Row)]) -> Text? {
 
 test "the warnings agree with a plain model, whatever the limits" (rows: Rows) {
   (meter, _) = Household { days: 10, leak: (6, 0.2) }.simulate()
-  plan = timetable.parse(sample.timetable_csv)
-  shown = Report(meter, plan)
+  shown = sample_report(meter)
   all = dated(rows, shown)
-  checked = Audit(shown, limits.parse(limits_csv(all, plan.zones), :gallons, plan.zones))
-  said = findings.of(shown, checked).map(finding => "{finding.title}. {finding.detail}")
+  checked = audit_of(shown, rules_of(all, shown.zones.map(zone => zone.name)))
+  said = in_words(findings.of(shown, checked))
   expected = [modeled_times(shown, all), modeled_budget(shown, all)].filter_map(line => line)
   warnings = said.filter(line => line.starts_with("Sprinklers") or line.starts_with("Over"))
   expect warnings.size == expected.size

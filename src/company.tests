@@ -1,7 +1,6 @@
-import ./fixtures { meter_of }
+import ./fixtures { day, meter_of, report_of }
 import ./homes { Change, Home, Valve }
 import ./report { Report }
-import ./timetable
 
 fn valves(all: [(Int, Int)]) -> List<Valve> {
   all.map(((minutes, flow)) => Valve { minutes, flow })
@@ -22,12 +21,17 @@ test "a shower beside a round isn't the run of a zone that draws like its neighb
   expect found.false_runs() == 0 and not found.flags().any(flag => flag.ends_with("low"))
 }
 
+// Four rounds of two zones, and two days that the timer skips, which have these flows until 05:46.
+fn with_skipped_days(flows: List<(Int, F64)>) -> Report {
+  round = day([(20, 9.1), (26, 12.0)])
+  skipped = day(flows, start: 346 - flows.sum(flow => flow.0))
+  meter = meter_of(round + round + round + skipped + skipped + round)
+  report_of(meter, "Lawn,daily,05:00,20\nBeds,daily,05:20,26")
+}
+
 test "nor are showers on a day that the timer skips, though they add up to a run's length" {
-  round: List<(Int, F64)> = [(300, 0.0), (20, 9.1), (26, 12.0), (1094, 0.0)]
-  showers: List<(Int, F64)> = [(320, 0.0), (26, 2.1), (1094, 0.0)]
-  meter = meter_of(round + round + round + showers + showers + round)
-  plan = timetable.parse("zone,days,start,minutes\nLawn,daily,05:00,20\nBeds,daily,05:20,26")
-  expect Report(meter, plan).zones[1].runs.map(run => run.draw) == List.filled(4, 12_000)
+  shown = with_skipped_days([(26, 2.1)])
+  expect shown.zones[1].runs.map(run => run.draw) == List.filled(4, 12_000)
 }
 
 test "a valve as small as a shower is still found at the end of a round, whatever the weather" {
@@ -47,14 +51,6 @@ test "a zone that really drops to a shower's flow is still flagged" {
   home = home_with(each(0..3), [(20, 13_100), (20, 9000), (8, 14_700)])
   found = Home { ..home, change: Change { zone: 2, day: 21, percent: 15 } }.outcome()
   expect found.flags() == ["Zone 2 low"]
-}
-
-// Four rounds of two zones, and two days that the timer skips, which have these flows until 05:46.
-fn with_skipped_days(flows: List<(Int, F64)>) -> Report {
-  round: List<(Int, F64)> = [(300, 0.0), (20, 9.1), (26, 12.0), (1094, 0.0)]
-  skipped = [(346 - flows.sum(flow => flow.0), 0.0)] + flows + [(1094, 0.0)]
-  plan = timetable.parse("zone,days,start,minutes\nLawn,daily,05:00,20\nBeds,daily,05:20,26")
-  Report(meter_of(round + round + round + skipped + skipped + round), plan)
 }
 
 test "a shower that's no run doesn't vouch for the showers after it" {

@@ -2,6 +2,7 @@
 // program's sample, which the estimates were tuned on.
 import random { Rng }
 import ./clock { Minute, Second }
+import ./fixtures { report_of }
 import ./meter { Meter, Reading, Unit }
 import ./report { Report }
 import ./timetable
@@ -141,7 +142,7 @@ pub fn Home.outcome(self) -> Outcome {
 
   start = @days / 2 * 86_400 + 12 * 3600
   uses.push(Use { layer: report.leak_layer, start, stop: @days * 86_400, flow: @leak })
-  Outcome { shown: Report(@metered(uses, edit rng), timetable.parse(@timetable_csv())), uses }
+  Outcome { shown: report_of(@metered(uses, edit rng), @timetable_lines()), uses }
 }
 
 // The mains' pressure varies from day to day, and every zone's draw with it.
@@ -219,13 +220,13 @@ fn Home.other_layer(self) -> Size { @valves.size + (@second_program?.valves.size
 
 fn waking_second(edit rng: Rng) -> Second { rng.between(6 * 3600, 23 * 3600) }
 
-fn Home.timetable_csv(self) -> Text {
+fn Home.timetable_lines(self) -> Text {
   var lines = @valves.map(valve => (@start, valve))
   if @second_program is some(second) {
     lines.append(second.valves.map(valve => (second.start, valve)))
   }
 
-  var text = "zone,days,start,minutes\n"
+  var text = ""
   for zone, (true_start, valve) in lines {
     start = clock.format_time_of_day(true_start / 60 - @timer_late)
     text.add("Zone {zone},{valve.days},{start},{(valve.minutes * @guess_percent + 50) / 100}\n")

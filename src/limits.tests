@@ -1,7 +1,8 @@
-const header = "from,days,hours,gallons,exempt\n"
+import ./fixtures { limits_csv }
+
 const zone_names: List<Text> = ["Front", "Rose drip", "Beds"]
 
-fn limits_of(lines: Str) -> Limits { parse(header + lines, :gallons, zone_names) }
+fn limits_of(lines: Str) -> Limits { parse(limits_csv(lines), :gallons, zone_names) }
 
 fn minute_at(text: Str) -> Minute { clock.parse(text) else panic("that's a time") }
 
@@ -56,11 +57,11 @@ test "a mistake names its line" {
     ("2026-08-01,,,,Beds;", `the timetable has no zone called ""`),
     ("2026-08-01,Sat", ""),
   )
-  expect mistake_in("{header}2026-07-06,,,,\n{line}").starts_with("line 3: {message}")
+  expect mistake_in(limits_csv("2026-07-06,,,,\n{line}")).starts_with("line 3: {message}")
 }
 
 test "the file needs its columns, a row, and the unit of the readings" {
-  expect mistake_in(header) == "line 1: no limits follow the header"
+  expect mistake_in(limits_csv("")) == "line 1: no limits follow the header"
   expect mistake_in(each("", "from,day,hours,gallons,exempt\n2026-07-06,Sat,,,"))
     .starts_with("line 1: expected the columns")
 

@@ -1,12 +1,12 @@
 // These tests run the real main on a simulated machine.
 import server/scenarios { CommandResult, read_file, run_command, write_file }
 import ./clock
-import ./fixtures { repeated }
+import ./fixtures { limits_csv, repeated, timetable_csv }
 
 fn with_tool(scene: fn()) {
   files = [
     ("readings.csv", "time,gallons\n2026-07-01 05:00,1.5\n2026-07-01 05:01,2\n"),
-    ("plan.csv", "zone,days,start,minutes\nLawn,daily,05:00,20\n"),
+    ("plan.csv", timetable_csv("Lawn,daily,05:00,20\n")),
     ("bad.csv", "time,gallons\n2026-07-01 05:00,-1\n"),
   ]
   scenarios.run(main, autostart: false, files: files.map(file => (file.0, file.1.bytes)), scene)
@@ -96,7 +96,7 @@ data Charted { findings: List<Text>, picture: Text }
 // Runs the command, and checks that the saved chart gives the same findings as standard error.
 fn charted(readings: Str, lines: Str, options: Str = "") -> Charted {
   write_file("readings.csv", readings)
-  write_file("plan.csv", "zone,days,start,minutes\n{lines}\n")
+  write_file("plan.csv", timetable_csv("{lines}\n"))
   result = run_command("chart readings.csv plan.csv -o water.svg{options}")
   expect result.exit_code == 0 and result.stdout == ""
 
@@ -404,8 +404,6 @@ test "a zone that jumped and then stopped gets both warnings and both badges" wi
   })
 }
 
-const limits_header = "from,days,hours,gallons,exempt\n"
-
 // Front waters for 20 minutes and Back for 25, with 420 gallons in all.
 fn front_and_back(is_on: Bool) -> List<(Int, F64)> {
   if is_on { [(20, 11.0), (25, 8.0)] } else { [(45, 0.0)] }
@@ -420,10 +418,10 @@ test "limits that name an unknown zone are refused, and nothing is saved" with s
   morning = [(10, 0.0)] + front_and_back(true) + tap(7, 2)
   with_tool(() => {
     write_file("readings.csv", readings_from("04:50", List.filled(3, morning)))
-    write_file("plan.csv", "zone,days,start,minutes\nFront,daily,05:00,20\nBack,daily,05:20,25\n")
+    write_file("plan.csv", timetable_csv("Front,daily,05:00,20\nBack,daily,05:20,25\n"))
     write_file(
       "limits.csv",
-      limits_header + "2026-07-06,Mon Wed Fri,,2000,Back\n2026-08-01,none,,1500,Back;Orchard\n",
+      limits_csv("2026-07-06,Mon Wed Fri,,2000,Back\n2026-08-01,none,,1500,Back;Orchard\n"),
     )
     expect run_command("chart readings.csv plan.csv --limits limits.csv -o a.svg")
       == refusal(`the limits, line 3: the timetable has no zone called "Orchard"`)
@@ -434,7 +432,7 @@ test "limits that name an unknown zone are refused, and nothing is saved" with s
 }
 
 test "the chart never replaces the limits" with scenarios {
-  text = limits_header + "2026-07-06,Sat,,,\n"
+  text = limits_csv("2026-07-06,Sat,,,\n")
   with_tool(() => {
     write_file("limits.csv", text)
     expect run_command("chart readings.csv plan.csv --limits limits.csv -o ./limits.csv")
@@ -444,7 +442,7 @@ test "the chart never replaces the limits" with scenarios {
 }
 
 fn charted_with_limits(readings: Str, lines: Str, rules: Str) -> Charted {
-  write_file("limits.csv", "{limits_header}{rules}\n")
+  write_file("limits.csv", limits_csv("{rules}\n"))
   charted(readings, lines, " --limits limits.csv")
 }
 

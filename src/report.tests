@@ -1,15 +1,13 @@
-import ./fixtures { meter_of, repeated }
+import ./fixtures { day, meter_of, repeated, report_of, sample_report }
 import ./homes { Change, Home }
 import ./sample { Fault, Household }
-
-fn report_of(meter: Meter) -> Report { Report(meter, timetable.parse(sample.timetable_csv)) }
 
 // The share of all the water that went to another layer than its true source's.
 fn misplaced(household: Household) -> F64 {
   (meter, truth) = household.simulate()
   sources = [truth.leak] + truth.zones + [truth.indoors]
   var surplus = 0.0
-  for at, shown in report_of(meter).minutes {
+  for at, shown in sample_report(meter).minutes {
     for layer, amount in shown.split.layers {
       surplus += max(F64(amount) - sources[layer][at] * 1000.0, 0.0)
     }
@@ -20,7 +18,7 @@ fn misplaced(household: Household) -> F64 {
 
 fn flagged_zones(household: Household) -> List<Text> {
   (meter, _) = household.simulate()
-  report_of(meter).zones.filter(zone => zone.trend?.flag is not none).map(zone => zone.name)
+  sample_report(meter).zones.filter(zone => zone.trend?.flag is not none).map(zone => zone.name)
 }
 
 table Trouble          | household: Household {
@@ -123,14 +121,13 @@ test "a head that broke before the last run isn't flagged yet" {
 
 test "the nights with a leak are the ones that had it" {
   (meter, _) = Household { ..sample.troubled(), tick: each(10, 1000) }.simulate()
-  expect report_of(meter).nights.map(night => night.leak > 0)
+  expect sample_report(meter).nights.map(night => night.leak > 0)
     == List.filled(16, false) + List.filled(5, true)
 }
 
 test "a steady draw that fits no zone stays other use" {
-  day = [(300, 0.0), (20, 9.1), (400, 0.0), (20, 6.0), (700, 0.0)]
-  shown =
-    Report(meter_of(repeated(3, day)), timetable.parse("zone,days,start,minutes\nA,daily,5:00,20"))
+  meter = meter_of(repeated(3, day([(20, 9.1), (400, 0.0), (20, 6.0)])))
+  shown = report_of(meter, "A,daily,5:00,20")
   expect [0, 1, 2].map(layer => layer_total(shown.minutes, layer)) == [0, 546_000, 360_000]
 }
 
@@ -139,14 +136,14 @@ test "any flow and any timetable give runs that don't overlap" (
   lines: List<(u8, u8)>,
   scale: u16,
 ) {
-  day = [(1, 0.0)]
+  stretches = [(1, 0.0)]
     + flows.map(((minutes, flow)) => (Int(minutes) % 40, F64(flow % 8) * F64(scale) / 10.0))
-  var text = "zone,days,start,minutes\nA,daily,0:00,10\n"
+  var text = "A,daily,0:00,10\n"
   for (start, minutes) in lines.first_items(6) {
     text.add("{start % 3},daily,{clock.format_time_of_day(start)},{1 + Int(minutes) % 60}\n")
   }
 
-  found = Report(meter_of(day), timetable.parse(text)).runs
+  found = report_of(meter_of(stretches), text).runs
   expect found.all(run => run.start < run.stop and run.draw > 0)
   for i in 1..found.size { expect found[i - 1].stop <= found[i].start }
 }

@@ -1,20 +1,13 @@
 import random
-import ./fixtures { meter_of, repeated }
+import ./fixtures { day, meter_of, repeated, timetable_of }
 import ./meter { Meter }
 import ./sample { Fault, Household }
 
-fn runs_in(meter: Meter, lines: Str) -> List<Run> {
-  find(Flow.of(meter), timetable.parse("zone,days,start,minutes\n{lines}")).runs
-}
+fn runs_in(meter: Meter, lines: Str) -> List<Run> { find(Flow.of(meter), timetable_of(lines)).runs }
 
 fn runs_of(household: Household) -> List<Run> {
   (meter, _) = household.simulate()
   find(Flow.of(meter), timetable.parse(sample.timetable_csv)).runs
-}
-
-// A day that's dry but for these stretches, which begin at 05:00.
-fn day(stretches: [(Int, F64)]) -> List<(Int, F64)> {
-  [(300, 0.0)] + stretches + [(1140 - stretches.sum(stretch => stretch.0), 0.0)]
 }
 
 const lawn = day([(20, 9.1)])

@@ -1,8 +1,8 @@
-const header = "zone,days,start,minutes\n"
+import ./fixtures { timetable_csv }
 
 // The rounds from Wednesday 1 July 2026 to the Friday, as text.
 fn plan(lines: Str) -> List<Text> {
-  timetable = parse(header + lines)
+  timetable = parse(timetable_csv(lines))
   dates = [1, 2, 3].map(day => time.Date.of(2026, 7, day) else panic("that's a date"))
   timetable.rounds(dates).map(round => {
     slots = round.slots.map(slot => {
@@ -35,7 +35,7 @@ test "a long pause starts a new round, and midnight doesn't" {
 
 test "a mistake names its line" {
   line = each(",Mon,5:00,10", "A,T,5:00,10", "A,,5:00,10", "A,Mon,5pm,10", "A,Mon,5:00,0", "A,Mon")
-  expect mistake_in(header + line).starts_with("line 2: ")
-  expect mistake_in(header) == "line 1: no zones follow the header"
+  expect mistake_in(timetable_csv(line)).starts_with("line 2: ")
+  expect mistake_in(timetable_csv("")) == "line 1: no zones follow the header"
   expect mistake_in("zone,start\n").starts_with("line 1: expected the columns")
 }

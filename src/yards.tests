@@ -2,9 +2,9 @@
 // what its valves really did.
 import random
 import ./findings
+import ./fixtures { report_of }
 import ./meter { Meter, Reading }
 import ./report { Report }
-import ./timetable
 
 type Minutes = Int where 4 <= it <= 30
 type Gallons = Int where 3 <= it <= 15
@@ -60,9 +60,9 @@ fn Yard.report(self, mornings: [List<Use>]) -> Report {
     }
   }
 
-  var lines = "zone,days,start,minutes\n"
+  var lines = ""
   for zone, valve in @valves { lines.add("Zone {zone},daily,05:00,{valve.minutes}\n") }
-  Report(Meter { unit: :gallons, readings }, timetable.parse(lines))
+  report_of(Meter { unit: :gallons, readings }, lines)
 }
 
 fn flagged(shown: Report) -> List<Text> {

@@ -1,14 +1,11 @@
-import ../audit { Audit }
-import ../limits
+import ../fixtures { audit_of, sample_report }
 import ../meter { Meter, Reading }
 import ../sample
-import ../timetable
 import ./page
 
 // The markup of each week's row, from its date on.
 fn rows_in(shown: Report, rules: Str) -> List<Text> {
-  allowed = limits.parse("from,days,hours,gallons,exempt\n{rules}", :gallons, [])
-  picture = page.render(shown, Audit(shown, allowed))
+  picture = page.render(shown, audit_of(shown, rules))
   below = picture.cut_text("against its budget").1 else panic("the chart has that heading")
   below.cut_text("</g>").0.split_text("Week of ").list()[1..].map(one => "{one}")
 }
@@ -26,11 +23,9 @@ fn is_near(element: Str, name: Str, expected: F64) -> Bool {
   attribute(element, name).to_float() is some(value) and (value - expected).abs() < 0.006
 }
 
-fn report_of(meter: Meter) -> Report { Report(meter, timetable.parse(sample.timetable_csv)) }
-
 test "a week's bar stacks its sources in their colors, on the same scale as its budget" {
   (meter, _) = sample.troubled().simulate()
-  shown = report_of(meter)
+  shown = sample_report(meter)
   rows = rows_in(shown, "2026-07-06,,,2500,\n2026-07-20,,,10000,")
   expect rows.size == 3
   per_amount = bar_width / 10_000_000.0
@@ -68,7 +63,7 @@ test "a week shows its total, and its budget and verdict if it has one" {
   var meter = daily_gallons("2026-07-05", 30)
   _ = meter.readings.remove(20 * 1440 + 1)
   rules = "2026-07-01,,,6.9,\n2026-07-13,,,7,\n2026-07-27,,,,\n2026-08-03,,,0,"
-  expect rows_in(report_of(meter), rules).map(one => words_in(one).join("|")) == [
+  expect rows_in(sample_report(meter), rules).map(one => words_in(one).join("|")) == [
     "Jun 29|1 gal",
     "Jul 6|7 gal|of 6.9 gal|Over",
     "Jul 13|7 gal|of 7 gal|Within",
@@ -82,6 +77,6 @@ test "the first and last weeks of the calendar get their bars, even with no wate
   (date, label) = each(("0000-01-01", "Dec 27"), ("9999-12-31", "Dec 27"))
   var meter = daily_gallons(date, 1)
   meter.readings[0].amount = 0
-  [only] = rows_in(report_of(meter), "0000-01-01,none,,0,") else panic("that's one week")
+  [only] = rows_in(sample_report(meter), "0000-01-01,none,,0,") else panic("that's one week")
   expect words_in(only)[..2] == [label, "0 gal"] and not only.contains("NaN")
 }

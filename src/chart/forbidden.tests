@@ -1,20 +1,15 @@
-import ../audit { Audit }
-import ../fixtures { meter_of, repeated }
+import ../fixtures { audit_of, day, meter_of, repeated, report_of }
 import ../meter { Meter }
-import ../report { Report }
-import ../timetable
 import ./page
 
 // From Thursday, January 1, 1970. The lawn runs from 05:00 to 05:20, and the beds until 05:50.
 fn four_days(tap: F64 = 0.4) -> Meter {
-  meter_of(repeated(4, [(300, 0.0), (20, 10.0), (30, 6.0), (400, 0.0), (5, tap), (685, 0.0)]))
+  meter_of(repeated(4, day([(20, 10.0), (30, 6.0), (400, 0.0), (5, tap)])))
 }
 
 fn strips_of(meter: Meter, rules: Str) -> List<Text> {
-  plan = timetable.parse("zone,days,start,minutes\nLawn,daily,5:00,20\nBeds,daily,5:20,30")
-  shown = Report(meter, plan)
-  allowed = limits.parse("from,days,hours,gallons,exempt\n{rules}", :gallons, plan.zones)
-  below = page.render(shown, Audit(shown, allowed)).cut_text("day by day").1
+  shown = report_of(meter, "Lawn,daily,5:00,20\nBeds,daily,5:20,30")
+  below = page.render(shown, audit_of(shown, rules)).cut_text("day by day").1
     else panic("the chart has that heading")
   expect below.count(`<pattern id="forbidden"`) == 1
   below.split_text(" Jan ").list()[1..].map(strip => "{strip}")
@@ -65,7 +60,6 @@ test "a meter that's too coarse gets the hatching and no frames" {
 }
 
 test "without limits, the chart has none of this" {
-  picture =
-    page.render(Report(four_days(), timetable.parse("zone,days,start,minutes\nA,daily,5:00,20")))
+  picture = page.render(report_of(four_days(), "A,daily,5:00,20"))
   expect not picture.lower_ascii().contains(each("forbidden", "budget", "limit"))
 }

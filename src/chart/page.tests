@@ -1,7 +1,6 @@
-import ../fixtures { meter_of }
+import ../fixtures { day, lawn_days, meter_of, report_of, sample_report }
 import ../meter { Meter }
 import ../sample { Household }
-import ../timetable
 
 // For each minute of a plot, the bottom and top of each shape that covers it. This reads the SVG's
 // paths as a viewer would: a level edge is a top if it runs to the right, and otherwise a bottom.
@@ -27,7 +26,7 @@ fn columns_in(plot: Str) -> List<List<(Int, Int)>> {
 
 // The meter starts at a midnight, and has readings on each day.
 fn expect_drawn_exactly(meter: Meter) {
-  picture = render(Report(meter, timetable.parse(sample.timetable_csv)))
+  picture = render(sample_report(meter))
   strips = picture.cut_text("day by day").1 else panic("the chart has that heading")
   columns = strips.split_text(`class="layers"`)
     .list()[1..]
@@ -65,15 +64,11 @@ test "so they do for any flow, with gaps in it" (flows: List<(u8, u32)>, missing
 
 test "a zone's name can't add markup" {
   meter = meter_of([(300, 0.0), (20, 9.1), (100, 0.0)])
-  picture = render(Report(meter, timetable.parse("zone,days,start,minutes\n<b>&,daily,5:00,20")))
+  picture = render(report_of(meter, "<b>&,daily,5:00,20"))
   expect picture.contains("&lt;b&gt;&amp;") and not picture.contains("<b>")
 }
 
-fn lawn_chart(stretches: [(Int, F64)]) -> Text {
-  render(
-    Report(meter_of(stretches), timetable.parse("zone,days,start,minutes\nLawn,daily,5:00,20"))
-  )
-}
+fn lawn_chart(stretches: [(Int, F64)]) -> Text { render(report_of(meter_of(stretches))) }
 
 test "the page gives the totals and the findings" {
   picture = lawn_chart([(300, 0.1), (20, 9.1), (10, 0.1), (10, 2.1), (60, 0.1)])
@@ -90,32 +85,27 @@ test "a meter that never moved still gets a chart" {
   expect picture.contains("measured 0 gal") and not picture.contains("NaN")
 }
 
-fn lawn_days(draws: [F64]) -> List<(Int, F64)> {
-  var stretches = List<(Int, F64)>()
-  for draw in draws { stretches.extend([(300, 0.0), (20, draw), (1120, 0.0)]) }
-  stretches
-}
-
 test "the close-up is of the last run, and marks the normal draw only if that run is flagged" {
-  healthy = lawn_chart(lawn_days([9.1, 9.1, 9.1, 13.0]))
+  healthy = lawn_chart(lawn_days(3, 9.1) + lawn_days(1, 13.0))
   close_up = (healthy.cut_text("up close").1 else "").cut_text("day by day").0
   expect close_up.contains(">Sun Jan 4<") and not close_up.contains("normal draw")
-  expect lawn_chart(lawn_days([9.1, 9.1, 13.0, 13.0])).contains(">normal draw<")
+  expect lawn_chart(lawn_days(2, 9.1) + lawn_days(2, 13.0)).contains(">normal draw<")
 }
 
 test "a zone's card has a dot for each run, and a flag only after two odd ones" {
-  one_odd = lawn_chart(lawn_days([9.1, 9.1, 9.1, 13.0]))
+  one_odd = lawn_chart(lawn_days(3, 9.1) + lawn_days(1, 13.0))
   expect one_odd.count("<circle") == 4 and one_odd.contains("Normally 9.1 gal/min, 4 runs")
   expect not one_odd.lower_ascii().contains("broken head")
-  expect lawn_chart(lawn_days([9.1, 9.1, 13.0, 13.0])).contains("Broken head?")
-  expect lawn_chart(lawn_days([9.1, 9.1, 13.0, 13.0, 9.1, 9.1])).contains("Past jump")
-  expect lawn_chart(lawn_days([9.1, 9.1, 6.0, 6.0])).contains("Low draw")
+  expect lawn_chart(lawn_days(2, 9.1) + lawn_days(2, 13.0)).contains("Broken head?")
+  expect lawn_chart(lawn_days(2, 9.1) + lawn_days(2, 13.0) + lawn_days(2, 9.1))
+    .contains("Past jump")
+  expect lawn_chart(lawn_days(2, 9.1) + lawn_days(2, 6.0)).contains("Low draw")
 }
 
 test "the overnight card counts the nights when the flow never stopped" {
-  dry = lawn_chart(lawn_days([9.1, 9.1]))
+  dry = lawn_chart(lawn_days(2, 9.1))
   expect dry.contains("Stopped on every night") and not dry.contains("Leak?")
-  leaking = lawn_chart(lawn_days([9.1, 9.1]) + [(400, 0.3)])
+  leaking = lawn_chart(lawn_days(2, 9.1) + [(400, 0.3)])
   expect leaking.contains("Never stopped on 1 of 3 nights") and leaking.contains("Leak?")
 }
 
@@ -145,16 +135,15 @@ test "each zone's card and finding show its own runs and its own flag" (later: D
   days = List.filled(4, (Draw.normal, Draw.normal)) + later
   var stretches = List<(Int, F64)>()
   for (lawn, beds) in days {
-    stretches.extend([(300, 0.0), (30, lawn.percent * 0.11), (870, 0.0)])
-    stretches.extend([(30, beds.percent * 0.06), (210, 0.0)])
+    stretches.append(day([(30, lawn.percent * 0.11), (870, 0.0), (30, beds.percent * 0.06)]))
   }
 
-  plan = timetable.parse("zone,days,start,minutes\nLawn,daily,5:00,30\nBeds,daily,20:00,30")
-  picture = render(Report(meter_of(stretches), plan))
+  lines = "Lawn,daily,5:00,30\nBeds,daily,20:00,30"
+  picture = render(report_of(meter_of(stretches), lines))
   (above, some(cards)) = picture.cut_text("run by run") else panic("the chart has that heading")
   (name, next, gallons, draws) = each(
-    ("Lawn", "Beds", 11.0, days.map(day => day.0)),
-    ("Beds", "Overnight flow", 6.0, days.map(day => day.1)),
+    ("Lawn", "Beds", 11.0, days.map(both => both.0)),
+    ("Beds", "Overnight flow", 6.0, days.map(both => both.1)),
   )
   card = (cards.cut_text(">{name}<").1 else panic("each zone has a card")).cut_text(">{next}<").0
   flagged = flagged_runs(draws)
@@ -174,7 +163,7 @@ test "each zone's card and finding show its own runs and its own flag" (later: D
 
 test "each source's water is drawn under its own name, in the color of its key" {
   (meter, _) = sample.troubled().simulate()
-  shown = Report(meter, timetable.parse(sample.timetable_csv))
+  shown = sample_report(meter)
   (above, some(strips)) = render(shown).cut_text("day by day") else panic("it has that heading")
   var colors = Set<Text>()
   for layer, name in [
@@ -209,18 +198,18 @@ test "just the nights whose flow never stopped are pink" {
   wet_nights = [each(false, true), each(false, true), each(false, true)]
   picture = lawn_chart(wet_nights.map(is_wet => (1440, if is_wet { 0.3 } else { 0.0 })))
   days = (picture.cut_text("day by day").1 else "").split_text(" Jan ").list()[1..]
-  expect days.map(day => day.contains("#fcedea")) == wet_nights[..]
+  expect days.map(strip => strip.contains("#fcedea")) == wet_nights[..]
 }
 
 // The card of Beds, which runs from 05:20 at each draw for so many minutes.
 fn beds_card(runs: [(Int, F64)]) -> Text {
   var stretches = List<(Int, F64)>()
   for (minutes, draw) in List.filled(5, (20, 6.1)) + runs {
-    stretches.extend([(300, 0.0), (20, 14.3), (minutes, draw), (1120 - minutes, 0.0)])
+    stretches.append(day([(20, 14.3), (minutes, draw)]))
   }
 
-  plan = timetable.parse("zone,days,start,minutes\nLawn,daily,5:00,20\nBeds,daily,5:20,20")
-  cards = render(Report(meter_of(stretches), plan)).cut_text("run by run").1 else ""
+  lines = "Lawn,daily,5:00,20\nBeds,daily,5:20,20"
+  cards = render(report_of(meter_of(stretches), lines)).cut_text("run by run").1 else ""
   (lawn, some(rest)) = cards.cut_text(">Beds<") else panic("each zone has a card")
   expect not lawn.contains("Sticking")
   rest.cut_text(">Overnight flow<").0
