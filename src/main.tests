@@ -1,5 +1,6 @@
 // These tests run the real main on a simulated machine.
 import server/scenarios { CommandResult, read_file, run_command, write_file }
+import ./chart/reading { below, texts_in }
 import ./clock
 import ./fixtures { limits_csv, repeated, timetable_csv }
 
@@ -84,13 +85,6 @@ fn readings_from(start: Str, days: [List<(Int, F64)>]) -> Text {
 
 fn once_each(amounts: [F64]) -> List<(Int, F64)> { amounts.map(gallons => (1, gallons)) }
 
-// The text of each element that ends with this tag.
-fn texts_in(picture: Str, tag: Str) -> List<Text> {
-  picture.split_text(tag).list().reversed()[1..].reversed().map(before => {
-    "{before.cut_last('>').1 else panic("the element was opened")}"
-  })
-}
-
 data Charted { findings: List<Text>, picture: Text }
 
 // Runs the command, and checks that the saved chart gives the same findings as standard error.
@@ -101,7 +95,7 @@ fn charted(readings: Str, lines: Str, options: Str = "") -> Charted {
   expect result.exit_code == 0 and result.stdout == ""
 
   picture = read_file("water.svg") else panic("the chart was saved")
-  texts = texts_in(picture, "</text>").map(text => text.replace("&#39;", "'"))
+  texts = texts_in(picture).map(text => text.replace("&#39;", "'"))
   heading = texts.find("What to know") else panic("the chart has that heading")
   count = texts[heading + 1..].find_where(
     text => text.ends_with("up close") or text.ends_with("run by run")
@@ -126,7 +120,7 @@ test "a cooler that refills every ten minutes is other use on a fine meter" with
   with_tool(() => {
     found = charted_night(night + morning)
     expect found.findings[0].contains("The flow stopped on every night")
-    expect texts_in(found.picture, "</text>").join("|").contains("other use|38 gal|100%")
+    expect texts_in(found.picture).join("|").contains("other use|38 gal|100%")
   })
 }
 
@@ -396,10 +390,7 @@ test "a zone that jumped and then stopped gets both warnings and both badges" wi
     )
     expect found.titles()
       == ["Back jumped 40%: look for a broken head", "Back hasn't run since Jul 11"]
-    card = (found.picture.cut_text("run by run").1 else "")
-        .cut_text(">Side<").0
-        .cut_text(">Back<").1
-      else ""
+    card = below(below(found.picture, "run by run").cut_text(">Side<").0, ">Back<")
     expect card.contains(">▲ Broken head?<") and card.contains(">Stopped<")
   })
 }
@@ -725,7 +716,7 @@ fn two_weeks(pours: [Pour], spans: [(Int, Int)], tick: Int = 1) -> Text {
 
 // What the chart's legend gives for this source.
 fn Charted.total(self, name: Str) -> Text {
-  texts = texts_in(@picture, "</text>")
+  texts = texts_in(@picture)
   texts[1 + (texts.find(name) else panic("the legend has each source"))]
 }
 

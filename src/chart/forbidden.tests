@@ -1,6 +1,7 @@
 import ../fixtures { audit_of, day, meter_of, repeated, report_of }
 import ../meter { Meter }
 import ./page
+import ./reading { below, elements, number_in }
 
 // From Thursday, January 1, 1970. The lawn runs from 05:00 to 05:20, and the beds until 05:50.
 fn four_days(tap: F64 = 0.4) -> Meter {
@@ -9,17 +10,16 @@ fn four_days(tap: F64 = 0.4) -> Meter {
 
 fn strips_of(meter: Meter, rules: Str) -> List<Text> {
   shown = report_of(meter, "Lawn,daily,5:00,20\nBeds,daily,5:20,30")
-  below = page.render(shown, audit_of(shown, rules)).cut_text("day by day").1
-    else panic("the chart has that heading")
-  expect below.count(`<pattern id="forbidden"`) == 1
-  below.split_text(" Jan ").list()[1..].map(strip => "{strip}")
+  picture = page.render(shown, audit_of(shown, rules))
+  section = below(picture, "day by day")
+  expect section.count(`<pattern id="forbidden"`) == 1
+  section.split_text(" Jan ").list()[1..].map(strip => "{strip}")
 }
 
 // The minutes of the day that each such rectangle covers, less its `padding` on each side.
 fn spans_in(strip: Str, paint: Str, padding: F64 = 0.0) -> List<(Int, Int)> {
-  strip.split_text("<rect").filter(rect => rect.cut('>').0.contains(paint)).map(rect => {
-    parts = rect.split('"').list()
-    (some(x), some(width)) = (parts[1].to_float(), parts[5].to_float()) else panic("it has a place")
+  elements(strip, "rect").filter(rect => rect.cut('>').0.contains(paint)).map(rect => {
+    (x, width) = (number_in(rect, "x"), number_in(rect, "width"))
     (minute_at(x + padding), minute_at(x + width - padding))
   })
 }

@@ -1,6 +1,7 @@
 import ../fixtures { day, lawn_days, meter_of, report_of, sample_report }
 import ../meter { Meter }
 import ../sample { Household }
+import ./reading { attribute, below, element_before, elements, number_in }
 
 // For each minute of a plot, the bottom and top of each shape that covers it. This reads the SVG's
 // paths as a viewer would: a level edge is a top if it runs to the right, and otherwise a bottom.
@@ -27,7 +28,7 @@ fn columns_in(plot: Str) -> List<List<(Int, Int)>> {
 // The meter starts at a midnight, and has readings on each day.
 fn expect_drawn_exactly(meter: Meter) {
   picture = render(sample_report(meter))
-  strips = picture.cut_text("day by day").1 else panic("the chart has that heading")
+  strips = below(picture, "day by day")
   columns = strips.split_text(`class="layers"`)
     .list()[1..]
     .flat_map(plot => columns_in(plot.cut_text("</g>").0))
@@ -87,7 +88,7 @@ test "a meter that never moved still gets a chart" {
 
 test "the close-up is of the last run, and marks the normal draw only if that run is flagged" {
   healthy = lawn_chart(lawn_days(3, 9.1) + lawn_days(1, 13.0))
-  close_up = (healthy.cut_text("up close").1 else "").cut_text("day by day").0
+  close_up = below(healthy, "up close").cut_text("day by day").0
   expect close_up.contains(">Sun Jan 4<") and not close_up.contains("normal draw")
   expect lawn_chart(lawn_days(2, 9.1) + lawn_days(2, 13.0)).contains(">normal draw<")
 }
@@ -145,14 +146,14 @@ test "each zone's card and finding show its own runs and its own flag" (later: D
     ("Lawn", "Beds", 11.0, days.map(both => both.0)),
     ("Beds", "Overnight flow", 6.0, days.map(both => both.1)),
   )
-  card = (cards.cut_text(">{name}<").1 else panic("each zone has a card")).cut_text(">{next}<").0
+  card = below(cards, ">{name}<").cut_text(">{next}<").0
   flagged = flagged_runs(draws)
   direction = flagged.first().map(run => draws[run])
   expect card.contains("▲") == (direction == :high) and card.contains("▼") == (direction == :low)
   expect above.contains(">{name} jumped ") == (direction == :high)
   expect above.contains(">{name} dropped ") == (direction == :low)
 
-  dots = card.split_text("<circle").list()[1..].map(dot => "{dot.cut_text("</circle>").0}")
+  dots = elements(card, "circle").map(dot => "{dot.cut_text("</circle>").0}")
   expect dots.size == draws.size
   for run, dot in dots {
     expect dot.contains(": {gallons * draws[run].percent / 100.0} gal/min")
@@ -175,8 +176,7 @@ test "each source's water is drawn under its own name, in the color of its key" 
     "Rose drip",
     "Household and other use",
   ] {
-    key = above.cut_text(">{name}</text>").0.split_text(`<rect `).last() else panic("it has a key")
-    color = (key.cut_text(`fill="`).1 else panic("a key has a color")).cut('"').0
+    color = attribute(element_before(above, "rect", ">{name}</text>"), "fill")
     colors.add(color)
 
     var drawn = List<Int>()
@@ -197,7 +197,7 @@ test "each source's water is drawn under its own name, in the color of its key" 
 test "just the nights whose flow never stopped are pink" {
   wet_nights = [each(false, true), each(false, true), each(false, true)]
   picture = lawn_chart(wet_nights.map(is_wet => (1440, if is_wet { 0.3 } else { 0.0 })))
-  days = (picture.cut_text("day by day").1 else "").split_text(" Jan ").list()[1..]
+  days = below(picture, "day by day").split_text(" Jan ").list()[1..]
   expect days.map(strip => strip.contains("#fcedea")) == wet_nights[..]
 }
 
@@ -209,7 +209,8 @@ fn beds_card(runs: [(Int, F64)]) -> Text {
   }
 
   lines = "Lawn,daily,5:00,20\nBeds,daily,5:20,20"
-  cards = render(report_of(meter_of(stretches), lines)).cut_text("run by run").1 else ""
+  picture = render(report_of(meter_of(stretches), lines))
+  cards = below(picture, "run by run")
   (lawn, some(rest)) = cards.cut_text(">Beds<") else panic("each zone has a card")
   expect not lawn.contains("Sticking")
   rest.cut_text(">Overnight flow<").0
@@ -220,19 +221,13 @@ test "a card says Sticking after run-ons on two runs, and not on one" {
   expect beds_card([(120, 6.1), (120, 6.1)]).count(">Sticking<") == 1
 }
 
-// The number in the last of these attributes before `words`.
-fn attribute_before(card: Str, words: Str, name: Str) -> F64 {
-  value = card.cut_text(words).0.split_text(" {name}=\"").last() else panic("there's a part")
-  value.cut('"').0.to_float() else panic("that's a number")
-}
-
 test "a third badge is under the other two, and clear of the dots" {
   card = beds_card([(120, 6.1), (120, 6.1), (20, 9.1), (20, 9.1), (20, 0.0), (20, 0.0)])
   heights = [">▲ Broken head?<", ">Stopped<", ">Sticking<"].map(words => {
     expect card.contains(words)
-    attribute_before(card, words, "y")
+    number_in(element_before(card, "text", words), "y")
   })
 
   expect heights[0] + 14.0 < heights[1] and heights[1] + 14.0 < heights[2]
-  expect attribute_before(card, ": 9.1 gal/min", "cy") > heights[2] + 8.0
+  expect number_in(element_before(card, "circle", ": 9.1 gal/min"), "cy") > heights[2] + 8.0
 }
