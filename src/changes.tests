@@ -27,7 +27,7 @@ fn home_of(seed: Int) -> Home {
   }
 }
 
-fn expect_understood(home: Home) {
+fn expect_true_runs_and_no_flag(home: Home) {
   found = home.outcome()
   expect found.flags().is_empty()
   expect found.has_true_runs()
@@ -41,11 +41,11 @@ fn with_second_program(seed: Int, days_apart: Int, until: Int) -> Home {
 }
 
 test "of two programs, neither gets the other's water, even on days when one is skipped" {
-  expect_understood(with_second_program(each(0..40), days_apart: each(1, 3), until: 14))
+  expect_true_runs_and_no_flag(with_second_program(each(0..40), days_apart: each(1, 3), until: 14))
 }
 
 test "nor when one is turned off for good" {
-  expect_understood(with_second_program(each(0..70), days_apart: 1, until: 6))
+  expect_true_runs_and_no_flag(with_second_program(each(0..70), days_apart: 1, until: 6))
 }
 
 test "a zone that's turned off, or whose valve dies, gets no other zone's water" {
@@ -56,7 +56,7 @@ test "a zone that's turned off, or whose valve dies, gets no other zone's water"
     is_dead: each(false, true),
   }
 
-  expect_understood(Home { ..home, shutoff })
+  expect_true_runs_and_no_flag(Home { ..home, shutoff })
 }
 
 test "a zone that comes to draw like its neighbor keeps its runs, and is flagged" {
@@ -72,11 +72,11 @@ test "a zone that comes to draw like its neighbor keeps its runs, and is flagged
 
 test "run times that are cut or raised partway through move no water to another zone" {
   adjustment = Adjustment { day: each(4, 12), percent: each(60, 75, 150) }
-  expect_understood(Home { ..home_of(each(0..40)), adjustment })
+  expect_true_runs_and_no_flag(Home { ..home_of(each(0..40)), adjustment })
 }
 
 test "nor do run times that change with the weather every day" {
-  expect_understood(Home { ..home_of(each(0..40)), weather_percent: 30 })
+  expect_true_runs_and_no_flag(Home { ..home_of(each(0..40)), weather_percent: 30 })
 }
 
 // What's said of the zones that have stopped, up to the advice.

@@ -64,6 +64,10 @@ pub data Home {
 // A steady flow, and the layer of the chart that it belongs in.
 pub data Use { layer: Size, start: Second, stop: Second, flow: Int }
 
+pub fn Use.seconds_in(self, minute: Minute) -> Int {
+  max(min(@stop, minute * 60 + 60) - max(@start, minute * 60), 0)
+}
+
 // What the report says of a home, beside what really happened there.
 pub data Outcome { shown: Report, uses: List<Use> }
 
@@ -257,8 +261,7 @@ fn poured(uses: [Use], minutes: Int, unit: Unit) -> List<Int> {
   var water = List.filled(minutes, 0)
   for one in uses {
     for minute in one.start / 60..min(one.stop.ceil_div(60), minutes) {
-      seconds = min(one.stop, minute * 60 + 60) - max(one.start, minute * 60)
-      water[minute] += one.flow * seconds * unit.per_gallon / 60_000
+      water[minute] += one.flow * one.seconds_in(minute) * unit.per_gallon / 60_000
     }
   }
 

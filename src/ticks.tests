@@ -10,7 +10,7 @@ fn home_drawing(flow: Int) -> Home {
 }
 
 // The first zone's head breaks on the eighth day.
-fn expect_understood(home: Home) {
+fn expect_broken_head_found(home: Home) {
   found = Home { ..home, change: Change { zone: 0, day: 7, percent: 135 } }.outcome()
   expect found.has_true_runs()
   expect found.flags() == ["Zone 0 high"]
@@ -19,14 +19,14 @@ fn expect_understood(home: Home) {
 
 test "a zone is understood wherever its draw falls between two ticks" {
   home = home_drawing(6000 + 50 * each(0..40))
-  expect_understood(Home { ..home, tick: each(500, 1000) })
+  expect_broken_head_found(Home { ..home, tick: each(500, 1000) })
 }
 
 test "so it is if the ticks were converted to another unit, and rounded" {
   home = Home { ..home_drawing(6000 + 100 * each(0..20)), last_place: each(10, 100) }
   tenths_of_a_cubic_foot = Home { ..home, tick: 748 }
   gallons_as_liters = Home { ..home, unit: :liters, tick: 3785 }
-  expect_understood(each(tenths_of_a_cubic_foot, gallons_as_liters))
+  expect_broken_head_found(each(tenths_of_a_cubic_foot, gallons_as_liters))
 }
 
 const wobble: List<F64> = [0.75, 1.5, 0.75]
