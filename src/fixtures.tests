@@ -1,5 +1,6 @@
 // Small meters, timetables and limits that are written by hand, and what the program makes of them.
 import ./audit { Audit }
+import ./clock
 import ./findings { Finding }
 import ./limits
 import ./meter { Meter, Reading, Unit }
@@ -35,6 +36,16 @@ pub const lawn_only = "Lawn,daily,05:00,20"
 // Days that keep to `lawn_only`.
 pub fn lawn_days(count: Int, draw: F64, leak: F64 = 0.0) -> List<(Int, F64)> {
   repeated(count, day([(20, draw)], leak: leak))
+}
+
+// Front, Back and Side, or just the first two, in turn from 05:00 for so many minutes each.
+pub fn yard_of(minutes: [Int], days: Str = "daily") -> Text {
+  lines = List.filled_by(minutes.size, turn => {
+    start = clock.format_time_of_day(300 + minutes[..turn].sum())
+    "{["Front", "Back", "Side"][turn]},{days},{start},{minutes[turn]}"
+  })
+
+  lines.join("\n")
 }
 
 pub fn timetable_csv(lines: Str) -> Text { "zone,days,start,minutes\n{lines}" }

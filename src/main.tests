@@ -2,7 +2,9 @@
 import server/scenarios { CommandResult, read_file, run_command, write_file }
 import ./chart/reading { below, texts_in }
 import ./clock
-import ./fixtures { limits_csv, repeated, timetable_csv }
+import ./fixtures { limits_csv, repeated, timetable_csv, yard_of }
+import ./meter { Unit }
+import ./pours { Pour, as_totals, day_by_day, days_in, on_days, once_each, quiet_days, readings_of }
 
 fn with_tool(scene: fn()) {
   files = [
@@ -66,25 +68,6 @@ test "the sample writes neither file if either name is taken" with scenarios {
   })
 }
 
-// Readings that begin at this time on each day from July 6, and hold each flow for so many minutes.
-fn readings_from(start: Str, days: [List<(Int, F64)>]) -> Text {
-  first = clock.parse("2026-07-06 {start}") else panic("that's a time")
-  var text = "time,gallons\n"
-  for day, stretches in days {
-    var minute = first + day * clock.minutes_per_day
-    for (minutes, gallons) in stretches {
-      for _ in 0..minutes {
-        text.add("{clock.format(minute)},{gallons}\n")
-        minute += 1
-      }
-    }
-  }
-
-  text
-}
-
-fn once_each(amounts: [F64]) -> List<(Int, F64)> { amounts.map(gallons => (1, gallons)) }
-
 data Charted { findings: List<Text>, picture: Text }
 
 // Runs the command, and checks that the saved chart gives the same findings as standard error.
@@ -107,7 +90,7 @@ fn charted(readings: Str, lines: Str, options: Str = "") -> Charted {
 }
 
 fn charted_night(stretches: List<(Int, F64)>) -> Charted {
-  charted(readings_from("00:00", [stretches]), "Front,Sat,20:00,20")
+  charted(readings_of(day_by_day("00:00", [stretches])), "Front,Sat,20:00,20")
 }
 
 test "a cooler that refills every ten minutes is other use on a fine meter" with scenarios {
@@ -169,11 +152,7 @@ fn charted_yard(
     [(10, 0.0)] + (if day < 6 - heavy_days { sound } else { broken }) + [(10, 0.0)]
   })
 
-  [front, back, side] = minutes
-  charted(
-    readings_from("04:50", days),
-    "Front,daily,05:00,{front}\nBack,daily,05:{front},{back}\nSide,daily,05:{front + back},{side}",
-  )
+  charted(readings_of(day_by_day("04:50", days)), yard_of(minutes))
 }
 
 // The draw that each dot gives, zone by zone.
@@ -244,7 +223,7 @@ test "with a pause, one heavy run gets its dot and no flag" with scenarios {
 test "a meter that counts whole gallons is understood when it's written in liters" with scenarios {
   run = repeated(10, [(1, 30.28), (1, 34.07)])
   morning = [(5, 0.0), (1, 3.79), (4, 0.0)] + run + [(10, 0.0)]
-  readings = readings_from("04:50", List.filled(3, morning)).replace("gallons", "liters")
+  readings = readings_of(day_by_day("04:50", List.filled(3, morning)), :liters)
   with_tool(() => {
     found = charted(readings, "Lawn,daily,05:00,20")
     expect found.titles() == ["Nothing is flagged"]
@@ -254,8 +233,10 @@ test "a meter that counts whole gallons is understood when it's written in liter
 
 test "two downloads that overlap in the night are refused, and not counted twice" with scenarios {
   night = [(10, 0.0), (20, 8.0)]
-  earlier = readings_from("03:00", List.filled(2, night + [(30, 0.0)]) + [night + [(16, 0.0)]])
-  later = readings_from("03:00", [[], [], night + [(30, 0.0)]]).trim_prefix("time,gallons\n")
+  earlier =
+    readings_of(day_by_day("03:00", List.filled(2, night + [(30, 0.0)]) + [night + [(16, 0.0)]]))
+  later =
+    readings_of(day_by_day("03:00", [[], [], night + [(30, 0.0)]])).trim_prefix("time,gallons\n")
   with_tool(() => {
     write_file("readings.csv", earlier + later)
     expect run_command("chart readings.csv plan.csv -o a.svg")
@@ -265,8 +246,8 @@ test "two downloads that overlap in the night are refused, and not counted twice
 }
 
 test "clocks that go back with a minute missing still get a chart" with scenarios {
-  summer = readings_from("00:00", [[(75, 0.0), (1, 1.6), (43, 0.0)]])
-  winter = readings_from("01:00", [[(40, 0.0), (1, 0.3), (259, 0.0)]])
+  summer = readings_of(day_by_day("00:00", [[(75, 0.0), (1, 1.6), (43, 0.0)]]))
+  winter = readings_of(day_by_day("01:00", [[(40, 0.0), (1, 0.3), (259, 0.0)]]))
   readings = (summer + winter.trim_prefix("time,gallons\n")).replace("07-06", "11-01")
   with_tool(() => {
     found = charted(readings, "Front,Sat,20:00,20")
@@ -275,10 +256,8 @@ test "clocks that go back with a minute missing still get a chart" with scenario
   })
 }
 
-const three_zones = "Front,daily,05:00,20\nBack,daily,05:20,20\nSide,daily,05:40,10"
-
 // Mornings from 04:50, with a hex digit for each minute's ticks. Amounts are rounded to `places`.
-fn charted_ticks(unit: Str, tick: F64, places: Int, mornings: [Str]) -> Charted {
+fn charted_ticks(unit: Unit, tick: F64, places: Int, mornings: [Str]) -> Charted {
   days = mornings.map(digits => {
     once_each(digits.bytes.map(digit => {
       count = digit.to_digit(16) else panic("that's a hex digit")
@@ -286,7 +265,7 @@ fn charted_ticks(unit: Str, tick: F64, places: Int, mornings: [Str]) -> Charted 
     }))
   })
 
-  charted(readings_from("04:50", days).replace("gallons", unit), three_zones)
+  charted(readings_of(day_by_day("04:50", days), unit), yard_of([20, 20, 10]))
 }
 
 test "a meter that counts 10 liters at a time is called too coarse, before any flag"
@@ -301,7 +280,7 @@ test "a meter that counts 10 liters at a time is called too coarse, before any f
     "00100000004454444544445444445444544454445444544454222212222200000000001000000100",
   ]
   with_tool(() => {
-    expect charted_ticks("liters", 10.0, 0, mornings).titles() == [
+    expect charted_ticks(:liters, 10.0, 0, mornings).titles() == [
       "The meter counts in steps of 10 L: too coarse to judge the zones",
       "Back jumped 33%: look for a broken head",
     ]
@@ -320,7 +299,7 @@ test "a meter that counts cubic feet gets no all-clear while it hides a broken h
     "00100000001212121121212121212121212121212121212121110110110100000000000000001000",
   ]
   with_tool(() => {
-    found = charted_ticks("gallons", 7.48, 2, mornings)
+    found = charted_ticks(:gallons, 7.48, 2, mornings)
     expect found.findings[0]
       == "The meter counts in steps of 7.5 gal: too coarse to judge the zones. "
         + "The zones' totals and flags may be wrong, and a broken head missed. "
@@ -340,7 +319,7 @@ test "whole gallons that were converted to liters aren't too coarse" with scenar
     "0020000000bbbbbbcbbbbbbbbbbbbb88888888888889888888555555555500000010001001010000",
   ]
   with_tool(() => {
-    expect charted_ticks("liters", 3.785411784, 1, mornings).titles() == ["Nothing is flagged"]
+    expect charted_ticks(:liters, 3.785411784, 1, mornings).titles() == ["Nothing is flagged"]
   })
 }
 
@@ -351,7 +330,10 @@ fn morning_of(front: F64, back: F64, side: F64) -> List<(Int, F64)> {
 }
 
 fn after_five_sound_mornings(later: List<List<(Int, F64)>>) -> Charted {
-  charted(readings_from("04:50", List.filled(5, morning_of(11.0, 8.0, 5.0)) + later), three_zones)
+  charted(
+    readings_of(day_by_day("04:50", List.filled(5, morning_of(11.0, 8.0, 5.0)) + later)),
+    yard_of([20, 20, 10]),
+  )
 }
 
 test "a zone that stops while its neighbors go on gets a warning and a badge" with scenarios {
@@ -385,8 +367,8 @@ test "a zone that jumped and then stopped gets both warnings and both badges" wi
   later = [11.2, 11.2, 0.0, 0.0].map(back => morning_of(15.0, back, 5.0))
   with_tool(() => {
     found = charted(
-      readings_from("04:50", List.filled(4, morning_of(15.0, 8.0, 5.0)) + later),
-      three_zones,
+      readings_of(day_by_day("04:50", List.filled(4, morning_of(15.0, 8.0, 5.0)) + later)),
+      yard_of([20, 20, 10]),
     )
     expect found.titles()
       == ["Back jumped 40%: look for a broken head", "Back hasn't run since Jul 11"]
@@ -408,8 +390,8 @@ fn tap(before: Int, after: Int) -> List<(Int, F64)> {
 test "limits that name an unknown zone are refused, and nothing is saved" with scenarios {
   morning = [(10, 0.0)] + front_and_back(true) + tap(7, 2)
   with_tool(() => {
-    write_file("readings.csv", readings_from("04:50", List.filled(3, morning)))
-    write_file("plan.csv", timetable_csv("Front,daily,05:00,20\nBack,daily,05:20,25\n"))
+    write_file("readings.csv", readings_of(day_by_day("04:50", List.filled(3, morning))))
+    write_file("plan.csv", timetable_csv(yard_of([20, 25])))
     write_file(
       "limits.csv",
       limits_csv("2026-07-06,Mon Wed Fri,,2000,Back\n2026-08-01,none,,1500,Back;Orchard\n"),
@@ -440,14 +422,15 @@ fn charted_with_limits(readings: Str, lines: Str, rules: Str) -> Charted {
 // Whether that many days after Monday, July 6 is a Monday, a Wednesday or a Friday.
 fn is_watering_day(day: Int) -> Bool { day % 7 is 0 | 2 | 4 }
 
-const front_then_back = "Front,Mon Wed Fri,05:00,20\nBack,Mon Wed Fri,05:20,25"
+const watering_days = "Mon Wed Fri"
+const front_then_back = yard_of([20, 25], watering_days)
 
 test "a timer that's late is judged by the meter's clock" with scenarios {
   mornings =
     List.filled_by(5, day => [(22, 0.0)] + front_and_back(is_watering_day(day)) + tap(8, 3))
   with_tool(() => {
     found = charted_with_limits(
-      readings_from("05:10", mornings),
+      readings_of(day_by_day("05:10", mornings)),
       "Front,Mon Wed Fri,05:15,20\nBack,Mon Wed Fri,05:35,25",
       "2026-07-06,Mon Wed Fri,18:00-06:00,,",
     )
@@ -465,7 +448,7 @@ test "one forbidden minute breaks no limit, and nor does an exempt zone" with sc
 
   with_tool(() => {
     found = charted_with_limits(
-      readings_from("04:50", mornings),
+      readings_of(day_by_day("04:50", mornings)),
       "{front_then_back}\nRose drip,Mon Wed Fri,05:45,16",
       "2026-07-06,Mon Wed Fri,18:00-06:00,,\n2026-07-15,Wed,,,rose drip",
     )
@@ -477,8 +460,8 @@ test "one forbidden minute breaks no limit, and nor does an exempt zone" with sc
 
 test "a run that passes midnight is judged by each minute's own date" with scenarios {
   nights = List.filled_by(5, day => [(10, 0.0)] + front_and_back(is_watering_day(day)) + tap(10, 3))
-  readings = readings_from("00:00", [tap(25, 3)])
-    + readings_from("23:20", nights + [[(40, 0.0)]]).trim_prefix("time,gallons\n")
+  readings =
+    readings_of(on_days([0], "00:00", tap(25, 3)) + day_by_day("23:20", nights + [[(40, 0.0)]]))
   with_tool(() => {
     found = charted_with_limits(
       readings,
@@ -492,9 +475,11 @@ test "a run that passes midnight is judged by each minute's own date" with scena
 
 // From 04:50 to 05:55 on so many days from July 6.
 fn short_mornings(count: Int) -> Text {
-  readings_from(
-    "04:50",
-    List.filled_by(count, day => [(10, 0.0)] + front_and_back(is_watering_day(day)) + tap(7, 2)),
+  readings_of(
+    day_by_day(
+      "04:50",
+      List.filled_by(count, day => [(10, 0.0)] + front_and_back(is_watering_day(day)) + tap(7, 2)),
+    )
   )
 }
 
@@ -524,7 +509,7 @@ test "a week that uses exactly its budget breaks no limit" with scenarios {
 
   with_tool(() => {
     found = charted_with_limits(
-      readings_from("00:00", days),
+      readings_of(day_by_day("00:00", days)),
       front_then_back,
       "2026-07-06,Mon Wed Fri,18:00-09:00,1347,",
     )
@@ -548,7 +533,7 @@ test "a leak that's larger than the excess is what to mend" with scenarios {
   morning = [(420, 0.3), (20, 11.3), (25, 8.3), (15, 0.3)]
   with_tool(() => {
     found = charted_with_limits(
-      readings_from("00:00", List.filled(3, morning)),
+      readings_of(day_by_day("00:00", List.filled(3, morning))),
       "Front,daily,07:00,20\nBack,daily,07:20,25",
       "2026-07-06,,,1500,",
     )
@@ -596,26 +581,20 @@ test "a week isn't read in full unless the hour that repeats was read both times
   })
 }
 
-const front_back_side = "{front_then_back}\nSide,Mon Wed Fri,05:45,10"
-
 // From 04:30 to 07:29 on six watering days. The last ones go on like this once Back has run.
-fn mornings_ending(endings: [List<(Int, F64)>], scale: F64 = 1.0) -> Text {
+fn side_ending(endings: [List<(Int, F64)>]) -> List<Pour> {
   sound: List<(Int, F64)> = [(10, 5.0)]
-  waterings = List.filled(6 - endings.size, sound) + endings
-  days = List.filled_by(12, day => {
-    if not is_watering_day(day) { return [] }
-    ending = waterings[day / 7 * 3 + day % 7 / 2]
-    morning = [(5, 0.0), (1, 0.3), (1, 0.7), (23, 0.0)] + front_and_back(true) + ending
-    (morning + [(105 - ending.sum(stretch => stretch.0), 0.0)]).map(
-      ((minutes, gallons)) => (minutes, gallons * scale)
-    )
-  })
+  days = days_in(0, 12).filter(day => is_watering_day(day))
+  var pours = on_days(days, "04:30", tap(5, 173))
+  for turn, ending in List.filled(6 - endings.size, sound) + endings {
+    pours.append(on_days([days[turn]], "05:00", front_and_back(true) + ending))
+  }
 
-  readings_from("04:30", days)
+  pours
 }
 
 fn charted_endings(endings: [List<(Int, F64)>]) -> Charted {
-  charted(mornings_ending(endings), front_back_side)
+  charted(readings_of(side_ending(endings)), yard_of([20, 25, 10], watering_days))
 }
 
 test "a zone's run-ons are added up in its warning" with scenarios {
@@ -638,10 +617,10 @@ test "30 minutes are a run-on, and 29 aren't" with scenarios {
 }
 
 test "a shower adds nothing to a run-on, and a minute with no reading ends it" with scenarios {
-  readings = mornings_ending([[(25, 5.0), (10, 7.2), (25, 5.0)], [(80, 5.0)]])
+  readings = readings_of(side_ending([[(25, 5.0), (10, 7.2), (25, 5.0)], [(80, 5.0)]]))
     .replace("2026-07-17 06:35,5\n", each("", "2026-07-17 06:35,\n"))
   with_tool(() => {
-    expect charted(readings, front_back_side).findings[0]
+    expect charted(readings, yard_of([20, 25, 10], watering_days)).findings[0]
       == "Side kept running 2 times: look for a sticking valve. "
         + "That used 450 gal in 90 min, last on Jul 17."
   })
@@ -665,53 +644,13 @@ test "a flow that's like no zone's, or that starts after a pause, isn't told" wi
 }
 
 test "run-ons are told in liters too" with scenarios {
-  readings = mornings_ending([[(50, 5.0)], [(60, 5.0)]], scale: 4.0).replace("gallons", "liters")
+  pours = side_ending([[(50, 5.0)], [(60, 5.0)]]).map(one => Pour { ..one, flow: one.flow * 4.0 })
+  readings = readings_of(pours, :liters)
   with_tool(() => {
-    expect charted(readings, front_back_side).findings[0]
+    expect charted(readings, yard_of([20, 25, 10], watering_days)).findings[0]
       == "Side kept running 2 times: look for a sticking valve. "
         + "That used 1,800 L in 90 min, last on Jul 17."
   })
-}
-
-// A steady flow, from this many minutes after the start of July 6.
-data Pour { from: Int, minutes: Int, gallons: F64 }
-
-// These flows in turn, from `start` minutes after midnight on each of these days.
-fn on_days(days: [Int], start: Int, stretches: [(Int, F64)]) -> List<Pour> {
-  var pours = List<Pour>()
-  for day in days {
-    var from = day * clock.minutes_per_day + start
-    for (minutes, gallons) in stretches {
-      pours.push(Pour { from, minutes, gallons })
-      from += minutes
-    }
-  }
-
-  pours
-}
-
-fn days_in(from: Int, to: Int) -> List<Int> { List.filled_by(to - from, day => from + day) }
-
-// Two weeks of these flows and 0.3 gallons at noon, on a meter that counts `tick` thousandths. Only
-// the minutes around noon are read, and those of each day that are in one of the `spans`.
-fn two_weeks(pours: [Pour], spans: [(Int, Int)], tick: Int = 1) -> Text {
-  first = clock.parse("2026-07-06 00:00") else panic("that's a time")
-  var water = List.filled(15 * clock.minutes_per_day, 0)
-  for pour in pours + on_days(days_in(0, 14), 720, [(1, 0.3)]) {
-    amount = (pour.gallons * 1000.0).round().to_int() else panic("a test's flows are small")
-    for minute in pour.from..pour.from + pour.minutes { water[minute] += amount }
-  }
-
-  var text = "time,gallons\n", dial = 0
-  for minute, amount in water[..14 * clock.minutes_per_day] {
-    shown = (dial + amount) / tick * tick - dial / tick * tick
-    dial += amount
-    if (spans + [(715, 726)]).any(((from, to)) => from <= clock.minute_of_day(minute) < to) {
-      text.add("{clock.format(first + minute)},{F64(shown) / 1000.0}\n")
-    }
-  }
-
-  text
 }
 
 // What the chart's legend gives for this source.
@@ -721,11 +660,14 @@ fn Charted.total(self, name: Str) -> Text {
 }
 
 test "a zone that had company only after it burst keeps its sound runs" with scenarios {
-  pours = on_days([1, 3, 5, 7, 9, 11, 13], 300, [(20, 12.0)])
-    + on_days([0, 2, 4], 320, [(15, 8.0)])
-    + on_days([7, 9, 11], 320, [(15, 20.0)])
+  pours = on_days([1, 3, 5, 7, 9, 11, 13], "05:00", [(20, 12.0)])
+    + on_days([0, 2, 4], "05:20", [(15, 8.0)])
+    + on_days([7, 9, 11], "05:20", [(15, 20.0)])
   with_tool(() => {
-    found = charted(two_weeks(pours, [(240, 420)]), "Front,odd,05:00,20\nBack,Mon Wed Fri,05:20,15")
+    found = charted(
+      readings_of(pours + quiet_days(14, "04:00", 180)),
+      "Front,odd,05:00,20\nBack,Mon Wed Fri,05:20,15",
+    )
     expect found.titles() == ["Back jumped 150%: look for a broken head"]
     expect found.findings[0].ends_with(
       "It drew 20 gal/min on 3 runs since Jul 13, against its normal 8 gal/min. "
@@ -736,26 +678,14 @@ test "a zone that had company only after it burst keeps its sound runs" with sce
   })
 }
 
-const usual_yard = "Front,daily,05:00,20\nBack,daily,05:20,15\nSide,daily,05:35,10"
+const usual_yard = yard_of([20, 15, 10])
 const usual_round: List<(Int, F64)> = [(20, 12.0), (15, 8.0), (10, 5.0)]
 
-// The same readings, as the running total on the dial.
-fn as_totals(readings: Str) -> Text {
-  var text = "time,total_gallons\n", dial = 0.0
-  for line in readings.lines()[1..] {
-    (time, amount) = line.cut(',')
-    text.add("{time},{dial.to_fixed(1)}\n")
-    dial += amount?.to_float() else panic("each row has an amount")
-  }
-
-  text
-}
-
 test "a dial that's a minute late each night doesn't hide a leak" with scenarios {
-  pours = on_days(days_in(0, 14), 300, usual_round)
-    + on_days(days_in(10, 14), 0, [(100, 1.0), (1, 0.0), (1, 2.0), (1338, 1.0)])
+  pours = on_days(days_in(0, 14), "05:00", usual_round)
+    + on_days(days_in(10, 14), "00:00", [(100, 1.0), (1, 0.0), (1, 2.0), (1338, 1.0)])
   with_tool(() => {
-    found = charted(as_totals(two_weeks(pours, [(0, 1440)])), usual_yard)
+    found = charted(as_totals(readings_of(pours + quiet_days(14, "00:00", 1440))), usual_yard)
     expect found.titles() == ["Flow never stopped on 4 nights: look for a leak"]
     expect found.findings[0].contains("first on Jul 16 and last on Jul 19, 2026, at 1 gal/min.")
   })
@@ -772,27 +702,33 @@ test "a dry minute is late only after five wet ones, and before half again as mu
   ]
   var pours = List<Pour>()
   for day, odd in odd_minutes {
-    pours.append(on_days([day], 0, [(100, 1.0)] + once_each(odd) + [(320 - odd.size, 1.0)]))
+    pours.append(on_days([day], "00:00", [(100, 1.0)] + once_each(odd) + [(320 - odd.size, 1.0)]))
   }
 
   with_tool(() => {
-    expect charted(two_weeks(pours, [(0, 430)]), "Front,Sun,20:00,20").findings[0].starts_with(
-      "Flow never stopped on 3 nights: look for a leak. "
-        + "It ran all night first on Jul 6 and last on Jul 11, 2026"
-    )
+    expect charted(
+      readings_of(pours + quiet_days(14, "00:00", 430)),
+      "Front,Sun,20:00,20",
+    ).findings[0]
+      .starts_with(
+        "Flow never stopped on 3 nights: look for a leak. "
+          + "It ran all night first on Jul 6 and last on Jul 11, 2026"
+      )
   })
 }
 
 // A week of the usual yard, and then one in which Front draws this much.
 fn front_changing_to(gallons: F64) -> List<Pour> {
-  on_days(days_in(0, 7), 300, usual_round)
-    + on_days(days_in(7, 14), 300, [(20, gallons)] + usual_round[1..])
+  on_days(days_in(0, 7), "05:00", usual_round)
+    + on_days(days_in(7, 14), "05:00", [(20, gallons)] + usual_round[1..])
 }
 
 test "a toilet that runs until soon after the watering is no zone's draw" with scenarios {
-  toilet = on_days(days_in(6, 14), 22 * 60, [(each(9, 10) * 60, 2.0)])
+  toilet = on_days(days_in(6, 14), "22:00", [(120, 2.0)])
+    + on_days(days_in(7, 14), "00:00", [(each(7, 8) * 60, 2.0)])
+  quiet = quiet_days(14, "00:00", 540) + on_days(days_in(0, 14), "21:50", [(130, 0.0)])
   with_tool(() => {
-    readings = two_weeks(front_changing_to(10.0) + toilet, [(0, 540), (1310, 1440)])
+    readings = readings_of(front_changing_to(10.0) + toilet + quiet)
     found = charted(readings, usual_yard)
     expect found.titles()
       == ["Front dropped 17%", "Flow never stopped on 7 nights: look for a leak"]
@@ -802,9 +738,12 @@ test "a toilet that runs until soon after the watering is no zone's draw" with s
 }
 
 test "nor is one leak that lasts through two waterings" with scenarios {
-  leak = on_days([10], 4 * 60, [(27 * 60, 2.0)])
+  leak = on_days([10], "04:00", [(27 * 60, 2.0)])
   with_tool(() => {
-    found = charted(two_weeks(front_changing_to(16.0) + leak, [(0, 1440)]), usual_yard)
+    found = charted(
+      readings_of(front_changing_to(16.0) + leak + quiet_days(14, "00:00", 1440)),
+      usual_yard,
+    )
     expect found.titles() == [
       "Front jumped 33%: look for a broken head",
       "Flow never stopped on 1 night: look for a leak",
@@ -814,12 +753,13 @@ test "nor is one leak that lasts through two waterings" with scenarios {
 }
 
 test "a zone that starts in the place of one that's turned off keeps its water" with scenarios {
-  pours = on_days([0, 2, 4], 300, [(40, 4.0), (20, 12.0)])
-    + on_days([7, 9, 11], 300, [(20, 12.0)])
-    + on_days([1, 3, 6, 8, 10, 13], 20 * 60, [(30, 3.0)])
+  pours = on_days([0, 2, 4], "05:00", [(40, 4.0), (20, 12.0)])
+    + on_days([7, 9, 11], "05:00", [(20, 12.0)])
+    + on_days([1, 3, 6, 8, 10, 13], "20:00", [(30, 3.0)])
+  quiet = quiet_days(14, "04:00", 180) + on_days(days_in(0, 14), "19:30", [(90, 0.0)])
   with_tool(() => {
     found = charted(
-      two_weeks(pours, [(240, 420), (1170, 1260)]),
+      readings_of(pours + quiet),
       "Front,Mon Wed Fri,05:00,40\nBack,Mon Wed Fri,05:40,20\nBeds,Tue Thu Sun,20:00,30",
     )
     expect found.titles() == ["Front hasn't run since Jul 10"]
@@ -829,19 +769,20 @@ test "a zone that starts in the place of one that's turned off keeps its water" 
 }
 
 test "the time that's gained by skipping a zone is no error of the clock" with scenarios {
-  pours = on_days(days_in(0, 7), 300, usual_round) + on_days(days_in(7, 14), 300, usual_round[1..])
+  pours = on_days(days_in(0, 7), "05:00", usual_round)
+    + on_days(days_in(7, 14), "05:00", usual_round[1..])
   with_tool(() => {
-    found = charted(two_weeks(pours, [(240, 420)]), usual_yard)
+    found = charted(readings_of(pours + quiet_days(14, "04:00", 180)), usual_yard)
     expect found.titles() == ["Front hasn't run since Jul 12"]
     expect found.findings[0].contains("It missed 7 waterings.")
   })
 }
 
 test "a burst drip line is found on a meter that counts whole gallons" with scenarios {
-  pours = on_days(days_in(0, 7), 300, [(20, 12.0), (60, 0.5)])
-    + on_days(days_in(7, 14), 300, [(20, 12.0), (60, 3.0)])
+  pours = on_days(days_in(0, 7), "05:00", [(20, 12.0), (60, 0.5)])
+    + on_days(days_in(7, 14), "05:00", [(20, 12.0), (60, 3.0)])
   with_tool(() => {
-    readings = two_weeks(pours, [(240, 450)], tick: 1000)
+    readings = readings_of(pours + quiet_days(14, "04:00", 210), tick: 1000)
     found = charted(readings, "Lawn,daily,05:00,20\nDrip,daily,05:20,60")
     expect found.titles() is [only] and only.starts_with("Drip jumped ")
     expect found.total("Drip") == "1,470 gal"
@@ -852,10 +793,10 @@ test "a burst drip line is found on a meter that counts whole gallons" with scen
 test "so it is if those gallons were converted to liters" with scenarios {
   sound = [(10, 0.0), (20, 45.4)] + repeated(30, [(1, 0.0), (1, 3.8)]) + [(10, 0.0)]
   burst: List<(Int, F64)> = [(10, 0.0), (20, 45.4), (60, 11.4), (10, 0.0)]
-  readings = readings_from("04:50", List.filled(4, sound) + List.filled(3, burst))
+  readings =
+    readings_of(day_by_day("04:50", List.filled(4, sound) + List.filled(3, burst)), :liters)
   with_tool(() => {
-    found =
-      charted(readings.replace("gallons", "liters"), "Lawn,daily,05:00,20\nDrip,daily,05:20,60")
+    found = charted(readings, "Lawn,daily,05:00,20\nDrip,daily,05:20,60")
     expect found.titles() is [only] and only.starts_with("Drip jumped ")
   })
 }

@@ -1,9 +1,9 @@
 // Which days count against a zone, in a yard that's watered from 05:00.
 import ./findings
-import ./fixtures { day, meter_of, repeated, report_of }
+import ./fixtures { day, meter_of, repeated, report_of, yard_of }
 import ./meter { Meter }
 
-const plan = "Front,daily,05:00,20\nBack,daily,05:20,20\nSide,daily,05:40,10"
+const plan = yard_of([20, 20, 10])
 
 const front = (20, 11.0)
 const back = (20, 8.0)
