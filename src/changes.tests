@@ -44,7 +44,7 @@ test "of two programs, neither gets the other's water, even on days when one is 
   expect_true_runs_and_no_flag(with_second_program(each(0..40), days_apart: each(1, 3), until: 14))
 }
 
-test "nor when one is turned off for good" {
+test "a second program that's turned off for good doesn't get the first one's water" {
   expect_true_runs_and_no_flag(with_second_program(each(0..70), days_apart: 1, until: 6))
 }
 
@@ -75,7 +75,7 @@ test "run times that are cut or raised partway through move no water to another 
   expect_true_runs_and_no_flag(Home { ..home_of(each(0..40)), adjustment })
 }
 
-test "nor do run times that change with the weather every day" {
+test "run times that change with the weather every day move no water to another zone" {
   expect_true_runs_and_no_flag(Home { ..home_of(each(0..40)), weather_percent: 30 })
 }
 
@@ -200,7 +200,7 @@ test "a leak is no part of any draw, however soon it starts before a watering or
   expect found.flags().size == Int(change.percent != 100)
 }
 
-test "nor does a leak that ends during the watering get a sound zone flagged" {
+test "a leak that ends during the watering gets no sound zone flagged" {
   home = home_of(each(0..40))
   after = -home.round_seconds() / 60 * each(1, 2) / 3
   spill = Spill { day: 6, flow: 500 + 50 * home.seed, before: 300, after }

@@ -29,7 +29,7 @@ fn with_skipped_days(flows: List<(Int, F64)>) -> Report {
   report_of(meter, "Lawn,daily,05:00,20\nBeds,daily,05:20,26")
 }
 
-test "nor are showers on a day that the timer skips, though they add up to a run's length" {
+test "showers on a day that the timer skips are no run, though they add up to a run's length" {
   shown = with_skipped_days([(26, 2.1)])
   expect shown.zones[1].runs.map(run => run.draw) == List.filled(4, 12_000)
 }

@@ -72,7 +72,10 @@ test "bursts are never a leak, if the meter shows at any time that it counts les
   expect amounts(readings, found).sum() == 0
 }
 
-test "nor are they the rest of a leak that has stopped" (burst: BurstTicks, dry: DryMinutes) {
+test "bursts aren't taken for the rest of a leak that has stopped" (
+  burst: BurstTicks,
+  dry: DryMinutes,
+) {
   day = repeated(20, [(dry, 0.0), (1, 0.2 + F64(burst) / 100.0)]) + [(1, 0.01)]
 
   // One dry minute straight after the leak is late, so the first burst has its flow and a tick.
@@ -113,7 +116,7 @@ test "a missing minute doesn't hide a steady flow, though its tick is lost with 
   expect nights(readings, readings.map(_ => false))[0].leak > 0
 }
 
-test "nor does it hide a stop that the other minutes show" {
+test "a missing minute doesn't hide a stop that the other minutes show" {
   var readings = meter_of([(200, 0.5), (4, 0.0), (156, 0.5)]).readings
   _ = readings.remove(each(199..=204))
   expect nights(readings, readings.map(_ => false))[0].leak == 0

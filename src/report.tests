@@ -39,7 +39,7 @@ test "at least 96% of the water goes to its true source" {
   expect misplaced(Household { ..each(Trouble.all).household, seed: each(1..=2) }) < 0.04
 }
 
-test "so it does on average, in homes that owe nothing to the sample" {
+test "on average, 96% of the water goes to its true source in homes unlike the sample" {
   set_time_limit(120s)
   shares = List.filled_by(24, seed => Home { ..homes.drawn(seed), days: 21 }.outcome().misplaced())
   expect shares.sum() / 24.0 < 0.04
@@ -51,7 +51,7 @@ fn knowable(seed: Int) -> Home {
   if home.has_twins() { Home { ..home, guess_percent: 100 } } else { home }
 }
 
-test "and in each of those homes, with a leak, a broken head or neither" {
+test "96% goes to its true source in each made-up home, with a leak, a broken head or neither" {
   home = knowable(each(0..40))
   broken = Change { zone: home.seed % home.valves.size, day: 25, percent: 150 }
   found = each(home, Home { ..home, leak: 100 + 10 * home.seed }, Home { ..home, change: broken })
@@ -64,11 +64,11 @@ fn is_change_flagged(home: Home, percent: Int) -> Bool {
   found.flags().has("Zone {zone} {if percent > 100 { "high" } else { "low" }}")
 }
 
-test "a zone of theirs that draws a third more is flagged" {
+test "a made-up home's zone that draws a third more is flagged" {
   expect is_change_flagged(knowable(each(0..40)), 133)
 }
 
-test "so is one that draws a third less, unless showers make up the difference" {
+test "a made-up home's zone that draws a third less is flagged, unless showers make that up" {
   home = knowable(each(0..40))
 
   // In these two, showers come during the zone's runs and bring the flow back to about normal.
@@ -76,7 +76,7 @@ test "so is one that draws a third less, unless showers make up the difference" 
   expect is_change_flagged(Home { ..home, start: 2 * 3600 + 17 }, 67)
 }
 
-test "those that water at night get no flag, and no run is anything but a valve's" {
+test "homes that water at night get no flag, and no run is anything but a valve's" {
   found = Home { ..knowable(each(0..40)), start: 2 * 3600 + 17 }.outcome()
   expect found.flags().is_empty() and found.false_runs() == 0
 }
@@ -104,7 +104,7 @@ test "the broken zone is flagged, and only that one" {
   expect flagged_zones(Household { seed }).is_empty()
 }
 
-test "so it is with a pause between valves, a clock that drifts and any meter" {
+test "only the broken zone is flagged, with pauses, a clock that drifts and any meter" {
   household = Household {
     ..sample.troubled(),
     pause: each(20, 60, 120),

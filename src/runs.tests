@@ -74,14 +74,14 @@ test "a round that's started by hand is known by its draws" {
     == [(0, 735, 755), (1, 755, 770)]
 }
 
-test "so it is if the timer pauses, even for a zone that's as small as a shower" {
+test "a round by hand is found if the timer pauses, even with a zone as small as a shower" {
   round = [(20, 9.1), (each(1, 2), 0.0), (15, 2.5)]
   meter = meter_of(day(round) + day(round + [(400, 0.0)] + round) + day(round))
   extra = runs_in(meter, two_zones).filter(run => run.lateness is none)
   expect extra.map(run => (run.zone, run.stop - run.start)) == [(0, 1200), (1, 900)]
 }
 
-test "so it is on top of a leak that lasts only a few hours" {
+test "a round by hand is found on top of a leak that lasts only a few hours" {
   round = [(20, 9.1), (15, 12.0)]
   leaking = [(400, 0.0), (60, 2.0), (20, 11.1), (15, 14.0), (60, 2.0)]
   meter = meter_of(day(round) + day(round[..] + leaking) + day(round))

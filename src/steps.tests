@@ -51,7 +51,10 @@ test "steps come in order, and pulses stop after they start" (flows: List<u8>) {
   expect pulses_in(stretches).all(pulse => pulse.start < pulse.stop and pulse.draw > 0)
 }
 
-test "so they do with pauses, and no step begins inside another" (flows: List<u8>, pause: u8) {
+test "with pauses, steps come in order and none begins inside another" (
+  flows: List<u8>,
+  pause: u8,
+) {
   meter = meter_of([(1, 0.0)] + flows.map(flow => (1 + Int(flow) % 3, F64(flow / 8) * 0.7)))
   found = find(meter.readings, Tolerance.of(meter), Int(pause) % (longest_pause + 1))
   expect found.all(step => step.at <= step.end())

@@ -17,12 +17,12 @@ fn expect_broken_head_found(home: Home) {
   expect found.misplaced() < 0.04
 }
 
-test "a zone is understood wherever its draw falls between two ticks" {
+test "a broken head is found wherever its zone's draw falls between two ticks" {
   home = home_drawing(6000 + 50 * each(0..40))
   expect_broken_head_found(Home { ..home, tick: each(500, 1000) })
 }
 
-test "so it is if the ticks were converted to another unit, and rounded" {
+test "a broken head is found in ticks that were converted to another unit, and rounded" {
   home = Home { ..home_drawing(6000 + 100 * each(0..20)), last_place: each(10, 100) }
   tenths_of_a_cubic_foot = Home { ..home, tick: 748 }
   gallons_as_liters = Home { ..home, unit: :liters, tick: 3785 }
@@ -75,7 +75,11 @@ test "any home whose meter counts over 1.2 gallons or 4.5 liters is told so firs
   expect not said.has("Nothing is flagged")
 }
 
-test "no home with a finer meter is" (seed: u8, under: Hundredths, is_metric: Bool) {
+test "no meter that counts up to 1.2 gallons or 4.5 liters is called too coarse" (
+  seed: u8,
+  under: Hundredths,
+  is_metric: Bool,
+) {
   home = Home {
     ..homes.drawn(seed),
     days: 4,

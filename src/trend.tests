@@ -20,7 +20,10 @@ test "a head that's broken for most of the runs doesn't become normal" {
   expect trend.normal == 100 and trend.flag == Flag { direction: :high, from: 2, to: 7 }
 }
 
-test "nor does a burst, though other use made the runs before it differ" (extra: u8, later: u8) {
+test "a burst doesn't become normal, though other use made the runs before it differ" (
+  extra: u8,
+  later: u8,
+) {
   var draws: List<Size> = [1000, 1000 + Int(extra)]
   draws.grow_by(2 + Int(later) % 20, 2000)
   trend = Trend(draws, 0)

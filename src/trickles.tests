@@ -11,7 +11,7 @@ test "a trickle is followed past a flush, and not into the dry time around it" {
   expect found.all(trickle => (trickle.flow - 500).abs() <= trickle.doubt)
 }
 
-test "nor past a gap in the readings" {
+test "a trickle isn't followed past a gap in the readings" {
   ticking = repeated(15, [(1, 1.0), (1, 0.0)])
   var readings = meter_of(ticking + [(600, 0.0)] + ticking[..4] + [(5, 9.0)]).readings
   readings.remove_range(30, 630)

@@ -35,7 +35,7 @@ test "a watering needs its readings where the timer's clock puts it" {
   expect missed(read_only(meter, start - 5, start + 49)) == [0, 0, 0]
 }
 
-test "so it does if the clock is set again just as a valve dies" {
+test "waterings are still missed if the clock is set again just as a valve dies" {
   start = 300 + each(-120, -20, 15, 60, 500)
   meter = after_five_sound_days(repeated(3, watering_at(start, [front, dead, side])))
   expect missed(meter) == [0, 3, 0]
@@ -104,7 +104,7 @@ test "a zone that was never found, or that waters alone, misses nothing" {
   expect missed(meter_of(alone), lines.replace("05:51", "05:50")) == [0, 3]
 }
 
-test "nor is a long first zone called stopped when the readings have just its end" {
+test "a long first zone isn't called stopped when the readings have just its end" {
   flows = [(40, 6.5), back, side]
   meter = meter_of(repeated(5, watering_at(300, flows)) + repeated(3, watering_at(260, flows)))
   lines = "A,daily,05:00,40\nB,daily,05:00,20\nC,daily,05:00,10"

@@ -93,7 +93,7 @@ test "with any pause, at any second, each run has its draw and only a broken hea
   yard.expect_true_draws_and_flags(yard.mornings())
 }
 
-test "so it is for every pause in one yard, whichever head breaks" {
+test "with every pause in one yard, each run has its draw and only the broken head is flagged" {
   set_time_limit(120s)
   for pause in 0..=120 {
     yard = Yard {
@@ -119,7 +119,7 @@ test "a pause that makes no dip until the head breaks doesn't hide it" {
   yard.expect_true_draws_and_flags(yard.mornings())
 }
 
-test "nor does a pause that was set only lately" {
+test "a pause that was set only lately doesn't hide a broken head" {
   yard = Yard { valves: [(12, 8), (8, 8), (8, 10)], pause: 120, second: 30, broken: 2 }
   before = Yard { ..yard, pause: 0, heavy_days: 0 }.mornings()
   yard.expect_true_draws_and_flags(before + before + before + yard.mornings())

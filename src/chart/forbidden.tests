@@ -59,7 +59,7 @@ test "a meter that's too coarse gets the hatching and no frames" {
   expect strips.all(strip => hatched(strip) == [(0, 1440)] and framed(strip).is_empty())
 }
 
-test "without limits, the chart has none of this" {
+test "without limits, the chart says nothing of forbidden times or a budget" {
   picture = page.render(report_of(four_days(), "A,daily,5:00,20"))
   expect not picture.lower_ascii().contains(each("forbidden", "budget", "limit"))
 }

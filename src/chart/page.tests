@@ -54,7 +54,10 @@ test "the shapes in the file stack up to the reading, in every minute" {
   expect_drawn_exactly(meter)
 }
 
-test "so they do for any flow, with gaps in it" (flows: List<(u8, u32)>, missing: List<u8>) {
+test "the shapes stack up to the reading for any flow, with gaps in it" (
+  flows: List<(u8, u32)>,
+  missing: List<u8>,
+) {
   stretches = flows.map(((minutes, flow)) => (Int(minutes) % 30, F64(flow) / 1000.0))
   var meter = meter_of([(1, 0.0)] + stretches.first_items(40))
   meter.readings.retain(

@@ -35,7 +35,7 @@ test "a pause of a minute doesn't hide a broken head" with scenarios {
   })
 }
 
-test "nor does a pause of 30 seconds" with scenarios {
+test "a pause of 30 seconds doesn't hide a broken head" with scenarios {
   front = once_each([10.0]) + [(14, 12.0)]
   side = once_each([5.83]) + [(9, 7.0), (1, 1.17)]
   with_tool(() => {
@@ -111,7 +111,7 @@ test "a toilet that runs until soon after the watering is no zone's draw" with s
   })
 }
 
-test "nor is one leak that lasts through two waterings" with scenarios {
+test "one leak that lasts through two waterings is no zone's draw" with scenarios {
   leak = on_days([10], "04:00", [(27 * 60, 2.0)])
   with_tool(() => {
     found = charted(

@@ -56,7 +56,7 @@ test "a burst drip line is found on a meter that counts whole gallons" with scen
   })
 }
 
-test "so it is if those gallons were converted to liters" with scenarios {
+test "a burst drip line is found in whole gallons that were converted to liters" with scenarios {
   sound = [(10, 0.0), (20, 45.4)] + repeated(30, [(1, 0.0), (1, 3.8)]) + [(10, 0.0)]
   burst: List<(Int, F64)> = [(10, 0.0), (20, 45.4), (60, 11.4), (10, 0.0)]
   readings =

@@ -38,7 +38,8 @@ test "one missed watering and two rain days aren't a stop" with scenarios {
   })
 }
 
-test "nor are one missed watering and readings that end partway through the next" with scenarios {
+test "one missed watering and readings that end partway through the next aren't a stop"
+    with scenarios {
   cut_short = morning_of(11.0, 8.0, 5.0)[..4] + [(11, 8.0)]
   with_tool(() => {
     found = after_five_sound_mornings([morning_of(11.0, 8.0, 0.0), cut_short])
