@@ -57,9 +57,9 @@ pub fn readings_of(pours: [Pour], unit: Unit = :gallons, tick: Int = 1) -> Text 
 }
 
 // The same readings, as the running total on the dial.
-pub fn as_totals(readings: Str) -> Text {
+pub fn as_totals(readings: Str, at_first: F64 = 0.0) -> Text {
   lines = readings.lines()
-  var text = lines[0].replace("time,", "time,total_") + "\n", dial = 0.0
+  var text = lines[0].replace("time,", "time,total_") + "\n", dial = at_first
   for line in lines[1..] {
     (time, amount) = line.cut(',')
     text.add("{time},{dial.to_fixed(1)}\n")

@@ -125,3 +125,14 @@ test "one leak that lasts through two waterings is no zone's draw" with scenario
     expect found.findings[0].ends_with("That's 560 gal extra.")
   })
 }
+
+test "a jump to a neighbor's draw that's over is called past, with its dates" with scenarios {
+  pours = on_days(days_in(0, 4) + days_in(7, 10), "05:00", usual_round)
+    + on_days(days_in(4, 7), "05:00", [(35, 12.0), (10, 5.0)])
+  with_tool(() => {
+    expect charted(readings_of(pours + quiet_days(10, "04:30", 120)), usual_yard).findings[0]
+      == "Back jumped 50% for a while. It drew 12 gal/min on 3 runs from Jul 10 to Jul 12, "
+        + "against its normal 8 gal/min. "
+        + "It's back to normal: a head was mended, or other use hid in those runs."
+  })
+}

@@ -95,3 +95,14 @@ test "a dry minute is late only after five wet ones, and before half again as mu
       )
   })
 }
+
+test "a leak that was mended gives its dates and all that it lost" with scenarios {
+  pours = on_days(days_in(0, 5), "05:00", usual_round) + on_days([1], "18:00", [(41 * 60, 0.5)])
+  with_tool(() => {
+    expect charted(readings_of(pours + quiet_days(5, "00:00", 1440)), usual_yard).findings == [
+      "Flow never stopped on 2 nights: look for a leak. "
+        + "It ran all night first on Jul 8 and last on Jul 9, 2026, at 0.5 gal/min. "
+        + "In all it lost 1,230 gal. It has stopped since.",
+    ]
+  })
+}

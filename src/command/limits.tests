@@ -3,8 +3,10 @@ import server/scenarios { read_file, run_command, write_file }
 import ../clock
 import ../fixtures { limits_csv, timetable_csv, yard_of }
 import ../main { refusal, with_tool }
-import ../pours { day_by_day, on_days, readings_of }
-import ./charting { charted_with_limits, front_and_back, is_watering_day, tap, watering_days }
+import ../pours { day_by_day, days_in, on_days, quiet_days, readings_of }
+import ./charting {
+  charted_with_limits, front_and_back, is_watering_day, tap, usual_round, watering_days,
+}
 
 const front_then_back = yard_of([20, 25], watering_days)
 
@@ -141,6 +143,21 @@ test "a leak that's larger than the excess is what to mend" with scenarios {
     expect found.findings[1]
       == "Over budget in 1 week. The week of Jul 6 used 1,692 gal, 192 gal over. "
         + "Mending the leak would have saved that."
+  })
+}
+
+test "the sprinklers aren't blamed for an excess that's more than all their water" with scenarios {
+  pours = on_days([0, 2, 4], "05:00", usual_round) + on_days([5], "13:00", [(300, 6.5)])
+  quiet = quiet_days(7, "04:30", 120) + on_days(days_in(0, 7), "12:50", [(320, 0.0)])
+  with_tool(() => {
+    found = charted_with_limits(
+      readings_of(pours + quiet),
+      yard_of([20, 15, 10], watering_days),
+      "2026-07-06,Mon Wed Fri,18:00-09:00,1500,",
+    )
+    expect found.findings[0]
+      == "Over budget in 1 week. The week of Jul 6 used 3,182 gal, 1,682 gal over. "
+        + "Turning off the sprinklers wouldn't have saved that."
   })
 }
 

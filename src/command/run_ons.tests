@@ -2,8 +2,10 @@
 import server/scenarios
 import ../fixtures { yard_of }
 import ../main { with_tool }
-import ../pours { Pour, days_in, on_days, readings_of }
-import ./charting { Charted, charted, front_and_back, is_watering_day, tap, watering_days }
+import ../pours { Pour, days_in, on_days, quiet_days, readings_of }
+import ./charting {
+  Charted, charted, front_and_back, is_watering_day, tap, usual_round, usual_yard, watering_days,
+}
 
 // From 04:30 to 07:29 on six watering days. The last ones go on like this once Back has run.
 fn side_ending(endings: [List<(Int, F64)>]) -> List<Pour> {
@@ -74,5 +76,16 @@ test "run-ons are told in liters too" with scenarios {
     expect charted(readings, yard_of([20, 25, 10], watering_days)).findings[0]
       == "Side kept running 2 times: look for a sticking valve. "
         + "That used 1,800 L in 90 min, last on Jul 17."
+  })
+}
+
+test "one run-on gets a note, and no badge" with scenarios {
+  pours = on_days(days_in(0, 7), "05:00", usual_round) + on_days([4], "05:45", [(60, 5.0)])
+  with_tool(() => {
+    found = charted(readings_of(pours + quiet_days(7, "04:30", 180)), usual_yard)
+    expect found.findings[0]
+      == "Side kept running 1 time. That used 300 gal in 60 min, last on Jul 10. "
+        + "Its valve may have stuck, but one run doesn't flag a zone."
+    expect not found.picture.contains(">Sticking<")
   })
 }

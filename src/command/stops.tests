@@ -1,4 +1,4 @@
-// Zones that stop, and what's said of the timer's clock.
+// Zones that stop or never run, and what's said of the timer's clock.
 import server/scenarios
 import ../chart/reading { below }
 import ../fixtures { yard_of }
@@ -84,5 +84,41 @@ test "the time that's gained by skipping a zone is no error of the clock" with s
     found = charted(readings_of(pours + quiet_days(14, "04:00", 180)), usual_yard)
     expect found.titles() == ["Front hasn't run since Jul 12"]
     expect found.findings[0].contains("It missed 7 waterings.")
+  })
+}
+
+test "a clock that's put right is said to run on time, and how it ran at first" with scenarios {
+  pours =
+    on_days(days_in(0, 5), "06:00", usual_round) + on_days(days_in(5, 10), "05:00", usual_round)
+  with_tool(() => {
+    found = charted(readings_of(pours + quiet_days(10, "04:30", 180)), usual_yard)
+    expect found.findings.has(
+      "The timer runs on time. At first it ran about 1 h 0 min late. The chart allows for both."
+    )
+  })
+}
+
+test "the time that a dead first valve is given isn't added to a late clock's error"
+    with scenarios {
+  pours = on_days(days_in(0, 7), "05:25", usual_round)
+    + on_days(days_in(7, 14), "05:45", usual_round[1..])
+  with_tool(() => {
+    found = charted(readings_of(pours + quiet_days(14, "04:30", 150)), usual_yard)
+    expect found.findings[..2] == [
+      "Front hasn't run since Jul 12. It missed 7 waterings. "
+        + "Unless it was turned off, look for a dead valve.",
+      "The timer runs about 25 min late. Its clock or the timetable is off. "
+        + "The chart allows for that.",
+    ]
+  })
+}
+
+test "a zone that never ran is said not to be found, and isn't called stopped" with scenarios {
+  pours = on_days(days_in(0, 7), "05:00", usual_round[..2])
+  with_tool(() => {
+    found = charted(readings_of(pours + quiet_days(7, "04:30", 120)), usual_yard)
+    expect found.titles() == ["Nothing is flagged", "1 zone wasn't found"]
+    expect found.findings[1]
+      == "1 zone wasn't found. No steady draw fits Side. Any such water is shown as other use."
   })
 }
