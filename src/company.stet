@@ -1,5 +1,6 @@
 // Which matches are vouched for by the ones beside them. Valves hand over to each other, so a match
 // that touches a zone's run is usually the next zone's. But so does a shower at the same hour.
+import ./first_zones
 import ./flow { Flow }
 import ./habits
 import ./matching { Match, longest_handover }
@@ -90,5 +91,6 @@ pub fn Company.may_be_shower(self, sequence: [Match], turn: Size, unit: Unit) ->
 // in the place of the zones before it.
 pub fn Company.disowns(self, sequence: [Match]) -> Bool {
   [found] = sequence else return false
-  found.needs_company or (@draws.get(found.slot.entry) is some(usual) and found.draw * 2 < usual)
+  first_zones.needs_company(found)
+    or (@draws.get(found.slot.entry) is some(usual) and found.draw * 2 < usual)
 }

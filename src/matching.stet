@@ -4,8 +4,10 @@
 // other, and it looks just like a shower that begins. So the steps aren't judged one at a time.
 // Each way of reading the round gets a score, and a slot may go without a run.
 import ./clock { Second }
+import ./first_zones { Fate, Lateness }
 import ./flow { Flow }
 import ./meter { Unit }
+import ./numbers { log_ratio }
 import ./steps { Pulse, Step }
 import ./timetable { Round, Slot }
 
@@ -41,8 +43,7 @@ fn Expected.is_about(self, seconds: Int) -> Bool { (seconds - @seconds).abs() <=
 fn Expected.allows(self, seconds: Int) -> Bool { not @is_kept or @is_about(seconds) }
 
 // `steadiness` is the share of its minutes that had just this draw. `leak` flows before, through
-// and after its watering, and is no part of the draw. One that `needs_company` is far from its own
-// time, in the place of zones that would be turned off, and has others that should follow it.
+// and after its watering, and is no part of the draw.
 pub data Match {
   slot: Slot,
   start: Second,
@@ -50,7 +51,8 @@ pub data Match {
   draw: Int,
   steadiness: F64,
   leak: Int,
-  needs_company: Bool,
+  earlier_zones: Fate,
+  is_last_slot: Bool,
 }
 
 pub fn Match.lateness(self) -> Int { @start - @slot.start * 60 }
@@ -71,11 +73,8 @@ pub fn could_be_indoors(sequence: [Pulse], unit: Unit) -> Bool {
 // One way of reading a round. `loose_end` is what it loses unless another run takes over.
 pub data Alignment { matches: List<Match>, points: F64, loose_end: F64 } where matches.size > 0
 
-pub fn Alignment.lateness(self) -> Int { @matches[0].lateness() }
-
-// How late it is if the round's zones before it were turned off, and so took no time.
-pub fn Alignment.lateness_in_place(self, round: Round) -> Int {
-  @matches[0].start - round.start() * 60
+pub fn Alignment.lateness(self, round: Round) -> Lateness {
+  Lateness.of(round, @matches[0].slot, @matches[0].start)
 }
 
 pub fn Alignment.stop(self) -> Second { @matches[@matches.size - 1].stop }
@@ -106,12 +105,12 @@ pub fn align(
     var openings = flow.steps_between(slot.start * 60 + least_late, slot.start * 60 + most_late)
       .map(step => first_opening(step, points: 0.0))
 
-    // If the zones before it are turned off, it starts in their place. That's a little less likely
-    // than that one of them ran.
-    if index > 0 and is_distinct(expected[..index], expected[index]) {
+    if first_zones.may_be_replaced(expected[..index], expected[index]) {
       due = round.start() * 60
       in_place = flow.steps_between(due + least_late, due + most_late)
-      openings.append(in_place.map(step => first_opening(step, points: -0.3)))
+      openings.append(
+        in_place.map(step => first_opening(step, points: -first_zones.cost_of_turning_off))
+      )
     }
 
     for _, earlier in best_by_stop { openings.append(openings_after(flow, earlier, slot)) }
@@ -141,9 +140,12 @@ pub fn align(
           draw: fit.draw,
           steadiness: fit.steadiness,
           leak,
-          needs_company: opening.earlier.is_empty()
-            and opening.edge.at < slot.start * 60 + least_late
-            and index < round.slots.size - 1,
+          earlier_zones: if opening.earlier.is_empty() {
+            first_zones.fate_before(slot, opening.edge.at, least_late)
+          } else {
+            :given_time
+          },
+          is_last_slot: index == round.slots.size - 1,
         }
 
         best_by_stop[stop.at] = Alignment {
@@ -184,12 +186,6 @@ fn Opening.leak(self, flow: Flow, seconds: Int) -> Int {
 fn start_at(step: Step) -> Edge { Edge { at: step.end(), step } }
 
 fn stop_at(step: Step) -> Edge { Edge { at: step.at, step } }
-
-// Whether the slot's run could be told from that of any slot before it, were it in their place.
-fn is_distinct(earlier: [Expected], own: Expected) -> Bool {
-  draw = own.draw else return true
-  not earlier.any(other => other.draw is some(theirs) and log_ratio(theirs, draw) < 0.1)
-}
 
 fn first_opening(step: Step, points: F64) -> Opening {
   Opening { edge: start_at(step), earlier: [], points, is_handover: false }
@@ -282,5 +278,3 @@ fn edge_points(flow: Flow, inside: Int?, level: Int) -> F64 {
   beside_step = inside else return -0.3
   if flow.tolerance.agree(beside_step, level) { 0.5 } else { 0.1 }
 }
-
-fn log_ratio(a: Int, b: Int) -> F64 { (F64(a) / F64(b)).ln().abs() }

@@ -92,8 +92,7 @@ fn Survey.matches(self, expect_of: fn(Slot) -> Expected) -> List<List<Match>> {
       error + reach,
     ).filter(alignment => alignment.matches[0].start >= busy_until)
     best = alignments.max_by(alignment => {
-      is_in_place = alignment.lateness() < error - reach
-      lateness = if is_in_place { alignment.lateness_in_place(round) } else { alignment.lateness() }
+      lateness = alignment.lateness(round).given(alignment.matches[0].earlier_zones)
       alignment.score() - F64((lateness - error).abs()) / F64(2 * reach)
     }) else continue
 

@@ -6,6 +6,9 @@ import ./timetable { Round, Slot }
 // Enough for a clock that has a.m. and p.m. swapped, and is also a little wrong.
 const most_error = 13 * 3600
 
+// A timer starts within this many seconds of the same time each day.
+pub const clockwork = 90
+
 // The errors that are tried are this far apart. Matching takes up the rest.
 const spacing = 5 * 60
 const error_count = 2 * most_error / spacing + 1
@@ -77,9 +80,7 @@ fn best_move(totals: [F64], leader: Int, to: Int) -> Move {
 fn evidence(flow: Flow, round: Round, alignments: [Alignment], error: Int) -> F64 {
   var best = 0.0
   for alignment in alignments {
-    // Time that's gained by skipping a round's first zones is no error of the clock.
-    off_by =
-      min((alignment.lateness() - error).abs(), (alignment.lateness_in_place(round) - error).abs())
+    off_by = alignment.lateness(round).distance_from(error)
     nearness = 1.0 - F64(off_by) / F64(2 * roughness)
     if nearness <= 0.0 { continue }
     pulses = alignment.matches.map(found => found.pulse())

@@ -1,10 +1,13 @@
 // When each of the timetable's rounds really took place. That goes by the runs that were found in
 // it, and leaves room for those that weren't, since a gap in the readings may have hidden them.
 import ./clock { Minute, Second }
+import ./first_zones { Lateness, Start }
 import ./flow { Flow }
 import ./habits { Habits }
 import ./matching { longest_handover, roughness }
+import ./numbers { is_near }
 import ./runs { Run }
+import ./timer { clockwork }
 import ./timetable { Round, Slot, Zone }
 
 // A round that lists these zones, and took the minutes in `from..to` by the meter's clock. A zone
@@ -16,9 +19,6 @@ data Turn { slot: Slot, run: Run }
 // `lateness` is that of the round's start, and `opener` is the timetable's line that it begins
 // with. One that's `in_doubt` has just one run, far from the usual time.
 data Sighting { watering: Watering, opener: Size, lateness: Int, in_doubt: Bool }
-
-// A timer starts within this many seconds of the same time each day.
-const clockwork = 90
 
 // `errors` has the clock's rough error for each round. A round with no run is left out.
 pub fn place(
@@ -39,9 +39,7 @@ pub fn place(
     if turns.size == round.slots.size { usual_lateness[opener] = turns[0].run.start - due }
     if turns.is_empty() { turns = untimed_turns(round, errors[index], extras) }
     if turns.is_empty() { continue }
-    seen.push(
-      sighting(flow, learned, round, turns, usual_lateness.get(opener).map(late => due + late))
-    )
+    seen.push(sighting(flow, learned, round, turns, usual_lateness.get(opener)))
   }
 
   // A zone that's started by hand on a rain day can pass for a change of the clock, but it isn't
@@ -66,35 +64,19 @@ fn timed_turns(rounds: [Round], all: [Run]) -> List<List<Turn>> {
   })
 }
 
-// How late a round began. `skips` says that it gave no time to the zones before its first run.
-data Start { lateness: Int, skips: Bool }
-
-// The timer's start is taken not to have moved if it's within this many seconds.
-const same_start = 5 * 60
-
-// How many seconds late the timer began each round that has a run. If its first zones didn't run,
-// they may have had their time or been skipped, and what leaves the clock as it was is believed.
+// How many seconds late the timer began each round that has a run.
 pub fn lateness(flow: Flow, learned: Habits, rounds: [Round], all: [Run]) -> List<Int> {
   var found = List<Int>(), latest = Map<Size, Start>()
   for index, turns in timed_turns(rounds, all) {
     (round, first) = (rounds[index], turns.first() else continue)
-    (opener, due) = (round.slots[0].entry, round.start() * 60)
-    before = latest.get(opener) else Start { lateness: found.last() else 0, skips: false }
-    waited = Start { lateness: start_of(flow, learned, round, first) - due, skips: false }
-    skipped = Start { lateness: first.run.start - due, skips: true }
-    start = [waited, skipped]
-        .filter(one => is_near(one.lateness, before.lateness, same_start))
-        .min_by(one => (one.lateness - before.lateness).abs())
-      else if before.skips { skipped } else { waited }
+    opener = round.slots[0].entry
+    before = latest.get(opener) else Start { lateness: found.last() else 0, fate: :given_time }
+    start = lateness_by(flow, learned, round, first).start_after(before)
     found.push(start.lateness)
     latest[opener] = start
   }
 
   found
-}
-
-fn is_near(at: Int, other: Int?, most: Int) -> Bool {
-  other is some(known) and (at - known).abs() <= most
 }
 
 // A round's runs may be too far from their time to pass for the timetable's, and still be found.
@@ -107,24 +89,22 @@ fn untimed_turns(round: Round, error: Int, extras: [Run]) -> List<Turn> {
     })
 }
 
-// `usual` is when the round would start by the timer's clock as it was last known.
-fn sighting(flow: Flow, learned: Habits, round: Round, turns: [Turn], usual: Second?) -> Sighting {
+// `usual` is how late the round would start by the timer's clock as it was last known.
+fn sighting(flow: Flow, learned: Habits, round: Round, turns: [Turn], usual: Int?) -> Sighting {
   first = turns[0]
-  reckoned = start_of(flow, learned, round, first)
-
-  // If a later zone has the round's usual start, and no valve handed over to it, the ones before it
-  // were turned off. Otherwise they may have run for longer than usual.
-  start = if first.slot == round.slots[0] {
+  late = lateness_by(flow, learned, round, first)
+  reckoned = late.if_given_time
+  lateness = if first.slot == round.slots[0] {
     reckoned
-  } else if is_near(first.run.start, usual, clockwork) and rose_by_draw(flow, first.run) {
-    first.run.start
+  } else if first_zones.were_turned_off(flow, first.run, late, usual) {
+    late.if_turned_off
   } else if usual is some(known) and is_near(reckoned, known, roughness) {
     min(reckoned, known)
   } else {
     reckoned
   }
 
-  lateness = start - round.start() * 60
+  start = round.start() * 60 + lateness
   stop = max(stop_of(flow, learned, round, turns[turns.size - 1]), round.end() * 60 + lateness)
 
   // What a gap leaves of a round can pass for other zones at another time. Then it borders the gap.
@@ -142,7 +122,7 @@ fn sighting(flow: Flow, learned: Habits, round: Round, turns: [Turn], usual: Sec
     opener: round.slots[0].entry,
     lateness,
     in_doubt: turns.size == 1
-      and not [start, first.run.start].any(at => is_near(at, usual, roughness)),
+      and not [lateness, late.if_turned_off].any(either => is_near(either, usual, roughness)),
   }
 }
 
@@ -158,13 +138,9 @@ fn is_plain_to_see(flow: Flow, learned: Habits, zone: Zone, beside: Run) -> Bool
     and flow.lowest_before(beside.start) == 0
 }
 
-fn start_of(flow: Flow, learned: Habits, round: Round, first: Turn) -> Second {
+fn lateness_by(flow: Flow, learned: Habits, round: Round, first: Turn) -> Lateness {
   earlier = round.slots.filter(slot => slot.start < first.slot.start)
-  first.run.start - (first.slot.start - round.start()) * 60 - overrun(flow, learned, earlier)
-}
-
-fn rose_by_draw(flow: Flow, run: Run) -> Bool {
-  flow.step_ending_at(run.start) is some(step) and flow.tolerance.agree(step.size(), run.draw)
+  Lateness.of(round, first.slot, first.run.start, overrun(flow, learned, earlier))
 }
 
 fn stop_of(flow: Flow, learned: Habits, round: Round, last: Turn) -> Second {
