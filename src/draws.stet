@@ -1,5 +1,6 @@
 // Measures what a zone drew on a run, apart from whatever else was on. A shower that overlaps a
 // short run mustn't look like a broken head.
+import ./backgrounds { Background }
 import ./floors
 import ./flow { Flow }
 import ./habits { Habits }
@@ -14,21 +15,21 @@ pub fn measure(flow: Flow, learned: Habits, matches: [Match]) -> List<Match> {
     not matches.any(found => step.end() == found.start or step.at == found.stop)
   })
 
-  lowest = flow.background(first.start, last.stop)
-  beforehand = flow.lowest_before(first.start)
+  around = Background.around(flow, first.start, last.stop)
+  beforehand = backgrounds.in_hour_before(flow, first.start)
 
   matches.map(found => {
-    background = max(lowest, found.leak)
+    background = around.under_run(found.floor)
 
-    // The leak's own start and stop would pair up too, and it would be taken off twice.
+    // The floor's own start and stop would pair up too, and it would be taken off twice.
     on_top = other_steps.filter(step => {
-      not floors.is_above(found.leak, min(step.before, step.after), flow.tolerance)
+      not floors.is_above(found.floor, min(step.before, step.after), flow.tolerance)
     })
 
     other_uses = steps.pair(on_top, flow.tolerance)
     light = learned.light_draw(found.slot.zone) else panic("an accepted zone has a habit")
     usual = learned.draw(found.slot.zone, found.start) else panic("an accepted zone has a habit")
-    draw = over_ending_leak(flow, learned, found, background, beforehand)
+    draw = over_ending_background(flow, learned, found, background, beforehand)
       else glimpsed_alone(flow, found, background, light)
       else glimpsed_beside(flow, found, matches, background, light)
       else under_lasting_use(flow, found, matches, background, light)
@@ -37,13 +38,19 @@ pub fn measure(flow: Flow, learned: Habits, matches: [Match]) -> List<Match> {
   })
 }
 
-// A leak may end during the watering, or under a shower just after it. Then it isn't known which
-// runs it was under, but those are heavier than the zone's first ones by just its flow.
-fn over_ending_leak(flow: Flow, learned: Habits, found: Match, background: Int, leak: Int) -> Int? {
-  if not floors.is_above(leak, background, flow.tolerance) { return none }
+// The flow from `beforehand` may end during the watering, or under a shower just after it. Then it
+// isn't known which runs it was under, but those are heavier than the zone's first by just as much.
+fn over_ending_background(
+  flow: Flow,
+  learned: Habits,
+  found: Match,
+  background: Int,
+  beforehand: Int,
+) -> Int? {
+  if not floors.is_above(beforehand, background, flow.tolerance) { return none }
   at_first = try learned.expected_at_first(found.slot).draw
   level = try flow.level_during(found.start, found.stop)
-  draw = level.flow - leak
+  draw = level.flow - beforehand
   if is_heavy(level.flow - background, at_first) and is_light(draw, at_first) { draw } else { none }
 }
 

@@ -1,5 +1,5 @@
 // A floor is a steady flow that the meter comes back to, without having been lower in between. It
-// may be a leak with a watering on top of it, or two zones of one watering that have the same draw.
+// may be the background of a watering, or two zones of one watering that have the same draw.
 import ./clock { Second }
 import ./flow { Flow }
 import ./steps { Step, Tolerance }
@@ -8,11 +8,9 @@ import ./steps { Step, Tolerance }
 data Floor { flow: Int, seconds: Int }
 
 // The floors under each step, by its time.
-pub type Floors { under: Map<Second, List<Floor>> }
+pub type Floors { by_step: Map<Second, List<Floor>> }
 
-pub fn Floors.new() -> Floors { Floors { under: Map() } }
-
-// A leak lasts this much longer than a watering on top of it. Showers beside one don't.
+// A background lasts this much longer than a watering on top of it. Showers beside one don't.
 const least_outlasting = 30 * 60
 
 // The flow that held in `from..to`, up to the step at position `next`.
@@ -21,7 +19,7 @@ data Held { next: Size, flow: Int, from: Second, to: Second }
 fn Held.seconds(self) -> Int { @to - @from }
 
 pub fn Floors.of(metered: Flow) -> Floors {
-  var under = Map<Second, List<Floor>>()
+  var by_step = Map<Second, List<Floor>>()
   for returns in by_floor(held_flows(metered), metered.tolerance) {
     seconds = metered.during(returns[0].from, returns[returns.size - 1].to).size * 60
     for turn in 1..returns.size {
@@ -29,17 +27,17 @@ pub fn Floors.of(metered: Flow) -> Floors {
       longer = if before.seconds() > after.seconds() { before } else { after }
       if longer.flow == 0 { continue }
       for step in metered.steps[before.next..after.next] {
-        under.get_or_insert(step.at, []).push(Floor { flow: longer.flow, seconds })
+        by_step.get_or_insert(step.at, []).push(Floor { flow: longer.flow, seconds })
       }
     }
   }
 
-  Floors { under }
+  Floors { by_step }
 }
 
-// The leak that flows before, through and after this step, in a watering of so many seconds.
-pub fn Floors.leak(self, step: Step, watering: Int) -> Int {
-  all = @under.get(step.at) else return 0
+// The floor that flows before, through and after this step, in a watering of so many seconds.
+pub fn Floors.under(self, step: Step, watering: Int) -> Int {
+  all = @by_step.get(step.at) else return 0
   all.filter(floor => floor.seconds >= watering + least_outlasting).map(floor => floor.flow).max()
     else 0
 }
@@ -84,7 +82,7 @@ fn Held.is_above(self, other: Held, tolerance: Tolerance) -> Bool {
     or @flow - other.flow >= max(tolerance.faintest + doubt, @flow / 10)
 }
 
-// A leak may sag by a tenth, or by a coarse meter's wobble, but not by half.
+// A background may sag by a tenth, or by a coarse meter's wobble, but not by half.
 pub fn is_above(flow: Int, other: Int, tolerance: Tolerance) -> Bool {
   flow > 2 * other or flow - other >= max(tolerance.at(flow), flow / 10)
 }

@@ -1,6 +1,5 @@
 // The meter's flow with its steps, and how much a valve drew between two of them.
 import ./clock { Second }
-import ./floors { Floors }
 import ./meter { Meter, Reading, Unit }
 import ./numbers { median }
 import ./steps { Step, Tolerance }
@@ -10,7 +9,6 @@ pub data Flow {
   unit: Unit,
   readings: [Reading],
   steps: List<Step>,
-  floors: Floors,
   trickles: List<Trickle>,
   tolerance: Tolerance,
   timer_pause: Int = 0,  // the steps allow for a pause of this many seconds between valves
@@ -27,23 +25,18 @@ pub fn Flow.of(meter: Meter) -> Flow {
     []
   }
 
-  flow = Flow {
+  Flow {
     unit: meter.unit,
     readings: meter.readings,
-    steps: [],
-    floors: Floors(),
+    steps: steps.find(meter.readings, tolerance, slow: slow),
     trickles: slow,
     tolerance,
   }
-
-  flow.with_pause(0)
 }
 
 pub fn Flow.with_pause(take self, timer_pause: Int) -> Flow {
   found = steps.find(@readings, @tolerance, timer_pause, @trickles)
-  var flow = Flow { ..self, steps: found, timer_pause }
-  flow.floors = Floors.of(flow)
-  flow
+  Flow { ..self, steps: found, timer_pause }
 }
 
 // How far around a run to look for the flow that was there without it.
@@ -68,16 +61,6 @@ pub fn Flow.step_ending_at(self, end: Second) -> Step? {
 
 pub fn Flow.steps_around(self, start: Second, stop: Second) -> [Step] {
   @steps_between(start - surroundings, stop + surroundings)
-}
-
-// The lowest steady flow around this time. That's nothing, unless a leak lasts all through it.
-pub fn Flow.background(self, start: Second, stop: Second) -> Int {
-  @steps_around(start, stop).map(step => min(step.before, step.after)).min() else 0
-}
-
-// The lowest steady flow in the hour before this.
-pub fn Flow.lowest_before(self, start: Second) -> Int {
-  @steps_between(start - 3600, start).map(step => step.before).min() else 0
 }
 
 // `share` is the part of the minutes that had just this flow, with nothing on top of it.

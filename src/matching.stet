@@ -3,8 +3,10 @@
 // When one valve hands over to the next, a single step is the stop of one and the start of the
 // other, and it looks just like a shower that begins. So the steps aren't judged one at a time.
 // Each way of reading the round gets a score, and a slot may go without a run.
+import ./backgrounds { Background }
 import ./clock { Second }
 import ./first_zones { Fate, Lateness }
+import ./floors { Floors }
 import ./flow { Flow }
 import ./meter { Unit }
 import ./numbers { log_ratio }
@@ -42,7 +44,7 @@ fn Expected.is_about(self, seconds: Int) -> Bool { (seconds - @seconds).abs() <=
 // A run may have any length, unless the timer is known to have kept to one on this day.
 fn Expected.allows(self, seconds: Int) -> Bool { not @is_kept or @is_about(seconds) }
 
-// `steadiness` is the share of its minutes that had just this draw. `leak` flows before, through
+// `steadiness` is the share of its minutes that had just this draw. `floor` flows before, through
 // and after its watering, and is no part of the draw.
 pub data Match {
   slot: Slot,
@@ -50,7 +52,7 @@ pub data Match {
   stop: Second,
   draw: Int,
   steadiness: F64,
-  leak: Int,
+  floor: Int,
   earlier_zones: Fate,
   is_last_slot: Bool,
 }
@@ -90,6 +92,7 @@ data Opening { edge: Edge, earlier: List<Match>, points: F64, is_handover: Bool 
 // The best reading for each time at which the round could end, given how late it may begin.
 pub fn align(
   flow: Flow,
+  floors: Floors,
   round: Round,
   expected: [Expected],
   least_late: Int,
@@ -97,7 +100,7 @@ pub fn align(
 ) -> List<Alignment> {
   require expected.size == round.slots.size
 
-  lowest = flow.background(round.start() * 60 + least_late, round.end() * 60 + most_late)
+  around = Background.around(flow, round.start() * 60 + least_late, round.end() * 60 + most_late)
   overrun = expected.sum(run => run.seconds) - round.slots.sum(slot => slot.minutes * 60)
   length = (round.end() - round.start()) * 60 + overrun
   var best_by_stop = Map<Second, Alignment>()
@@ -122,8 +125,8 @@ pub fn align(
       is_between_twins = is_after_twin
         and opening.follows_unseen(round.slots[index - 1])
         and have_allowed_lengths(opening.earlier, round, expected)
-      leak = opening.leak(flow, length)
-      background = max(lowest, leak)
+      floor = opening.floor(floors, length)
+      background = around.under_run(floor)
       for stop in possible_stops(flow, opening.edge.at, expected[index]) {
         fit = judge(flow, background, opening, stop, expected[index], is_before_twin) else continue
 
@@ -139,7 +142,7 @@ pub fn align(
           stop: stop.at,
           draw: fit.draw,
           steadiness: fit.steadiness,
-          leak,
+          floor,
           earlier_zones: if opening.earlier.is_empty() {
             first_zones.fate_before(slot, opening.edge.at, least_late)
           } else {
@@ -177,10 +180,10 @@ fn Opening.follows_unseen(self, slot: Slot) -> Bool {
   @edge.step is none and @earlier.last()?.slot == slot
 }
 
-// The leak under a watering of so many seconds has to be under each of its runs.
-fn Opening.leak(self, flow: Flow, seconds: Int) -> Int {
-  here = @edge.step.map(step => flow.floors.leak(step, seconds))
-  [here, @earlier.last()?.leak].filter_map(leak => leak).min() else 0
+// The floor under a watering of so many seconds has to be under each of its runs.
+fn Opening.floor(self, floors: Floors, seconds: Int) -> Int {
+  here = @edge.step.map(step => floors.under(step, seconds))
+  [here, @earlier.last()?.floor].filter_map(floor => floor).min() else 0
 }
 
 fn start_at(step: Step) -> Edge { Edge { at: step.end(), step } }

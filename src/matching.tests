@@ -10,8 +10,9 @@ fn best_reading(planned_minutes: [Int], stretches: [(Int, F64)]) -> List<(Int, I
   }
 
   meter = meter_of(stretches)
+  metered = Flow.of(meter)
   expected = slots.map(slot => as_planned(slot))
-  alignments = align(Flow.of(meter), Round { slots }, expected, -roughness, roughness)
+  alignments = align(metered, Floors.of(metered), Round { slots }, expected, -roughness, roughness)
   best = alignments.max_by(alignment => alignment.score()) else return []
   best.matches.map(found => (Int(found.slot.zone), found.start / 60, found.stop / 60, found.draw))
 }

@@ -66,8 +66,8 @@ fn handover(flow: Flow, learned: Habits, round: [Match], turn: Size) -> Handover
   (least, most) = Step { at: first.stop, before: first.draw, after: next.draw, pause }.pause_range()
   wobble = 60 * flow.tolerance.at(next.draw) / next.draw  // This much more would go unseen.
 
-  // A leak that isn't there all day makes the dip look shallower, and so the pause shorter.
-  filled_in = most * next.leak / min(first.draw, next.draw)
+  // A background that isn't there all day makes the dip look shallower, and so the pause shorter.
+  filled_in = most * next.floor / min(first.draw, next.draw)
   Handover { entry: next.slot.entry, least, most: most + wobble + filled_in }
 }
 

@@ -5,7 +5,7 @@ import ./extra_runs
 import ./flow { Flow }
 import ./habits { Habits }
 import ./steps { Pulse }
-import ./surveys { Look }
+import ./surveys { Look, Survey }
 import ./timetable { Timetable, Zone }
 import ./waterings { Watering }
 
@@ -26,7 +26,7 @@ pub fn find(metered: Flow, plan: Timetable) -> Found {
   (survey, look) = surveys.look_for_rounds(metered, plan)
   flow = survey.flow
   learned = look.learned
-  all = with_extra_runs(flow, learned, timed_runs(flow, look))
+  all = with_extra_runs(survey, learned, timed_runs(flow, look))
   Found {
     runs: all,
     waterings: waterings.place(flow, learned, survey.rounds, survey.errors, all),
@@ -47,12 +47,12 @@ fn timed_runs(flow: Flow, look: Look) -> List<Run> {
   })
 }
 
-fn with_extra_runs(flow: Flow, learned: Habits, timed: [Run]) -> List<Run> {
+fn with_extra_runs(survey: Survey, learned: Habits, timed: [Run]) -> List<Run> {
   var all = List<Run>()
   for index in 0..=timed.size {
     from = timed.get(index - 1)?.stop else Int.min_value()
     to = timed.get(index)?.start else Int.max_value()
-    for extra in extra_runs.find(flow, learned, from, to) {
+    for extra in extra_runs.find(survey.flow, survey.floors, learned, from, to) {
       Pulse { start, stop, draw } = extra.pulse
       all.push(Run { zone: extra.zone, start, stop, draw, lateness: none })
     }

@@ -1,5 +1,6 @@
 // Steps in the flow: the moments when it moves from one steady level to another.
-import ./clock { Minute, Second, minutes_per_day }
+import ./backgrounds
+import ./clock { Minute, Second }
 import ./meter { Meter, Reading }
 import ./trickles { Trickle }
 
@@ -148,31 +149,26 @@ fn Search.pause(self, before: Plateau, after: Plateau) -> Step? {
 
   // Each valve was open for as much of its minute as the water shows. If they share a minute, that
   // can't be told, so they get the same time.
-  leak = @lowest_near(before.to + lowest)
-  (closes, opens) = (before.level - leak, after.level - leak)
+  background = backgrounds.under_pause(@readings, before.to + lowest)
+  (closes, opens) = (before.level - background, after.level - background)
   (closing, opening) = if first.minute == last.minute {
-    each_valve = 60 * (first.amount - leak) / (closes + opens)
+    each_valve = 60 * (first.amount - background) / (closes + opens)
     (each_valve, each_valve)
   } else {
-    (60 * (first.amount - leak) / closes, 60 * (last.amount - leak) / opens)
+    (60 * (first.amount - background) / closes, 60 * (last.amount - background) / opens)
   }
 
   at = first.minute * 60 + closing
   pause = last.minute * 60 + 60 - opening - at
   (shortest, _) = Step { at, before: closes, after: opens, pause }.pause_range()
-  wobble = [before.level, after.level].sum(level => 60 * @tolerance.at(level) / (level - leak))
+  wobble =
+    [before.level, after.level].sum(level => 60 * @tolerance.at(level) / (level - background))
   if shortest > @timer_pause + wobble { return none }
   Step { at, before: before.level, after: after.level, pause }
 }
 
 fn falls_short(beside: Reading?, held: Plateau) -> Bool {
   beside is some(reading) and reading.amount < held.level
-}
-
-// The least amount in the day around this reading. That's a leak's flow, which no pause stops.
-fn Search.lowest_near(self, index: Size) -> Int {
-  day = @readings[max(index - minutes_per_day / 2, 0)..].first_items(minutes_per_day)
-  day.min_by(reading => reading.amount)?.amount else panic("the reading itself is there")
 }
 
 // The levels of a flow that has pauses in it.

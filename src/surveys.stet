@@ -3,6 +3,7 @@
 // before it taught of the runs around that time.
 import time
 import ./clock
+import ./floors { Floors }
 import ./flow { Flow }
 import ./habits { Habits }
 import ./matching { Expected, Match, roughness }
@@ -14,6 +15,7 @@ import ./timetable { Round, Slot, Timetable }
 // Where to look.
 pub data Survey {
   flow: Flow,  // its steps allow for the timer's pause
+  floors: Floors,
   rounds: List<Round>,
   errors: List<Int>,    // how many seconds late the timer's clock is for each round, roughly
   planned: List<Slot>,  // the slots for which there are readings
@@ -44,15 +46,17 @@ pub fn look_for_rounds(metered: Flow, plan: Timetable) -> (Survey, Look) {
 fn Survey.of(metered: Flow, plan: Timetable) -> Survey {
   rounds = plan.rounds(dates_near(metered))
   flow = metered.with_pause(steps.longest_pause)
-  errors = timer.clock_errors(flow, rounds, slot => matching.as_planned(slot))
+  floors = Floors.of(flow)
+  errors = timer.clock_errors(flow, floors, rounds, slot => matching.as_planned(slot))
   planned = metered_slots(flow, rounds, errors)
-  lenient = Survey { flow, rounds, errors, planned }
+  lenient = Survey { flow, floors, rounds, errors, planned }
   guessed = lenient.matches(slot => matching.as_planned(slot))
   lenient.with_pause(pauses.longest(lenient.flow, lenient.planned, guessed))
 }
 
 fn Survey.with_pause(take self, timer_pause: Int) -> Survey {
-  Survey { ..self, flow: @flow.with_pause(timer_pause) }
+  flow = @flow.with_pause(timer_pause)
+  Survey { ..self, floors: Floors.of(flow), flow }
 }
 
 // By the timetable alone, a change in the yard can pass for a change of the clock.
@@ -60,7 +64,7 @@ fn Survey.with_clock_checked(take self, learned: Habits) -> Survey {
   from self
 
   if @errors.all(error => (error - @errors[0]).abs() <= roughness) { return self }
-  errors = timer.clock_errors(@flow, @rounds, slot => learned.expected_at_first(slot))
+  errors = timer.clock_errors(@flow, @floors, @rounds, slot => learned.expected_at_first(slot))
   Survey { ..self, errors }
 }
 
@@ -86,6 +90,7 @@ fn Survey.matches(self, expect_of: fn(Slot) -> Expected) -> List<List<Match>> {
     error = @errors[index]
     alignments = matching.align(
       @flow,
+      @floors,
       round,
       round.slots.map(expect_of),
       error - reach,

@@ -1,4 +1,5 @@
 // Works out how far off the timer's clock is. It may be off by hours, drift, or be set again.
+import ./floors { Floors }
 import ./flow { Flow }
 import ./matching { Alignment, Expected, roughness }
 import ./timetable { Round, Slot }
@@ -21,12 +22,18 @@ fn error_at(index: Int) -> Int { index * spacing - most_error }
 
 // How many seconds late the timer is for each round, roughly. This is the series of errors that
 // explains the most runs with the fewest changes, which the Viterbi algorithm finds.
-pub fn clock_errors(flow: Flow, rounds: [Round], expect_of: fn(Slot) -> Expected) -> List<Int> {
+pub fn clock_errors(
+  flow: Flow,
+  floors: Floors,
+  rounds: [Round],
+  expect_of: fn(Slot) -> Expected,
+) -> List<Int> {
   // Where nothing else decides, the clock is taken to be right.
   var totals = List.filled_by(error_count, index => -F64(error_at(index).abs()) / F64(most_error))
   var came_from = List<List<Int>>()
   for turn, round in rounds {
-    alignments = matching.align(flow, round, round.slots.map(expect_of), -most_error, most_error)
+    alignments =
+      matching.align(flow, floors, round, round.slots.map(expect_of), -most_error, most_error)
 
     // However the clock is set, a round can't begin before the last one is over. If it could, a
     // round that the timer skipped would take the water of the one beside it.

@@ -6,7 +6,8 @@ fn errors_of(household: Household) -> List<Int> {
   (meter, _) = household.simulate()
   dates = clock.date(meter.first_minute()).through(clock.date(meter.last_minute()))
   rounds = timetable.parse(sample.timetable_csv).rounds(dates)
-  clock_errors(Flow.of(meter), rounds, slot => matching.as_planned(slot))
+  metered = Flow.of(meter)
+  clock_errors(metered, Floors.of(metered), rounds, slot => matching.as_planned(slot))
     .map(seconds => seconds / 60)
 }
 

@@ -1,5 +1,6 @@
 // When each of the timetable's rounds really took place. That goes by the runs that were found in
 // it, and leaves room for those that weren't, since a gap in the readings may have hidden them.
+import ./backgrounds
 import ./clock { Minute, Second }
 import ./first_zones { Lateness, Start }
 import ./flow { Flow }
@@ -127,7 +128,7 @@ fn sighting(flow: Flow, learned: Habits, round: Round, turns: [Turn], usual: Int
 }
 
 // A zone that the meter can barely follow is missed now and then, so it mustn't be called stopped.
-// A leak beside this run can hide one that's a little larger.
+// A background beside this run can hide one that's a little larger.
 fn is_plain_to_see(flow: Flow, learned: Habits, zone: Zone, beside: Run) -> Bool {
   (some(draw), some(seconds)) =
     (learned.draw(zone, beside.start), learned.seconds(zone, beside.start)) else return true
@@ -135,7 +136,7 @@ fn is_plain_to_see(flow: Flow, learned: Habits, zone: Zone, beside: Run) -> Bool
   if tick == flow.tolerance.faintest or draw * 2 >= tick * 3 { return true }
   draw * 2 >= flow.tolerance.faintest * 3
     and draw * seconds >= 10 * 60 * tick
-    and flow.lowest_before(beside.start) == 0
+    and backgrounds.in_hour_before(flow, beside.start) == 0
 }
 
 fn lateness_by(flow: Flow, learned: Habits, round: Round, first: Turn) -> Lateness {
