@@ -18,6 +18,9 @@ const error_count = 2 * most_error / spacing + 1
 const cost_of_drift = 0.3
 const cost_of_reset = 3.0
 
+// Runs that could be indoor use count for this much of their points.
+const weight_if_indoors = 0.4
+
 fn error_at(index: Int) -> Int { index * spacing - most_error }
 
 // How many seconds late the timer is for each round, roughly. This is the series of errors that
@@ -91,7 +94,7 @@ fn evidence(flow: Flow, round: Round, alignments: [Alignment], error: Int) -> F6
     nearness = 1.0 - F64(off_by) / F64(2 * roughness)
     if nearness <= 0.0 { continue }
     pulses = alignment.matches.map(found => found.pulse())
-    weight = if matching.could_be_indoors(pulses, flow.unit) { 0.4 } else { 1.0 }
+    weight = if matching.could_be_indoors(pulses, flow.unit) { weight_if_indoors } else { 1.0 }
     best = max(best, alignment.score() * nearness * weight)
   }
 
