@@ -10,8 +10,8 @@ pub data Finding { is_warning: Bool = false, title: Text, detail: Text }
 
 // The warnings come first.
 pub fn of(shown: Report, checked: Audit? = none) -> List<Finding> {
-  // Every warning is about a zone that's flagged, has stopped or sticks, a leak, a coarse meter or
-  // a broken limit.
+  // Every warning is about a zone that's flagged, has stopped or sticks, a leak, a broken limit or
+  // a meter that's too coarse.
   claim every finding in result {
     if finding.is_warning {
       (any zone in shown.zones { warns_of(finding, zone) })

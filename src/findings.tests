@@ -44,7 +44,7 @@ test "no night is called dry if it wasn't seen" {
   expect found[1].starts_with("No reading for 280 min.")
 }
 
-test "a coarse meter's warning ends with the nights, unless one has a leak" {
+test "the warning of a meter that's too coarse ends with the nights, unless one has a leak" {
   warning = "The meter counts in steps of 2 gal: too coarse to judge the zones. "
     + "The zones' totals and flags may be wrong, and a broken head missed."
   ticking = day([(20, 10.0), (100, 0.0), (1, 2.0)])

@@ -75,14 +75,14 @@ fn by_floor(all: [Held], tolerance: Tolerance) -> List<List<Held>> {
   (ended + open).map(floor => floor.all)
 }
 
-// The longer that two flows are held, the less a coarse meter's ticks can hide between them.
+// The longer that two flows are held, the less large ticks can hide between them.
 fn Held.is_above(self, other: Held, tolerance: Tolerance) -> Bool {
   doubt = 2 * 60 * tolerance.least / max(min(@seconds(), other.seconds()), 60)
   is_above(@flow, other.flow, tolerance)
     or @flow - other.flow >= max(tolerance.faintest + doubt, @flow / 10)
 }
 
-// A background may sag by a tenth, or by a coarse meter's wobble, but not by half.
+// A background may sag by a tenth, or by a large tick's wobble, but not by half.
 pub fn is_above(flow: Int, other: Int, tolerance: Tolerance) -> Bool {
   flow > 2 * other or flow - other >= max(tolerance.at(flow), flow / 10)
 }

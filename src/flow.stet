@@ -19,8 +19,8 @@ pub fn Flow.of(meter: Meter) -> Flow {
   claim 0 < result.tolerance.least <= meter.unit.per_gallon
 
   tolerance = Tolerance.of(meter)
-  slow: List<Trickle> = if tolerance.least > tolerance.faintest {
-    trickles.find(meter.readings, tolerance.least)
+  slow: List<Trickle> = if tolerance.large_tick() is some(tick) {
+    trickles.find(meter.readings, tick)
   } else {
     []
   }

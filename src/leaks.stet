@@ -12,7 +12,7 @@ import ./ticks { least_amount }
 const night_minutes = 6 * 60
 const least_readings = 4 * 60
 
-// A coarse meter shows a slow leak as a tick every few minutes. After this many, it has stopped.
+// A meter may show a slow leak as a tick every few minutes. After this many, it has stopped.
 const longest_dry_spell = 15
 
 // A dry minute can be a late reading only if the meter moved in this many minutes before it.
@@ -185,7 +185,7 @@ pub fn amounts(readings: [Reading], all_nights: [Night]) -> List<Size> {
   flows = leak_flows(readings, all_nights)
   spec worst = worst_leak(all_nights)
 
-  // What leaks between a coarse meter's ticks is owed until the next one. Any more than a tick
+  // What leaks between the meter's ticks is owed until the next one. Any more than a tick
   // would have moved the meter, so it didn't leak.
   tick = least_amount(readings)
   var paid = List<Size>(), owed: Size = 0

@@ -124,7 +124,7 @@ pub fn Report.new(meter: Meter, timetable: Timetable) -> Report {
     if shown.split.layers[leak_layer] > 0 { result.has_leak() }
   }
 
-  // The run-ons are just those that the finished layers have, and a coarse meter has none.
+  // The run-ons are just those that the finished layers have, unless the meter is too coarse.
   claim if result.coarse_tick is none {
     run_ons.are_run_ons_of(
       result.run_ons,

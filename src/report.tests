@@ -32,7 +32,7 @@ table Trouble          | household: Household {
   long_runs            | Household { run_percent: 150 }
   pauses               | Household { pause: 150 }
   dead_valves          | Household { draws: [11.5, 0.0, 4.6, 3.2, 0.0] }
-  coarse_meter         | Household { tick: 100 }
+  tenths_of_a_gallon   | Household { tick: 100 }
 }
 
 test "at least 96% of the water goes to its true source" {

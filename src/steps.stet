@@ -2,19 +2,24 @@
 import ./backgrounds
 import ./clock { Minute, Second }
 import ./meter { Meter, Reading }
+import ./ticks
 import ./trickles { Trickle }
 
 // How far a flow can wobble while nothing opens or closes. `faintest` is that of a fine meter,
-// which a coarse one can match only over many minutes.
+// which one with large ticks can match only over many minutes.
 pub type Tolerance { pub readonly least: Int, pub readonly faintest: Int }
 
 // A meter that counts whole gallons shows a steady 8.5 as 8, 9, 8, 9, so its wobble is a whole
 // tick.
 pub fn Tolerance.of(meter: Meter) -> Tolerance {
-  var tick = 0
-  for reading in meter.readings { tick = tick.gcd(reading.amount) }
-  gallon = meter.unit.per_gallon
-  Tolerance { least: tick.clamp(gallon / 6, gallon), faintest: gallon / 6 }
+  faintest = ticks.largest_fine(meter.unit)
+  least = ticks.common_step(meter.readings).clamp(faintest, ticks.largest_allowed_for(meter.unit))
+  Tolerance { least, faintest }
+}
+
+// The tick that's allowed for, or none on a fine meter.
+pub fn Tolerance.large_tick(self) -> Int? {
+  if @least > @faintest { @least } else { none }
 }
 
 pub fn Tolerance.at(self, flow: Int) -> Int { max(@least, flow / 20) }
@@ -23,8 +28,8 @@ pub fn Tolerance.agree(self, a: Int, b: Int) -> Bool { (a - b).abs() <= @at(max(
 
 fn Tolerance.is_step(self, a: Int, b: Int) -> Bool { (a - b).abs() >= @at(max(a, b)) }
 
-// Whether the first of these readings is no part of the level. A change of just one tick is a
-// coarse meter's wobble, if the flow soon comes back and isn't dry at either level.
+// Whether the first of these readings is no part of the level. A change of just one large tick is a
+// wobble, if the flow soon comes back and isn't dry at either level.
 fn Tolerance.ends_level(self, level: Int, coming: [Reading]) -> Bool {
   amount = coming[0].amount
   if not @is_step(level, amount) { return false }

@@ -14,7 +14,7 @@ test "a step is timed within its minute" {
     == [Step { at: 345, before: 0, after: 12_000 }, Step { at: 990, before: 12_000, after: 0 }]
 }
 
-test "wobble, a coarse meter's ticks and a flush make no step" {
+test "wobble, large ticks and a flush make no step" {
   expect steps_in([(3, 12.0), (3, 12.3), (3, 11.9)]).is_empty()
   expect steps_in([(1, 8.0), (1, 9.0), (2, 8.0), (1, 9.0), (2, 8.0), (1, 9.0)]).is_empty()
   expect steps_in([(5, 0.0), (1, 1.6), (5, 0.0)]).is_empty()

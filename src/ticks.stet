@@ -1,10 +1,33 @@
-// A meter counts in ticks. If its amounts were converted from another unit and rounded, they're
-// only near to whole ticks, and a coarse meter would pass for a fine one whose flow never settles.
-import ./meter { Meter, Reading, Volume }
+// A meter counts in ticks, and its file doesn't say how large they are. There are three kinds.
+// - Fine ticks, of up to a sixth of a gallon, are lost in the wobble of any valve.
+// - Large ticks, such as whole gallons, show in every flow, and the run finder allows for them.
+// - Ticks over `Unit.coarsest_tick` are also too coarse to judge the zones by.
+//
+// The readings bound the tick from both sides. Each job takes the bound that's safe for it, and the
+// two are the same if the amounts are exact and some minute has just one tick.
+// - It's at most `least_amount`. The rules for nights and for a meter that's too coarse use this,
+//   so that a dry spell isn't called a stop, nor a meter trusted, on a tick that's too small.
+// - It's at least `common_step`. Steps use this, so that none is dismissed as a wobble.
+// - If the amounts were converted and rounded, that step is just their last place. `evened` finds
+//   the tick from both bounds and undoes the rounding, or large ticks would pass for fine ones in
+//   a flow that never settles.
+import ./meter { Meter, Reading, Unit, Volume }
 import ./overnight { tick_of }
 import ./trickles
 
-// A meter counts no coarser than the least that it shows for any minute, by day or night.
+pub fn largest_fine(unit: Unit) -> Int { unit.per_gallon / 6 }
+
+// The run finder allows for no tick above this.
+pub fn largest_allowed_for(unit: Unit) -> Int { unit.per_gallon }
+
+// The largest amount that every reading is a multiple of, or 0 if they're all dry.
+pub fn common_step(readings: [Reading]) -> Int {
+  var step = 0
+  for reading in readings { step = step.gcd(reading.amount) }
+  step
+}
+
+// The least that the meter shows for any minute, by day or night, or 0 if they're all dry.
 pub fn least_amount(readings: [Reading]) -> Size {
   claim result == tick_of(readings)
 
@@ -46,18 +69,15 @@ spec fn is_whole_ticks(amount: Int, tick: Int) -> Bool {
 // A tick that's less than this many times the amounts' last place can't be told from rounding.
 const least_places = 6
 
-// The meter with that rounding undone, or as it is if there's none to undo. This is only for
+// The meter with its rounding undone, or as it is if there's none to undo. This is only for
 // finding runs in, since its amounts aren't quite what was metered.
 pub fn evened(meter: Meter) -> Meter {
   claim result.unit == meter.unit
 
   counts = tick_counts(meter.readings) else return meter
 
-  // Steps allow for no tick above a gallon, and always allow for a sixth of one.
-  gallon = meter.unit.per_gallon
-  if not (gallon / 6 < counts.tick <= gallon) or not counts.wobble_in(meter.readings) {
-    return meter
-  }
+  is_allowed_for = largest_fine(meter.unit) < counts.tick <= largest_allowed_for(meter.unit)
+  if not is_allowed_for or not counts.wobble_in(meter.readings) { return meter }
 
   readings = meter.readings.map(reading => {
     // An amount that would be rounded up past the largest that's allowed is left as it is.
@@ -72,7 +92,7 @@ pub fn evened(meter: Meter) -> Meter {
 data Counts { tick: Int, by_amount: Map<Int, Int> }
 
 // Whether a flow ever goes one tick up and comes straight back, or trickles by single ticks, as a
-// steady one does on a coarse meter. Without that, a few amounts may be near to whole ticks by
+// steady one does with large ticks. Without that, a few amounts may be near to whole ticks by
 // chance.
 fn Counts.wobble_in(self, readings: [Reading]) -> Bool {
   counts = readings.map(reading => @by_amount[reading.amount])
@@ -85,11 +105,9 @@ fn Counts.wobble_in(self, readings: [Reading]) -> Bool {
 
 // None unless the smallest amount is a tick, and all are whole ticks to within their last place.
 fn tick_counts(readings: [Reading]) -> Counts? {
+  (smallest, last_place) = (least_amount(readings), common_step(readings))
+  if smallest == 0 or smallest < least_places * last_place { return none }
   amounts = Set.of(readings.map(reading => Int(reading.amount))).keys().sorted()
-  smallest = try amounts.first_where(amount => amount > 0)
-  var last_place = 0
-  for amount in amounts { last_place = last_place.gcd(amount) }
-  if smallest < least_places * last_place { return none }
 
   // Each amount narrows the range that the tick is in, so that the next can be counted.
   var low = smallest - last_place, high = smallest + last_place, by_amount = Map<Int, Int>()

@@ -1,4 +1,4 @@
-// Meters that count in coarse ticks.
+// Meters that count in large ticks, and those that are too coarse to judge the zones.
 import ./findings
 import ./fixtures { meter_of }
 import ./homes { Change, Home, Outcome, Shutoff, Valve }

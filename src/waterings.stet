@@ -6,6 +6,7 @@ import ./first_zones { Lateness, Start }
 import ./flow { Flow }
 import ./habits { Habits }
 import ./matching { longest_handover, roughness }
+import ./meter { Unit }
 import ./numbers { is_near }
 import ./runs { Run }
 import ./timer { clockwork }
@@ -127,15 +128,21 @@ fn sighting(flow: Flow, learned: Habits, round: Round, turns: [Turn], usual: Int
   }
 }
 
+// The smallest zone that large ticks can show uses this many of them in a run.
+const least_ticks_in_run = 10
+
+// It also draws a quarter of a gallon a minute, less the thousandth that rounding down can take.
+fn least_followed_draw(unit: Unit) -> Int { unit.per_gallon / 4 - 1 }
+
 // A zone that the meter can barely follow is missed now and then, so it mustn't be called stopped.
 // A background beside this run can hide one that's a little larger.
 fn is_plain_to_see(flow: Flow, learned: Habits, zone: Zone, beside: Run) -> Bool {
   (some(draw), some(seconds)) =
     (learned.draw(zone, beside.start), learned.seconds(zone, beside.start)) else return true
-  tick = flow.tolerance.least
-  if tick == flow.tolerance.faintest or draw * 2 >= tick * 3 { return true }
-  draw * 2 >= flow.tolerance.faintest * 3
-    and draw * seconds >= 10 * 60 * tick
+  tick = flow.tolerance.large_tick() else return true
+  if draw * 2 >= tick * 3 { return true }
+  draw >= least_followed_draw(flow.unit)
+    and draw * seconds >= least_ticks_in_run * tick * 60
     and backgrounds.in_hour_before(flow, beside.start) == 0
 }
 
