@@ -3,6 +3,7 @@
 import ./first_zones
 import ./flow { Flow }
 import ./habits
+import ./likeness { is_alike, is_far_below }
 import ./matching { Match, longest_handover }
 import ./meter { Unit }
 import ./numbers { median }
@@ -67,11 +68,11 @@ pub fn Company.of(flow: Flow, rounds: [List<Match>]) -> Company {
 // The lighter draw that a line repeated before it first came near to this one. Its runs beside
 // another may all have come after a burst, if the two water on different days.
 fn draw_before(draw: Int, own: [Match], unit: Unit) -> Int? {
-  first = try own.find_where(found => found.draw > draw or habits.is_alike(found.draw, draw))
+  first = try own.find_where(found => found.draw > draw or is_alike(found.draw, draw))
   for turn in 1..first {
     (before, found) = (own[turn - 1], own[turn])
     is_valve = habits.keeps_time(before, found) or not could_be_indoors([found], unit)
-    if is_valve and habits.is_alike(before.draw, found.draw) { return found.draw }
+    if is_valve and is_alike(before.draw, found.draw) { return found.draw }
   }
 
   none
@@ -92,5 +93,5 @@ pub fn Company.may_be_shower(self, sequence: [Match], turn: Size, unit: Unit) ->
 pub fn Company.disowns(self, sequence: [Match]) -> Bool {
   [found] = sequence else return false
   first_zones.needs_company(found)
-    or (@draws.get(found.slot.entry) is some(usual) and found.draw * 2 < usual)
+    or (@draws.get(found.slot.entry) is some(usual) and is_far_below(found.draw, usual))
 }

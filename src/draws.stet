@@ -4,6 +4,7 @@ import ./backgrounds { Background }
 import ./floors
 import ./flow { Flow }
 import ./habits { Habits }
+import ./likeness { is_heavy, is_light }
 import ./matching { Match }
 import ./numbers { median }
 import ./steps { Pulse, Step }
@@ -109,10 +110,6 @@ fn under_lasting_use(
 
   none
 }
-
-pub fn is_heavy(draw: Int, light: Int) -> Bool { draw * 10 >= light * 11 }
-
-fn is_light(draw: Int, light: Int) -> Bool { (draw - light).abs() * 20 <= light }
 
 // Taking the other uses off the flow can take too much or too little, when one of their steps hides
 // in one of the timer's. So the flow at each end of the run is read too. A broken head shows in all

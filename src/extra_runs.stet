@@ -5,6 +5,7 @@ import ./clock { Second }
 import ./floors { Floors }
 import ./flow { Flow }
 import ./habits { Habits }
+import ./likeness
 import ./matching
 import ./steps { Pulse, Step }
 import ./timetable { Zone }
@@ -65,7 +66,7 @@ fn run_from(
     .first_where(step => step.size() < 0 or (step.at - opens - usual_seconds).abs() <= 60)
   level = try flow.level_during(opens, stop.at)
   pulse = Pulse { start: opens, stop: stop.at, draw: level.flow - background }
-  if (pulse.draw - usual).abs() * 100 > 6 * usual { return none }
+  if not likeness.identifies(pulse.draw, usual) { return none }
   if not is_handover and matching.could_be_indoors([pulse], flow.unit) { return none }
 
   pulse

@@ -3,8 +3,9 @@
 // just like a clock that's early. Each stage of the run finder asks here which of those it was.
 import ./clock { Second }
 import ./flow { Flow }
+import ./likeness
 import ./matching { Expected, Match }
-import ./numbers { is_near, log_ratio }
+import ./numbers { is_near }
 import ./runs { Run }
 import ./timer
 import ./timetable { Round, Slot }
@@ -38,7 +39,7 @@ pub const cost_of_turning_off = 0.3
 pub fn may_be_replaced(earlier: [Expected], next: Expected) -> Bool {
   if earlier.is_empty() { return false }
   draw = next.draw else return true
-  not earlier.any(other => other.draw is some(theirs) and log_ratio(theirs, draw) < 0.1)
+  earlier.all(other => other.draw is not some(theirs) or likeness.are_distinct(theirs, draw))
 }
 
 // It takes them to be turned off if a round's first match is too early for its own slot.

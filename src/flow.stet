@@ -1,5 +1,6 @@
 // The meter's flow with its steps, and how much a valve drew between two of them.
 import ./clock { Second }
+import ./likeness
 import ./meter { Meter, Reading, Unit }
 import ./numbers { median }
 import ./steps { Step, Tolerance }
@@ -132,7 +133,6 @@ pub fn Flow.amounts_during(self, start: Second, stop: Second) -> List<Int> {
   amounts
 }
 
-// That's too little to be the difference between a broken head and a sound one.
 fn Flow.is_slightly_off(self, amount: Int, level: Int) -> Bool {
-  0 < (amount - level).abs() <= max(@tolerance.at(level), level / 12)
+  0 < (amount - level).abs() <= max(@tolerance.at(level), likeness.close_margin(level))
 }

@@ -3,6 +3,7 @@
 import ./clock { Second }
 import ./company { Company }
 import ./flow { Flow }
+import ./likeness { could_be_broken, is_alike }
 import ./matching { Expected, Match, roughness }
 import ./numbers { median }
 import ./timetable { Slot, Zone }
@@ -99,8 +100,6 @@ fn is_believed(sighting: Sighting, neighbors: [Match], chances: Int) -> Bool {
     chances <= 2 or alike.any(other => (found.lateness() - other.lateness()).abs() <= 2 * roughness)
   }
 }
-
-pub fn is_alike(draw: Int, usual: Int) -> Bool { (draw - usual).abs() * 100 <= 15 * usual }
 
 // Allows for a clock that drifts by half a minute a day.
 pub fn keeps_time(a: Match, b: Match, blur: Int = 0) -> Bool {
@@ -208,5 +207,5 @@ fn Habits.fits(self, sighting: Sighting) -> Bool {
 
   // With the timer's own timing it may draw anything, since that's how a burst pipe looks.
   // Otherwise it needs the zone's draw, or as much more as a broken head lets out.
-  is_on_time or is_alike(found.draw, usual) or usual < found.draw <= usual * 3 / 2
+  is_on_time or is_alike(found.draw, usual) or could_be_broken(found.draw, usual)
 }

@@ -1,8 +1,8 @@
 // Works out how long the timer waits between valves. On one day, a pause looks just like a shower
 // that starts a minute into a run. But the timer makes the same pause every time.
-import ./draws
 import ./flow { Flow }
 import ./habits { Habits }
+import ./likeness
 import ./matching { Match }
 import ./numbers { median }
 import ./steps { Step }
@@ -56,7 +56,7 @@ fn handover(flow: Flow, learned: Habits, round: [Match], turn: Size) -> Handover
   for run in [first, next] {
     at_first = try learned.expected_at_first(run.slot).draw
     light = max(at_first, try learned.light_draw(run.slot.zone))
-    if draws.is_heavy(run.draw, light) { return none }
+    if likeness.is_heavy(run.draw, light) { return none }
   }
 
   if pause == 0 and is_seamless(round) {

@@ -1,4 +1,5 @@
 // A zone's draw from run to run, and whether it should be flagged.
+import ./likeness { is_close }
 import ./numbers { median }
 
 pub type Direction = high | low
@@ -84,8 +85,6 @@ fn normal_draw(draws: [Size]) -> Size {
 fn middle(draws: [Size]) -> Size {
   median(draws.map(draw => Int(draw))) else panic("there's a draw")
 }
-
-fn is_close(draw: Size, level: Size) -> Bool { (draw - level).abs() <= level / 12 }
 
 // The last stretch of two or more runs that are unusual in the same direction.
 fn latest_flag(runs: [Direction?]) -> Flag? {
