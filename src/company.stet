@@ -1,9 +1,9 @@
 // Which matches are vouched for by the ones beside them. Valves hand over to each other, so a match
 // that touches a zone's run is usually the next zone's. But so does a shower at the same hour.
+import ./bursts
 import ./first_zones
 import ./flow { Flow }
-import ./habits
-import ./likeness { is_alike, is_far_below }
+import ./likeness { is_far_below }
 import ./matching { Match, longest_handover }
 import ./meter { Unit }
 import ./numbers { median }
@@ -59,23 +59,10 @@ pub fn Company.of(flow: Flow, rounds: [List<Match>]) -> Company {
   by_entry = rounds.flat_map(round => round).group_by(found => found.slot.entry)
   usual = draws.map((entry, all) => {
     draw = median(all) else panic("a line is added with a draw")
-    (entry, draw_before(draw, by_entry[entry], flow.unit) else draw)
+    (entry, bursts.draw_before(draw, by_entry[entry], flow.unit) else draw)
   })
 
   Company { small_entries: Set.of(small_entries), draws: Map.of_pairs(usual) }
-}
-
-// The lighter draw that a line repeated before it first came near to this one. Its runs beside
-// another may all have come after a burst, if the two water on different days.
-fn draw_before(draw: Int, own: [Match], unit: Unit) -> Int? {
-  first = try own.find_where(found => found.draw > draw or is_alike(found.draw, draw))
-  for turn in 1..first {
-    (before, found) = (own[turn - 1], own[turn])
-    is_valve = habits.keeps_time(before, found) or not could_be_indoors([found], unit)
-    if is_valve and is_alike(before.draw, found.draw) { return found.draw }
-  }
-
-  none
 }
 
 // Whether the match may be a shower that came just before the valves or just after them.

@@ -1,5 +1,6 @@
 // What the timer really does. The timetable says where to look, but something will often be found
 // there by chance, so only matches that repeat are believed.
+import ./bursts
 import ./clock { Second }
 import ./company { Company }
 import ./flow { Flow }
@@ -19,28 +20,34 @@ pub type Habits {
 // timer's pauses may have delayed it by `waited` seconds. One that makes no dip may also have put
 // its length out by `blur` seconds. `is_in_watering` says that its sequence as a whole is too
 // large for indoor use.
-data Sighting { found: Match, could_be_indoors: Bool, is_in_watering: Bool, waited: Int, blur: Int }
+pub data Candidate {
+  found: Match,
+  could_be_indoors: Bool,
+  is_in_watering: Bool,
+  waited: Int,
+  blur: Int,
+}
 
-const least_steadiness = 1.0 / 3.0
+pub const least_steadiness = 1.0 / 3.0
 
 // `planned` are all the slots for which there are readings.
 pub fn learn(flow: Flow, planned: [Slot], rounds: [List<Match>]) -> Habits {
   beside = Company.of(flow, rounds)
-  seen = rounds.flat_map(round => sightings(flow, beside, round))
+  seen = rounds.flat_map(round => candidates(flow, beside, round))
   var examples = List<Match>()
 
   // On the days that the timer skips, showers get matched. They're kept apart, or they would come
   // between one true run and the next.
-  kinds = seen.group_by(sighting => (sighting.found.slot.entry, sighting.is_in_watering))
+  kinds = seen.group_by(candidate => (candidate.found.slot.entry, candidate.is_in_watering))
   for (entry, _), repeats in kinds {
     chances = planned.count(slot => slot.entry == entry)
-    sound = before_early_burst(seen.filter(sighting => sighting.found.slot.entry == entry))
+    sound = bursts.sound_runs_before(seen.filter(candidate => candidate.found.slot.entry == entry))
     var believed = List<Match>()
-    for index, sighting in repeats {
+    for index, candidate in repeats {
       neighbors = repeats[max(index - 2, 0)..index] + repeats[index + 1..].first_items(2)
-      if sound.has(sighting.found)
-          or is_believed(sighting, neighbors.map(neighbor => neighbor.found), chances) {
-        believed.push(sighting.found)
+      if sound.has(candidate.found)
+          or is_believed(candidate, neighbors.map(neighbor => neighbor.found), chances) {
+        believed.push(candidate.found)
       }
     }
 
@@ -57,8 +64,8 @@ pub fn learn(flow: Flow, planned: [Slot], rounds: [List<Match>]) -> Habits {
 }
 
 // Matches that hand over to each other are judged together, apart from a shower at either end.
-fn sightings(flow: Flow, beside: Company, round: [Match]) -> List<Sighting> {
-  var seen = List<Sighting>()
+fn candidates(flow: Flow, beside: Company, round: [Match]) -> List<Candidate> {
+  var seen = List<Candidate>()
   for sequence in company.sequences(round) {
     if beside.disowns(sequence) { continue }
     is_in_watering = not company.could_be_indoors(sequence, flow.unit)
@@ -68,33 +75,21 @@ fn sightings(flow: Flow, beside: Company, round: [Match]) -> List<Sighting> {
     for turn, found in sequence {
       could_be_indoors = not is_in_watering or beside.may_be_shower(sequence, turn, flow.unit)
       waited = turn * flow.timer_pause
-      seen.push(Sighting { found, could_be_indoors, is_in_watering, waited, blur })
+      seen.push(Candidate { found, could_be_indoors, is_in_watering, waited, blur })
     }
   }
 
   seen
 }
 
-// A small zone that bursts after two runs never shows its sound draw a third time. So a line's
-// first two matches are believed if they're alike, and a heavier third keeps time with them.
-fn before_early_burst(own: [Sighting]) -> List<Match> {
-  [first, second, third] = own.first_items(3).map(sighting => sighting.found) else return []
-  is_sound = is_alike(first.draw, second.draw)
-    and third.draw > second.draw
-    and keeps_time(first, second)
-    and keeps_time(second, third, own[2].blur)
-    and min(first.steadiness, second.steadiness) >= least_steadiness
-  if is_sound { [first, second] } else { [] }
-}
-
 // Less is asked if the readings are so short that the run had few chances to repeat.
-fn is_believed(sighting: Sighting, neighbors: [Match], chances: Int) -> Bool {
-  found = sighting.found
+fn is_believed(candidate: Candidate, neighbors: [Match], chances: Int) -> Bool {
+  found = candidate.found
   if found.steadiness < least_steadiness { return false }
   alike = neighbors.filter(other => is_alike(found.draw, other.draw))
-  if sighting.could_be_indoors {
+  if candidate.could_be_indoors {
     witnesses =
-      alike.count(other => keeps_time(found, other)) + Int(keeps_timetable(found, sighting.waited))
+      alike.count(other => keeps_time(found, other)) + Int(keeps_timetable(found, candidate.waited))
     witnesses >= (chances - 1).clamp(1, 2)
   } else {
     chances <= 2 or alike.any(other => (found.lateness() - other.lateness()).abs() <= 2 * roughness)
@@ -181,9 +176,9 @@ pub fn Habits.expected(self, slot: Slot) -> Expected {
 
 // Those of a round's matches that are really their zones' runs.
 pub fn Habits.accepted(self, flow: Flow, round: [Match]) -> List<Match> {
-  fitting = sightings(flow, @beside, round)
-    .filter(sighting => @fits(sighting))
-    .map(sighting => sighting.found)
+  fitting = candidates(flow, @beside, round)
+    .filter(candidate => @fits(candidate))
+    .map(candidate => candidate.found)
 
   // A match that doesn't fit is no company for the one beside it.
   company.sequences(fitting)
@@ -191,12 +186,12 @@ pub fn Habits.accepted(self, flow: Flow, round: [Match]) -> List<Match> {
     .flat_map(sequence => copy sequence)
 }
 
-fn Habits.fits(self, sighting: Sighting) -> Bool {
-  found = sighting.found
+fn Habits.fits(self, candidate: Candidate) -> Bool {
+  found = candidate.found
   usual = @draw(found.slot.zone, found.start) else return false
   examples = nearest(@by_entry, found.slot.entry, found.start)
-  is_on_time = examples.any(example => keeps_time(found, example, sighting.blur))
-  if sighting.could_be_indoors {
+  is_on_time = examples.any(example => keeps_time(found, example, candidate.blur))
+  if candidate.could_be_indoors {
     is_example = examples.has(found)
 
     // Most of the runs around it may be heavy, so the zone's lighter draw will do too.

@@ -1,4 +1,5 @@
 // A zone's draw from run to run, and whether it should be flagged.
+import ./bursts
 import ./likeness { is_close }
 import ./numbers { median }
 
@@ -65,14 +66,14 @@ fn direction_of(draw: Size, normal: Size, margin: Size) -> Direction? {
 
 // The first level that the zone holds for two runs. The median of all its runs would call a broken
 // head normal, once it had been broken for half of them. Other use can only make a run look
-// heavier, so a level that's above most of the runs has to hold for three. One that comes after
-// two or more runs that were all far lighter is a burst, even if other use made those differ.
+// heavier, so a level that's above most of the runs has to hold for three. If it's a burst, the
+// runs before it are normal, even if other use made them differ.
 fn normal_draw(draws: [Size]) -> Size {
   for run, level in draws {
     is_heavy = draws.count(draw => draw < level and not is_close(draw, level)) * 2 > draws.size
     needed = if is_heavy { 3 } else { 2 }
     if draws[run..].first_items(needed).count(draw => is_close(draw, level)) == needed {
-      is_burst = run >= 2 and draws[..run].all(draw => draw * 3 <= level * 2)
+      is_burst = bursts.is_burst(level, draws[..run])
       return middle(
         if is_burst { draws[..run] } else { draws.filter(draw => is_close(draw, level)) }
       )

@@ -20,7 +20,7 @@ data Turn { slot: Slot, run: Run }
 
 // `lateness` is that of the round's start, and `opener` is the timetable's line that it begins
 // with. One that's `in_doubt` has just one run, far from the usual time.
-data Sighting { watering: Watering, opener: Size, lateness: Int, in_doubt: Bool }
+data Placement { watering: Watering, opener: Size, lateness: Int, in_doubt: Bool }
 
 // `errors` has the clock's rough error for each round. A round with no run is left out.
 pub fn place(
@@ -32,7 +32,7 @@ pub fn place(
 ) -> List<Watering> {
   timed = timed_turns(rounds, all)
   extras = all.filter(run => run.lateness is none)
-  var seen = List<Sighting>(), usual_lateness = Map<Size, Int>()
+  var seen = List<Placement>(), usual_lateness = Map<Size, Int>()
   for index, round in rounds {
     var turns = timed[index]
     (opener, due) = (round.slots[0].entry, round.start() * 60)
@@ -41,7 +41,7 @@ pub fn place(
     if turns.size == round.slots.size { usual_lateness[opener] = turns[0].run.start - due }
     if turns.is_empty() { turns = untimed_turns(round, errors[index], extras) }
     if turns.is_empty() { continue }
-    seen.push(sighting(flow, learned, round, turns, usual_lateness.get(opener)))
+    seen.push(placement(flow, learned, round, turns, usual_lateness.get(opener)))
   }
 
   // A zone that's started by hand on a rain day can pass for a change of the clock, but it isn't
@@ -92,7 +92,7 @@ fn untimed_turns(round: Round, error: Int, extras: [Run]) -> List<Turn> {
 }
 
 // `usual` is how late the round would start by the timer's clock as it was last known.
-fn sighting(flow: Flow, learned: Habits, round: Round, turns: [Turn], usual: Int?) -> Sighting {
+fn placement(flow: Flow, learned: Habits, round: Round, turns: [Turn], usual: Int?) -> Placement {
   first = turns[0]
   late = lateness_by(flow, learned, round, first)
   reckoned = late.if_given_time
@@ -115,7 +115,7 @@ fn sighting(flow: Flow, learned: Habits, round: Round, turns: [Turn], usual: Int
     turns.any(turn => turn.slot.zone == zone) or is_plain_to_see(flow, learned, zone, first.run)
   })
 
-  Sighting {
+  Placement {
     watering: Watering {
       zones,
       from: (start - margin).floor_div(60),
