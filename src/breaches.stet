@@ -2,6 +2,7 @@
 import ./clock { Minute, minutes_per_day }
 import ./limits { Limits }
 import ./report { Report, SplitMinute }
+import ./stack
 import ./timetable { Zone }
 
 // One zone's forbidden minutes on one date, and the water that its layer has in them.
@@ -104,7 +105,7 @@ fn breaches_on(shown: Report, allowed: Limits, midnight: Minute) -> List<Breach>
   for zone in 0..shown.zones.size {
     wet = forbidden_minutes(shown, allowed, midnight, zone)
     if wet.size < 2 { continue }
-    amount = report.layer_total(wet, report.zone_layer(zone))
+    amount = report.layer_total(wet, stack.zone_layer(zone))
     found.push(Breach { midnight, zone, minutes: wet.map(one => one.minute), amount })
   }
 
@@ -141,5 +142,5 @@ fn forbidden_minutes(
       == (one.split.layers[zone + 1] > 0 and rule.forbids(one.minute))
   }
 
-  day.filter(one => one.split.layers[report.zone_layer(zone)] > 0 and rule.forbids(one.minute))
+  day.filter(one => one.split.layers[stack.zone_layer(zone)] > 0 and rule.forbids(one.minute))
 }

@@ -4,7 +4,7 @@ import random
 import ./clock
 import ./findings
 import ./homes { Adjustment, Change, Home, Outcome, Program, Shutoff, Spill, Sticking, Valve }
-import ./report
+import ./stack
 
 // Up to five valves, of which no two have about the same draw. In every other yard they all run for
 // the same time, so that only their draws tell them apart.
@@ -177,7 +177,7 @@ test "a burst never becomes a zone's normal draw, whichever days it and its neig
 // Whether each run has its valve's true draw, to within 4%.
 fn has_true_draws(found: Outcome) -> Bool {
   every zone, own in found.shown.zones {
-    opened = found.uses.filter(one => one.layer == report.zone_layer(zone))
+    opened = found.uses.filter(one => one.layer == stack.zone_layer(zone))
     every turn, run in own.runs {
       flow = opened[turn].flow * found.shown.unit.per_gallon / 1000
       (run.draw - flow).abs() * 25 <= flow

@@ -4,6 +4,7 @@ import ./clock
 import ./limit_findings { has_breach, has_week_over, warns_of_budget, warns_of_times }
 import ./numbers { median }
 import ./report { Report, ZoneReport }
+import ./stack
 import ./timetable { Zone }
 
 pub data Finding { is_warning: Bool = false, title: Text, detail: Text }
@@ -248,7 +249,7 @@ fn leak(shown: Report) -> Finding? {
     "first on {first_day} and last on {clock.long_date(last.midnight)},"
   }
 
-  lost = report.layer_total(shown.minutes, report.leak_layer)
+  lost = report.layer_total(shown.minutes, stack.leak_layer)
   outlook = if shown.nights.last()?.leak == 0 {
     "It has stopped since."
   } else {

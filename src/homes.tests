@@ -5,6 +5,7 @@ import ./clock { Minute, Second }
 import ./fixtures { report_of }
 import ./meter { Meter, Reading, Unit }
 import ./report { Report }
+import ./stack
 import ./timetable
 
 // Flows are in thousandths of a gallon a minute. `days` are as in the timetable.
@@ -138,14 +139,14 @@ pub fn Home.outcome(self) -> Outcome {
     if @spill is some(spill) and day >= spill.day {
       due = day * 86_400 + @start
       (start, stop) = (due - spill.before * 60, due + @round_seconds() + spill.after * 60)
-      uses.push(Use { layer: report.leak_layer, start, stop, flow: spill.flow })
+      uses.push(Use { layer: stack.leak_layer, start, stop, flow: spill.flow })
     }
 
     uses.append(@indoor_uses(day, edit rng))
   }
 
   start = @days / 2 * 86_400 + 12 * 3600
-  uses.push(Use { layer: report.leak_layer, start, stop: @days * 86_400, flow: @leak })
+  uses.push(Use { layer: stack.leak_layer, start, stop: @days * 86_400, flow: @leak })
   Outcome { shown: report_of(@metered(uses, edit rng), @timetable_lines()), uses }
 }
 
@@ -170,7 +171,7 @@ fn Home.watering(self, day: Int, edit rng: Rng) -> List<Use> {
     }
 
     flow = valve.flow * percent * pressure / 100_000
-    uses.push(Use { layer: report.zone_layer(zone), start, stop, flow })
+    uses.push(Use { layer: stack.zone_layer(zone), start, stop, flow })
     if @sticking is some(stuck) and stuck.zone == zone and stuck.days.has(day) {
       uses.push(Use { layer: @other_layer(), start: stop, stop: stop + stuck.minutes * 60, flow })
     }
@@ -185,7 +186,7 @@ fn Program.watering(self, day: Int, first_zone: Size, pause: Int) -> List<Use> {
   var uses = List<Use>(), start = day * 86_400 + @start
   for turn, valve in @valves {
     stop = start + valve.minutes * 60
-    uses.push(Use { layer: report.zone_layer(first_zone + turn), start, stop, flow: valve.flow })
+    uses.push(Use { layer: stack.zone_layer(first_zone + turn), start, stop, flow: valve.flow })
     start = stop + pause
   }
 
@@ -220,7 +221,9 @@ fn Home.indoor_uses(self, day: Int, edit rng: Rng) -> List<Use> {
   })
 }
 
-fn Home.other_layer(self) -> Size { @valves.size + (@second_program?.valves.size else 0) + 1 }
+fn Home.other_layer(self) -> Size {
+  stack.other_layer(@valves.size + (@second_program?.valves.size else 0))
+}
 
 fn waking_second(edit rng: Rng) -> Second { rng.between(6 * 3600, 23 * 3600) }
 
@@ -291,7 +294,7 @@ pub fn Outcome.misplaced(self) -> F64 {
 
 // How many of the report's runs are mostly at a time when no valve was open.
 pub fn Outcome.false_runs(self) -> Int {
-  watering = @uses.filter(one => report.leak_layer < one.layer <= @shown.zones.size)
+  watering = @uses.filter(one => stack.leak_layer < one.layer <= @shown.zones.size)
   @shown.runs.count(run => {
     open = watering.sum(one => max(min(one.stop, run.stop) - max(one.start, run.start), 0))
     open * 2 < run.stop - run.start
@@ -302,7 +305,7 @@ pub fn Outcome.false_runs(self) -> Int {
 // a stop that are within two minutes of the valve's.
 pub fn Outcome.has_true_runs(self) -> Bool {
   every zone, own in @shown.zones {
-    opened = @uses.filter(one => one.layer == report.zone_layer(zone))
+    opened = @uses.filter(one => one.layer == stack.zone_layer(zone))
     own.runs.size == opened.size and every turn, run in own.runs {
       (run.start - opened[turn].start).abs() <= 120 and (run.stop - opened[turn].stop).abs() <= 120
     }

@@ -3,6 +3,7 @@ import ./audit { Audit }
 import ./clock
 import ./findings { Finding }
 import ./report { Report }
+import ./stack
 import ./weeks { Week }
 
 pub spec fn has_breach(checked: Audit?) -> Bool { checked is some(held) and held.breaches.size > 0 }
@@ -53,8 +54,8 @@ pub fn over_budget(shown: Report, checked: Audit?) -> Finding? {
 }
 
 fn advice(week: Week, excess: Int) -> Text {
-  by_zones = week.layers[report.zone_layer(0)..week.layers.size - 1].sum()
-  if week.layers[report.leak_layer] >= excess {
+  by_zones = stack.zones_water(week.layers).sum()
+  if week.layers[stack.leak_layer] >= excess {
     "Mending the leak would have saved that."
   } else if by_zones >= excess {
     "Run times {(100 * excess).ceil_div(by_zones)}% shorter would have saved that."

@@ -7,18 +7,15 @@ import ./overnight
 import ./run_ons { RunOn }
 import ./runs { Run, Runs }
 import ./split { Split }
+import ./stack { Source, leak_layer, zone_layer }
 import ./stops
 import ./ticks
 import ./timetable { Timetable, Zone }
 import ./trend { Trend }
 import ./waterings { Watering }
 
-// Its layers are the leak, each zone in the timetable's order, and other use.
+// stack.stet gives the order of its layers.
 pub data SplitMinute { minute: Minute, split: Split }
-
-pub const leak_layer = 0
-
-pub fn zone_layer(zone: Zone) -> Size { zone + 1 }
 
 pub type ZoneReport {
   pub readonly name: Text,
@@ -260,7 +257,7 @@ fn estimates(
       <= most_drawn(running, zone, reading.minute, flow.unit.per_gallon)
   }
 
-  var wanted: List<Size> = List.filled(zone_count + 1, 0)
+  var wanted: List<Size> = List.filled(stack.other_layer(zone_count), 0)
   wanted[leak_layer] = leak
   for done, run in running {
     invariant every zone in 0..zone_count {
@@ -392,11 +389,21 @@ pub fn Report.starts(self, period: Period) -> List<Minute> {
   starts
 }
 
-pub fn Report.layer_count(self) -> Size { @zones.size + 2 }
+pub fn Report.layer_count(self) -> Size { stack.layer_count(@zones.size) }
+
+pub fn Report.source_of(self, layer: Size) -> Source { stack.source_of(layer, @zones.size) }
 
 pub fn Report.layer_name(self, layer: Size) -> Str {
-  if layer == leak_layer { return "Leak" }
-  if @zones.get(layer - 1) is some(zone) { zone.name } else { "Household and other use" }
+  match @source_of(layer) {
+    :leak => "Leak"
+    :zone(zone) => @zones[zone].name
+    :other_use => "Household and other use"
+  }
+}
+
+// Each layer's water in these minutes.
+pub fn Report.layer_totals(self, minutes: [SplitMinute]) -> List<Int> {
+  List.filled_by(@layer_count(), layer => layer_total(minutes, layer))
 }
 
 pub fn total(minutes: [SplitMinute]) -> Int {

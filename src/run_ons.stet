@@ -4,6 +4,7 @@ import ./clock { Minute }
 import ./meter { Unit }
 import ./numbers { median }
 import ./report { SplitMinute }
+import ./stack
 import ./timetable { Zone }
 
 const least_minutes = 30
@@ -218,7 +219,7 @@ fn owner(all: [SplitMinute], from: Size, flow: Int, normals: [Size?]) -> Zone? {
     normal = normals[zone] else continue
     off = (flow - normal).abs()
     if off * 100 > normal * 15 { continue }
-    if not recent.any(one => one.split.layers[report.zone_layer(zone)] > 0) { continue }
+    if not recent.any(one => one.split.layers[stack.zone_layer(zone)] > 0) { continue }
     if nearest is none or off < least_off {
       nearest = zone
       least_off = off
@@ -231,7 +232,7 @@ fn owner(all: [SplitMinute], from: Size, flow: Int, normals: [Size?]) -> Zone? {
 fn is_watered(one: SplitMinute) -> Bool {
   claim result == has_zone_water(one)
 
-  one.split.layers[report.zone_layer(0)..one.split.layers.size - 1].any(layer => layer > 0)
+  stack.zones_water(one.split.layers).any(layer => layer > 0)
 }
 
-fn other_use(one: SplitMinute) -> Int { one.split.layers[one.split.layers.size - 1] }
+fn other_use(one: SplitMinute) -> Int { stack.other_water(one.split.layers) }

@@ -60,7 +60,7 @@ fn week_of(shown: Report, allowed: Limits, monday: Minute) -> Week {
   claim result.budget == allowed.on(monday)?.budget
 
   minutes = shown.between(monday, monday + minutes_per_week)
-  layers = List.filled_by(shown.layer_count(), layer => report.layer_total(minutes, layer))
+  layers = shown.layer_totals(minutes)
   proof layers_add_up(minutes, layers)
   proof report.in_order(shown)
   proof full_by_count(minutes, monday)

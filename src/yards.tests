@@ -6,6 +6,7 @@ import ./fixtures { report_of }
 import ./homes { Use }
 import ./meter { Meter, Reading }
 import ./report { Report }
+import ./stack
 
 type Minutes = Int where 4 <= it <= 30
 type Gallons = Int where 3 <= it <= 15
@@ -37,7 +38,7 @@ fn Yard.mornings(self) -> List<List<Use>> {
     for zone, (minutes, gallons) in @valves {
       percent = if day >= 3 and zone == @broken_zone() { 100 + @extra } else { 100 }
       stop = start + minutes * 60
-      uses.push(Use { layer: report.zone_layer(zone), start, stop, flow: gallons * 10 * percent })
+      uses.push(Use { layer: stack.zone_layer(zone), start, stop, flow: gallons * 10 * percent })
       start = stop + @pause
     }
 
@@ -46,7 +47,7 @@ fn Yard.mornings(self) -> List<List<Use>> {
 }
 
 fn Yard.shower(self, start: Int, seconds: Int, flow: Int) -> Use {
-  Use { layer: @valves.size + 1, start, stop: start + seconds, flow }
+  Use { layer: stack.other_layer(@valves.size), start, stop: start + seconds, flow }
 }
 
 // The report on these mornings, as a meter that counts hundredths of a gallon shows them.
@@ -165,7 +166,7 @@ test "a pause that's too short to see doesn't upset the parting of zones with th
 test "a pause doesn't hide a broken head when a leak runs through it" {
   yard = Yard { valves: [(8, 5), (8, 4), (8, 4)], pause: each(20, 75, 120), second: 35, broken: 1 }
 
-  leak = Use { layer: report.leak_layer, start: -3600, stop: 3 * 3600, flow: 1000 }
+  leak = Use { layer: stack.leak_layer, start: -3600, stop: 3 * 3600, flow: 1000 }
   yard.expect_true_draws_and_flags(yard.mornings().map(uses => uses + [leak]))
 }
 

@@ -15,9 +15,11 @@ pub const other_color = "#a9adb3"
 const gap_color = "#ece8dd"
 
 pub fn layer_color(shown: Report, layer: Size) -> Text {
-  if layer == report.leak_layer { return svg.alarm_color }
-  if layer == shown.layer_count() - 1 { return other_color }
-  zone_colors[(layer - 1) % zone_colors.size]
+  match shown.source_of(layer) {
+    :leak => svg.alarm_color
+    :zone(zone) => zone_colors[zone % zone_colors.size]
+    :other_use => other_color
+  }
 }
 
 // Each layer's amount, stacked from the left. `largest` would fill the frame.

@@ -4,6 +4,7 @@ import ../clock
 import ../meter
 import ../report { Report }
 import ../runs { Run }
+import ../stack
 import ./area { Plot }
 import ./svg { Rect, Section, content_width, margin }
 
@@ -98,7 +99,7 @@ fn label(shown: Report, plot: Plot, run: Run) -> List<Html> {
   room = ((right - left) / 6.6).to_int_clamped(0, 40)
   zone = shown.zones[run.zone]
   minutes = shown.between(run.start.floor_div(60), run.stop.ceil_div(60))
-  leak = report.layer_total(minutes, report.leak_layer) / minutes.size
+  leak = report.layer_total(minutes, stack.leak_layer) / minutes.size
   (bottom, top) = (plot.y(leak), plot.y(leak + run.draw))
 
   var shapes = List<Html>()

@@ -79,7 +79,7 @@ fn strip(shown: Report, checked: Audit?, plot: Plot) -> List<Html> {
 }
 
 fn total_bar(shown: Report, day: [SplitMinute], largest: Int, baseline: F64) -> List<Html> {
-  amounts = List.filled_by(shown.layer_count(), layer => report.layer_total(day, layer))
+  amounts = shown.layer_totals(day)
   frame = Rect { x: bar_left, y: baseline - 12.0, width: bar_width, height: 12.0 }
   shapes = area.bar(shown, amounts, frame, largest)
   total = shown.unit.volume(report.total(day))

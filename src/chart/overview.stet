@@ -4,6 +4,7 @@ import ../audit { Audit }
 import ../clock
 import ../findings
 import ../report { Report }
+import ../stack
 import ./area
 import ./svg { Rect, Section, margin }
 
@@ -13,13 +14,10 @@ const findings_left = 600.0
 
 pub fn heading(shown: Report, title: Str) -> Section {
   used = report.total(shown.minutes)
-  by_zones = List.filled_by(
-    shown.zones.size,
-    zone => report.layer_total(shown.minutes, report.zone_layer(zone)),
-  )
+  by_zones = stack.zones_water(shown.layer_totals(shown.minutes)).sum()
   period = "{clock.long_date(shown.first_minute())} to {clock.long_date(shown.last_minute())}"
   summary = "{period}. The meter measured {shown.unit.volume(used)}, "
-    + "and the sprinklers took {share(by_zones.sum(), used)} of it."
+    + "and the sprinklers took {share(by_zones, used)} of it."
   Section {
     height: 50.0,
     shapes: [svg.text(margin, 24.0, :title, title), svg.text(margin, 48.0, :body, summary)],
@@ -38,7 +36,7 @@ pub fn section(shown: Report, checked: Audit?) -> Section {
 
 // This is the legend too, so it's in the order of the layers, from the top down.
 fn totals(shown: Report) -> Section {
-  amounts = List.filled_by(shown.layer_count(), layer => report.layer_total(shown.minutes, layer))
+  amounts = shown.layer_totals(shown.minutes)
   largest = amounts.max() else panic("there's always other use")
   var shapes: List<Html> = [svg.text(margin, 14.0, :heading, "Where it went")], y = 18.0
   for layer, amount in reverse amounts {

@@ -3,6 +3,7 @@ import markup
 import ../clock { Minute }
 import ../meter
 import ../report { Report, ZoneReport }
+import ../stack
 import ../timetable { Zone }
 import ../trend { Direction, Trend }
 import ./area
@@ -113,7 +114,7 @@ fn zone_card(shown: Report, zone: Zone, card: Rect) -> List<Html> {
   }
 
   own = shown.zones[zone]
-  color = area.layer_color(shown, report.zone_layer(zone))
+  color = area.layer_color(shown, stack.zone_layer(zone))
   trend = own.trend else return card_top(card, color, own.name, "Not found in the flow", [])
 
   about = "Normally {shown.unit.flow(trend.normal)}, {own.runs.size.with_noun("run", "runs")}"
