@@ -21,9 +21,13 @@ expect_text() {
 expect_exit 0 "$PROGRAM" sample demo
 expect_exit 0 "$PROGRAM" chart demo/readings.csv demo/timetable.csv
 expect_text out '</svg>'
-expect_text err 'Back lawn jumped'
-expect_text err 'Flow never stopped on 5 nights'
-expect_text err 'The timer runs about'
+
+# README.md shows these findings.
+diff - err <<'END'
+Back lawn jumped 53%: look for a broken head. It drew 12.8 gal/min on 3 runs since Jul 20, against its normal 8.4 gal/min. That's 348 gal extra.
+Flow never stopped on 5 nights: look for a leak. It ran all night first on Jul 22 and last on Jul 26, 2026, at 0.22 gal/min. In all it lost 1,702 gal. At this rate it's 317 gal a day.
+The timer runs about 37 min late. Its clock or the timetable is off. The chart allows for that.
+END
 
 expect_exit 3 "$PROGRAM" chart demo/readings.csv demo/timetable.csv -o nowhere/chart.svg
 
