@@ -1,5 +1,5 @@
 // The order of a minute's layers, from the bottom of the chart up: the leak, each zone in the
-// timetable's order, and other use. The claims spell this order out for themselves.
+// timetable's order, and other use. Spec functions keep their own arithmetic, as a check on this.
 import ./timetable { Zone }
 
 pub type Source = leak | zone(Zone) | other_use
